@@ -1,0 +1,82 @@
+// Reads a sales statement, and accepts it only if it's whole.
+import sha256
+import ./money { Cents, Total }
+import ./sheets { Invalid, Row }
+import ./spellings { Columns, Spelling }
+
+// `number` is the line's place in the statement's file.
+pub data Line { number: Size, spelling: Spelling, amount: Cents }
+
+// What a statement says, before its total has been checked.
+pub data Contents { source: Text, number: Text, lines: List<Line>, total: Cents }
+
+pub type Statement { pub readonly contents: Contents }
+  claim @contents.lines.sum(line => line.amount) == @contents.total
+
+// What makes two deliveries the same statement. A file's name is no part of it.
+pub data Id { source: Text, number: Text }
+
+pub fn Statement.new(take contents: Contents) -> Statement {
+  claim succeeds == ((old contents).lines.sum(line => line.amount) == (old contents).total)
+  claim if succeeds { result.contents == old contents }
+
+  var sum: Total = 0
+  for line in contents.lines { sum += line.amount }
+  if sum != contents.total {
+    fail Invalid {
+      reason: "its lines add up to {money.format(sum)}, but its total is {money.format(contents.total)}",
+    }
+  }
+
+  Statement { contents }
+}
+
+pub fn Statement.id(self) -> Id {
+  Id { source: spellings.name_key(@contents.source), number: spellings.name_key(@contents.number) }
+}
+
+// Tells a second delivery from a changed statement. The order of the lines doesn't affect it.
+pub fn Statement.fingerprint(self) -> [u8; 32] {
+  var digests = @contents.lines.map(line => {
+    Spelling { isrc, artist, title } = line.spelling
+    sha256.sha256("{line.amount} {isrc.size} {artist.size} {isrc}{artist}{title}")
+  })
+
+  digests.sort()
+
+  var hash = sha256.Sha256.new()
+  for digest in digests { hash.add(digest) }
+  hash.digest()
+}
+
+// The total comes last, so that a file that was cut short is never taken for a whole one.
+pub fn parse(file: [u8]) -> Statement {
+  rows = sheets.rows(file)
+  if rows.size < 4 {
+    fail Invalid { reason: "it needs a source row, a statement row, a header and a total row" }
+  }
+
+  source = labeled(rows[0], "source")
+  number = labeled(rows[1], "statement")
+  header = rows[2]
+  columns = Columns.find(header)
+  amount_column = header.column("amount")
+  last = rows[rows.size - 1]
+  total = amount_in(last, labeled(last, "total"))
+
+  lines = rows[3..rows.size - 1].map(row => {
+    row.check_width(header)
+    amount = amount_in(row, row.cells[amount_column])
+    Line { number: row.line, spelling: columns.read(row), amount }
+  })
+
+  Statement.new(Contents { source, number, lines, total })
+}
+
+fn labeled(row: Row, label: Str) -> Text {
+  row.value_of(label) else fail row.invalid("expected the {label} row")
+}
+
+fn amount_in(row: Row, cell: Str) -> Cents {
+  money.parse(cell) else fail row.invalid("\"{cell}\" isn't an amount in whole cents")
+}

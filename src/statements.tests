@@ -1,0 +1,71 @@
+const november = """
+  source,Tunewave
+  statement,2026-11
+  isrc,artist,title,amount
+  GBAAA2600001,Ana Lux,Night Bus,12.50
+  ,Ana Lux,"Hello, Harbor",-0.75
+  total,11.75
+  """
+
+fn refusal(file: [u8]) -> Text {
+  _ = parse(file) catch e { return e.reason }
+  "accepted"
+}
+
+test "a statement is read with its lines' numbers" {
+  contents = parse(november).contents
+  expect contents.source == "Tunewave" and contents.number == "2026-11" and contents.total == 1175
+  expect contents.lines.map(line => (line.number, line.amount)) == [(4, 1250), (5, -75)]
+  expect contents.lines[1].spelling
+    == Spelling { isrc: "", artist: "Ana Lux", title: "Hello, Harbor" }
+}
+
+test "a spreadsheet's copy, sorted and with more columns, is the same statement" {
+  resaved = parse(
+    "\u{feff}Source,TUNEWAVE,,,\r\nStatement,2026-11,,,\r\n,,,,\r\n"
+      + "Title,Artist,Country,ISRC,Amount\r\n\"Hello, Harbor\",Ana Lux,SE,,-0.75\r\n"
+      + "Night Bus, Ana Lux ,GB,GBAAA2600001,12.5\r\nTotal,,,,11.75\r\n"
+  )
+  expect resaved.id() == parse(november).id()
+  expect resaved.fingerprint() == parse(november).fingerprint()
+}
+
+test "a changed line changes the fingerprint, even if the total stays" {
+  changed = each(
+    november.replace("Night Bus", "Day Bus"),
+    november.replace("12.50", "12.51").replace("-0.75", "-0.76"),
+    november.replace("Ana Lux,Night Bus", "Ana LuxN,ight Bus"),
+  )
+  expect parse(changed).fingerprint() != parse(november).fingerprint()
+}
+
+test "a refusal says what to mend" {
+  expect refusal(november.replace("11.75", "11.76"))
+    == "its lines add up to 11.75, but its total is 11.76"
+  expect refusal(november.replace("12.50", "12.504"))
+    == "line 4: \"12.504\" isn't an amount in whole cents"
+  expect refusal(november.replace("\"", "")) == "line 5: it has 5 cells, and the header has 4"
+  expect refusal(november.replace("title", "song")) == "line 3: the header has no title column"
+  expect refusal(november.replace("amount", "amount,Amount"))
+    == "line 3: the header has two amount columns"
+  expect refusal(november.replace("Tunewave", "")) == "line 1: expected the source row"
+  expect refusal(november.replace("total,11.75", "")) == "line 5: expected the total row"
+  expect refusal([0xff]) == "it isn't UTF-8 text"
+}
+
+test "a statement that's cut short anywhere is refused" {
+  for size in 0..november.size { expect parse(november.bytes[..size]) fails Invalid { .. } }
+}
+
+test "amounts that would wrap around don't add up" {
+  most = "92233720368547758.07"
+  file = "source,a\nstatement,1\nisrc,artist,title,amount\n,,a,{most}\n,,b,{most}\ntotal,-0.02"
+  expect refusal(file) == "its lines add up to 184467440737095516.14, but its total is -0.02"
+}
+
+test "a damaged statement is refused, or still adds up" (position: u8, byte: u8) {
+  var file = copy november.bytes
+  file[Int(position) % file.size] = byte
+  contents = parse(file).contents catch _ { return }
+  expect contents.lines.sum(line => line.amount) == contents.total
+}
