@@ -19,6 +19,33 @@ pub fn Columns.read(self, row: Row) -> Spelling {
   Spelling { isrc: row.cells[@isrc], artist: row.cells[@artist], title: row.cells[@title] }
 }
 
+// Something that a recording can be looked up by, in a standard form.
+pub type Clue = isrc(Text) | name(artist: Text, title: Text)
+
+pub data Clues { isrc: Clue?, name: Clue? }
+
+pub fn Spelling.clues(self) -> Clues {
+  has_name = not (@artist.is_empty() and @title.is_empty())
+  Clues {
+    isrc: standard_isrc(@isrc).map(code => Clue.isrc(code)),
+    name: if has_name { :name(name_key(@artist), name_key(@title)) } else { none },
+  }
+}
+
+// An ISRC is two letters, three letters or digits, and seven digits. Anything else, such as N/A or
+// a row of zeros, stands for many recordings and mustn't be looked up.
+fn standard_isrc(cell: Str) -> Text? {
+  code = cell.replace("-", "").replace(" ", "").upper_ascii()
+  is_isrc = code.size == 12
+    and code.bytes[..2].all(byte => byte.is_letter())
+    and code.bytes[2..5].all(byte => byte.is_letter() or byte.is_digit())
+    and code.bytes[5..].all(byte => byte.is_digit())
+  if is_isrc { code } else { none }
+}
+
+expect standard_isrc("gb-aa1-26-00001") == "GBAA12600001"
+expect standard_isrc(each("", "N/A", "000000000000", "GBAAA260001", "GBAAA26000é")) is none
+
 // Two names have the same key if they differ only in case, spacing or how accents are encoded.
 pub fn name_key(name: Str) -> Text {
   var spaced = ""

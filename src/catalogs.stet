@@ -1,0 +1,56 @@
+// The label's recordings and their aliases, indexed by clue.
+import ./sheets
+import ./spellings { Clue, Clues, Columns }
+
+// A row of a catalog file or an alias file. `recording` is the label's own id.
+pub data Entry { recording: Text, clues: Clues, is_alias: Bool }
+
+// A recording that a clue points to. It isn't listed if only aliases mention it.
+pub data Fit { recording: Text, is_listed: Bool }
+
+pub type Catalog { index: Map<Clue, List<Fit>> }
+
+pub fn parse(file: [u8], is_alias: Bool) -> List<Entry> {
+  rows = sheets.rows(file)
+  header = rows.first() else fail sheets.Invalid { reason: "it has no header" }
+  recording_column = header.column("recording")
+  columns = Columns.find(header)
+
+  rows[1..].map(row => {
+    row.check_width(header)
+    recording = row.cells[recording_column]
+    if recording.is_empty() { fail row.invalid("the recording is missing") }
+
+    spelling = columns.read(row)
+    clues = spelling.clues()
+    if clues.isrc is none and not spelling.isrc.is_empty() {
+      fail row.invalid("\"{spelling.isrc}\" isn't an ISRC")
+    }
+
+    if clues.isrc is none and clues.name is none { fail row.invalid("it has no ISRC and no name") }
+    Entry { recording, clues, is_alias }
+  })
+}
+
+pub fn Catalog.of(entries: [Entry]) -> Catalog {
+  var listed = Set<Text>()
+  for entry in entries {
+    if not entry.is_alias { listed.add(entry.recording) }
+  }
+
+  var catalog = Catalog { index: Map() }
+  for entry in entries {
+    fit = Fit { recording: entry.recording, is_listed: listed.has(entry.recording) }
+    if entry.clues.isrc is some(clue) { catalog.add(clue, fit) }
+    if entry.clues.name is some(clue) { catalog.add(clue, fit) }
+  }
+
+  catalog
+}
+
+fn Catalog.add(edit self, clue: Clue, fit: Fit) { @index.get_or_insert(clue, []).push_unique(fit) }
+
+// Each recording that the clue points to, once.
+pub fn Catalog.fits(self, clue: Clue?) -> [Fit] {
+  if clue is some(known) and @index.get(known) is some(found) { found } else { [] }
+}
