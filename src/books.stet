@@ -2,7 +2,7 @@
 import ./catalogs { Catalog }
 import ./matching { Verdict }
 import ./money { Cents, Total }
-import ./spellings { Clues, Spelling }
+import ./spellings { Clue, Clues, Spelling }
 import ./statements { Statement }
 
 // What's remembered of a statement, apart from its lines.
@@ -25,6 +25,8 @@ pub type Books {
   pub readonly receipts: Map<statements.Id, Receipt> = Map(),
   pub readonly piles: List<Pile> = [],
   positions: Map<Spelling, Size> = Map(),
+  // The piles that have each clue. Matched ones are here too, since a match can stop holding.
+  dependents: Map<Clue, List<Size>> = Map(),
 }
 
 pub fn Books.new(take catalog: Catalog) -> Books { Books { catalog } }
@@ -60,7 +62,41 @@ fn Books.pile_for(edit self, spelling: Spelling) -> Size {
   clues = spelling.clues()
   @piles.push(Pile { spelling, clues, verdict: matching.judge(@catalog, clues), lines: [] })
   @positions[spelling] = at
+  if clues.isrc is some(clue) { @dependents.get_or_insert(clue, []).push(at) }
+  if clues.name is some(clue) { @dependents.get_or_insert(clue, []).push(at) }
   at
+}
+
+// A pile's lines have gone from one recording to another, where none stands for parked.
+pub data Move { pile: Size, from: Text?, to: Text? }
+
+pub data Review { retried_lines: Int = 0, moves: List<Move> = [] }
+
+// Replaces the catalog, and judges again just the piles whose clues it changes.
+pub fn Books.set_catalog(edit self, take next: Catalog) -> Review {
+  woken = @piles_with(@catalog.changed_clues(next))
+  @catalog = next
+
+  var review = Review {}
+  for at in woken {
+    edit pile = @piles[at]
+    from = pile.verdict.recording()
+    pile.verdict = matching.judge(@catalog, pile.clues)
+    to = pile.verdict.recording()
+    review.retried_lines += pile.lines.size
+    if from != to { review.moves.push(Move { pile: at, from, to }) }
+  }
+
+  review
+}
+
+fn Books.piles_with(self, clues: Set<Clue>) -> Set<Size> {
+  var found = Set<Size>()
+  for clue in clues {
+    if @dependents.get(clue) is some(piles) { found.extend(piles) }
+  }
+
+  found
 }
 
 pub data Totals { stated: Total = 0, matched: Total = 0, parked: Total = 0 }

@@ -1,3 +1,4 @@
+import ./model { Model, Step }
 import ./samples { catalog, statement }
 
 const night_bus = "R1,GBAAA2600001,Ana Lux,Night Bus"
@@ -33,4 +34,69 @@ test "totals don't overflow" {
   }
 
   expect money.format(books.totals().parked) == "184467440737095516.14"
+}
+
+fn books_with(recordings: [Str], lines: [Str]) -> Books {
+  var books = Books.new(catalog(recordings))
+  _ = books.add(statement("1", lines))
+  books
+}
+
+test "a new entry wakes only the lines that it concerns" {
+  var books = books_with([], [",Ana Lux,Harbor,1", "GBAAA2600001,,,2", "GBAAA2600001,,,3"])
+  expect books.set_catalog(catalog([night_bus]))
+    == Review { retried_lines: 2, moves: [Move { pile: 1, from: none, to: "R1" }] }
+}
+
+test "sorting the catalog wakes nothing" {
+  live = "R2,GBAAA2600002,Ana Lux,Night Bus"
+  var books = books_with([night_bus, live], [",Ana Lux,Night Bus,1", "GBAAA2600001,,,2"])
+  expect books.set_catalog(catalog([live, night_bus])) == Review {}
+}
+
+test "a match is reversed when its entry goes, or a second recording fits" {
+  var books = books_with([night_bus], [",Ana Lux,Night Bus,1"])
+  next = each(catalog([]), catalog([night_bus, "R2,,Ana Lux,Night Bus"]))
+  expect books.set_catalog(next).moves == [Move { pile: 0, from: "R1", to: none }]
+}
+
+test "listing a recording wakes the lines of its aliases" {
+  var books = books_with([], [",A. Lux,Nightbus,1"])
+  aliases: List<Str> = ["R1,,A. Lux,Nightbus"]
+  expect books.set_catalog(catalog([], aliases)).moves == []
+  expect books.set_catalog(catalog([night_bus], aliases)).moves
+    == [Move { pile: 0, from: none, to: "R1" }]
+}
+
+fn Books.matches(self) -> Map<(Text, Int), (Text, Int)> {
+  var matches = Map<(Text, Int), (Text, Int)>()
+  for pile in @piles {
+    :matched(recording) = pile.verdict else continue
+    for line in pile.lines {
+      matches[(@receipts.value_at(line.statement).number, line.number)] = (recording, line.amount)
+    }
+  }
+
+  matches
+}
+
+test "the books agree with the model after every step" (steps: List<Step>) {
+  var books = Books.new(catalog([])), expected = Model {}
+  for step in steps {
+    expected.apply(step)
+    if step is :deliver(number, sales) {
+      _ = books.add(statements.parse(model.statement_file(number, sales)))
+    } else {
+      entries = [false, true].flat_map(is_alias => {
+        catalogs.parse(expected.catalog_file(is_alias), is_alias)
+      })
+
+      _ = books.set_catalog(Catalog.of(entries))
+    }
+
+    totals = books.totals()
+    expect books.matches() == expected.matches()
+    expect totals.stated == expected.stated_cents()
+    expect totals.matched + totals.parked == totals.stated
+  }
 }

@@ -32,7 +32,10 @@ pub fn parse(file: [u8], is_alias: Bool) -> List<Entry> {
   })
 }
 
-pub fn Catalog.of(entries: [Entry]) -> Catalog {
+pub fn Catalog.of(take entries: List<Entry>) -> Catalog {
+  // This puts each clue's fits in one order, so that moving a row changes nothing.
+  entries.sort_by(entry => entry.recording[..])
+
   var listed = Set<Text>()
   for entry in entries {
     if not entry.is_alias { listed.add(entry.recording) }
@@ -48,9 +51,26 @@ pub fn Catalog.of(entries: [Entry]) -> Catalog {
   catalog
 }
 
-fn Catalog.add(edit self, clue: Clue, fit: Fit) { @index.get_or_insert(clue, []).push_unique(fit) }
+fn Catalog.add(edit self, clue: Clue, fit: Fit) {
+  edit fits = @index.get_or_insert(clue, [])
+  if fits.last() != fit { fits.push(fit) }
+}
 
 // Each recording that the clue points to, once.
 pub fn Catalog.fits(self, clue: Clue?) -> [Fit] {
   if clue is some(known) and @index.get(known) is some(found) { found } else { [] }
+}
+
+// The clues that fit other recordings in `next` than they do here.
+pub fn Catalog.changed_clues(self, next: Catalog) -> Set<Clue> {
+  var changed = Set<Clue>()
+  for clue, fits in @index {
+    if next.fits(clue) != fits { changed.add(clue) }
+  }
+
+  for clue, _ in next.index {
+    if not @index.has(clue) { changed.add(clue) }
+  }
+
+  changed
 }

@@ -1,0 +1,79 @@
+// A slow model of the rules, written from README.md's words. It calls nothing of the program's, and
+// its world is tiny, so that generated rows often collide.
+
+pub table Code | cell: Str {
+  absent       | ""
+  first        | "GBAAA2600001"
+  second       | "GBAAA2600002"
+}
+
+pub table Name | cells: Str {
+  absent       | ","
+  bus          | "Ana Lux,Night Bus"
+  harbor       | "Ana Lux,Harbor"
+}
+
+pub type Recording = r1 | r2 | r3
+pub type Number = jan | feb | mar
+pub data Sale { code: Code, name: Name, dollars: i8 }
+pub data Row { recording: Recording, code: Code, name: Name, is_alias: Bool }
+pub type Step = deliver(Number, List<Sale>) | add_row(Row) | remove_row(u8)
+
+pub data Model { rows: List<Row> = [], statements: Map<Number, List<Sale>> = Map() }
+
+pub fn Model.apply(edit self, step: Step) {
+  match step {
+    :deliver(number, sales) => if not @statements.has(number) { @statements[number] = sales }
+    :add_row(row) => if row.code != :absent or row.name != :absent { @rows.push(row) }
+    :remove_row(at) => if @rows.size > 0 { _ = @rows.remove(Int(at) % @rows.size) }
+  }
+}
+
+pub fn Model.owner(self, sale: Sale) -> Recording? {
+  coded = Set.of(
+    @rows.filter(row => sale.code != :absent and row.code == sale.code).map(row => row.recording)
+  )
+  named = Set.of(
+    @rows.filter(row => sale.name != :absent and row.name == sale.name).map(row => row.recording)
+  )
+  fitting = if sale.code == :absent { named.keys() } else { coded.keys() }
+  [only] = fitting else return none
+  if named.size > 0 and not named.has(only) { return none }
+  if @rows.any(row => row.recording == only and not row.is_alias) { only } else { none }
+}
+
+// The recording of each matched line, by its statement and its place in that file.
+pub fn Model.matches(self) -> Map<(Text, Int), (Text, Int)> {
+  var matches = Map<(Text, Int), (Text, Int)>()
+  for number, sales in @statements {
+    for at, sale in sales {
+      if @owner(sale) is some(owner) {
+        matches[(number.name, at + 4)] = (owner.name, Int(sale.dollars) * 100)
+      }
+    }
+  }
+
+  matches
+}
+
+pub fn Model.stated_cents(self) -> Int {
+  @statements.values().sum(sales => sales.sum(sale => Int(sale.dollars) * 100))
+}
+
+pub fn Model.catalog_file(self, is_alias: Bool) -> Text {
+  var file = "recording,isrc,artist,title\n"
+  for row in @rows.filter(row => row.is_alias == is_alias) {
+    file.add("{row.recording.name},{row.code.cell},{row.name.cells}\n")
+  }
+
+  file
+}
+
+pub fn statement_file(number: Number, sales: [Sale]) -> Text {
+  var file = "source,Tunewave\nstatement,{number.name}\nisrc,artist,title,amount\n"
+  for sale in sales {
+    file.add("{sale.code.cell},{sale.name.cells},{sale.dollars}\n")
+  }
+
+  "{file}total,{sales.sum(sale => Int(sale.dollars))}\n"
+}
