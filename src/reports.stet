@@ -1,0 +1,102 @@
+// The books as people read them.
+import csv
+import unicode
+import ./books { Books, Receipt }
+import ./catalogs { Catalog }
+import ./matching { Lack }
+import ./money
+import ./ranking
+import ./spellings { Clue, Spelling }
+
+// Says what's lacking, with a name as `spelling` has it.
+fn describe(lack: Lack, spelling: Spelling, catalog: Catalog) -> Text {
+  match lack {
+    :unknown(clue) => "a recording with {describe_clue(clue, spelling)}"
+    :unlisted(recording) => "a catalog row for recording {recording}"
+    :ambiguous(clue) => "just one recording with {describe_fits(clue, spelling, catalog)}"
+    :conflict(isrc, name) => "one recording with both {describe_fits(isrc, spelling, catalog)}"
+      + " and {describe_fits(name, spelling, catalog)}"
+    :unidentified => "an ISRC or a name in the statement"
+  }
+}
+
+fn describe_clue(clue: Clue, spelling: Spelling) -> Text {
+  match clue {
+    :isrc(code) => "ISRC {code}"
+    :name(_, _) => "the name {spelling.artist} / {spelling.title}"
+  }
+}
+
+const recordings_shown = 5
+
+fn describe_fits(clue: Clue, spelling: Spelling, catalog: Catalog) -> Text {
+  fits = catalog.fits(clue)
+  shown = fits.first_items(recordings_shown).map(fit => fit.recording).join(" ")
+  more = if fits.size > recordings_shown { " and {fits.size - recordings_shown} more" } else { "" }
+  "{describe_clue(clue, spelling)} (fits {shown}{more})"
+}
+
+// A header, and then a row for each missing fact. An unknown ISRC says little by itself, so each
+// row ends with how one of its lines is spelled.
+fn missing_rows(books: Books) -> List<List<Text>> {
+  var rows: List<List<Text>> = [["rank", "amount", "lines", "lacks", "isrc", "artist", "title"]]
+  for at, gap in ranking.rank(books.piles) {
+    spelling = books.piles[gap.example].spelling
+    rows.push([
+      "{at + 1}",
+      money.format(gap.amount),
+      "{gap.lines}",
+      describe(gap.lack, spelling, books.catalog),
+      spelling.isrc,
+      spelling.artist,
+      spelling.title,
+    ])
+  }
+
+  rows
+}
+
+pub fn missing_table(books: Books, top: Size) -> Text {
+  rows = missing_rows(books)
+  hidden = rows.size - 1 - top
+  if hidden <= 0 { return unicode.format_table(rows, [:right, :right, :right]) }
+  unicode.format_table(rows[..top + 1], [:right, :right, :right]) + "and {hidden} more\n"
+}
+
+pub fn missing_csv(books: Books) -> Text {
+  var out = csv.Writer.for_people(',', line_ending: :lf)
+  for row in missing_rows(books) { out.write_row(row) }
+  out.take_text()
+}
+
+pub fn parked_csv(books: Books) -> Text {
+  var out = csv.Writer.for_people(',', line_ending: :lf)
+  out.write_row(["source", "statement", "line", "isrc", "artist", "title", "amount", "lacks"])
+  for pile in books.piles {
+    :parked(lack) = pile.verdict else continue
+    Spelling { isrc, artist, title } = pile.spelling
+    lacks = describe(lack, pile.spelling, books.catalog)
+    for line in pile.lines {
+      Receipt { source, number, .. } = books.receipts.value_at(line.statement)
+      amount = money.format(line.amount)
+      out.write_row([source, number, "{line.number}", isrc, artist, title, amount, lacks])
+    }
+  }
+
+  out.take_text()
+}
+
+pub fn status(books: Books) -> Text {
+  totals = books.totals()
+  unicode.format_table(
+    [
+      ["matched", money.format(totals.matched)],
+      ["parked", money.format(totals.parked)],
+      [
+        "total of {books.receipts.size.with_noun("statement", "statements")}",
+        money.format(totals.stated),
+      ],
+    ],
+    [:left, :right],
+  )
+}

@@ -1,0 +1,65 @@
+import ./samples { catalog, statement }
+
+fn sample() -> Books {
+  var books = Books.new(
+    catalog(
+      ["R1,GBAAA2600001,Ana Lux,Night Bus", "R2,,Ana Lux,Harbor", "R3,,Ana Lux,Harbor"],
+      ["R9,,Pines,Thaw", "R9,,Pines,Thaw (Demo)"],
+    )
+  )
+  _ = books.add(statement("1", [
+    "GBAAA2600001,,,100",
+    ",Pines,Frost,9",
+    "GBAAA2600007,Pines,Rain,6",
+    "gb-aaa-26-00007,,,6",
+    ",Ana Lux,Harbor,9",
+    ",Pines,Thaw,2",
+    ",Pines,Thaw (Demo),2",
+    "GBAAA2600001,Ana Lux,Harbor,3",
+    ",,,-1",
+  ]))
+  books
+}
+
+test "facts are ranked by all the money that waits on each" {
+  expect missing_csv(sample()) == """
+    rank,amount,lines,lacks,isrc,artist,title
+    1,12.00,2,a recording with ISRC GBAAA2600007,GBAAA2600007,Pines,Rain
+    2,9.00,1,a recording with the name Pines / Frost,,Pines,Frost
+    3,9.00,1,just one recording with the name Ana Lux / Harbor (fits R2 R3),,Ana Lux,Harbor
+    4,4.00,2,a catalog row for recording R9,,Pines,Thaw
+    5,3.00,1,one recording with both ISRC GBAAA2600001 (fits R1) and the name Ana Lux / Harbor (fits R2 R3),GBAAA2600001,Ana Lux,Harbor
+    "6","-1.00","1","an ISRC or a name in the statement","","",""
+
+    """
+}
+
+test "the table says how many facts it leaves out" {
+  expect missing_table(sample(), 1) == """
+    rank  amount  lines  lacks                               isrc          artist  title
+       1   12.00      2  a recording with ISRC GBAAA2600007  GBAAA2600007  Pines   Rain
+    and 5 more
+
+    """
+  expect missing_table(sample(), 6).lines().size == 7
+}
+
+test "the status adds up" {
+  expect status(sample()) == """
+    matched               100.00
+    parked                 36.00
+    total of 1 statement  136.00
+
+    """
+}
+
+test "each parked line is listed, and a title can't run as a formula" {
+  rows = List.filled_by(7, at => "R{at + 1},,a,=b")
+  var books = Books.new(catalog(rows.map(row => row[..])))
+  _ = books.add(statement("1", [",a,=b,-1"]))
+  expect parked_csv(books) == """
+    source,statement,line,isrc,artist,title,amount,lacks
+    "Tunewave","1","4","","a","'=b","-1.00","just one recording with the name a / =b (fits R1 R2 R3 R4 R5 and 2 more)"
+
+    """
+}
