@@ -99,6 +99,11 @@ fn Books.piles_with(self, clues: Set<Clue>) -> Set<Size> {
   found
 }
 
+// The recording that lines of this spelling are matched to.
+pub fn Books.recording_of(self, spelling: Spelling) -> Text? {
+  @piles[try @positions.get(spelling)].verdict.recording()
+}
+
 pub data Totals { stated: Total = 0, matched: Total = 0, parked: Total = 0 }
 
 pub fn Books.totals(self) -> Totals {

@@ -1,5 +1,6 @@
 // A slow model of the rules, written from README.md's words. It calls nothing of the program's, and
 // its world is tiny, so that generated rows often collide.
+import csv
 
 pub table Code | cell: Str {
   absent       | ""
@@ -76,4 +77,21 @@ pub fn statement_file(number: Number, sales: [Sale]) -> Text {
   }
 
   "{file}total,{sales.sum(sale => Int(sale.dollars))}\n"
+}
+
+// Plays whoever reads the batches. It refuses a second match of a line, and a reversal that doesn't
+// undo a match exactly.
+pub data Reader { matches: Map<(Text, Int), (Text, Int)> = Map() }
+
+pub fn Reader.read(edit self, batch: Str) {
+  for row in csv.rows(batch, ',')[1..] {
+    [kind, recording, amount, _, statement, line, ..] = row else panic("a short row")
+    key: (Text, Int) = (statement, line.to_int() else panic("a bad line number"))
+    cents = amount.replace(".", "").to_int() else panic("a bad amount")
+    if kind == "matched" {
+      expect @matches.put(key, (recording, cents)) is none
+    } else {
+      expect kind == "reversed" and @matches.swap_remove(key) == (recording, -cents)
+    }
+  }
 }
