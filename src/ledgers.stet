@@ -1,0 +1,189 @@
+// Keeps the books on disk, and hands each batch to the outbox exactly once.
+//
+//   ledger/catalog           the last good version of each catalog file and alias file
+//   ledger/00000007.entry    the statement behind batch 7, if any, and where it left each line
+//   outbox/.00000007.staged  batch 7, until it's renamed to 00000007.csv
+//
+// A batch is staged, then its entry is saved, and then it's renamed. Saving the entry is the
+// commit. After a crash, a staged batch that has an entry is renamed, and one that has none is
+// written anew. So the outbox's reader may take batches away, and none comes back. Don't stage in
+// another folder: a power cut during a move between folders can leave the file in both.
+import bytes { Bytes }
+import file_changes
+import io
+import ./batches { Batch, Outcome }
+import ./books { Books, Delivery, Move }
+import ./catalogs { Catalog }
+import ./layout { Folder }
+import ./sealed { Damaged }
+import ./spellings { Spelling }
+import ./statements { Contents, Statement }
+
+data Entry { statement: Contents?, outcomes: List<Outcome> }
+Entry is Bytes { is_saved = true }
+
+// The contents of each file, by its name.
+pub data CatalogFiles {
+  recordings: Map<Text, List<u8>> = Map(),
+  aliases: Map<Text, List<u8>> = Map(),
+}
+
+pub CatalogFiles is Bytes { is_saved = true }
+
+pub table Refusal | message: LogLine {
+  not_set_up      | "it has no ledger, so run init first"
+  already_set_up  | "it already has a ledger"
+  in_use          | "another watcher is using it"
+  behind_outbox   | "its outbox has a batch that its ledger doesn't know, so the ledger is out of date"
+}
+
+Refusal is Shown {
+  fn text(self) -> LogLine { @message }
+}
+
+// After any of its methods has failed, a Ledger may be ahead of the disk, and has to be dropped.
+pub type Ledger {
+  top: Path,
+  _lock: io.Lock,
+  batch_count: Int,
+  pub readonly books: Books,
+  pub readonly catalog_files: CatalogFiles,
+}
+
+fn catalog_path(top: Path) -> Path { Folder.ledger.file(top, "catalog") }
+
+fn entry_path(top: Path, number: Int) -> Path {
+  Folder.ledger.file(top, "{number.zero_pad(8)}.entry")
+}
+
+fn staged_path(top: Path, number: Int) -> Path {
+  Folder.outbox.file(top, ".{number.zero_pad(8)}.staged")
+}
+
+fn batch_path(top: Path, number: Int) -> Path {
+  Folder.outbox.file(top, "{number.zero_pad(8)}.csv")
+}
+
+pub fn create(top: Path) {
+  if io.exists(catalog_path(top)) { fail Refusal.already_set_up }
+  for folder in Folder.all { io.make_folders(folder.path(top)) }
+  io.save_new(catalog_path(top), sealed.encode(CatalogFiles {}))
+}
+
+// Takes the ledger for this process alone, and finishes whatever a crash interrupted.
+pub fn Ledger.open(top: Path) -> Ledger {
+  check_is_set_up(top)
+  lock = io.lock(Folder.ledger.file(top, "lock"), 0s) catch io.Error { reason: :busy, .. } {
+    fail Refusal.in_use
+  }
+
+  // A killed run may have left names that can be seen, but wouldn't survive a power cut.
+  for folder in [Folder.ledger, Folder.outbox] {
+    io.sync(folder.path(top))
+    _ = file_changes.remove_temps(folder.path(top))
+  }
+
+  Saved { batch_count, books, catalog_files, passed } = load(top)
+  if io.exists(batch_path(top, batch_count + 1)) { fail Refusal.behind_outbox }
+  if io.exists(staged_path(top, batch_count)) { publish(top, batch_count) }
+
+  var ledger = Ledger { top, _lock: lock, batch_count, books, catalog_files }
+  ledger.commit_moves(moves_owed(ledger.books, passed))
+  ledger
+}
+
+// Needs no lock, since each file is replaced whole, and any catalog goes with any statements.
+pub fn read_books(top: Path) -> Books {
+  check_is_set_up(top)
+  load(top).books
+}
+
+fn check_is_set_up(top: Path) {
+  if not io.exists(catalog_path(top)) { fail Refusal.not_set_up }
+}
+
+// `passed` is where the committed batches have left the lines of each spelling.
+data Saved {
+  batch_count: Int,
+  books: Books,
+  catalog_files: CatalogFiles,
+  passed: Map<Spelling, Text?>,
+}
+
+fn load(top: Path) -> Saved {
+  numbers =
+    io.list_names(Folder.ledger.path(top)).filter_map(name => name.strip_suffix(".entry")?.to_int())
+  batch_count = numbers.max() else 0
+  catalog_files = sealed.read<CatalogFiles>(catalog_path(top))
+  var books = Books.new(catalog_files.catalog()), passed = Map<Spelling, Text?>()
+  for number in 1..=batch_count {
+    path = entry_path(top, number)
+    Entry { statement, outcomes } = sealed.read<Entry>(path)
+    if take statement is some(contents) and books.add(Statement.new(contents)) != :counted {
+      fail Damaged { path: path.display() }
+    }
+
+    for outcome in outcomes { passed[outcome.spelling] = outcome.recording }
+  }
+
+  Saved { batch_count, books, catalog_files, passed }
+}
+
+fn CatalogFiles.catalog(self) -> Catalog {
+  var entries = List<catalogs.Entry>()
+  for _, file in @recordings { entries.append(catalogs.parse(file, is_alias: false)) }
+  for _, file in @aliases { entries.append(catalogs.parse(file, is_alias: true)) }
+  Catalog.of(entries)
+}
+
+// The batches lag behind the books if a crash came between saving a catalog and committing its
+// moves, or if a new release matches differently.
+fn moves_owed(books: Books, passed: Map<Spelling, Text?>) -> List<Move> {
+  var moves = List<Move>()
+  for at, pile in books.piles {
+    from: Text? = if passed.get(pile.spelling) is some(recording) { recording } else { none }
+    to = pile.verdict.recording()
+    if from != to { moves.push(Move { pile: at, from, to }) }
+  }
+
+  moves
+}
+
+pub fn Ledger.add(edit self, take statement: Statement) -> Delivery {
+  delivery = @books.add(statement)
+  if delivery == :counted {
+    batch = batches.of_statement(@books, statement)
+    @commit(statement.contents, batch)
+  }
+
+  delivery
+}
+
+// Returns how many lines were retried.
+pub fn Ledger.set_catalog(edit self, take files: CatalogFiles) -> Int {
+  review = @books.set_catalog(files.catalog())
+  io.save(catalog_path(@top), sealed.encode(files))
+  @catalog_files = files
+  @commit_moves(review.moves)
+  review.retried_lines
+}
+
+fn Ledger.commit_moves(edit self, moves: [Move]) {
+  if not moves.is_empty() { @commit(none, batches.of_moves(@books, moves)) }
+}
+
+fn Ledger.commit(edit self, take statement: Contents?, take batch: Batch) {
+  number = @batch_count + 1
+  io.save(staged_path(@top, number), batch.file)
+  io.save_new(
+    entry_path(@top, number),
+    sealed.encode(Entry { statement, outcomes: batch.outcomes }),
+  )
+  @batch_count = number
+  publish(@top, number)
+  Log.line("batch {number}: {batch.matches} matched, {batch.reversals} reversed")
+}
+
+fn publish(top: Path, number: Int) {
+  io.rename_new(staged_path(top, number), batch_path(top, number))
+}

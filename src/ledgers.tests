@@ -1,0 +1,81 @@
+import system { FakeDisk, FakeLog }
+import ./books { Totals }
+import ./model { Reader }
+import ./samples { catalog_file, statement }
+
+with Fs, Disk, FileInfo, FileControl = FakeDisk.new(), Log = FakeLog.new()
+
+fn harbor_is(recording: Str) -> CatalogFiles {
+  file = catalog_file(["{recording},,Ana Lux,Harbor"])
+  CatalogFiles { recordings: Map.of_pairs([("songs.csv", file.into_bytes())]) }
+}
+
+// Makes three batches. It's safe to run again, as the watcher's work is.
+fn work() {
+  var ledger = Ledger.open("label")
+  _ = ledger.set_catalog(harbor_is("R1"))
+  _ = ledger.add(statement("jan", [",Ana Lux,Harbor,1", ",Pines,Frost,2"]))
+  _ = ledger.set_catalog(harbor_is("R2"))
+  _ = ledger.add(statement("feb", [",Ana Lux,Harbor,4"]))
+}
+
+fn Reader.empty_outbox(edit self) {
+  for name in io.list_names("label/outbox").filter(name => name.ends_with(".csv")) {
+    @read(io.read_text("label/outbox/{name}"))
+    io.remove("label/outbox/{name}")
+  }
+}
+
+test "the books are read back, and opening them passes nothing along again" {
+  create("label")
+  work()
+  var reader = Reader {}
+  reader.empty_outbox()
+  expect Ledger.open("label").books.totals() == Totals { stated: 700, matched: 500, parked: 200 }
+  expect io.list_names("label/outbox").is_empty()
+}
+
+test "each posting arrives once, wherever the power or the disk fails" {
+  create("label")
+  before = Fs.changes_tried
+  change = each(0..=90)
+  if each(true, false) { Fs.power_loss_after = change } else { Fs.failing_changes = [change] }
+  var is_done = true
+  work() catch _ { is_done = false }
+  if change == 90 { expect is_done and Fs.changes_tried > before }  // So no change was left out.
+  Disk.restart(each(0..4))
+  Fs.failing_changes = []
+
+  var reader = Reader {}
+  reader.empty_outbox()
+  work()
+  reader.empty_outbox()
+  expect reader.matches == Map.of_pairs([(("jan", 4), ("R2", 100)), (("feb", 4), ("R2", 400))])
+  expect read_books("label").totals() == Totals { stated: 700, matched: 500, parked: 200 }
+}
+
+test "a ledger has to be made first, and only once, and has one writer" {
+  expect Ledger.open("label") fails Refusal.not_set_up
+  create("label")
+  expect create("label") fails Refusal.already_set_up
+  _first = Ledger.open("label")
+  expect Ledger.open("label") fails Refusal.in_use
+}
+
+test "a damaged byte is noticed" (position: u16, in_catalog: Bool) {
+  create("label")
+  work()
+  edit file =
+    Fs.files[if in_catalog { "label/ledger/catalog" } else { "label/ledger/00000001.entry" }]
+  file[Int(position) % file.size] ^= 1
+  expect Ledger.open("label") fails Damaged { .. }
+}
+
+test "a lost entry is noticed" {
+  create("label")
+  work()
+  io.remove("label/ledger/00000003.entry")
+  expect Ledger.open("label") fails Refusal.behind_outbox
+  io.remove("label/ledger/00000001.entry")
+  expect Ledger.open("label") fails Damaged { .. }
+}
