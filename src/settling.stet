@@ -1,0 +1,72 @@
+// Follows the files of one folder, and says when each has stopped changing.
+import system { FileKind, FileTime }
+
+// Differs after any change to a file. It has the inode's change time, which a writer can't put back
+// as `cp -p` does the modification time.
+pub data Stamp { kind: FileKind, inode: Int, size: Int, changed: FileTime }
+
+// `due` is when to read the file. It's none once this version has been dealt with.
+data Tracked { stamp: Stamp, due: MonotonicTime?, problem: Text? = none }
+
+pub type Tracker {
+  settle_time: Duration,
+  files: Map<Text, Tracked> = Map(),
+  // When the whole folder will have settled. Unlike `due`, this counts removals.
+  quiet_at: MonotonicTime? = none,
+}
+
+pub fn Tracker.new(settle_time: Duration) -> Tracker { Tracker { settle_time } }
+
+pub fn Tracker.observe(edit self, listing: Map<Text, Stamp>, now: MonotonicTime) {
+  settled_at = now + @settle_time
+  if @quiet_at is some(time) and time <= now { @quiet_at = none }
+
+  known = @files.size
+  @files.retain((name, _) => listing.has(name))
+  if @files.size < known { @quiet_at = settled_at }
+
+  for name, stamp in listing {
+    if @files.get(name)?.stamp == stamp { continue }
+    @files[name] = Tracked { stamp, due: settled_at }
+    @quiet_at = settled_at
+  }
+}
+
+pub fn Tracker.has(self, name: Str) -> Bool { @files.has(name) }
+
+pub fn Tracker.is_quiet(self) -> Bool { @quiet_at is none }
+
+// The files to read now, in the order of their names.
+pub fn Tracker.settled(self, now: MonotonicTime) -> List<(Text, Stamp)> {
+  @files
+    .filter_map((name, file) => if file.due is some(due) and due <= now {
+      (name, file.stamp)
+    } else {
+      none
+    })
+    .sorted_by(file => file.0[..])
+}
+
+// The file won't be read again until it changes.
+pub fn Tracker.finish(edit self, name: Str, take problem: Text?) {
+  edit file = @files[name]
+  (file.due, file.problem) = (none, problem)
+}
+
+// The file couldn't be read for a reason that may pass without its changing.
+pub fn Tracker.postpone(edit self, name: Str, take problem: Text?, now: MonotonicTime) {
+  edit file = @files[name]
+  (file.due, file.problem) = (now + @settle_time, problem)
+}
+
+// The first time after `now` that a file or the folder will have settled.
+pub fn Tracker.next_deadline(self, now: MonotonicTime) -> MonotonicTime? {
+  var deadlines = @files.filter_map((_, file) => file.due)
+  if @quiet_at is some(time) { deadlines.push(time) }
+  deadlines.filter(time => time > now).min()
+}
+
+// Each file's name, and what's wrong with it.
+pub fn Tracker.problems(self) -> List<(Text, Text)> {
+  @files.filter_map((name, file) => file.problem.map(problem => (name, problem)))
+}
