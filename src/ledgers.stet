@@ -31,10 +31,10 @@ pub data CatalogFiles {
 pub CatalogFiles is Bytes { is_saved = true }
 
 pub table Refusal | message: LogLine {
-  not_set_up      | "it has no ledger, so run init first"
-  already_set_up  | "it already has a ledger"
-  in_use          | "another watcher is using it"
-  behind_outbox   | "its outbox has a batch that its ledger doesn't know, so the ledger is out of date"
+  not_set_up      | "the folder has no ledger, so run init first"
+  already_set_up  | "the folder already has a ledger"
+  in_use          | "another watcher is using the folder"
+  behind_outbox   | "the ledger is out of date, since the outbox has a later batch"
 }
 
 Refusal is Shown {

@@ -1,0 +1,93 @@
+// A folder that other people fill. Its files are only read, and only once they're complete.
+import file_details
+import io
+import ./layout { Folder }
+import ./settling { Stamp, Tracker }
+import ./sheets { Invalid }
+
+pub type InputFolder {
+  path: Path,
+  folder: Folder,
+  tracker: Tracker,
+  looked_at: MonotonicTime,
+  listing_problem: Text? = none,
+}
+
+pub fn InputFolder.new(top: Path, folder: Folder, settle_time: Duration) -> InputFolder {
+  InputFolder {
+    path: folder.path(top),
+    folder,
+    tracker: Tracker.new(settle_time),
+    looked_at: Clock.monotonic(),
+  }
+}
+
+// Editors, spreadsheets and copying tools give these names to their locks, drafts and backups.
+fn is_temporary(name: Str) -> Bool {
+  name.starts_with(".") or name.starts_with("~$") or name.ends_with("~")
+}
+
+fn InputFolder.stamp(self, name: Str) -> Stamp? {
+  file = try file_details.metadata("{@path}/{name}", follow: false)
+  Stamp { kind: file.kind, inode: file.inode, size: file.size, changed: file.changed }
+}
+
+pub fn InputFolder.look(edit self) {
+  var listing = Map<Text, Stamp>()
+  @listing_problem = none
+  {
+    for name in io.list_names(@path) {
+      if not is_temporary(name) and @stamp(name) is some(stamp) { listing[name] = stamp }
+    }
+  } catch e {
+    listing.clear()
+    @listing_problem = "{e.reason}"
+  }
+
+  @looked_at = Clock.monotonic()
+  @tracker.observe(listing, @looked_at)
+}
+
+// Whether the file is known to be gone. A folder that can't be listed isn't taken for an empty one.
+pub fn InputFolder.lacks(self, name: Str) -> Bool {
+  @listing_problem is none and not @tracker.has(name)
+}
+
+pub fn InputFolder.is_quiet(self) -> Bool { @tracker.is_quiet() }
+
+pub fn InputFolder.next_deadline(self) -> MonotonicTime? { @tracker.next_deadline(@looked_at) }
+
+// Passes the name and contents of each newly settled file to `accept`, which returns why it refuses
+// the file, if it does.
+pub fn InputFolder.take_settled<E>(edit self, accept: fn(Str, [u8]) -> Invalid? fails E) {
+  for (name, stamp) in @tracker.settled(@looked_at) {
+    if stamp.kind != :file or not name.lower_ascii().ends_with(".csv") {
+      @tracker.finish(name, "it's skipped, since only plain .csv files are read")
+      continue
+    }
+
+    match @read(name, stamp) {
+      :whole(contents) => @tracker.finish(name, accept(name, contents)?.reason)
+      :not_yet(reason) => @tracker.postpone(name, reason, @looked_at)
+    }
+  }
+}
+
+type Reading = whole(List<u8>) | not_yet(reason: Text)
+
+// Where Linux can't tell whether a file is open, as for another user's, the settle time decides.
+fn InputFolder.read(self, name: Str, stamp: Stamp) -> Reading {
+  path: Path = "{@path}/{name}"
+  {
+    if io.is_open_for_writing(path) == true { return :not_yet("it's still open for writing") }
+    contents = file_details.open_regular_file(path).read_all()
+    if @stamp(name) == stamp { :whole(contents) } else { :not_yet("it's still changing") }
+  } catch e {
+    :not_yet("{e.reason}")
+  }
+}
+
+pub fn InputFolder.problems(self) -> List<Text> {
+  if @listing_problem is some(problem) { return ["{@folder.name}: {problem}"] }
+  @tracker.problems().map(((name, problem)) => "{@folder.name}/{name}: {problem}")
+}

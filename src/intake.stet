@@ -1,0 +1,125 @@
+// One scan of the input folders: takes in what has settled, and brings the reports up to date.
+import io
+import printf
+import system
+import ./inputs { InputFolder }
+import ./layout { Folder }
+import ./ledgers { Ledger }
+import ./reports
+import ./sheets { Invalid }
+import ./catalogs
+import ./statements
+
+pub type Intake {
+  top: Path,
+  ledger: Ledger,
+  inbox: InputFolder,
+  recordings: InputFolder,
+  aliases: InputFolder,
+  is_ranking_stale: Bool = true,
+  // What needs a person's attention, as of the last scan.
+  pub readonly problems: List<Text> = [],
+  saved_problems: List<Text>? = none,
+}
+
+pub fn Intake.open(top: Path, settle_time: Duration) -> Intake {
+  Intake {
+    top,
+    ledger: Ledger.open(top),
+    inbox: InputFolder.new(top, :inbox, settle_time),
+    recordings: InputFolder.new(top, :catalog, settle_time),
+    aliases: InputFolder.new(top, :aliases, settle_time),
+  }
+}
+
+// Fails only if the ledger or the outbox can't be written.
+pub fn Intake.scan(edit self) {
+  // The inbox is looked at first, so that a catalog that came before a statement settles before it.
+  @inbox.look()
+  @recordings.look()
+  @aliases.look()
+
+  // The catalog settles as a whole, so that moving rows between files doesn't reverse anything.
+  if @recordings.is_quiet() and @aliases.is_quiet() { @take_catalog() }
+  @take_statements()
+  @report()
+}
+
+// When there will be something to do, even if no file changes.
+pub fn Intake.next_deadline(self) -> MonotonicTime? {
+  [@inbox.next_deadline(), @recordings.next_deadline(), @aliases.next_deadline()]
+    .filter_map(deadline => deadline)
+    .min()
+}
+
+fn Intake.take_catalog(edit self) {
+  var files = copy @ledger.catalog_files
+  update_files(edit files.recordings, edit @recordings, is_alias: false)
+  update_files(edit files.aliases, edit @aliases, is_alias: true)
+  if files == @ledger.catalog_files { return }
+
+  retried = @ledger.set_catalog(files)
+  @is_ranking_stale = true
+  Log.line("catalog changed: {retried} of the lines retried")
+}
+
+// A file that can't be used keeps its last good version.
+fn update_files(edit files: Map<Text, List<u8>>, edit folder: InputFolder, is_alias: Bool) {
+  files.retain((name, _) => not folder.lacks(name))
+  folder.take_settled((name, contents) => {
+    _ = catalogs.parse(contents, is_alias) catch e { return e }
+    files[name] = contents
+    none
+  })
+}
+
+fn Intake.take_statements(edit self) {
+  @inbox.take_settled((name, contents) => {
+    statement = statements.parse(contents) catch e { return e }
+    match @ledger.add(statement) {
+      :counted => {
+        @is_ranking_stale = true
+        Log.line("inbox/{name}: counted")
+      }
+      :repeated => Log.line("inbox/{name}: already counted")
+      :changed => return Invalid {
+        reason: "its source and number have already been counted, with other lines",
+      }
+    }
+
+    none
+  })
+}
+
+// A report that can't be saved doesn't stop the intake, and is tried again at the next scan.
+fn Intake.report(edit self) {
+  var problems = @inbox.problems() + @recordings.problems() + @aliases.problems()
+  if @is_ranking_stale {
+    failure = @save_report("missing.csv", reports.missing_csv(@ledger.books))
+    if failure is some(problem) { problems.push(problem) } else { @is_ranking_stale = false }
+  }
+
+  if problems != @saved_problems {
+    text = problems.map(problem => printf.replace_control_chars(problem) + "\n").join("")
+    failure = @save_report("problems.txt", text)
+    if failure is some(problem) { problems.push(problem) } else { @saved_problems = problems }
+  }
+
+  known = Set.of(@problems)
+  for problem in problems {
+    if not known.has(problem) { Log.line(system.unquoted_line(problem)) }
+  }
+
+  @problems = problems
+}
+
+// Returns the problem, if there is one.
+fn Intake.save_report(self, name: Str, text: Str) -> Text? {
+  {
+    io.make_folders(Folder.reports.path(@top))
+    io.save(Folder.reports.file(@top, name), text)
+    none
+  } catch e {
+    "reports/{name}: it can't be saved: {e.reason}"
+  }
+}
