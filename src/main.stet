@@ -4,11 +4,13 @@ import io
 import tasks
 import ./intake { Intake }
 import ./ledgers
+import ./watcher
 
 // Matches sales statements to a song catalog, and parks the lines that don't match yet.
 type Command =
-  | init(folder: cli.File)          // make the folders and an empty ledger
-  | scan(folder: cli.File, Timing)  // take in what's there now, and exit
+  | init(folder: cli.File)           // make the folders and an empty ledger
+  | watch(folder: cli.File, Timing)  // take in files as they arrive and change
+  | scan(folder: cli.File, Timing)   // take in what's there now, and exit
 
 Command is cli.Cli
 
@@ -36,6 +38,10 @@ fn run(command: Command) -> u8 {
   match command {
     :init(folder) => {
       ledgers.create(folder.path())
+      0
+    }
+    :watch(folder, timing) => {
+      watcher.run(folder.path(), timing.settle)
       0
     }
     :scan(folder, timing) => scan(folder.path(), timing)

@@ -1,5 +1,8 @@
 // These tests run the real main on a simulated machine.
-import server/scenarios { CommandResult, read_file, remove_file, run_command, write_file }
+import io
+import server/scenarios {
+  CommandResult, main_host, read_file, remove_file, run_command, start_command, wait, write_file,
+}
 import ./samples { catalog_file, statement_file }
 
 fn with_label(scene: fn()) {
@@ -90,5 +93,97 @@ test "a wrong command line exits with 2, and a wrong folder with 1" with scenari
     }
 
     expect run_command("init label").exit_code == 1
+  })
+}
+
+fn with_watcher(scene: fn()) {
+  with_label(() => {
+    watcher = start_command("watch label")
+    write_file("label/inbox/jan.csv", january())
+    wait(3s)
+    expect postings() == "matched R1 1.00"
+    scene()
+    expect watcher.exit_code() is none
+    watcher.signal(:term)
+  })
+}
+
+fn rename(from: Path, to: Path) {
+  main_host().run_function(() => io.rename(from, to) catch e { panic("{e}") })
+}
+
+test "saving an alias clears a parked line, and a second recording reverses a match"
+    with scenarios {
+  with_watcher(() => {
+    write_file("label/aliases/pines.csv", catalog_file(["R1,,Pines,Frost"]))
+    wait(1s)
+    expect postings() == "matched R1 1.00"
+    wait(2s)
+    expect postings() == "matched R1 1.00, matched R1 2.00"
+    expect read_file("label/reports/missing.csv")?.lines().size == 1
+
+    write_file("label/catalog/live.csv", catalog_file(["R2,,Ana Lux,Harbor"]))
+    wait(3s)
+    expect postings() == "matched R1 1.00, matched R1 2.00, reversed R1 -1.00"
+  })
+}
+
+test "a catalog file that's away for a moment, or rewritten in pieces, reverses nothing"
+    with scenarios {
+  with_watcher(() => {
+    rename("label/catalog/songs.csv", "label/songs.csv")
+    wait(1500ms)
+    rename("label/songs.csv", "label/catalog/renamed.csv")
+    wait(5s)
+    write_file("label/catalog/renamed.csv", catalog_file([]))
+    wait(1500ms)
+    write_file("label/catalog/renamed.csv", catalog_file(["R1,,Ana Lux,Harbor"]))
+    wait(5s)
+    expect postings() == "matched R1 1.00"
+  })
+}
+
+test "a catalog folder that's gone isn't taken for an empty catalog" with scenarios {
+  with_watcher(() => {
+    rename("label/catalog", "label/away")
+    wait(5s)
+    expect read_file("label/reports/problems.txt") == "catalog: no such file or folder\n"
+    rename("label/away", "label/catalog")
+    wait(5s)
+    expect read_file("label/reports/problems.txt") == "" and postings() == "matched R1 1.00"
+  })
+}
+
+test "a statement whose upload stalls is counted once it's whole" with scenarios {
+  with_watcher(() => {
+    february = statement_file("feb", [",Ana Lux,Harbor,4", ",Ana Lux,Harbor,8"])
+    write_file("label/inbox/feb.csv", february.lines()[..4].join("\n"))
+    wait(1m)
+    expect postings() == "matched R1 1.00"
+    write_file("label/inbox/feb.csv", february)
+    wait(3s)
+    expect postings() == "matched R1 1.00, matched R1 4.00, matched R1 8.00"
+    expect read_file("label/reports/problems.txt") == ""
+  })
+}
+
+test "a report that can't be saved doesn't stop the intake" with scenarios {
+  with_watcher(() => {
+    main_host().edit_disk(disk => disk.denied = ["label/reports/missing.csv"])
+    write_file("label/aliases/pines.csv", catalog_file(["R1,,Pines,Frost"]))
+    wait(3s)
+    expect postings() == "matched R1 1.00, matched R1 2.00"
+    expect read_file("label/reports/problems.txt")?.starts_with("reports/missing.csv: ") == true
+
+    main_host().edit_disk(disk => disk.denied = [])
+    wait(31s)
+    expect read_file("label/reports/missing.csv")?.lines().size == 1
+  })
+}
+
+test "a second watcher refuses to start" with scenarios {
+  with_watcher(() => {
+    expect run_command(each("watch label", "scan label"))
+      == CommandResult { exit_code: 1, stderr: "royalties: another watcher is using the folder\n" }
   })
 }
