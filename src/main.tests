@@ -187,3 +187,14 @@ test "a second watcher refuses to start" with scenarios {
       == CommandResult { exit_code: 1, stderr: "royalties: another watcher is using the folder\n" }
   })
 }
+
+test "the reports can be printed beside a running watcher" with scenarios {
+  with_watcher(() => {
+    expect run_command("status label").stdout.words().list().join(" ")
+      == "matched 1.00 parked 2.00 total of 1 statement 3.00"
+    expect run_command("missing label").stdout.contains("a recording with the name Pines / Frost")
+    expect run_command("missing label -n 0").stdout.ends_with("and 1 more\n")
+    expect run_command("parked label").stdout.lines()[1]
+      == "Tunewave,jan,5,,Pines,Frost,2.00,a recording with the name Pines / Frost"
+  })
+}
