@@ -1,7 +1,9 @@
 // These tests run the real main on a simulated machine.
 import io
+import sim
 import server/scenarios {
-  CommandResult, main_host, read_file, remove_file, run_command, start_command, wait, write_file,
+  CommandResult, main_host, power_loss, read_file, remove_file, run_command, start_command, wait,
+  write_file,
 }
 import ./samples { catalog_file, statement_file }
 
@@ -196,5 +198,72 @@ test "the reports can be printed beside a running watcher" with scenarios {
     expect run_command("missing label -n 0").stdout.ends_with("and 1 more\n")
     expect run_command("parked label").stdout.lines()[1]
       == "Tunewave,jan,5,,Pines,Frost,2.00,a recording with the name Pines / Frost"
+  })
+}
+
+// Leaves a changed catalog and two copies of a new statement for the next scan.
+fn with_work_waiting(scene: fn()) {
+  with_label(() => {
+    write_file("label/inbox/jan.csv", january())
+    expect scan_label() == 0
+    write_file("label/catalog/songs.csv", catalog_file(["R2,,Ana Lux,Harbor"]))
+    for name in ["feb.csv", "feb-again.csv"] {
+      write_file("label/inbox/{name}", statement_file("feb", [",Ana Lux,Harbor,4"]))
+    }
+
+    main_host().run_function(() => io.sync_tree("label") catch e { panic("{e}") })
+    scene()
+  })
+}
+
+const all_postings = "matched R1 1.00, reversed R1 -1.00, matched R2 1.00, matched R2 4.00"
+
+// A run that can't read the edited catalog matches February by the last good one, and the edit then
+// moves both months. Those are the only two orders that the work can be done in.
+const all_postings_if_edit_is_late = "matched R1 1.00, matched R1 4.00, "
+  + "reversed R1 -1.00, matched R2 1.00, reversed R1 -4.00, matched R2 4.00"
+
+test "whatever fails during a scan, the next one finishes its work exactly" with scenarios {
+  with_work_waiting(() => {
+    simulate(() => { _ = scan_label() })
+    expect scan_label() == 0
+    passed = postings()
+    expect passed == all_postings or passed == all_postings_if_edit_is_late
+
+    power_loss()
+    expect scan_label() == 0
+    expect postings() == passed
+  })
+}
+
+test "whatever fails under a watcher, the next run finishes its work exactly" with scenarios {
+  with_work_waiting(() => {
+    simulate(() => {
+      watcher = start_command("watch label")
+      wait(5s)
+      watcher.signal(:kill)
+    })
+
+    expect scan_label() == 0
+    expect postings() == all_postings or postings() == all_postings_if_edit_is_late
+  })
+}
+
+test "a command that runs in the middle of a scan sees whole books, and doubles nothing"
+    with scenarios {
+  with_work_waiting(() => {
+    command = each("status label", "scan label")
+    operation = each(1..=200)
+    (first, second) =
+      sim.pause_at_file_operation(operation, 1m, () => scan_label(), _ => run_command(command))
+    if operation == 200 { expect second is none }  // So no operation was left out.
+
+    expect first == 0 and postings() == all_postings
+    if command == "status label" and second is some(status) {
+      expect status.stdout.words()
+        .list()
+        .join(" ") is "matched 1.00 parked 2.00 total of 1 statement 3.00"
+          | "matched 5.00 parked 2.00 total of 2 statements 7.00"
+    }
   })
 }
