@@ -1,6 +1,7 @@
 // What's passed along: a CSV file of matches and reversals for each change to the books.
 import csv
-import ./books { Books, Move }
+import ./books { Books }
+import ./piles { Move }
 import ./money { Cents, Total }
 import ./spellings { Spelling }
 import ./statements { Statement }
@@ -58,7 +59,7 @@ pub fn of_statement(books: Books, statement: Statement) -> Batch {
   statements.Contents { source, number: statement_number, lines, .. } = statement.contents
   for line in lines {
     statements.Line { number, spelling, amount } = line
-    recording = books.recording_of(spelling) else continue
+    recording = books.piles.recording_of(spelling) else continue
     builder.post(:matched, recording, Sale {
       source,
       statement: statement_number,
@@ -76,7 +77,7 @@ pub fn of_statement(books: Books, statement: Statement) -> Batch {
 pub fn of_moves(books: Books, moves: [Move]) -> Batch {
   var builder = Builder {}
   for move in moves {
-    pile = books.piles[move.pile]
+    pile = books.piles.list[move.pile]
     for line in pile.lines {
       receipt = books.receipts.value_at(line.statement)
       sale = Sale {

@@ -1,4 +1,5 @@
 import ./model { Model, Step }
+import ./piles { Move }
 import ./samples { catalog, statement }
 
 const night_bus = "R1,GBAAA2600001,Ana Lux,Night Bus"
@@ -70,7 +71,7 @@ test "listing a recording wakes the lines of its aliases" {
 
 fn Books.matches(self) -> Map<(Text, Int), (Text, Int)> {
   var matches = Map<(Text, Int), (Text, Int)>()
-  for pile in @piles {
+  for pile in @piles.list {
     :matched(recording) = pile.verdict else continue
     for line in pile.lines {
       matches[(@receipts.value_at(line.statement).number, line.number)] = (recording, line.amount)

@@ -12,7 +12,8 @@ import bytes { Bytes }
 import file_changes
 import io
 import ./batches { Batch, Outcome }
-import ./books { Books, Delivery, Move }
+import ./books { Books, Delivery }
+import ./piles { Move }
 import ./catalogs { Catalog }
 import ./layout { Folder }
 import ./sealed { Damaged }
@@ -140,7 +141,7 @@ fn CatalogFiles.catalog(self) -> Catalog {
 // moves, or if a new release matches differently.
 fn moves_owed(books: Books, passed: Map<Spelling, Text?>) -> List<Move> {
   var moves = List<Move>()
-  for at, pile in books.piles {
+  for at, pile in books.piles.list {
     from: Text? = if passed.get(pile.spelling) is some(recording) { recording } else { none }
     to = pile.verdict.recording()
     if from != to { moves.push(Move { pile: at, from, to }) }

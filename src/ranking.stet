@@ -1,5 +1,5 @@
 // Ranks the missing facts by the money that's parked on them.
-import ./books { Pile }
+import ./piles { Pile }
 import ./matching { Lack }
 import ./money { Total }
 

@@ -40,13 +40,13 @@ fn describe_fits(clue: Clue, spelling: Spelling, catalog: Catalog) -> Text {
 // row ends with how one of its lines is spelled.
 fn missing_rows(books: Books) -> List<List<Text>> {
   var rows: List<List<Text>> = [["rank", "amount", "lines", "lacks", "isrc", "artist", "title"]]
-  for at, gap in ranking.rank(books.piles) {
-    spelling = books.piles[gap.example].spelling
+  for at, gap in ranking.rank(books.piles.list) {
+    spelling = books.piles.list[gap.example].spelling
     rows.push([
       "{at + 1}",
       money.format(gap.amount),
       "{gap.lines}",
-      describe(gap.lack, spelling, books.catalog),
+      describe(gap.lack, spelling, books.piles.catalog),
       spelling.isrc,
       spelling.artist,
       spelling.title,
@@ -72,10 +72,10 @@ pub fn missing_csv(books: Books) -> Text {
 pub fn parked_csv(books: Books) -> Text {
   var out = csv.Writer.for_people(',', line_ending: :lf)
   out.write_row(["source", "statement", "line", "isrc", "artist", "title", "amount", "lacks"])
-  for pile in books.piles {
+  for pile in books.piles.list {
     :parked(lack) = pile.verdict else continue
     Spelling { isrc, artist, title } = pile.spelling
-    lacks = describe(lack, pile.spelling, books.catalog)
+    lacks = describe(lack, pile.spelling, books.piles.catalog)
     for line in pile.lines {
       Receipt { source, number, .. } = books.receipts.value_at(line.statement)
       amount = money.format(line.amount)

@@ -1,0 +1,81 @@
+// The lines that have been taken in, each with its verdict under the current catalog.
+import ./catalogs { Catalog }
+import ./matching { Verdict }
+import ./money { Cents, Total }
+import ./spellings { Clue, Clues, Spelling }
+
+// `statement` is the position of the line's statement in the books.
+pub data Line { statement: Size, number: Size, amount: Cents }
+
+// The lines that are spelled alike. They always share a verdict, so they're judged together.
+pub data Pile { spelling: Spelling, clues: Clues, verdict: Verdict, lines: List<Line> }
+
+pub fn Pile.amount(self) -> Total {
+  var sum: Total = 0
+  for line in @lines { sum += line.amount }
+  sum
+}
+
+pub type Piles {
+  pub readonly catalog: Catalog,
+  pub readonly list: List<Pile> = [],
+  positions: Map<Spelling, Size> = Map(),
+  // The piles that have each clue. Matched ones are here too, since a match can stop holding.
+  dependents: Map<Clue, List<Size>> = Map(),
+}
+
+pub fn Piles.new(take catalog: Catalog) -> Piles { Piles { catalog } }
+
+pub fn Piles.add(edit self, spelling: Spelling, line: Line) {
+  at = @position_for(spelling)
+  @list[at].lines.push(line)
+}
+
+fn Piles.position_for(edit self, spelling: Spelling) -> Size {
+  if @positions.get(spelling) is some(known) { return known }
+
+  at = @list.size
+  clues = spelling.clues()
+  @list.push(Pile { spelling, clues, verdict: matching.judge(@catalog, clues), lines: [] })
+  @positions[spelling] = at
+  if clues.isrc is some(clue) { @dependents.get_or_insert(clue, []).push(at) }
+  if clues.name is some(clue) { @dependents.get_or_insert(clue, []).push(at) }
+  at
+}
+
+// The recording that lines of this spelling are matched to.
+pub fn Piles.recording_of(self, spelling: Spelling) -> Text? {
+  @list[try @positions.get(spelling)].verdict.recording()
+}
+
+// A pile's lines have gone from one recording to another, where none stands for parked.
+pub data Move { pile: Size, from: Text?, to: Text? }
+
+pub data Review { retried_lines: Int = 0, moves: List<Move> = [] }
+
+// Replaces the catalog, and judges again just the piles whose clues it changes.
+pub fn Piles.set_catalog(edit self, take next: Catalog) -> Review {
+  woken = @with_any(@catalog.changed_clues(next))
+  @catalog = next
+
+  var review = Review {}
+  for at in woken {
+    edit pile = @list[at]
+    from = pile.verdict.recording()
+    pile.verdict = matching.judge(@catalog, pile.clues)
+    to = pile.verdict.recording()
+    review.retried_lines += pile.lines.size
+    if from != to { review.moves.push(Move { pile: at, from, to }) }
+  }
+
+  review
+}
+
+fn Piles.with_any(self, clues: Set<Clue>) -> Set<Size> {
+  var found = Set<Size>()
+  for clue in clues {
+    if @dependents.get(clue) is some(positions) { found.extend(positions) }
+  }
+
+  found
+}
