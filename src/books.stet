@@ -8,6 +8,8 @@ import ./statements { Statement }
 pub data Receipt { source: Text, number: Text, total: Cents, fingerprint: [u8; 32] }
 
 pub type Books { pub readonly receipts: Map<statements.Id, Receipt>, pub readonly piles: Piles }
+  // No cent is lost or made up.
+  claim piles.all_cents(@piles.list) == @receipts.values().sum(receipt => receipt.total)
 
 pub fn Books.new(take catalog: Catalog) -> Books {
   Books { receipts: Map(), piles: Piles.new(catalog) }
@@ -17,6 +19,17 @@ pub fn Books.new(take catalog: Catalog) -> Books {
 pub type Delivery = counted | repeated | changed
 
 pub fn Books.add(edit self, statement: Statement) -> Delivery {
+  // A statement is counted if and only if its id is new, and otherwise nothing changes.
+  claim (result == :counted) == not (old @receipts).has(statement.id())
+  claim if result != :counted { identical(self, old self) }
+  claim if result == :counted {
+    @receipts.get(statement.id())?.total == statement.contents.total
+  }
+
+  claim every id: statements.Id {
+    id == statement.id() or @receipts.get(id) == (old @receipts).get(id)
+  }
+
   id = statement.id()
   fingerprint = statement.fingerprint()
   if @receipts.get(id) is some(earlier) {
@@ -24,7 +37,10 @@ pub fn Books.add(edit self, statement: Statement) -> Delivery {
   }
 
   statements.Contents { source, number, lines, total } = statement.contents
-  for line in lines {
+  for at, line in lines {
+    invariant piles.all_cents(@piles.list)
+      == piles.all_cents(old @piles.list) + lines[..at].sum(each => each.amount)
+
     @piles.add(line.spelling, Line {
       statement: @receipts.size,
       number: line.number,
@@ -36,19 +52,41 @@ pub fn Books.add(edit self, statement: Statement) -> Delivery {
   :counted
 }
 
-pub fn Books.set_catalog(edit self, take next: Catalog) -> Review { @piles.set_catalog(next) }
+pub fn Books.set_catalog(edit self, take next: Catalog) -> Review {
+  claim identical(@receipts, old @receipts)
+
+  @piles.set_catalog(next)
+}
 
 pub data Totals { stated: Total = 0, matched: Total = 0, parked: Total = 0 }
 
 pub fn Books.totals(self) -> Totals {
-  var totals = Totals {}
-  for _, receipt in @receipts { totals.stated += receipt.total }
-  for pile in @piles.list {
+  claim result.matched + result.parked == result.stated
+  claim result.stated == @receipts.values().sum(receipt => receipt.total)
+  claim result.matched == piles.matched_cents(@piles.list)
+  claim result.parked == piles.parked_cents(@piles.list)
+
+  var stated: Total = 0, matched: Total = 0, parked: Total = 0
+  receipts = @receipts.values()
+  for at, receipt in receipts {
+    invariant stated == receipts[..at].sum(each => each.total)
+
+    stated += receipt.total
+  }
+
+  for at, pile in @piles.list {
+    invariant matched == piles.matched_cents(@piles.list[..at])
+    invariant parked == piles.parked_cents(@piles.list[..at])
+    invariant matched + parked == piles.all_cents(@piles.list[..at])
+
     match pile.verdict {
-      :matched(_) => totals.matched += pile.amount()
-      :parked(_) => totals.parked += pile.amount()
+      :matched(_) => matched += pile.amount()
+      :parked(_) => parked += pile.amount()
     }
   }
 
-  totals
+  prove @piles.list[..@piles.list.size] == @piles.list
+  prove matched + parked == piles.all_cents(@piles.list)
+  prove stated == @receipts.values().sum(receipt => receipt.total)
+  Totals { stated, matched, parked }
 }

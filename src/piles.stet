@@ -10,7 +10,21 @@ pub data Line { statement: Size, number: Size, amount: Cents }
 // The lines that are spelled alike. They always share a verdict, so they're judged together.
 pub data Pile { spelling: Spelling, clues: Clues, verdict: Verdict, lines: List<Line> }
 
+pub spec fn cents_in(pile: Pile) -> Int { pile.lines.sum(line => line.amount) }
+
+pub spec fn all_cents(piles: [Pile]) -> Int { piles.sum(pile => cents_in(pile)) }
+
+pub spec fn matched_cents(piles: [Pile]) -> Int {
+  piles.sum(pile => if pile.verdict is :matched(_) { cents_in(pile) } else { 0 })
+}
+
+pub spec fn parked_cents(piles: [Pile]) -> Int {
+  piles.sum(pile => if pile.verdict is :parked(_) { cents_in(pile) } else { 0 })
+}
+
 pub fn Pile.amount(self) -> Total {
+  claim result == cents_in(self)
+
   var sum: Total = 0
   for line in @lines { sum += line.amount }
   sum
@@ -27,6 +41,8 @@ pub type Piles {
 pub fn Piles.new(take catalog: Catalog) -> Piles { Piles { catalog } }
 
 pub fn Piles.add(edit self, spelling: Spelling, line: Line) {
+  claim all_cents(@list) == all_cents(old @list) + line.amount
+
   at = @position_for(spelling)
   @list[at].lines.push(line)
 }
@@ -55,6 +71,10 @@ pub data Review { retried_lines: Int = 0, moves: List<Move> = [] }
 
 // Replaces the catalog, and judges again just the piles whose clues it changes.
 pub fn Piles.set_catalog(edit self, take next: Catalog) -> Review {
+  claim @list.size == (old @list).size
+  claim every at in 0..@list.size { @list[at].lines == (old @list)[at].lines }
+  claim all_cents(@list) == all_cents(old @list)
+
   woken = @with_any(@catalog.changed_clues(next))
   @catalog = next
 
