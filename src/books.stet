@@ -53,7 +53,7 @@ pub fn Books.add(edit self, statement: Statement) -> Delivery {
 }
 
 pub fn Books.set_catalog(edit self, take next: Catalog) -> Review {
-  claim identical(@receipts, old @receipts)
+  claim identical(@piles.catalog, old next) and identical(@receipts, old @receipts)
 
   @piles.set_catalog(next)
 }

@@ -32,7 +32,18 @@ pub fn parse(file: [u8], is_alias: Bool) -> List<Entry> {
   })
 }
 
+spec fn Catalog.points_to(self, clue: Clue?, recording: Text) -> Bool {
+  clue is none or @fits(clue).any(fit => fit.recording == recording)
+}
+
+spec fn Catalog.covers(self, entry: Entry) -> Bool {
+  @points_to(entry.clues.isrc, entry.recording) and @points_to(entry.clues.name, entry.recording)
+}
+
 pub fn Catalog.of(take entries: List<Entry>) -> Catalog {
+  // No entry is left out, so a second recording for a clue can't go unseen.
+  claim every entry in old entries { result.covers(entry) }
+
   // This puts each clue's fits in one order, so that moving a row changes nothing.
   entries.sort_by(entry => entry.recording[..])
 
@@ -42,7 +53,9 @@ pub fn Catalog.of(take entries: List<Entry>) -> Catalog {
   }
 
   var catalog = Catalog { index: Map() }
-  for entry in entries {
+  for at, entry in entries {
+    invariant every done in entries[..at] { catalog.covers(done) }
+
     fit = Fit { recording: entry.recording, is_listed: listed.has(entry.recording) }
     if entry.clues.isrc is some(clue) { catalog.add(clue, fit) }
     if entry.clues.name is some(clue) { catalog.add(clue, fit) }
@@ -52,6 +65,11 @@ pub fn Catalog.of(take entries: List<Entry>) -> Catalog {
 }
 
 fn Catalog.add(edit self, clue: Clue, fit: Fit) {
+  claim @fits(clue).has(fit)
+  claim every other: Clue {
+    every kept in (old self).fits(other) { @fits(other).has(kept) }
+  }
+
   edit fits = @index.get_or_insert(clue, [])
   if fits.last() != fit { fits.push(fit) }
 }
@@ -63,13 +81,19 @@ pub fn Catalog.fits(self, clue: Clue?) -> [Fit] {
 
 // The clues that fit other recordings in `next` than they do here.
 pub fn Catalog.changed_clues(self, next: Catalog) -> Set<Clue> {
+  claim every clue: Clue { result.has(clue) == (@fits(clue) != next.fits(clue)) }
+
   var changed = Set<Clue>()
-  for clue, fits in @index {
-    if next.fits(clue) != fits { changed.add(clue) }
+  for clue, _ in @index {
+    invariant every found in changed { @fits(found) != next.fits(found) }
+
+    if @fits(clue) != next.fits(clue) { changed.add(clue) }
   }
 
   for clue, _ in next.index {
-    if not @index.has(clue) { changed.add(clue) }
+    invariant every found in changed { @fits(found) != next.fits(found) }
+
+    if @fits(clue) != next.fits(clue) { changed.add(clue) }
   }
 
   changed

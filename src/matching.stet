@@ -20,6 +20,28 @@ pub fn Verdict.recording(self) -> Text? {
 }
 
 pub fn judge(catalog: Catalog, clues: Clues) -> Verdict {
+  // A match is always to a listed recording that fits.
+  claim if result is :matched(recording) {
+    catalog.fits(clues.isrc else clues.name).has(Fit { recording, is_listed: true })
+  }
+
+  // Nobody is paid for a line whose ISRC, or whose name if it has none, also fits someone else.
+  claim if result is :matched(recording) {
+    every fit in catalog.fits(clues.isrc else clues.name) { fit.recording == recording }
+  }
+
+  // Nor for a line that bears only other recordings' names.
+  claim if result is :matched(recording) and not catalog.fits(clues.name).is_empty() {
+    catalog.fits(clues.name).any(fit => fit.recording == recording)
+  }
+
+  // A line that fits one listed recording, and whose name doesn't object, isn't parked.
+  claim if catalog.fits(clues.isrc else clues.name) is [fit] and fit.is_listed {
+    if catalog.fits(clues.name).is_empty() or catalog.fits(clues.name).has(fit) {
+      result == :matched(fit.recording)
+    }
+  }
+
   decide(clues, catalog.fits(clues.isrc), catalog.fits(clues.name))
 }
 

@@ -37,6 +37,21 @@ pub type Piles {
   // The piles that have each clue. Matched ones are here too, since a match can stop holding.
   dependents: Map<Clue, List<Size>> = Map(),
 }
+  // No verdict is ever out of date, though an edit only retries some of them.
+  claim every pile in @list { pile.verdict == matching.judge(@catalog, pile.clues) }
+  claim every pile in @list { pile.clues == pile.spelling.clues() }
+  claim every spelling, at in @positions { at < @list.size and @list[at].spelling == spelling }
+  claim every at, pile in @list {
+    is_indexed(@dependents, pile.clues.isrc, at) and is_indexed(@dependents, pile.clues.name, at)
+  }
+
+spec fn is_indexed(dependents: Map<Clue, List<Size>>, clue: Clue?, at: Int) -> Bool {
+  if clue is some(known) {
+    dependents.get(known) is some(found) and any each in found { each == at }
+  } else {
+    true
+  }
+}
 
 pub fn Piles.new(take catalog: Catalog) -> Piles { Piles { catalog } }
 
@@ -71,15 +86,60 @@ pub data Review { retried_lines: Int = 0, moves: List<Move> = [] }
 
 // Replaces the catalog, and judges again just the piles whose clues it changes.
 pub fn Piles.set_catalog(edit self, take next: Catalog) -> Review {
+  claim identical(@catalog, old next)
   claim @list.size == (old @list).size
   claim every at in 0..@list.size { @list[at].lines == (old @list)[at].lines }
   claim all_cents(@list) == all_cents(old @list)
 
-  woken = @with_any(@catalog.changed_clues(next))
+  // The moves are just what has changed.
+  claim every move in result.moves {
+    move.pile < @list.size
+      and move.from != move.to
+      and move.from == (old @list)[move.pile].verdict.recording()
+      and move.to == @list[move.pile].verdict.recording()
+  }
+
+  claim every at in 0..@list.size {
+    if @list[at].verdict.recording() != (old @list)[at].verdict.recording() {
+      result.moves.any(move => move.pile == at)
+    }
+  }
+
+  changed = @catalog.changed_clues(next)
+  woken = @with_any(changed)
+  prove every at, pile in @list {
+    woken.has(at) or @catalog.fits(pile.clues.isrc) == next.fits(pile.clues.isrc)
+  }
+
+  prove every at, pile in @list {
+    woken.has(at) or @catalog.fits(pile.clues.name) == next.fits(pile.clues.name)
+  }
+
+  prove every at, pile in @list {
+    woken.has(at) or pile.verdict == matching.judge(next, pile.clues)
+  }
+
   @catalog = next
 
   var review = Review {}
   for at in woken {
+    invariant @list.size == (old @list).size
+    invariant every other, pile in @list {
+      _rest.has(other) or pile.verdict == matching.judge(@catalog, pile.clues)
+    }
+
+    invariant every other in 0..@list.size {
+      if _rest.has(other) { @list[other].verdict == (old @list)[other].verdict }
+    }
+
+    invariant every move in review.moves {
+      move.pile < @list.size
+        and not _rest.has(move.pile)
+        and move.from != move.to
+        and move.from == (old @list)[move.pile].verdict.recording()
+        and move.to == @list[move.pile].verdict.recording()
+    }
+
     edit pile = @list[at]
     from = pile.verdict.recording()
     pile.verdict = matching.judge(@catalog, pile.clues)
@@ -92,6 +152,12 @@ pub fn Piles.set_catalog(edit self, take next: Catalog) -> Review {
 }
 
 fn Piles.with_any(self, clues: Set<Clue>) -> Set<Size> {
+  claim every clue in clues {
+    if @dependents.get(clue) is some(positions) {
+      every at in positions { result.has(at) }
+    }
+  }
+
   var found = Set<Size>()
   for clue in clues {
     if @dependents.get(clue) is some(positions) { found.extend(positions) }
