@@ -23,9 +23,11 @@ fn describe(lack: Lack, spelling: Spelling, catalog: Catalog) -> Text {
 fn describe_clue(clue: Clue, spelling: Spelling) -> Text {
   match clue {
     :isrc(code) => "ISRC {code}"
-    :name(_, _) => "the name {spelling.artist} / {spelling.title}"
+    :name(_, _) => describe_name(spelling)
   }
 }
+
+fn describe_name(spelling: Spelling) -> Text { "the name {spelling.artist} / {spelling.title}" }
 
 const recordings_shown = 5
 
@@ -36,17 +38,19 @@ fn describe_fits(clue: Clue, spelling: Spelling, catalog: Catalog) -> Text {
   "{describe_clue(clue, spelling)} (fits {shown}{more})"
 }
 
-// A header, and then a row for each missing fact. An unknown ISRC says little by itself, so each
+// A header, and then a row for each missing entry. An unknown ISRC says little by itself, so each
 // row ends with how one of its lines is spelled.
 fn missing_rows(books: Books) -> List<List<Text>> {
   var rows: List<List<Text>> = [["rank", "amount", "lines", "lacks", "isrc", "artist", "title"]]
   for at, gap in ranking.rank(books.piles.list) {
     spelling = books.piles.list[gap.example].spelling
+    var lacks = describe(gap.lack, spelling, books.piles.catalog)
+    if gap.includes_name { lacks += " and {describe_name(spelling)}" }
     rows.push([
       "{at + 1}",
       money.format(gap.amount),
       "{gap.lines}",
-      describe(gap.lack, spelling, books.piles.catalog),
+      lacks,
       spelling.isrc,
       spelling.artist,
       spelling.title,

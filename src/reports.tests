@@ -63,3 +63,23 @@ test "each parked line is listed, and a title can't run as a formula" {
 
     """
 }
+
+test "an ISRC and a name that one row would supply are ranked as one entry" {
+  var books = Books.new(catalog([]))
+  _ = books.add(statement("1", [
+    ",Pines,Frost,10",
+    "GBAAA2600008,Pines,Rain,1",
+    "GBAAA2600007,Pines,Rain (Single),2",
+    "GBAAA2600007,Pines,Rain,4",
+    ",Pines,Rain,5",
+    ",Pines,Rain (Single),3",
+  ]))
+  expect missing_csv(books) == """
+    rank,amount,lines,lacks,isrc,artist,title
+    1,11.00,3,a recording with ISRC GBAAA2600007 and the name Pines / Rain,GBAAA2600007,Pines,Rain
+    2,10.00,1,a recording with the name Pines / Frost,,Pines,Frost
+    3,3.00,1,a recording with the name Pines / Rain (Single),,Pines,Rain (Single)
+    4,1.00,1,a recording with ISRC GBAAA2600008,GBAAA2600008,Pines,Rain
+
+    """
+}
