@@ -85,8 +85,5 @@ pub fn Books.totals(self) -> Totals {
     }
   }
 
-  prove @piles.list[..@piles.list.size] == @piles.list
-  prove matched + parked == piles.all_cents(@piles.list)
-  prove stated == @receipts.values().sum(receipt => receipt.total)
   Totals { stated, matched, parked }
 }

@@ -107,6 +107,8 @@ pub fn Piles.set_catalog(edit self, take next: Catalog) -> Review {
 
   changed = @catalog.changed_clues(next)
   woken = @with_any(changed)
+
+  // A pile that sleeps on has the same fits in both catalogs, and so the same verdict.
   prove every at, pile in @list {
     woken.has(at) or @catalog.fits(pile.clues.isrc) == next.fits(pile.clues.isrc)
   }

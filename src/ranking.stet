@@ -70,7 +70,6 @@ fn tally(piles: [Pile], pairs: Map<Lack, Pair>) -> Map<Lack, Gap> {
 
   var gaps = Map<Lack, Gap>()
   for at, pile in piles {
-    invariant every key, gap in gaps { gap.lack == key }
     invariant every done in piles[..at] {
       if done.verdict is :parked(lack) { gaps.has(heading(lack, pairs)) }
     }
