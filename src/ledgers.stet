@@ -74,7 +74,9 @@ pub fn create(top: Path) {
 // Takes the ledger for this process alone, and finishes whatever a crash interrupted.
 pub fn Ledger.open(top: Path) -> Ledger {
   check_is_set_up(top)
-  lock = io.lock(Folder.ledger.file(top, "lock"), 0s) catch io.Error { reason: :busy, .. } {
+
+  // A watcher that has just been killed holds its lock for a moment longer.
+  lock = io.lock(Folder.ledger.file(top, "lock"), 1s) catch io.Error { reason: :busy, .. } {
     fail Refusal.in_use
   }
 

@@ -267,3 +267,14 @@ test "a command that runs in the middle of a scan sees whole books, and doubles 
     }
   })
 }
+
+test "a restart waits a moment for the old watcher to go" with scenarios {
+  with_label(() => {
+    first = start_command("watch label")
+    wait(1s)
+    second = start_command("scan label")
+    wait(100ms)
+    first.signal(:kill)
+    expect second.wait_for_exit(1m) == 0
+  })
+}
