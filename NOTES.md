@@ -26,3 +26,28 @@ SPEC.md is a brief, so these were decided here. The owner may want them otherwis
 5. Each match and each reversal is passed along exactly once, even across a kill or a power cut.
 6. A half-written or broken file changes nothing.
 7. The entry at the top of the ranked list is the one with the most money parked on it.
+
+## Other rules
+- Names, sources and statement numbers are compared without regard to case or spacing. Accents and
+  punctuation count. Recording ids are compared exactly, and one may have several rows.
+- An ISRC may have hyphens, spaces or lower case. In a statement, a cell that isn't shaped like one,
+  such as N/A, counts as no ISRC. In a catalog or alias file it's a mistake.
+- A line with neither an ISRC nor a name stays parked for good.
+- A file with any mistake is refused whole. A catalog or alias file that's refused or unreadable
+  keeps its last good version, even across a restart, and statements go on being matched by that.
+- Removing a catalog or alias file withdraws its rows, and so does renaming one that's refused. A
+  folder that's missing or can't be listed withdraws nothing.
+- The catalog and the aliases are read only when neither folder has changed for the settle time.
+- Removing a statement from the inbox doesn't take it out of the books.
+- A second delivery is a repeat if it has the same lines, in any order.
+- Names that begin with `.` or `~$`, or end with `~`, are ignored. Anything else that isn't a plain
+  .csv file, including a link or a subfolder, is skipped and listed in problems.txt.
+- Linux only tells a file's owner, or root, whether it's open for writing. For other files, and on
+  a network disk, the settle time alone decides. The folders are also scanned every 30 seconds.
+- Every counted statement gets a batch, even if that has only its header.
+- The ranked list goes by net amount, and ties keep their order of arrival. It includes the lines
+  that fit two recordings. An unknown ISRC and an unknown name are one entry if some line has both,
+  and money is owed on each. An entry clears less than its amount if some of its lines turn out to
+  bear another recording's name.
+- If the ledger or the outbox can't be written, or the watched folder is moved, the watcher exits
+  with 1, and the next run carries on. A report that can't be saved doesn't stop it.
