@@ -24,6 +24,7 @@ SPEC.md is a brief, so these were decided here. The owner may want them otherwis
 3. No statement is counted twice, however it's renamed or delivered again.
 4. After a catalog edit, no line stays parked that now fits, and no match stands that no longer holds.
 5. Each match and each reversal is passed along exactly once, even across a kill or a power cut.
+   A ledger that's older than the outbox passes nothing along.
 6. A half-written or broken file changes nothing.
 7. The entry at the top of the ranked list is the one with the most money parked on it.
 
@@ -51,3 +52,5 @@ SPEC.md is a brief, so these were decided here. The owner may want them otherwis
   bear another recording's name.
 - If the ledger or the outbox can't be written, or the watched folder is moved, the watcher exits
   with 1, and the next run carries on. A report that can't be saved doesn't stop it.
+- `missing`, `parked` and `status` don't look at the outbox, so they print an out-of-date ledger's
+  books as they stand.

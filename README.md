@@ -68,10 +68,22 @@ file that needs attention.
 
 Input files are UTF-8 CSV, named *.csv. Columns may come in any order, and extra ones are ignored.
 
-A batch appears whole, and only once, so its reader may remove it. The reader has to leave the
-outbox's hidden files alone. A reversal has the opposite amount, so summing by `recording` gives
-what each has earned. Batches are for programs: unlike the reports, they don't guard a spreadsheet
-against a title that looks like a formula.
+A batch appears whole, and its reader may remove it. It appears only once, provided that the
+outbox's hidden files are never removed or put back to an earlier state. A reversal has the opposite
+amount, so summing by `recording` gives what each has earned. Batches are for programs: unlike the
+reports, they don't guard a spreadsheet against a title that looks like a formula.
+
+## Restoring a backup
+
+Restore the ledger folder alone. outbox/.last-batch holds the number of the last batch, and `scan`
+and `watch` refuse a ledger that ends before it. **If the outbox is restored or lost along with the
+ledger, the program can't tell, and passes the later lines along again.**
+
+If no backup is recent enough, the batches after the ledger's last entry have to be taken back:
+
+1. Have their reader undo them, and remove any that are still in the outbox. Their numbers will be
+   used again, perhaps for other lines.
+2. Remove outbox/.last-batch, put the statements since the backup in the inbox again, and scan.
 
 ## How a line is matched
 

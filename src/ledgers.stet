@@ -3,11 +3,15 @@
 //   ledger/catalog           the last good version of each catalog file and alias file
 //   ledger/00000007.entry    the statement behind batch 7, if any, and where it left each line
 //   outbox/.00000007.staged  batch 7, until it's renamed to 00000007.csv
+//   outbox/.last-batch       the number of the last batch that the reader may have seen
 //
 // A batch is staged, then its entry is saved, and then it's renamed. Saving the entry is the
 // commit. After a crash, a staged batch that has an entry is renamed, and one that has none is
 // written anew. So the outbox's reader may take batches away, and none comes back. Don't stage in
 // another folder: a power cut during a move between folders can leave the file in both.
+//
+// A ledger that's restored from an older backup looks whole, and would send its next batches again.
+// That's why the last batch's number is kept outside it.
 import bytes { Bytes }
 import file_changes
 import io
@@ -35,7 +39,8 @@ pub table Refusal | message: LogLine {
   not_set_up      | "the folder has no ledger, so run init first"
   already_set_up  | "the folder already has a ledger"
   in_use          | "another watcher is using the folder"
-  behind_outbox   | "the ledger is out of date, since the outbox has a later batch"
+  behind_outbox   | "the ledger is out of date, since the outbox has had a later batch"
+  damaged_mark    | "outbox/.last-batch doesn't hold a batch number"
 }
 
 Refusal is Shown {
@@ -51,19 +56,23 @@ pub type Ledger {
   pub readonly catalog_files: CatalogFiles,
 }
 
+const number_width = 8
+
 fn catalog_path(top: Path) -> Path { Folder.ledger.file(top, "catalog") }
 
 fn entry_path(top: Path, number: Int) -> Path {
-  Folder.ledger.file(top, "{number.zero_pad(8)}.entry")
+  Folder.ledger.file(top, "{number.zero_pad(number_width)}.entry")
 }
 
 fn staged_path(top: Path, number: Int) -> Path {
-  Folder.outbox.file(top, ".{number.zero_pad(8)}.staged")
+  Folder.outbox.file(top, ".{number.zero_pad(number_width)}.staged")
 }
 
 fn batch_path(top: Path, number: Int) -> Path {
-  Folder.outbox.file(top, "{number.zero_pad(8)}.csv")
+  Folder.outbox.file(top, "{number.zero_pad(number_width)}.csv")
 }
+
+fn mark_path(top: Path) -> Path { Folder.outbox.file(top, ".last-batch") }
 
 pub fn create(top: Path) {
   if io.exists(catalog_path(top)) { fail Refusal.already_set_up }
@@ -87,7 +96,9 @@ pub fn Ledger.open(top: Path) -> Ledger {
   }
 
   Saved { batch_count, books, catalog_files, passed } = load(top)
-  if io.exists(batch_path(top, batch_count + 1)) { fail Refusal.behind_outbox }
+  mark = read_mark(top)
+  if max(mark, last_number(top, :outbox, ".csv")) > batch_count { fail Refusal.behind_outbox }
+  if mark < batch_count { save_mark(top, batch_count) }
   if io.exists(staged_path(top, batch_count)) { publish(top, batch_count) }
 
   var ledger = Ledger { top, _lock: lock, batch_count, books, catalog_files }
@@ -105,6 +116,24 @@ fn check_is_set_up(top: Path) {
   if not io.exists(catalog_path(top)) { fail Refusal.not_set_up }
 }
 
+// A file such as 2026.csv isn't one of ours, since its number is too short.
+fn last_number(top: Path, folder: Folder, suffix: Str) -> Int {
+  numbers = io.list_names(folder.path(top)).filter_map(name => {
+    digits = try name.strip_suffix(suffix)
+    if digits.size >= number_width { digits.to_int() } else { none }
+  })
+
+  numbers.max() else 0
+}
+
+// An outbox has no mark before its first batch, or if an earlier release filled it.
+fn read_mark(top: Path) -> Int {
+  mark = io.read(mark_path(top)) catch io.Error { reason: :missing, .. } { return 0 }
+  mark.trim().parse_digits(10) else fail Refusal.damaged_mark
+}
+
+fn save_mark(top: Path, number: Int) { io.save(mark_path(top), "{number}\n") }
+
 // `passed` is where the committed batches have left the lines of each spelling.
 data Saved {
   batch_count: Int,
@@ -114,9 +143,7 @@ data Saved {
 }
 
 fn load(top: Path) -> Saved {
-  numbers =
-    io.list_names(Folder.ledger.path(top)).filter_map(name => name.strip_suffix(".entry")?.to_int())
-  batch_count = numbers.max() else 0
+  batch_count = last_number(top, :ledger, ".entry")
   catalog_files = sealed.read<CatalogFiles>(catalog_path(top))
   var books = Books.new(catalog_files.catalog()), passed = Map<Spelling, Text?>()
   for number in 1..=batch_count {
@@ -183,6 +210,7 @@ fn Ledger.commit(edit self, take statement: Contents?, take batch: Batch) {
     sealed.encode(Entry { statement, outcomes: batch.outcomes }),
   )
   @batch_count = number
+  save_mark(@top, number)
   publish(@top, number)
   Log.line("batch {number}: {batch.matches} matched, {batch.reversals} reversed")
 }

@@ -32,17 +32,17 @@ test "the books are read back, and opening them passes nothing along again" {
   var reader = Reader {}
   reader.empty_outbox()
   expect Ledger.open("label").books.totals() == Totals { stated: 700, matched: 500, parked: 200 }
-  expect io.list_names("label/outbox").is_empty()
+  expect io.list_names("label/outbox") == [".last-batch"]
 }
 
 test "each posting arrives once, wherever the power or the disk fails" {
   create("label")
   before = Fs.changes_tried
-  change = each(0..=90)
+  change = each(0..=120)
   if each(true, false) { Fs.power_loss_after = change } else { Fs.failing_changes = [change] }
   var is_done = true
   work() catch _ { is_done = false }
-  if change == 90 { expect is_done and Fs.changes_tried > before }  // So no change was left out.
+  if change == 120 { expect is_done and Fs.changes_tried > before }  // So no change was left out.
   Disk.restart(each(0..4))
   Fs.failing_changes = []
 
@@ -78,4 +78,63 @@ test "a lost entry is noticed" {
   expect Ledger.open("label") fails Refusal.behind_outbox
   io.remove("label/ledger/00000001.entry")
   expect Ledger.open("label") fails Damaged { .. }
+}
+
+test "lost entries are noticed after their batches have been taken away" {
+  create("label")
+  work()
+  var reader = Reader {}
+  reader.empty_outbox()
+  for number in each(1..=3)..=3 { io.remove(entry_path("label", number)) }
+  expect Ledger.open("label") fails Refusal.behind_outbox
+}
+
+test "no batch arrives twice if the last entry is lost after a power cut" {
+  create("label")
+  change = each(0..=120)
+  Fs.power_loss_after = change
+  work() catch _ { expect change < 120 }  // So no change was left out.
+  Disk.restart(each(0..4))
+
+  sent = io.list_names("label/outbox").count(name => name.ends_with(".csv"))
+  if sent == 0 { return }
+  var reader = Reader {}
+  reader.empty_outbox()
+  for number in sent..=3 { io.remove(entry_path("label", number)) }
+  expect Ledger.open("label") fails Refusal.behind_outbox
+}
+
+test "a new ledger can't take over an outbox that has had batches" {
+  create("label")
+  work()
+  var reader = Reader {}
+  reader.empty_outbox()
+  io.remove_tree("label/ledger")
+  create("label")
+  expect Ledger.open("label") fails Refusal.behind_outbox
+}
+
+test "an outbox with no mark gets one at the next start" {
+  create("label")
+  work()
+  io.remove("label/outbox/.last-batch")
+  io.save("label/outbox/2026.csv", "someone's summary")
+  _ = Ledger.open("label")
+  expect io.read_text("label/outbox/.last-batch") == "3\n"
+}
+
+test "an outbox with no mark is judged by any later batch that's still there" {
+  create("label")
+  work()
+  for name in [".last-batch", "00000002.csv"] { io.remove("label/outbox/{name}") }
+  for number in 2..=3 { io.remove(entry_path("label", number)) }
+  expect Ledger.open("label") fails Refusal.behind_outbox
+}
+
+test "a mark that can't be read isn't taken for none" {
+  create("label")
+  io.save("label/outbox/.last-batch", each("", "-1", "three"))
+  expect Ledger.open("label") fails Refusal.damaged_mark
+  Fs.denied = ["label/outbox/.last-batch"]
+  expect Ledger.open("label") fails io.Error { reason: :denied, .. }
 }

@@ -2,8 +2,8 @@
 import io
 import sim
 import server/scenarios {
-  CommandResult, main_host, power_loss, read_file, remove_file, run_command, start_command, wait,
-  write_file,
+  CommandResult, main_host, power_loss, read_file, read_file_bytes, remove_file, run_command,
+  start_command, wait, write_file,
 }
 import ./samples { catalog_file, statement_file }
 
@@ -83,6 +83,27 @@ test "each file that can't be used is reported, and the others are taken in" wit
       aliases/e.csv: line 1: the header has no isrc column
 
       """
+  })
+}
+
+test "an older ledger is refused, though the outbox has been emptied" with scenarios {
+  with_label(() => {
+    write_file("label/inbox/1.csv", january())
+    write_file("label/inbox/2.csv", statement_file("feb", [",Ana Lux,Harbor,4"]))
+    expect scan_label() == 0
+    entry = read_file_bytes("label/ledger/00000002.entry") else panic("two were counted")
+    for name in ["outbox/00000001.csv", "outbox/00000002.csv", "ledger/00000002.entry"] {
+      remove_file("label/{name}")
+    }
+
+    expect run_command(each("scan label", "watch label")) == CommandResult {
+      exit_code: 1,
+      stderr: "royalties: the ledger is out of date, since the outbox has had a later batch\n",
+    }
+
+    write_file("label/ledger/00000002.entry", entry)
+    expect scan_label() == 0
+    expect read_file("label/outbox/00000002.csv") is none
   })
 }
 
