@@ -215,6 +215,9 @@ fn Ledger.commit(edit self, take statement: Contents?, take batch: Batch) {
   Log.line("batch {number}: {batch.matches} matched, {batch.reversals} reversed")
 }
 
+// Don't use rename_new here. On NFS it makes a link and then removes the old name, and a crash
+// between the two would leave a batch both sent and staged.
 fn publish(top: Path, number: Int) {
-  io.rename_new(staged_path(top, number), batch_path(top, number))
+  if io.exists(batch_path(top, number)) { fail io.error(batch_path(top, number), :exists) }
+  io.rename(staged_path(top, number), batch_path(top, number))
 }

@@ -36,13 +36,14 @@ test "the books are read back, and opening them passes nothing along again" {
 }
 
 test "each posting arrives once, wherever the power or the disk fails" {
+  Fs.supports_new_renames = each(true, false)  // NFS doesn't.
   create("label")
   before = Fs.changes_tried
-  change = each(0..=120)
+  change = each(0..=140)
   if each(true, false) { Fs.power_loss_after = change } else { Fs.failing_changes = [change] }
   var is_done = true
   work() catch _ { is_done = false }
-  if change == 120 { expect is_done and Fs.changes_tried > before }  // So no change was left out.
+  if change == 140 { expect is_done and Fs.changes_tried > before }  // So no change was left out.
   Disk.restart(each(0..4))
   Fs.failing_changes = []
 
@@ -137,4 +138,18 @@ test "a mark that can't be read isn't taken for none" {
   expect Ledger.open("label") fails Refusal.damaged_mark
   Fs.denied = ["label/outbox/.last-batch"]
   expect Ledger.open("label") fails io.Error { reason: :denied, .. }
+}
+
+test "a file that has a batch's name isn't replaced, and the batch waits for it to go" {
+  create("label")
+  {
+    var ledger = Ledger.open("label")
+    io.save("label/outbox/00000001.csv", "someone else's")
+    expect ledger.add(statement("jan", [])) fails io.Error { reason: :exists, .. }
+  }
+
+  expect io.read_text("label/outbox/00000001.csv") == "someone else's"
+  io.remove("label/outbox/00000001.csv")
+  _ = Ledger.open("label")
+  expect io.read_text("label/outbox/00000001.csv").starts_with("kind,")
 }
