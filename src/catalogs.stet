@@ -9,6 +9,8 @@ pub data Entry { recording: Text, clues: Clues, is_alias: Bool }
 pub data Fit { recording: Text, is_listed: Bool }
 
 pub type Catalog { index: Map<Clue, List<Fit>> }
+  // No clue has a recording twice, which would park its lines as ambiguous.
+  claim every _, fits in @index { is_ascending(fits) }
 
 pub fn parse(file: [u8], is_alias: Bool) -> List<Entry> {
   rows = sheets.rows(file)
@@ -40,42 +42,98 @@ spec fn Catalog.covers(self, entry: Entry) -> Bool {
   @points_to(entry.clues.isrc, entry.recording) and @points_to(entry.clues.name, entry.recording)
 }
 
+// Some row gives this ISRC or name to the recording.
+pub spec fn gives(entries: [Entry], clue: Clue, recording: Text) -> Bool {
+  any entry in entries {
+    entry.recording == recording and (entry.clues.isrc == clue or entry.clues.name == clue)
+  }
+}
+
+// The recording has a row that isn't an alias.
+pub spec fn lists(entries: [Entry], recording: Text) -> Bool {
+  any entry in entries { entry.recording == recording and not entry.is_alias }
+}
+
+spec fn is_ascending(fits: [Fit]) -> Bool {
+  every later in 0..fits.size {
+    every at in 0..later { fits[at].recording < fits[later].recording }
+  }
+}
+
 pub fn Catalog.of(take entries: List<Entry>) -> Catalog {
   // No entry is left out, so a second recording for a clue can't go unseen.
   claim every entry in old entries { result.covers(entry) }
 
+  // No fit is made up, and an alias alone doesn't make a recording listed.
+  claim every clue: Clue {
+    every fit in result.fits(clue) {
+      gives(old entries, clue, fit.recording) and fit.is_listed == lists(old entries, fit.recording)
+    }
+  }
+
   // This puts each clue's fits in one order, so that moving a row changes nothing.
   entries.sort_by(entry => entry.recording[..])
+
+  listed = listed_recordings(entries)
+  var catalog = Catalog { index: Map() }
+  for at, entry in entries {
+    invariant every done in entries[..at] { catalog.covers(done) }
+    invariant every clue: Clue {
+      every fit in catalog.fits(clue) {
+        gives(entries[..at], clue, fit.recording) and fit.is_listed == listed.has(fit.recording)
+      }
+    }
+
+    fit = Fit { recording: entry.recording, is_listed: listed.has(entry.recording) }
+    catalog.add(entry.clues.isrc, fit)
+    catalog.add(entry.clues.name, fit)
+  }
+
+  catalog
+}
+
+fn listed_recordings(entries: [Entry]) -> Set<Text> {
+  claim every recording: Text { result.has(recording) == lists(entries, recording) }
 
   var listed = Set<Text>()
   for entry in entries {
     if not entry.is_alias { listed.add(entry.recording) }
   }
 
-  var catalog = Catalog { index: Map() }
-  for at, entry in entries {
-    invariant every done in entries[..at] { catalog.covers(done) }
-
-    fit = Fit { recording: entry.recording, is_listed: listed.has(entry.recording) }
-    if entry.clues.isrc is some(clue) { catalog.add(clue, fit) }
-    if entry.clues.name is some(clue) { catalog.add(clue, fit) }
-  }
-
-  catalog
+  listed
 }
 
-fn Catalog.add(edit self, clue: Clue, fit: Fit) {
-  claim @fits(clue).has(fit)
-  claim every other: Clue {
-    every kept in (old self).fits(other) { @fits(other).has(kept) }
+// The fit can go at the end of any clue's list, or is there already.
+spec fn Catalog.has_nothing_after(self, fit: Fit) -> Bool {
+  every clue: Clue {
+    every other in @fits(clue) { other == fit or other.recording < fit.recording }
+  }
+}
+
+fn Catalog.add(edit self, clue: Clue?, fit: Fit) {
+  proved require @has_nothing_after(fit)
+  claim @has_nothing_after(fit)
+  claim @points_to(clue, fit.recording)
+  claim every other: Clue? {
+    every recording: Text {
+      if (old self).points_to(other, recording) { @points_to(other, recording) }
+    }
   }
 
-  edit fits = @index.get_or_insert(clue, [])
+  claim every other: Clue {
+    every found in @fits(other) {
+      (old self).fits(other).has(found) or (clue == other and found == fit)
+    }
+  }
+
+  edit fits = @index.get_or_insert(clue else return, [])
   if fits.last() != fit { fits.push(fit) }
 }
 
 // Each recording that the clue points to, once.
 pub fn Catalog.fits(self, clue: Clue?) -> [Fit] {
+  claim is_ascending(result)
+
   if clue is some(known) and @index.get(known) is some(found) { found } else { [] }
 }
 

@@ -1,5 +1,5 @@
 // Decides whether a line is matched or parked.
-import ./catalogs { Catalog, Fit }
+import ./catalogs { Catalog, Entry, Fit, gives, lists }
 import ./spellings { Clue, Clues }
 
 pub type Verdict = matched(recording: Text) | parked(Lack)
@@ -16,6 +16,22 @@ pub fn Verdict.recording(self) -> Text? {
   match self {
     :matched(recording) => recording
     :parked(_) => none
+  }
+}
+
+spec fn is_lacking(lack: Lack, catalog: Catalog, clues: Clues) -> Bool {
+  deciding = clues.isrc else clues.name
+  fits = catalog.fits(deciding)
+  match lack {
+    :unknown(clue) => deciding == clue and fits.is_empty()
+    :unlisted(recording) => fits is [fit] and fit.recording == recording and not fit.is_listed
+    :ambiguous(clue) => deciding == clue and fits.size > 1
+    :conflict(isrc, name) => clues.isrc == isrc
+      and clues.name == name
+      and fits is [fit]
+      and not catalog.fits(name).is_empty()
+      and not catalog.fits(name).has(fit)
+    :unidentified => deciding is none
   }
 }
 
@@ -42,6 +58,9 @@ pub fn judge(catalog: Catalog, clues: Clues) -> Verdict {
     }
   }
 
+  // What a parked line is said to lack is true of the catalog.
+  claim if result is :parked(lack) { is_lacking(lack, catalog, clues) }
+
   decide(clues, catalog.fits(clues.isrc), catalog.fits(clues.name))
 }
 
@@ -58,4 +77,23 @@ fn decide(clues: Clues, by_isrc: [Fit], by_name: [Fit]) -> Verdict {
   }
 
   if fit.is_listed { :matched(fit.recording) } else { :parked(:unlisted(fit.recording)) }
+}
+
+// README.md's rule for a match, in terms of the rows and not of their index.
+spec fn is_owner(recording: Text, rows: [Entry], clues: Clues) -> Bool {
+  deciding = (clues.isrc else clues.name) else return false
+  gives(rows, deciding, recording)
+    and lists(rows, recording)
+    and every other: Text { other == recording or not gives(rows, deciding, other) }
+    and (if clues.name is some(name) {
+      gives(rows, name, recording) or every other: Text { not gives(rows, name, other) }
+    } else {
+      true
+    })
+}
+
+pub proof fn matches_by_the_rows(rows: List<Entry>, clues: Clues, recording: Text) {
+  claim if Catalog.of(rows) returns catalog {
+    (judge(catalog, clues) == :matched(recording)) == is_owner(recording, rows, clues)
+  }
 }
