@@ -2,6 +2,7 @@
 import ./catalogs { Catalog }
 import ./money { Cents, Total }
 import ./piles { Line, Piles, Review }
+import ./spellings { Spelling }
 import ./statements { Statement }
 
 // What's remembered of a statement, apart from its lines.
@@ -10,6 +11,10 @@ pub data Receipt { source: Text, number: Text, total: Cents, fingerprint: [u8; 3
 pub type Books { pub readonly receipts: Map<statements.Id, Receipt>, pub readonly piles: Piles }
   // No cent is lost or made up.
   claim piles.all_cents(@piles.list) == @receipts.values().sum(receipt => receipt.total)
+  // Nor does one go from one statement to another.
+  claim every at: Size {
+    piles.statement_cents(@piles.list, at) == (@receipts.values().get(at)?.total else 0)
+  }
 
 pub fn Books.new(take catalog: Catalog) -> Books {
   Books { receipts: Map(), piles: Piles.new(catalog) }
@@ -17,6 +22,13 @@ pub fn Books.new(take catalog: Catalog) -> Books {
 
 // A statement is `changed` if its number has been counted before, with other lines.
 pub type Delivery = counted | repeated | changed
+
+// The lines of one spelling, as the books hold them for the statement at `position`.
+spec fn filed(lines: [statements.Line], spelling: Spelling, position: Size) -> [Line] {
+  lines
+    .filter(line => line.spelling == spelling)
+    .map(line => Line { statement: position, number: line.number, amount: line.amount })
+}
 
 pub fn Books.add(edit self, statement: Statement) -> Delivery {
   // A statement is counted if and only if its id is new, and otherwise nothing changes.
@@ -30,6 +42,30 @@ pub fn Books.add(edit self, statement: Statement) -> Delivery {
     id == statement.id() or @receipts.get(id) == (old @receipts).get(id)
   }
 
+  // Its receipt goes last, so the earlier lines still point to theirs.
+  claim if result == :counted {
+    @receipts.values()
+      == (old @receipts).values() + [
+        Receipt {
+          source: statement.contents.source,
+          number: statement.contents.number,
+          total: statement.contents.total,
+          fingerprint: statement.fingerprint(),
+        },
+      ]
+  }
+
+  // Each line is filed once, under its own spelling and that receipt.
+  claim if result == :counted {
+    every spelling: Spelling {
+      @piles.lines_of(spelling)
+        == (old @piles).lines_of(spelling)
+          + filed(statement.contents.lines, spelling, old @receipts.size)
+    }
+  }
+
+  claim identical(@piles.catalog, old @piles.catalog)
+
   id = statement.id()
   fingerprint = statement.fingerprint()
   if @receipts.get(id) is some(earlier) {
@@ -40,6 +76,16 @@ pub fn Books.add(edit self, statement: Statement) -> Delivery {
   for at, line in lines {
     invariant piles.all_cents(@piles.list)
       == piles.all_cents(old @piles.list) + lines[..at].sum(each => each.amount)
+    invariant every other: Size {
+      piles.statement_cents(@piles.list, other)
+        == piles.statement_cents(old @piles.list, other)
+          + (if other == @receipts.size { lines[..at].sum(each => each.amount) } else { 0 })
+    }
+
+    invariant every spelling: Spelling {
+      @piles.lines_of(spelling)
+        == (old @piles).lines_of(spelling) + filed(lines[..at], spelling, @receipts.size)
+    }
 
     @piles.add(line.spelling, Line {
       statement: @receipts.size,

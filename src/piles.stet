@@ -22,6 +22,14 @@ pub spec fn parked_cents(piles: [Pile]) -> Int {
   piles.sum(pile => if pile.verdict is :parked(_) { cents_in(pile) } else { 0 })
 }
 
+pub spec fn statement_cents(piles: [Pile], statement: Int) -> Int {
+  piles.sum(pile => pile.lines.sum(line => if line.statement == statement {
+    line.amount
+  } else {
+    0
+  }))
+}
+
 pub fn Pile.amount(self) -> Total {
   claim result == cents_in(self)
 
@@ -41,6 +49,7 @@ pub type Piles {
   claim every pile in @list { pile.verdict == matching.judge(@catalog, pile.clues) }
   claim every pile in @list { pile.clues == pile.spelling.clues() }
   claim every spelling, at in @positions { at < @list.size and @list[at].spelling == spelling }
+  claim every at, pile in @list { @positions.get(pile.spelling) == at }
   claim every at, pile in @list {
     is_indexed(@dependents, pile.clues.isrc, at) and is_indexed(@dependents, pile.clues.name, at)
   }
@@ -55,8 +64,32 @@ spec fn is_indexed(dependents: Map<Clue, List<Size>>, clue: Clue?, at: Int) -> B
 
 pub fn Piles.new(take catalog: Catalog) -> Piles { Piles { catalog } }
 
+// Where the one pile of this spelling is.
+pub fn Piles.position(self, spelling: Spelling) -> Size? {
+  claim if result is some(at) { at < @list.size }
+  claim every at, pile in @list { (result == at) == (pile.spelling == spelling) }
+
+  @positions.get(spelling)
+}
+
+pub spec fn Piles.lines_of(self, spelling: Spelling) -> [Line] {
+  if @position(spelling) is some(at) { @list[at].lines } else { [] }
+}
+
 pub fn Piles.add(edit self, spelling: Spelling, line: Line) {
   claim all_cents(@list) == all_cents(old @list) + line.amount
+  claim identical(@catalog, old @catalog)
+  claim every statement: Size {
+    statement_cents(@list, statement)
+      == statement_cents(old @list, statement)
+        + (if line.statement == statement { line.amount } else { 0 })
+  }
+
+  // The line is filed under its own spelling, and no other line is touched.
+  claim @lines_of(spelling) == (old self).lines_of(spelling) + [line]
+  claim every other: Spelling {
+    other == spelling or @lines_of(other) == (old self).lines_of(other)
+  }
 
   at = @position_for(spelling)
   @list[at].lines.push(line)
