@@ -100,6 +100,8 @@ pub fn Books.add(edit self, statement: Statement) -> Delivery {
 
 pub fn Books.set_catalog(edit self, take next: Catalog) -> Review {
   claim identical(@piles.catalog, old next) and identical(@receipts, old @receipts)
+  claim piles.keeps_lines(old @piles.list, @piles.list)
+  claim piles.are_changes(result.moves, old @piles.list, @piles.list)
 
   @piles.set_catalog(next)
 }

@@ -117,26 +117,43 @@ pub data Move { pile: Size, from: Text?, to: Text? }
 
 pub data Review { retried_lines: Int = 0, moves: List<Move> = [] }
 
+// Each pile has the spelling and the lines that it had.
+pub spec fn keeps_lines(was: [Pile], now: [Pile]) -> Bool {
+  now.size == was.size and every at in 0..now.size {
+    now[at].spelling == was[at].spelling and now[at].lines == was[at].lines
+  }
+}
+
+// The moves are just what has changed: each one happened, none is left out, and none comes twice.
+pub spec fn are_changes(moves: [Move], was: [Pile], now: [Pile]) -> Bool {
+  if now.size != was.size { return false }
+
+  each_happened = every move in moves {
+    move.pile < now.size
+      and move.from != move.to
+      and move.from == was[move.pile].verdict.recording()
+      and move.to == now[move.pile].verdict.recording()
+  }
+
+  none_left_out = every at in 0..now.size {
+    if now[at].verdict.recording() != was[at].verdict.recording() {
+      moves.any(move => move.pile == at)
+    }
+  }
+
+  none_twice = every later in 0..moves.size {
+    every at in 0..later { moves[at].pile != moves[later].pile }
+  }
+
+  each_happened and none_left_out and none_twice
+}
+
 // Replaces the catalog, and judges again just the piles whose clues it changes.
 pub fn Piles.set_catalog(edit self, take next: Catalog) -> Review {
   claim identical(@catalog, old next)
-  claim @list.size == (old @list).size
-  claim every at in 0..@list.size { @list[at].lines == (old @list)[at].lines }
+  claim keeps_lines(old @list, @list)
   claim all_cents(@list) == all_cents(old @list)
-
-  // The moves are just what has changed.
-  claim every move in result.moves {
-    move.pile < @list.size
-      and move.from != move.to
-      and move.from == (old @list)[move.pile].verdict.recording()
-      and move.to == @list[move.pile].verdict.recording()
-  }
-
-  claim every at in 0..@list.size {
-    if @list[at].verdict.recording() != (old @list)[at].verdict.recording() {
-      result.moves.any(move => move.pile == at)
-    }
-  }
+  claim are_changes(result.moves, old @list, @list)
 
   changed = @catalog.changed_clues(next)
   woken = @with_any(changed)
