@@ -1,99 +1,88 @@
 // What's passed along: a CSV file of matches and reversals for each change to the books.
 import csv
-import ./books { Books }
-import ./piles { Move }
-import ./money { Cents, Total }
+import ./books { Books, Receipt }
+import ./piles { Line, Move }
+import ./money { Total }
 import ./spellings { Spelling }
 import ./statements { Statement }
+
+pub type Kind = matched | reversed
+
+// One row of a batch. `pile` is the position of the line's pile in the books.
+pub data Posting { kind: Kind, recording: Text, pile: Size, line: Line }
+
+// A reversal has the opposite amount, so that a plain sum gives what each recording has earned.
+fn Posting.amount(self) -> Total {
+  amount: Total = @line.amount
+  if @kind == :matched { amount } else { -amount }
+}
+
+// The matches of a statement that the books have just counted.
+pub fn of_statement(books: Books, statement: Statement) -> List<Posting> {
+  var batch = List<Posting>()
+  for sale in statement.contents.lines {
+    pile = books.piles.position(sale.spelling) else panic("the statement hasn't been counted")
+    :matched(recording) = books.piles.list[pile].verdict else continue
+    line = Line { statement: books.receipts.size - 1, number: sale.number, amount: sale.amount }
+    batch.push(Posting { kind: :matched, recording, pile, line })
+  }
+
+  batch
+}
+
+pub fn of_moves(books: Books, moves: [Move]) -> List<Posting> {
+  var batch = List<Posting>()
+  for move in moves {
+    Move { pile, from, to } = move
+    for line in books.piles.list[pile].lines {
+      if from is some(recording) {
+        batch.push(Posting { kind: :reversed, recording, pile, line })
+      }
+
+      if to is some(recording) {
+        batch.push(Posting { kind: :matched, recording, pile, line })
+      }
+    }
+  }
+
+  batch
+}
 
 // Where a batch leaves all the lines of one spelling. A reversal alone leaves them with none.
 pub data Outcome { spelling: Spelling, recording: Text? }
 
-pub data Batch { file: Text, outcomes: List<Outcome>, matches: Int, reversals: Int }
+pub fn outcomes(books: Books, batch: [Posting]) -> List<Outcome> {
+  var seen = Set<Size>(), found = List<Outcome>()
+  for posting in batch {
+    if not seen.add(posting.pile) { continue }
+    pile = books.piles.list[posting.pile]
+    found.push(Outcome { spelling: pile.spelling, recording: pile.verdict.recording() })
+  }
 
-type Kind = matched | reversed
-
-data Sale { source: Str, statement: Str, number: Size, spelling: read Spelling, amount: Cents }
-
-type Builder {
-  out: csv.Writer = csv.Writer.for_programs(',', line_ending: :lf),
-  outcomes: Map<Spelling, Text?> = Map(),
-  matches: Int = 0,
-  reversals: Int = 0,
+  found
 }
 
-// A reversal has the opposite amount, so that a plain sum gives what each recording has earned.
-fn Builder.post(edit self, kind: Kind, recording: Str, sale: Sale) {
-  amount: Total = sale.amount
-  Spelling { isrc, artist, title } = sale.spelling
-  @out.write_row([
-    kind.name,
-    recording,
-    money.format(if kind == :matched { amount } else { -amount }),
-    sale.source,
-    sale.statement,
-    "{sale.number}",
+pub fn file(books: Books, batch: [Posting]) -> Text {
+  var out = csv.Writer.for_programs(',', line_ending: :lf)
+  out.write_row([
+    "kind", "recording", "amount", "source", "statement", "line", "isrc", "artist", "title",
+  ])
+  for posting in batch { out.write_row(row(books, posting)) }
+  out.take_text()
+}
+
+fn row(books: Books, posting: Posting) -> [Text; 9] {
+  Receipt { source, number, .. } = books.receipts.value_at(posting.line.statement)
+  Spelling { isrc, artist, title } = books.piles.list[posting.pile].spelling
+  [
+    posting.kind.name,
+    posting.recording,
+    money.format(posting.amount()),
+    source,
+    number,
+    "{posting.line.number}",
     isrc,
     artist,
     title,
-  ])
-
-  match kind {
-    :matched => @matches += 1
-    :reversed => @reversals += 1
-  }
-}
-
-fn Builder.finish(take self) -> Batch {
-  Batch {
-    file: "kind,recording,amount,source,statement,line,isrc,artist,title\n" + @out.take_text(),
-    outcomes: @outcomes.map((spelling, recording) => Outcome { spelling, recording }),
-    matches: @matches,
-    reversals: @reversals,
-  }
-}
-
-// The matches of a statement that the books have just counted.
-pub fn of_statement(books: Books, statement: Statement) -> Batch {
-  var builder = Builder {}
-  statements.Contents { source, number: statement_number, lines, .. } = statement.contents
-  for line in lines {
-    statements.Line { number, spelling, amount } = line
-    recording = books.piles.recording_of(spelling) else continue
-    builder.post(:matched, recording, Sale {
-      source,
-      statement: statement_number,
-      number,
-      spelling,
-      amount,
-    })
-
-    builder.outcomes[spelling] = recording
-  }
-
-  builder.finish()
-}
-
-pub fn of_moves(books: Books, moves: [Move]) -> Batch {
-  var builder = Builder {}
-  for move in moves {
-    pile = books.piles.list[move.pile]
-    for line in pile.lines {
-      receipt = books.receipts.value_at(line.statement)
-      sale = Sale {
-        source: receipt.source,
-        statement: receipt.number,
-        number: line.number,
-        spelling: pile.spelling,
-        amount: line.amount,
-      }
-
-      if move.from is some(recording) { builder.post(:reversed, recording, sale) }
-      if move.to is some(recording) { builder.post(:matched, recording, sale) }
-    }
-
-    builder.outcomes[pile.spelling] = move.to
-  }
-
-  builder.finish()
+  ]
 }

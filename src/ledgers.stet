@@ -15,7 +15,7 @@
 import bytes { Bytes }
 import file_changes
 import io
-import ./batches { Batch, Outcome }
+import ./batches { Outcome, Posting }
 import ./books { Books, Delivery }
 import ./piles { Move }
 import ./catalogs { Catalog }
@@ -202,17 +202,19 @@ fn Ledger.commit_moves(edit self, moves: [Move]) {
   if not moves.is_empty() { @commit(none, batches.of_moves(@books, moves)) }
 }
 
-fn Ledger.commit(edit self, take statement: Contents?, take batch: Batch) {
+fn Ledger.commit(edit self, take statement: Contents?, batch: [Posting]) {
   number = @batch_count + 1
-  io.save(staged_path(@top, number), batch.file)
+  io.save(staged_path(@top, number), batches.file(@books, batch))
   io.save_new(
     entry_path(@top, number),
-    sealed.encode(Entry { statement, outcomes: batch.outcomes }),
+    sealed.encode(Entry { statement, outcomes: batches.outcomes(@books, batch) }),
   )
   @batch_count = number
   save_mark(@top, number)
   publish(@top, number)
-  Log.line("batch {number}: {batch.matches} matched, {batch.reversals} reversed")
+
+  matches = batch.count(posting => posting.kind == :matched)
+  Log.line("batch {number}: {matches} matched, {batch.size - matches} reversed")
 }
 
 // Don't use rename_new here. On NFS it makes a link and then removes the old name, and a crash

@@ -107,11 +107,6 @@ fn Piles.position_for(edit self, spelling: Spelling) -> Size {
   at
 }
 
-// The recording that lines of this spelling are matched to.
-pub fn Piles.recording_of(self, spelling: Spelling) -> Text? {
-  @list[try @positions.get(spelling)].verdict.recording()
-}
-
 // A pile's lines have gone from one recording to another, where none stands for parked.
 pub data Move { pile: Size, from: Text?, to: Text? }
 
