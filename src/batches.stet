@@ -1,7 +1,8 @@
 // What's passed along: a CSV file of matches and reversals for each change to the books.
 import csv
+import ./accounts { Account }
 import ./books { Books, Receipt }
-import ./piles { Line, Move }
+import ./piles { Line, Move, Pile }
 import ./money { Total }
 import ./spellings { Spelling }
 import ./statements { Statement }
@@ -13,14 +14,45 @@ pub data Posting { kind: Kind, recording: Text, pile: Size, line: Line }
 
 // A reversal has the opposite amount, so that a plain sum gives what each recording has earned.
 fn Posting.amount(self) -> Total {
+  claim result == if @kind == :matched { @line.amount } else { -@line.amount }
+
   amount: Total = @line.amount
   if @kind == :matched { amount } else { -amount }
 }
 
+// What the batch adds to its reader's balance.
+pub spec fn net(batch: [Posting], list: [Pile], account: Account) -> Int {
+  batch.sum(posting => effect(posting, list, account))
+}
+
+spec fn effect(posting: Posting, list: [Pile], account: Account) -> Int {
+  pile = list.get(posting.pile) else return 0
+  worth = account.worth(posting.recording, pile.spelling, posting.line)
+  if posting.kind == :matched { worth } else { -worth }
+}
+
 // The matches of a statement that the books have just counted.
 pub fn of_statement(books: Books, statement: Statement) -> List<Posting> {
+  require books.receipts.size > 0
+  claim every posting in result {
+    posting.kind == :matched and posting.pile < books.piles.list.size
+  }
+
+  claim every account: Account {
+    net(result, books.piles.list, account)
+      == account.of_sales(statement.contents.lines, books.receipts.size - 1, books.piles.catalog)
+  }
+
   var batch = List<Posting>()
-  for sale in statement.contents.lines {
+  for at, sale in statement.contents.lines {
+    invariant every account: Account {
+      net(batch, books.piles.list, account) == account.of_sales(
+        statement.contents.lines[..at],
+        books.receipts.size - 1,
+        books.piles.catalog,
+      )
+    }
+
     pile = books.piles.position(sale.spelling) else panic("the statement hasn't been counted")
     :matched(recording) = books.piles.list[pile].verdict else continue
     line = Line { statement: books.receipts.size - 1, number: sale.number, amount: sale.amount }
@@ -31,21 +63,46 @@ pub fn of_statement(books: Books, statement: Statement) -> List<Posting> {
 }
 
 pub fn of_moves(books: Books, moves: [Move]) -> List<Posting> {
-  var batch = List<Posting>()
-  for move in moves {
-    Move { pile, from, to } = move
-    for line in books.piles.list[pile].lines {
-      if from is some(recording) {
-        batch.push(Posting { kind: :reversed, recording, pile, line })
-      }
+  claim every account: Account {
+    net(result, books.piles.list, account) == account.of_moves(moves, books.piles.list)
+  }
 
-      if to is some(recording) {
-        batch.push(Posting { kind: :matched, recording, pile, line })
-      }
+  var batch = List<Posting>()
+  for at, move in moves {
+    invariant every account: Account {
+      net(batch, books.piles.list, account) == account.of_moves(moves[..at], books.piles.list)
     }
+
+    post_move(edit batch, books.piles.list, move)
   }
 
   batch
+}
+
+fn post_move(edit batch: List<Posting>, list: [Pile], move: Move) {
+  claim every account: Account {
+    net(batch, list, account) == net(old batch, list, account) + account.of_move(move, list)
+  }
+
+  Move { pile, from, to } = move
+  for at, line in list[pile].lines {
+    spec done = list[pile].lines[..at]
+
+    invariant every account: Account {
+      net(batch, list, account)
+        == net(old batch, list, account)
+          + account.of_lines(to, list[pile].spelling, done)
+          - account.of_lines(from, list[pile].spelling, done)
+    }
+
+    if from is some(recording) {
+      batch.push(Posting { kind: :reversed, recording, pile, line })
+    }
+
+    if to is some(recording) {
+      batch.push(Posting { kind: :matched, recording, pile, line })
+    }
+  }
 }
 
 // Where a batch leaves all the lines of one spelling. A reversal alone leaves them with none.

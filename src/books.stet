@@ -1,4 +1,5 @@
 // The statements that have been counted, and their lines. Nothing here touches a file.
+import ./accounts { Account }
 import ./catalogs { Catalog }
 import ./money { Cents, Total }
 import ./piles { Line, Piles, Review }
@@ -65,6 +66,13 @@ pub fn Books.add(edit self, statement: Statement) -> Delivery {
   }
 
   claim identical(@piles.catalog, old @piles.catalog)
+  claim if result == :counted {
+    every account: Account {
+      account.balance(@piles.list)
+        == account.balance(old @piles.list)
+          + account.of_sales(statement.contents.lines, old @receipts.size, @piles.catalog)
+    }
+  }
 
   id = statement.id()
   fingerprint = statement.fingerprint()
@@ -80,6 +88,12 @@ pub fn Books.add(edit self, statement: Statement) -> Delivery {
       piles.statement_cents(@piles.list, other)
         == piles.statement_cents(old @piles.list, other)
           + (if other == @receipts.size { lines[..at].sum(each => each.amount) } else { 0 })
+    }
+
+    invariant every account: Account {
+      account.balance(@piles.list)
+        == account.balance(old @piles.list)
+          + account.of_sales(lines[..at], @receipts.size, @piles.catalog)
     }
 
     invariant every spelling: Spelling {
@@ -102,6 +116,12 @@ pub fn Books.set_catalog(edit self, take next: Catalog) -> Review {
   claim identical(@piles.catalog, old next) and identical(@receipts, old @receipts)
   claim piles.keeps_lines(old @piles.list, @piles.list)
   claim piles.are_changes(result.moves, old @piles.list, @piles.list)
+  claim every account: Account {
+    account.balance(@piles.list)
+      == account.balance(old @piles.list) + account.of_moves(result.moves, @piles.list)
+  } by {
+    accounts.moves_make_the_difference(account, result.moves, old @piles.list, @piles.list)
+  }
 
   @piles.set_catalog(next)
 }

@@ -1,4 +1,5 @@
 // The lines that have been taken in, each with its verdict under the current catalog.
+import ./accounts { Account }
 import ./catalogs { Catalog }
 import ./matching { Verdict }
 import ./money { Cents, Total }
@@ -89,6 +90,12 @@ pub fn Piles.add(edit self, spelling: Spelling, line: Line) {
   claim @lines_of(spelling) == (old self).lines_of(spelling) + [line]
   claim every other: Spelling {
     other == spelling or @lines_of(other) == (old self).lines_of(other)
+  }
+
+  claim every account: Account {
+    account.balance(@list)
+      == account.balance(old @list)
+        + account.worth(matching.judge(@catalog, spelling.clues()).recording(), spelling, line)
   }
 
   at = @position_for(spelling)
