@@ -62,7 +62,20 @@ pub fn of_statement(books: Books, statement: Statement) -> List<Posting> {
   batch
 }
 
+// The posting takes one of the pile's lines from the old recording, or gives it to the new one.
+spec fn is_part_of(posting: Posting, move: Move, list: [Pile]) -> Bool {
+  pile = list.get(move.pile) else return false
+  posting.pile == move.pile
+    and pile.lines.has(posting.line)
+    and (if posting.kind == :reversed { move.from } else { move.to }) == posting.recording
+}
+
 pub fn of_moves(books: Books, moves: [Move]) -> List<Posting> {
+  // The balances alone would allow a stray match beside its own reversal.
+  claim every posting in result {
+    any move in moves { is_part_of(posting, move, books.piles.list) }
+  }
+
   claim every account: Account {
     net(result, books.piles.list, account) == account.of_moves(moves, books.piles.list)
   }
@@ -80,6 +93,7 @@ pub fn of_moves(books: Books, moves: [Move]) -> List<Posting> {
 }
 
 fn post_move(edit batch: List<Posting>, list: [Pile], move: Move) {
+  claim every posting in batch { (old batch).has(posting) or is_part_of(posting, move, list) }
   claim every account: Account {
     net(batch, list, account) == net(old batch, list, account) + account.of_move(move, list)
   }
@@ -108,9 +122,29 @@ fn post_move(edit batch: List<Posting>, list: [Pile], move: Move) {
 // Where a batch leaves all the lines of one spelling. A reversal alone leaves them with none.
 pub data Outcome { spelling: Spelling, recording: Text? }
 
+spec fn is_outcome_of(outcome: Outcome, posting: Posting, books: Books) -> Bool {
+  pile = books.piles.list.get(posting.pile) else return false
+  outcome.spelling == pile.spelling and outcome.recording == pile.verdict.recording()
+}
+
 pub fn outcomes(books: Books, batch: [Posting]) -> List<Outcome> {
+  // The ledger remembers the piles that the batch speaks of, and no others.
+  claim every posting in batch {
+    any outcome in result { is_outcome_of(outcome, posting, books) }
+  }
+
+  claim every outcome in result {
+    any posting in batch { is_outcome_of(outcome, posting, books) }
+  }
+
   var seen = Set<Size>(), found = List<Outcome>()
   for posting in batch {
+    invariant every other in batch {
+      if seen.has(other.pile) {
+        any outcome in found { is_outcome_of(outcome, other, books) }
+      }
+    }
+
     if not seen.add(posting.pile) { continue }
     pile = books.piles.list[posting.pile]
     found.push(Outcome { spelling: pile.spelling, recording: pile.verdict.recording() })

@@ -15,9 +15,10 @@
 import bytes { Bytes }
 import file_changes
 import io
+import ./accounts { Account }
 import ./batches { Outcome, Posting }
 import ./books { Books, Delivery }
-import ./piles { Move }
+import ./piles { Move, Pile }
 import ./catalogs { Catalog }
 import ./layout { Folder }
 import ./sealed { Damaged }
@@ -80,8 +81,37 @@ pub fn create(top: Path) {
   io.save_new(catalog_path(top), sealed.encode(CatalogFiles {}))
 }
 
+// After this batch, a reader whose balance was `had` agrees with the books.
+spec fn catches_up(batch: [Posting], account: Account, had: Int, books: Books) -> Bool {
+  had + batches.net(batch, books.piles.list, account) == account.balance(books.piles.list)
+}
+
 // Takes the ledger for this process alone, and finishes whatever a crash interrupted.
 pub fn Ledger.open(top: Path) -> Ledger {
+  // If the batches that the entries record lag behind the books, one more makes up the difference.
+  claim Ledger.commit.calls.size <= 1
+  claim before Ledger.commit(ledger, _, batch) {
+    last load returned saved and every account: Account {
+      catches_up(
+        batch,
+        account,
+        passed_balance(account, saved.books.piles.list, saved.passed),
+        ledger.books,
+      )
+    }
+  }
+
+  claim if succeeds and Ledger.commit never called {
+    last load returned saved and every account: Account {
+      catches_up(
+        [],
+        account,
+        passed_balance(account, saved.books.piles.list, saved.passed),
+        result.books,
+      )
+    }
+  }
+
   check_is_set_up(top)
 
   // A watcher that has just been killed holds its lock for a moment longer.
@@ -166,11 +196,40 @@ fn CatalogFiles.catalog(self) -> Catalog {
   Catalog.of(entries)
 }
 
+spec fn passed_to(passed: Map<Spelling, Text?>, spelling: Spelling) -> Text? {
+  if passed.get(spelling) is some(recording) { recording } else { none }
+}
+
+// The balance that the committed batches have given their reader.
+spec fn passed_balance(account: Account, list: [Pile], passed: Map<Spelling, Text?>) -> Int {
+  list.sum(pile => account.of_lines(passed_to(passed, pile.spelling), pile.spelling, pile.lines))
+}
+
 // The batches lag behind the books if a crash came between saving a catalog and committing its
 // moves, or if a new release matches differently.
 fn moves_owed(books: Books, passed: Map<Spelling, Text?>) -> List<Move> {
+  claim every move in result {
+    books.piles.list.get(move.pile) is some(pile)
+      and move.from != move.to
+      and move.from == passed_to(passed, pile.spelling)
+      and move.to == pile.verdict.recording()
+  }
+
+  claim every account: Account {
+    account.balance(books.piles.list)
+      == passed_balance(account, books.piles.list, passed)
+        + account.of_moves(result, books.piles.list)
+  }
+
   var moves = List<Move>()
   for at, pile in books.piles.list {
+    spec done = books.piles.list[..at]
+
+    invariant every account: Account {
+      account.balance(done)
+        == passed_balance(account, done, passed) + account.of_moves(moves, books.piles.list)
+    }
+
     from: Text? = if passed.get(pile.spelling) is some(recording) { recording } else { none }
     to = pile.verdict.recording()
     if from != to { moves.push(Move { pile: at, from, to }) }
@@ -180,6 +239,17 @@ fn moves_owed(books: Books, passed: Map<Spelling, Text?>) -> List<Move> {
 }
 
 pub fn Ledger.add(edit self, take statement: Statement) -> Delivery {
+  // A statement that's counted is saved with one batch, which has all that it changed.
+  claim if succeeds {
+    Ledger.commit.calls.size == if result == :counted { 1 } else { 0 }
+  }
+
+  claim before Ledger.commit(ledger, saved, batch) {
+    saved == (old statement).contents and every account: Account {
+      catches_up(batch, account, account.balance(old @books.piles.list), ledger.books)
+    }
+  }
+
   delivery = @books.add(statement)
   if delivery == :counted {
     batch = batches.of_statement(@books, statement)
@@ -191,6 +261,20 @@ pub fn Ledger.add(edit self, take statement: Statement) -> Delivery {
 
 // Returns how many lines were retried.
 pub fn Ledger.set_catalog(edit self, take files: CatalogFiles) -> Int {
+  // An edit has one batch with all that it changed, or else has changed no balance.
+  claim Ledger.commit.calls.size <= 1
+  claim before Ledger.commit(ledger, _, batch) {
+    every account: Account {
+      catches_up(batch, account, account.balance(old @books.piles.list), ledger.books)
+    }
+  }
+
+  claim if succeeds and Ledger.commit never called {
+    every account: Account {
+      catches_up([], account, account.balance(old @books.piles.list), @books)
+    }
+  }
+
   review = @books.set_catalog(files.catalog())
   io.save(catalog_path(@top), sealed.encode(files))
   @catalog_files = files
