@@ -287,6 +287,23 @@ fn Ledger.commit_moves(edit self, moves: [Move]) {
 }
 
 fn Ledger.commit(edit self, take statement: Contents?, batch: [Posting]) {
+  spec next = old @batch_count + 1
+  claim identical(@books, old @books)
+
+  // This very batch is staged before its entry is saved.
+  claim before io.save_new(_, _, _) {
+    any io.save(path, text, _) returned _ {
+      path == staged_path(old @top, next) and text == batches.file(old @books, batch)
+    }
+  }
+
+  // The reader sees it only once the entry and the mark are on disk.
+  claim before publish(_, sent) {
+    sent == next and io.save_new returned _ and save_mark(number: sent) returned _
+  }
+
+  claim if succeeds { publish returned _ and @batch_count == next }
+
   number = @batch_count + 1
   io.save(staged_path(@top, number), batches.file(@books, batch))
   io.save_new(
