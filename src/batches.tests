@@ -21,6 +21,20 @@ test "a match that moves is reversed, and then made again" {
     """
 }
 
+test "a reversal has its match's cells, and the opposite of even the largest refund" {
+  var books = Books.new(catalog(["R1,GBAAA2600001,,"]))
+  sales = statement("Q1", [`gb-aaa-26-00001,"Lux, Ana","=""Bus""",-92233720368547758.08`])
+  _ = books.add(sales)
+  matched = file(books, of_statement(books, sales))
+  _ = books.add(statement("Q2", []))
+  review = books.set_catalog(catalog([]))
+  reversed = file(books, of_moves(books, review.moves))
+
+  cells = `Tunewave,Q1,4,gb-aaa-26-00001,"Lux, Ana","=""Bus"""`
+  expect matched.lines()[1..] == ["matched,R1,-92233720368547758.08,{cells}"]
+  expect reversed.lines()[1..] == ["reversed,R1,92233720368547758.08,{cells}"]
+}
+
 test "whoever reads the batches has the model's matches after every step" (steps: List<Step>) {
   var books = Books.new(catalog([])), expected = Model {}, reader = Reader {}
   for step in steps {

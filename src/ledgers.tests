@@ -1,6 +1,6 @@
 import system { FakeDisk, FakeLog }
 import ./books { Totals }
-import ./model { Reader }
+import ./model { Model, Reader, Step }
 import ./samples { catalog_file, statement }
 
 with Fs, Disk, FileInfo, FileControl = FakeDisk.new(), Log = FakeLog.new()
@@ -55,6 +55,62 @@ test "each posting arrives once, wherever the power or the disk fails" {
   expect read_books("label").totals() == Totals { stated: 700, matched: 500, parked: 200 }
 }
 
+test "a line that was reversed and parked isn't reversed again at the next start" {
+  create("label")
+  work()
+  {
+    var ledger = Ledger.open("label")
+    _ = ledger.set_catalog(
+      each(CatalogFiles {}, CatalogFiles { aliases: harbor_is("R2").recordings })
+    )
+  }
+
+  _ = Ledger.open("label")
+  var reader = Reader {}
+  reader.empty_outbox()
+  expect reader.matches.is_empty()
+}
+
+fn Ledger.take_step(edit self, step: Step, expected: Model) {
+  if step is :deliver(number, sales) {
+    _ = @add(statements.parse(model.statement_file(number, sales)))
+  } else {
+    var files = CatalogFiles {}
+    files.recordings["songs.csv"] = expected.catalog_file(is_alias: false).into_bytes()
+    files.aliases["names.csv"] = expected.catalog_file(is_alias: true).into_bytes()
+    _ = @set_catalog(files)
+  }
+}
+
+// A step makes fewer changes to the disk than this, so some finish before the power is cut.
+type Changes = Int where 0 <= it <= 60
+
+test "a reader has the model's matches, with a power cut in or after every step" (
+  steps: List<(Step, Changes)>,
+) {
+  create("label")
+  var expected = Model {}, reader = Reader {}
+  for (step, changes) in steps {
+    expected.apply(step)
+    Fs.power_loss_after = changes
+    {
+      var interrupted = Ledger.open("label")
+      interrupted.take_step(step, expected)
+    } catch io.Error(_) {
+      expect changes < 60
+    }
+
+    Disk.restart(changes % 4)
+    reader.empty_outbox()
+
+    var ledger = Ledger.open("label")
+    ledger.take_step(step, expected)
+    reader.empty_outbox()
+    expect reader.matches == expected.matches()
+    expect ledger.books.totals().stated == expected.stated_cents()
+  }
+}
+
 test "a ledger has to be made first, and only once, and has one writer" {
   expect Ledger.open("label") fails Refusal.not_set_up
   create("label")
@@ -69,6 +125,14 @@ test "a damaged byte is noticed" (position: u16, in_catalog: Bool) {
   edit file =
     Fs.files[if in_catalog { "label/ledger/catalog" } else { "label/ledger/00000001.entry" }]
   file[Int(position) % file.size] ^= 1
+  expect Ledger.open("label") fails Damaged { .. }
+}
+
+test "an entry that's cut short, or that repeats a statement, is noticed" {
+  create("label")
+  work()
+  first = io.read(entry_path("label", 1))
+  io.save(entry_path("label", 4), first[..each(0, 32, first.size - 1, first.size)])
   expect Ledger.open("label") fails Damaged { .. }
 }
 

@@ -81,7 +81,11 @@ pub fn statement_file(number: Number, sales: [Sale]) -> Text {
 
 // Plays whoever reads the batches. It refuses a second match of a line, and a reversal that doesn't
 // undo a match exactly.
-pub data Reader { matches: Map<(Text, Int), (Text, Int)> = Map() }
+pub data Reader {
+  matches: Map<(Text, Int), (Text, Int)> = Map(),
+  // The rest of each match's cells, from its source on.
+  details: Map<(Text, Int), List<Text>> = Map(),
+}
 
 pub fn Reader.read(edit self, batch: Str) {
   for row in csv.rows(batch, ',')[1..] {
@@ -90,8 +94,10 @@ pub fn Reader.read(edit self, batch: Str) {
     cents = amount.replace(".", "").to_int() else panic("a bad amount")
     if kind == "matched" {
       expect @matches.put(key, (recording, cents)) is none
+      @details[key] = row[3..]
     } else {
       expect kind == "reversed" and @matches.swap_remove(key) == (recording, -cents)
+      expect @details[key] == row[3..]
     }
   }
 }
