@@ -1,6 +1,6 @@
 import ./model { Model, Step }
 import ./piles { Move }
-import ./samples { catalog, statement }
+import ./samples { catalog, statement, statement_file }
 
 const night_bus = "R1,GBAAA2600001,Ana Lux,Night Bus"
 
@@ -17,6 +17,22 @@ test "a statement's number is counted once" {
   expect books.add(statement("q1", [",c,d,2.00", ",a,b,1.00"])) == :repeated
   expect books.add(statement("Q1", [",a,b,3.00"])) == :changed
   expect books.totals() == Totals { stated: 300, parked: 300 }
+}
+
+test "two sources may use the same number" {
+  var books = Books.new(catalog([]))
+  file = statement_file("Q1", [",a,b,1"])
+  for source in ["Tunewave", "Songbird"] {
+    expect books.add(statements.parse(file.replace("Tunewave", source))) == :counted
+  }
+}
+
+test "a statement with another ISRC, or another copy of a line, isn't a repeat" {
+  var books = Books.new(catalog([]))
+  line = "GBAAA2600001,a,b,1"
+  expect books.add(statement("Q1", [line])) == :counted
+  expect books.add(statement("Q1", ["GBAAA2600002,a,b,1"])) == :changed
+  expect books.add(statement("Q1", [line, line])) == :changed
 }
 
 test "equal lines all count, in one statement or in two" {

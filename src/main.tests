@@ -166,6 +166,57 @@ test "a catalog file that's away for a moment, or rewritten in pieces, reverses 
   })
 }
 
+test "renaming an alias file reverses nothing" with scenarios {
+  with_watcher(() => {
+    write_file("label/aliases/pines.csv", catalog_file(["R1,,Pines,Frost"]))
+    wait(3s)
+    rename("label/aliases/pines.csv", "label/aliases/renamed.csv")
+    wait(5s)
+    expect postings() == "matched R1 1.00, matched R1 2.00"
+  })
+}
+
+test "the ranked list follows each new statement" with scenarios {
+  with_watcher(() => {
+    write_file("label/inbox/feb.csv", statement_file("feb", [",Pines,Thaw,4"]))
+    wait(3s)
+    expect read_file("label/reports/missing.csv")?.lines()[1]
+      == "1,4.00,1,a recording with the name Pines / Thaw,,Pines,Thaw"
+  })
+}
+
+test "a scan that leaves a file unsettled exits with 3" with scenarios {
+  with_label(() => {
+    running = start_command("scan label")
+    wait(1s)
+    write_file("label/inbox/jan.csv", january())
+    expect running.wait_for_exit(1m) == 3 and postings() == ""
+  })
+}
+
+test "a catalog save that begins just as the file is read isn't taken half done" with scenarios {
+  with_label(() => {
+    write_file("label/inbox/jan.csv", january())
+    expect scan_label() == 0
+
+    // The first second is spent in the settle time, after the scan has seen the whole file.
+    running = start_command("scan label")
+    wait(1s)
+    operation = each(1..=80)
+    (_, written) = sim.pause_at_file_operation(
+      operation,
+      1m,
+      () => running.wait_for_exit(1m),
+      _ => write_file("label/catalog/songs.csv", catalog_file([])),
+    )
+
+    // So none was left out.
+    if operation is 1 | 80 { expect (written is none) == (operation == 80) }
+
+    expect postings() == "matched R1 1.00"
+  })
+}
+
 test "a catalog folder that's gone isn't taken for an empty catalog" with scenarios {
   with_watcher(() => {
     rename("label/catalog", "label/away")

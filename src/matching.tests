@@ -45,6 +45,7 @@ test "a line that fits two recordings stays parked" {
 test "a parked line says which fact it lacks" {
   expect verdict("GBAAA2600099", "Ana Lux", "Night Bus") == :parked(:unknown(:isrc("GBAAA2600099")))
   expect verdict("", "Ana Lux", "Day Bus") == :parked(:unknown(:name("ana lux", "day bus")))
+  expect verdict("", "", "Night Bus") == :parked(:unknown(:name("", "night bus")))
   expect verdict("", "The Pines", "Unreleased") == :parked(:unlisted("R9"))
   expect verdict("N/A", "", "") == :parked(:unidentified)
 }

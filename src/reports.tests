@@ -64,6 +64,17 @@ test "each parked line is listed, and a title can't run as a formula" {
     """
 }
 
+test "a parked line is listed under its own statement" {
+  var books = Books.new(catalog([]))
+  _ = books.add(statement("jan", [",a,b,1"]))
+  _ = books.add(statement("feb", [",c,d,2", ",a,b,4"]))
+  expect parked_csv(books).lines()[1..] == [
+    "Tunewave,jan,4,,a,b,1.00,a recording with the name a / b",
+    "Tunewave,feb,5,,a,b,4.00,a recording with the name a / b",
+    "Tunewave,feb,4,,c,d,2.00,a recording with the name c / d",
+  ]
+}
+
 test "an ISRC and a name that one row would supply are ranked as one entry" {
   var books = Books.new(catalog([]))
   _ = books.add(statement("1", [
