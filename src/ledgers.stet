@@ -112,6 +112,10 @@ pub fn Ledger.open(top: Path) -> Ledger {
     }
   }
 
+  claim if succeeds {
+    every Ledger.commit(ledger, _, _) returned _ { identical(result.books, ledger.books) }
+  }
+
   check_is_set_up(top)
 
   // A watcher that has just been killed holds its lock for a moment longer.
@@ -250,6 +254,8 @@ pub fn Ledger.add(edit self, take statement: Statement) -> Delivery {
     }
   }
 
+  claim every Ledger.commit(ledger, _, _) returned _ { identical(@books, ledger.books) }
+
   delivery = @books.add(statement)
   if delivery == :counted {
     batch = batches.of_statement(@books, statement)
@@ -274,6 +280,8 @@ pub fn Ledger.set_catalog(edit self, take files: CatalogFiles) -> Int {
       catches_up([], account, account.balance(old @books.piles.list), @books)
     }
   }
+
+  claim every Ledger.commit(ledger, _, _) returned _ { identical(@books, ledger.books) }
 
   review = @books.set_catalog(files.catalog())
   io.save(catalog_path(@top), sealed.encode(files))
