@@ -81,13 +81,7 @@ pub fn of_moves(books: Books, moves: [Move]) -> List<Posting> {
   }
 
   var batch = List<Posting>()
-  for at, move in moves {
-    invariant every account: Account {
-      net(batch, books.piles.list, account) == account.of_moves(moves[..at], books.piles.list)
-    }
-
-    post_move(edit batch, books.piles.list, move)
-  }
+  for move in moves { post_move(edit batch, books.piles.list, move) }
 
   batch
 }

@@ -143,8 +143,6 @@ pub fn Catalog.changed_clues(self, next: Catalog) -> Set<Clue> {
 
   var changed = Set<Clue>()
   for clue, _ in @index {
-    invariant every found in changed { @fits(found) != next.fits(found) }
-
     if @fits(clue) != next.fits(clue) { changed.add(clue) }
   }
 

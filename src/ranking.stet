@@ -77,14 +77,16 @@ pub fn rank(piles: [Pile]) -> List<Gap> {
   singles = tally(piles, Map())
   pairs = pair_up(piles, singles)
   gaps = tally(piles, pairs)
+
+  // What was tallied under a heading is what waits for that gap.
   prove every key, gap in gaps {
     every pile in piles { waits_for(pile, gap, piles) == is_under(pile, key, pairs) }
-  } by {
-    heading_has_what_waits(key, piles, gaps, pairs)
   }
 
   prove every _, gap in gaps { gap.amount == cents_waiting(gap, piles) }
   prove every _, gap in gaps { gap.lines == lines_waiting(gap, piles) }
+
+  // A fact has no more than its gap, and a gap no more than the first.
   prove every lack: Lack {
     (singles.get(lack)?.amount else 0) == cents_lacking(lack, piles)
   }

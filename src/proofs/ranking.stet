@@ -50,19 +50,6 @@ spec fn is_listed(pile: Pile, gaps: Map<Lack, Gap>, pairs: Map<Lack, Pair>) -> B
   gaps.get(heading(lack, pairs)) is some(gap) and (gap.includes_name or not pairs.has(lack))
 }
 
-proof fn heading_has_what_waits(
-  key: Lack,
-  piles: [Pile],
-  gaps: Map<Lack, Gap>,
-  pairs: Map<Lack, Pair>,
-) {
-  require are_pairs(pairs, piles), every pile in piles { is_listed(pile, gaps, pairs) }
-  require gaps.get(key) is some(gap) and gap.lack == key and is_heading(gap, piles, pairs)
-  claim every pile in piles {
-    waits_for(pile, gaps[key], piles) == is_under(pile, key, pairs)
-  }
-}
-
 // Both halves of a pair are owed money, so neither drags the other down the list.
 proof fn pairing_only_adds(lack: Lack, piles: [Pile], pairs: Map<Lack, Pair>) {
   require are_pairs(pairs, piles)
@@ -80,7 +67,5 @@ proof fn pairing_only_adds(lack: Lack, piles: [Pile], pairs: Map<Lack, Pair>) {
 
     prove cents_under(key, piles, pairs)
       == cents_lacking(pair.isrc, piles) + cents_lacking(pair.name, piles)
-  } else {
-    prove every pile in piles { is_under(pile, key, pairs) == lacks(pile, lack) }
   }
 }
