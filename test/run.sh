@@ -9,6 +9,20 @@ cp jan.csv "label/inbox/$(printf 'not utf-8 \377').csv"
 "$PROGRAM" scan label --settle 50ms
 grep -q '^matched,R1,1.00,Tunewave,jan,4,' label/outbox/00000001.csv
 
+# An older ledger is refused, until README.md's steps for restoring a backup have been taken.
+cp -a label/ledger backup
+sed s/jan/feb/ jan.csv > label/inbox/feb.csv
+"$PROGRAM" scan label --settle 50ms
+rm -r label/outbox/*.csv label/ledger
+mv backup label/ledger
+status=0
+"$PROGRAM" scan label --settle 50ms || status=$?
+test $status = 1
+test -z "$(ls label/outbox)"
+rm label/outbox/.last-batch
+"$PROGRAM" scan label --settle 50ms
+test "$(ls label/outbox)" = 00000002.csv
+
 # A pipe doesn't hang the program, and a link isn't followed.
 mkfifo label/inbox/pipe.csv
 ln -s ../../jan.csv label/inbox/link.csv
