@@ -17,6 +17,10 @@ SPEC.md is a brief, so these were decided here. The owner may want them otherwis
   catalog has to be changed until one is left.
 - **Currencies and fractions of a cent?** Everything is taken to be in one currency. A statement
   with a fraction of a cent is refused, and never rounded.
+- **What if the only backup is older than the last batch?** The program refuses to carry on, since
+  it no longer knows what was paid. A person has to take those batches back, as README.md says. If
+  the outbox is restored too, nothing here can notice, and rules 3 and 5 depend on the batches'
+  reader refusing a number that it has seen.
 
 ## Rules that always hold
 1. Matched and parked amounts add up to the statements' totals, to the cent.
@@ -54,3 +58,5 @@ SPEC.md is a brief, so these were decided here. The owner may want them otherwis
   with 1, and the next run carries on. A report that can't be saved doesn't stop it.
 - `missing`, `parked` and `status` don't look at the outbox, so they print an out-of-date ledger's
   books as they stand.
+- A file in the outbox that has a later batch's name is never replaced. It stops `scan` and `watch`
+  until it's removed, and so does an outbox/.last-batch that doesn't hold a number.

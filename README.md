@@ -93,25 +93,50 @@ line's name doesn't belong only to other recordings. NOTES.md has the finer rule
 
 ## What's proved
 
-These are about the books in memory.
+The proofs begin with statements and catalog rows that have been read, and end before anything is
+turned into text. They say nothing of a run that's killed or panics.
 
+**The books**
 - A statement is accepted only if its lines add up to its total, and the matched and parked amounts
   add up to the totals of the statements that were counted.
+- Each line is filed once, with its own amount, spelling and statement. No later statement or
+  catalog edit changes those.
 - A statement whose id has been counted changes nothing. Making the id from the source and the
-  number is only tested.
-- A line isn't matched if the ISRC or name that it's looked up by also fits a second recording, and
-  the lookup overlooks no catalog or alias row. Putting ISRCs and names in a standard form is only
-  tested, and so is telling whether a recording is in the catalog or just in an alias.
-- After any catalog edit, every line has the verdict that judging it afresh would give. The changes
-  of recording that the edit reports are those that happened, and none is left out.
-- The ranked list is in order of amount, and adds up to the parked total. Choosing which ISRC and
-  name to list as one entry is only tested.
+  number is only tested, and so is telling a repeat from a changed statement.
+
+**Matching**
+- A line is matched if and only if the catalog and alias rows meet the rule above, so one that fits
+  two recordings stays parked. What a parked line is said to lack is true of the catalog. Putting
+  ISRCs and names in a standard form is only tested, and so is marking the rows of an alias file as
+  aliases.
+- After any catalog edit, every line has the verdict that judging it afresh would give. The edit
+  reports each change of recording to the ledger once, and reports no others.
+
+**Batches**
+- Unless it fails, counting a statement commits one batch, and so does a catalog edit that moves any
+  line. That batch changes each recording's earnings, and the matched total, by just as much as the
+  books changed. So a reader who agreed with the books before still does.
+- The same goes for each single match, so a reversal has the recording, statement, line and spelling
+  of the match that it undoes, and the opposite amount.
+- At a start, one batch makes up any difference between the books and what the ledger's entries say
+  was passed along. Saving those entries and reading them back is only tested.
+- A new batch is staged, then its entry and its number are saved, and only then does it appear.
+
+**The ranked list**
+- It's in order of amount, and adds up to the parked total. Each parked line is under just one
+  entry, and each entry has the amount and the count of the lines that lack it.
+- No single fact has more money parked on it than the first entry has.
+- An ISRC and a name are one entry only if some line has both. Which pairs are chosen is only
+  tested, and so is that adding an entry to the catalog clears its amount.
 
 ## What's only tested
 
-- Reading CSV, writing batches and reports, and that an edit retries no more lines than it concerns.
-  Matching and the batches are also compared with a slow model, on generated histories.
-- That each batch arrives exactly once. Simulated runs are killed, lose power and meet disk errors.
+- Reading CSV, writing the text of batches and reports, that a broken file changes nothing, and that
+  an edit retries no more lines than it concerns.
+- That each batch arrives exactly once, within the limits under "Restoring a backup", and that an
+  older ledger is refused. Simulated runs are killed, lose power and meet disk errors.
+- That the batches add up across restarts. They're compared with a slow model, on generated
+  histories with power cuts.
 - Settling, locking and watching, in simulation and against the real kernel.
 - Size. Taking in a million lines for 100,000 recordings takes about 4 seconds. Each command reads
   the whole ledger when it starts, which at that size takes 2 to 3 seconds and about 220 MB.
