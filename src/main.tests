@@ -262,6 +262,21 @@ test "a second watcher refuses to start" with scenarios {
   })
 }
 
+test "no batch comes twice if someone removes the lock to run a scan" with scenarios {
+  with_label(() => {
+    watcher = start_command("watch label --settle 10s")
+    write_file("label/inbox/jan.csv", january())
+    wait(1s)
+    remove_file("label/ledger/lock")
+    expect scan_label() == 0 and postings() == "matched R1 1.00"
+    remove_file("label/outbox/00000001.csv")
+
+    expect watcher.wait_for_exit(1m) == 1
+    expect scan_label() == 0
+    expect postings() == ""
+  })
+}
+
 test "the reports can be printed beside a running watcher" with scenarios {
   with_watcher(() => {
     expect run_command("status label").stdout.words().list().join(" ")
