@@ -119,6 +119,49 @@ test "a ledger has to be made first, and only once, and has one writer" {
   expect Ledger.open("label") fails Refusal.in_use
 }
 
+type Meddling = remove_lock | restore_folder | restore_in_place | move_top
+
+fn Meddling.apply(self, backup: Map<Text, List<u8>>) {
+  match self {
+    :remove_lock => io.remove("label/ledger/lock")
+    :restore_folder => {
+      io.remove_tree("label/ledger")
+      io.make_folders("label/ledger")
+      for name, contents in backup { io.save("label/ledger/{name}", contents) }
+    }
+    :restore_in_place => for name in io.list_names("label/ledger") {
+      if not backup.has(name) { io.remove("label/ledger/{name}") }
+    }
+    :move_top => {
+      io.rename("label", "moved")
+      create("label")
+    }
+  }
+}
+
+test "a writer whose ledger has been taken from under it writes nothing more" {
+  create("label")
+  work()
+  backup = Map.of(io.list_names("label/ledger"), name => (name, io.read("label/ledger/{name}")))
+  var ledger = Ledger.open("label")
+  _ = ledger.add(statement("mar", []))
+  each(Meddling.all).apply(backup)
+
+  files = Fs.files
+  var is_refused = false
+  {
+    if each(true, false) {
+      _ = ledger.add(statement("apr", [",Ana Lux,Harbor,8"]))
+    } else {
+      _ = ledger.set_catalog(harbor_is(each("R2", "R3")))
+    }
+  } catch _ {
+    is_refused = true
+  }
+
+  expect is_refused and Fs.files == files
+}
+
 test "a damaged byte is noticed" (position: u16, in_catalog: Bool) {
   create("label")
   work()
