@@ -54,8 +54,9 @@ SPEC.md is a brief, so these were decided here. The owner may want them otherwis
   that fit two recordings. An unknown ISRC and an unknown name are one entry if some line has both,
   and money is owed on each. An entry clears less than its amount if some of its lines turn out to
   bear another recording's name.
-- If the ledger or the outbox can't be written, or the watched folder is moved, the watcher exits
-  with 1, and the next run carries on. A report that can't be saved doesn't stop it.
+- If the ledger or the outbox can't be written, the watcher exits with 1, and the next run carries
+  on. So it does if the watched folder, the ledger or ledger/lock is moved, removed or replaced. A
+  report that can't be saved doesn't stop it.
 - `missing`, `parked` and `status` don't look at the outbox, so they print an out-of-date ledger's
   books as they stand.
 - A file in the outbox that has a later batch's name is never replaced. It stops `scan` and `watch`

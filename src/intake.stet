@@ -32,8 +32,10 @@ pub fn Intake.open(top: Path, settle_time: Duration) -> Intake {
   }
 }
 
-// Fails only if the ledger or the outbox can't be written.
+// Fails only if the ledger has been replaced, or it or the outbox can't be written.
 pub fn Intake.scan(edit self) {
+  @ledger.check_is_held()
+
   // The inbox is looked at first, so that a catalog that came before a statement settles before it.
   @inbox.look()
   @recordings.look()

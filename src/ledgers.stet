@@ -14,6 +14,7 @@
 // That's why the last batch's number is kept outside it.
 import bytes { Bytes }
 import file_changes
+import file_details
 import io
 import ./accounts { Account }
 import ./batches { Outcome, Posting }
@@ -40,6 +41,7 @@ pub table Refusal | message: LogLine {
   not_set_up      | "the folder has no ledger, so run init first"
   already_set_up  | "the folder already has a ledger"
   in_use          | "another watcher is using the folder"
+  replaced        | "the ledger or its lock was moved, removed or replaced while in use"
   behind_outbox   | "the ledger is out of date, since the outbox has had a later batch"
   damaged_mark    | "outbox/.last-batch doesn't hold a batch number"
 }
@@ -51,13 +53,15 @@ Refusal is Shown {
 // After any of its methods has failed, a Ledger may be ahead of the disk, and has to be dropped.
 pub type Ledger {
   top: Path,
-  _lock: io.Lock,
+  lock: io.Lock,
   batch_count: Int,
   pub readonly books: Books,
   pub readonly catalog_files: CatalogFiles,
 }
 
 const number_width = 8
+
+fn lock_path(top: Path) -> Path { Folder.ledger.file(top, "lock") }
 
 fn catalog_path(top: Path) -> Path { Folder.ledger.file(top, "catalog") }
 
@@ -119,9 +123,7 @@ pub fn Ledger.open(top: Path) -> Ledger {
   check_is_set_up(top)
 
   // A watcher that has just been killed holds its lock for a moment longer.
-  lock = io.lock(Folder.ledger.file(top, "lock"), 1s) catch io.Error { reason: :busy, .. } {
-    fail Refusal.in_use
-  }
+  lock = io.lock(lock_path(top), 1s) catch io.Error { reason: :busy, .. } { fail Refusal.in_use }
 
   // A killed run may have left names that can be seen, but wouldn't survive a power cut.
   for folder in [Folder.ledger, Folder.outbox] {
@@ -135,9 +137,18 @@ pub fn Ledger.open(top: Path) -> Ledger {
   if mark < batch_count { save_mark(top, batch_count) }
   if io.exists(staged_path(top, batch_count)) { publish(top, batch_count) }
 
-  var ledger = Ledger { top, _lock: lock, batch_count, books, catalog_files }
+  var ledger = Ledger { top, lock, batch_count, books, catalog_files }
   ledger.commit_moves(moves_owed(ledger.books, passed))
   ledger
+}
+
+// A lock stays with its file, so it keeps nobody out once the path leads elsewhere. And a backup
+// that's restored in place may leave the lock alone, but take the last entry away.
+pub fn Ledger.check_is_held(self) {
+  locked = file_details.metadata_of(@lock.file)
+  found = io.stat(lock_path(@top)) else fail Refusal.replaced
+  if (found.device, found.inode) != (locked.device, locked.inode) { fail Refusal.replaced }
+  if @batch_count > 0 and not io.exists(entry_path(@top, @batch_count)) { fail Refusal.replaced }
 }
 
 // Needs no lock, since each file is replaced whole, and any catalog goes with any statements.
@@ -284,6 +295,7 @@ pub fn Ledger.set_catalog(edit self, take files: CatalogFiles) -> Int {
   claim every Ledger.commit(ledger, _, _) returned _ { identical(@books, ledger.books) }
 
   review = @books.set_catalog(files.catalog())
+  @check_is_held()
   io.save(catalog_path(@top), sealed.encode(files))
   @catalog_files = files
   @commit_moves(review.moves)
@@ -313,7 +325,9 @@ fn Ledger.commit(edit self, take statement: Contents?, batch: [Posting]) {
   claim if succeeds { publish returned _ and @batch_count == next }
 
   number = @batch_count + 1
-  io.save(staged_path(@top, number), batches.file(@books, batch))
+  file = batches.file(@books, batch)
+  @check_is_held()
+  io.save(staged_path(@top, number), file)
   io.save_new(
     entry_path(@top, number),
     sealed.encode(Entry { statement, outcomes: batches.outcomes(@books, batch) }),

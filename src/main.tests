@@ -340,10 +340,10 @@ test "a command that runs in the middle of a scan sees whole books, and doubles 
     with scenarios {
   with_work_waiting(() => {
     command = each("status label", "scan label")
-    operation = each(1..=200)
+    operation = each(1..=250)
     (first, second) =
       sim.pause_at_file_operation(operation, 1m, () => scan_label(), _ => run_command(command))
-    if operation == 200 { expect second is none }  // So no operation was left out.
+    if operation == 250 { expect second is none }  // So no operation was left out.
 
     expect first == 0 and postings() == all_postings
     if command == "status label" and second is some(status) {
