@@ -135,6 +135,10 @@ fn rename(from: Path, to: Path) {
   main_host().run_function(() => io.rename(from, to) catch e { panic("{e}") })
 }
 
+fn make_folder(path: Path) {
+  main_host().run_function(() => io.make_folders(path) catch e { panic("{e}") })
+}
+
 test "saving an alias clears a parked line, and a second recording reverses a match"
     with scenarios {
   with_watcher(() => {
@@ -225,6 +229,18 @@ test "a catalog folder that's gone isn't taken for an empty catalog" with scenar
     rename("label/away", "label/catalog")
     wait(5s)
     expect read_file("label/reports/problems.txt") == "" and postings() == "matched R1 1.00"
+  })
+}
+
+test "a catalog folder that's made again isn't read before it's filled" with scenarios {
+  with_watcher(() => {
+    rename("label/catalog", "label/away")
+    wait(5s)
+    make_folder("label/catalog")
+    wait(500ms)
+    rename("label/away/songs.csv", "label/catalog/songs.csv")
+    wait(5s)
+    expect postings() == "matched R1 1.00"
   })
 }
 
