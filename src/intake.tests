@@ -1,0 +1,61 @@
+import system { FakeDisk, FakeLog }
+import tasks
+import ./samples { catalog_file, statement_file }
+
+with Fs, Disk, FileInfo, FileControl = FakeDisk.new(), Log = FakeLog.new()
+
+const tick = 100ms
+const settle_ticks = 5
+
+fn start() -> Intake { Intake.open("label", tick * settle_ticks) }
+
+fn Intake.run(edit self, ticks: Int) {
+  for _ in 0..ticks {
+    @scan()
+    _ = tasks.sleep(tick)
+  }
+}
+
+fn Intake.run_until_settled(edit self) { @run(3 * settle_ticks) }
+
+// One line is matched by catalog/rows.csv, and another by aliases/rows.csv.
+fn matched_label() -> Intake {
+  ledgers.create("label")
+  io.save("label/catalog/rows.csv", catalog_file(["R1,,Ana Lux,Harbor"]))
+  io.save("label/aliases/rows.csv", catalog_file(["R1,,A. Lux,Harbour"]))
+  io.save("label/inbox/jan.csv", statement_file("jan", [",Ana Lux,Harbor,1", ",A. Lux,Harbour,2"]))
+  var intake = start()
+  intake.run_until_settled()
+  expect intake.ledger.books.totals().matched == 300 and batch_count() == 1
+  intake
+}
+
+fn batch_count() -> Int {
+  io.list_names("label/outbox").count(name => name.ends_with(".csv"))
+}
+
+type Absence = while_running | at_a_start | from_a_new_folder
+
+test "a file is withdrawn just when its folder has been seen without it for the settle time" {
+  folder = each(Folder.catalog, Folder.aliases)
+  var intake = matched_label()
+  io.rename(folder.file("label", "rows.csv"), "away")
+  match each(Absence.all) {
+    :while_running => {}
+    :at_a_start => {
+      _ = take intake
+      intake = start()
+    }
+    :from_a_new_folder => {
+      io.remove(folder.path("label"))
+      intake.run(each(1..=2 * settle_ticks))
+      io.make_folders(folder.path("label"))
+    }
+  }
+
+  ticks = each(0..=settle_ticks + 1)
+  intake.run(ticks)
+  io.rename("away", folder.file("label", "rows.csv"))
+  intake.run_until_settled()
+  expect batch_count() == if ticks <= settle_ticks { 1 } else { 3 }
+}
