@@ -32,26 +32,27 @@ fn InputFolder.stamp(self, name: Str) -> Stamp? {
   Stamp { kind: file.kind, inode: file.inode, size: file.size, changed: file.changed }
 }
 
-pub fn InputFolder.look(edit self) {
+fn InputFolder.list(self) -> Map<Text, Stamp> {
   var listing = Map<Text, Stamp>()
+  for name in io.list_names(@path) {
+    if not is_temporary(name) and @stamp(name) is some(stamp) { listing[name] = stamp }
+  }
+
+  listing
+}
+
+pub fn InputFolder.look(edit self) {
   @listing_problem = none
-  {
-    for name in io.list_names(@path) {
-      if not is_temporary(name) and @stamp(name) is some(stamp) { listing[name] = stamp }
-    }
-  } catch e {
-    listing.clear()
+  listing: Map<Text, Stamp>? = @list() catch e {
     @listing_problem = "{e.reason}"
+    none
   }
 
   @looked_at = Clock.monotonic()
   @tracker.observe(listing, @looked_at)
 }
 
-// Whether the file is known to be gone. A folder that can't be listed isn't taken for an empty one.
-pub fn InputFolder.lacks(self, name: Str) -> Bool {
-  @listing_problem is none and not @tracker.has(name)
-}
+pub fn InputFolder.lacks(self, name: Str) -> Bool { @tracker.lacks(name) }
 
 pub fn InputFolder.is_quiet(self) -> Bool { @tracker.is_quiet() }
 

@@ -11,16 +11,23 @@ data Tracked { stamp: Stamp, due: MonotonicTime?, problem: Text? = none }
 pub type Tracker {
   settle_time: Duration,
   files: Map<Text, Tracked> = Map(),
+  is_listed: Bool = false,
   // When the whole folder will have settled. Unlike `due`, this counts removals.
   quiet_at: MonotonicTime? = none,
 }
 
 pub fn Tracker.new(settle_time: Duration) -> Tracker { Tracker { settle_time } }
 
-pub fn Tracker.observe(edit self, listing: Map<Text, Stamp>, now: MonotonicTime) {
+// `seen` is none if the folder couldn't be listed.
+pub fn Tracker.observe(edit self, take seen: Map<Text, Stamp>?, now: MonotonicTime) {
   settled_at = now + @settle_time
   if @quiet_at is some(time) and time <= now { @quiet_at = none }
 
+  // With no listing to compare with, any file may have only just gone.
+  if @is_listed != (seen is not none) { @quiet_at = settled_at }
+  @is_listed = seen is not none
+
+  listing = seen else Map()
   known = @files.size
   @files.retain((name, _) => listing.has(name))
   if @files.size < known { @quiet_at = settled_at }
@@ -32,7 +39,8 @@ pub fn Tracker.observe(edit self, listing: Map<Text, Stamp>, now: MonotonicTime)
   }
 }
 
-pub fn Tracker.has(self, name: Str) -> Bool { @files.has(name) }
+// Whether the file is known to be gone. A folder that can't be listed isn't taken for an empty one.
+pub fn Tracker.lacks(self, name: Str) -> Bool { @is_listed and not @files.has(name) }
 
 pub fn Tracker.is_quiet(self) -> Bool { @quiet_at is none }
 
