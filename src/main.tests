@@ -244,6 +244,18 @@ test "a catalog folder that's made again isn't read before it's filled" with sce
   })
 }
 
+test "a log that keeps growing in the catalog folder doesn't hold up an edit" with scenarios {
+  with_watcher(() => {
+    write_file("label/catalog/live.csv", catalog_file(["R2,,Ana Lux,Harbor"]))
+    for second in 0..10 {
+      write_file("label/catalog/sync.log", "{second}")
+      wait(1s)
+    }
+
+    expect postings() == "matched R1 1.00, reversed R1 -1.00"
+  })
+}
+
 test "a statement whose upload stalls is counted once it's whole" with scenarios {
   with_watcher(() => {
     february = statement_file("feb", [",Ana Lux,Harbor,4", ",Ana Lux,Harbor,8"])
