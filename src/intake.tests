@@ -59,3 +59,22 @@ test "a file is withdrawn just when its folder has been seen without it for the 
   intake.run_until_settled()
   expect batch_count() == if ticks <= settle_ticks { 1 } else { 3 }
 }
+
+test "no file that isn't read delays an edit, however often it changes" {
+  folder = each(Folder.all.filter(one => one.holds_inputs))
+  (busy, is_reported) = each(("sync.log", true), ("rows.xlsx", true), ("~$rows.csv", false))
+  var intake = matched_label()
+  if each(true, false) {
+    io.save("label/catalog/rows.csv", catalog_file([]))
+  } else {
+    io.remove("label/catalog/rows.csv")
+  }
+
+  for size in 0..=settle_ticks {
+    io.save(folder.file("label", busy), "x".repeat(size))
+    intake.run(1)
+  }
+
+  expect intake.ledger.books.totals().matched == 0
+  expect intake.problems.any(problem => problem.contains(busy)) == is_reported
+}
