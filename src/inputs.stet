@@ -11,6 +11,8 @@ pub type InputFolder {
   tracker: Tracker,
   looked_at: MonotonicTime,
   listing_problem: Text? = none,
+  // These aren't tracked, so one that keeps changing can't stop the folder from settling.
+  skipped: List<Text> = [],
 }
 
 pub fn InputFolder.new(top: Path, folder: Folder, settle_time: Duration) -> InputFolder {
@@ -32,10 +34,19 @@ fn InputFolder.stamp(self, name: Str) -> Stamp? {
   Stamp { kind: file.kind, inode: file.inode, size: file.size, changed: file.changed }
 }
 
-fn InputFolder.list(self) -> Map<Text, Stamp> {
+// Returns the files to read, and notes the ones to skip.
+fn InputFolder.list(edit self) -> Map<Text, Stamp> {
+  @skipped.clear()
+
   var listing = Map<Text, Stamp>()
   for name in io.list_names(@path) {
-    if not is_temporary(name) and @stamp(name) is some(stamp) { listing[name] = stamp }
+    if is_temporary(name) { continue }
+    stamp = @stamp(name) else continue
+    if stamp.kind == :file and name.lower_ascii().ends_with(".csv") {
+      listing[name] = stamp
+    } else {
+      @skipped.push(name)
+    }
   }
 
   listing
@@ -62,11 +73,6 @@ pub fn InputFolder.next_deadline(self) -> MonotonicTime? { @tracker.next_deadlin
 // the file, if it does.
 pub fn InputFolder.take_settled<E>(edit self, accept: fn(Str, [u8]) -> Invalid? fails E) {
   for (name, stamp) in @tracker.settled(@looked_at) {
-    if stamp.kind != :file or not name.lower_ascii().ends_with(".csv") {
-      @tracker.finish(name, "it's skipped, since only plain .csv files are read")
-      continue
-    }
-
     match @read(name, stamp) {
       :whole(contents) => @tracker.finish(name, accept(name, contents)?.reason)
       :not_yet(reason) => @tracker.postpone(name, reason, @looked_at)
@@ -90,5 +96,11 @@ fn InputFolder.read(self, name: Str, stamp: Stamp) -> Reading {
 
 pub fn InputFolder.problems(self) -> List<Text> {
   if @listing_problem is some(problem) { return ["{@folder.name}: {problem}"] }
-  @tracker.problems().map(((name, problem)) => "{@folder.name}/{name}: {problem}")
+
+  var found = @tracker.problems()
+  for name in @skipped {
+    found.push((name, "it's skipped, since only plain .csv files are read"))
+  }
+
+  found.sorted().map(((name, problem)) => "{@folder.name}/{name}: {problem}")
 }
