@@ -256,6 +256,19 @@ test "a log that keeps growing in the catalog folder doesn't hold up an edit" wi
   })
 }
 
+test "a statement isn't matched ahead of an edit that was saved before it came" with scenarios {
+  with_watcher(() => {
+    write_file("label/catalog/live.csv", catalog_file(["R2,,Ana Lux,Harbor"]))
+    wait(500ms)
+    write_file("label/inbox/feb.csv", statement_file("feb", [",Ana Lux,Harbor,4"]))
+    wait(1s)
+    write_file("label/aliases/pines.csv", catalog_file([]))
+    wait(3s)
+    expect postings() == "matched R1 1.00, reversed R1 -1.00"
+    expect run_command("parked label").stdout.contains("Tunewave,feb,4,")
+  })
+}
+
 test "a statement whose upload stalls is counted once it's whole" with scenarios {
   with_watcher(() => {
     february = statement_file("feb", [",Ana Lux,Harbor,4", ",Ana Lux,Harbor,8"])
