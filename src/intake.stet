@@ -34,6 +34,9 @@ pub fn Intake.open(top: Path, settle_time: Duration) -> Intake {
 
 // Fails only if the ledger has been replaced, or it or the outbox can't be written.
 pub fn Intake.scan(edit self) {
+  // No statement is judged while the catalog has an edit that's still settling.
+  claim before Ledger.add(_, _) { Intake.take_catalog returned _ }
+
   @ledger.check_is_held()
 
   // The inbox is looked at first, so that a catalog that came before a statement settles before it.
