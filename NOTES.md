@@ -43,7 +43,7 @@ SPEC.md is a brief, so these were decided here. The owner may want them otherwis
 - Removing a catalog or alias file withdraws its rows, and so does renaming one that's refused. A
   folder that's missing or can't be listed withdraws nothing.
 - The catalog and the aliases are read only when no .csv file in either folder has come, gone or
-  changed for the settle time.
+  changed for the settle time. Statements wait for that too, and problems.txt says so.
 - Removing a statement from the inbox doesn't take it out of the books.
 - A second delivery is a repeat if it has the same lines, in any order.
 - Names that begin with `.` or `~$`, or end with `~`, are ignored. Anything else that isn't a plain

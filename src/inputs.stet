@@ -67,6 +67,8 @@ pub fn InputFolder.lacks(self, name: Str) -> Bool { @tracker.lacks(name) }
 
 pub fn InputFolder.is_quiet(self) -> Bool { @tracker.is_quiet() }
 
+pub fn InputFolder.has_settled_files(self) -> Bool { not @tracker.settled(@looked_at).is_empty() }
+
 pub fn InputFolder.next_deadline(self) -> MonotonicTime? { @tracker.next_deadline(@looked_at) }
 
 // Passes the name and contents of each newly settled file to `accept`, which returns why it refuses

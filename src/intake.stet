@@ -39,14 +39,17 @@ pub fn Intake.scan(edit self) {
 
   @ledger.check_is_held()
 
-  // The inbox is looked at first, so that a catalog that came before a statement settles before it.
+  // The inbox is looked at first, so that an edit that came before a statement is seen with it.
   @inbox.look()
   @recordings.look()
   @aliases.look()
 
   // The catalog settles as a whole, so that moving rows between files doesn't reverse anything.
-  if @recordings.is_quiet() and @aliases.is_quiet() { @take_catalog() }
-  @take_statements()
+  if @recordings.is_quiet() and @aliases.is_quiet() {
+    @take_catalog()
+    @take_statements()
+  }
+
   @report()
 }
 
@@ -99,6 +102,10 @@ fn Intake.take_statements(edit self) {
 // A report that can't be saved doesn't stop the intake, and is tried again at the next scan.
 fn Intake.report(edit self) {
   var problems = @inbox.problems() + @recordings.problems() + @aliases.problems()
+  if @inbox.has_settled_files() {
+    problems.push("inbox: it's waiting for the catalog and the aliases to stop changing")
+  }
+
   if @is_ranking_stale {
     failure = @save_report("missing.csv", reports.missing_csv(@ledger.books))
     if failure is some(problem) { problems.push(problem) } else { @is_ranking_stale = false }

@@ -78,3 +78,18 @@ test "no file that isn't read delays an edit, however often it changes" {
   expect intake.ledger.books.totals().matched == 0
   expect intake.problems.any(problem => problem.contains(busy)) == is_reported
 }
+
+test "statements that wait for a busy catalog are reported, and then taken in" {
+  folder = each(Folder.catalog, Folder.aliases)
+  var intake = matched_label()
+  io.save("label/inbox/feb.csv", statement_file("feb", [",Ana Lux,Harbor,4"]))
+  for number in 0..=settle_ticks {
+    io.save(folder.file("label", "busy.csv"), catalog_file(["R2,,Pines,Take {number}"]))
+    intake.run(1)
+  }
+
+  expect batch_count() == 1
+  expect intake.problems == ["inbox: it's waiting for the catalog and the aliases to stop changing"]
+  intake.run_until_settled()
+  expect intake.ledger.books.totals().matched == 700 and intake.problems == []
+}
