@@ -44,6 +44,15 @@ exec 3>&-
 wait_for test ! -s label/reports/problems.txt
 has_postings matched,R1,1.00
 
+# Nor does a file lose its rows by being renamed while it's open.
+exec 3>> label/catalog/songs.csv
+mv label/catalog/songs.csv label/catalog/renamed.csv
+wait_for grep -q 'still open for writing' label/reports/problems.txt
+has_postings matched,R1,1.00
+exec 3>&-
+mv label/catalog/renamed.csv label/catalog/songs.csv
+wait_for test ! -s label/reports/problems.txt
+
 # An edit that keeps the file's size and modification time is still seen.
 printf '%s\nR2,,Ana Lux,Harbor\n' $header > edited.csv
 touch -r label/catalog/songs.csv edited.csv
