@@ -1,3 +1,4 @@
+import file_details
 import system { FakeDisk, FakeLog }
 import tasks
 import ./samples { catalog_file, statement_file }
@@ -92,4 +93,36 @@ test "statements that wait for a busy catalog are reported, and then taken in" {
   expect intake.problems == ["inbox: it's waiting for the catalog and the aliases to stop changing"]
   intake.run_until_settled()
   expect intake.ledger.books.totals().matched == 700 and intake.problems == []
+}
+
+test "a file's rows last through a rename, however long the new name can't be read" {
+  folder = each(Folder.catalog, Folder.aliases)
+  var intake = matched_label()
+  io.save(folder.file("label", "other.csv"), catalog_file([]))
+  intake.run_until_settled()
+
+  renamed = folder.file("label", each("new.csv", "other.csv"))
+  io.rename(folder.file("label", "rows.csv"), renamed)
+  if each(true, false) {
+    _ = take intake
+    intake = start()
+  }
+
+  if each(true, false) {
+    _writer = io.open_to_write(renamed)
+    intake.run_until_settled()
+  } else {
+    file_details.chmod(renamed, 0)
+    intake.run_until_settled()
+    file_details.chmod(renamed, 0o644)
+  }
+
+  expect batch_count() == 1 and not intake.problems.is_empty()
+  intake.run_until_settled()
+  expect batch_count() == 1 and intake.problems.is_empty()
+
+  // Nothing is left under the old name.
+  io.save(renamed, catalog_file([]))
+  intake.run_until_settled()
+  expect intake.ledger.books.totals().matched == if folder == :catalog { 0 } else { 100 }
 }
