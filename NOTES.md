@@ -41,7 +41,8 @@ SPEC.md is a brief, so these were decided here. The owner may want them otherwis
 - A file with any mistake is refused whole. A catalog or alias file that's refused or unreadable
   keeps its last good version, even across a restart, and statements go on being matched by that.
 - Removing a catalog or alias file withdraws its rows, and so does renaming one that's refused. A
-  folder that's missing or can't be listed withdraws nothing.
+  folder that's missing or can't be listed withdraws nothing. A removal waits while another file in
+  its folder is unread because it's open or unreadable, since that may be the same file renamed.
 - The catalog and the aliases are read only when no .csv file in either folder has come, gone or
   changed for the settle time. Statements wait for that too, and problems.txt says so.
 - Removing a statement from the inbox doesn't take it out of the books.

@@ -67,6 +67,8 @@ pub fn InputFolder.lacks(self, name: Str) -> Bool { @tracker.lacks(name) }
 
 pub fn InputFolder.is_quiet(self) -> Bool { @tracker.is_quiet() }
 
+pub fn InputFolder.has_unread_files(self) -> Bool { @tracker.has_unread_files() }
+
 pub fn InputFolder.has_settled_files(self) -> Bool { not @tracker.settled(@looked_at).is_empty() }
 
 pub fn InputFolder.next_deadline(self) -> MonotonicTime? { @tracker.next_deadline(@looked_at) }
@@ -96,12 +98,19 @@ fn InputFolder.read(self, name: Str, stamp: Stamp) -> Reading {
   }
 }
 
-pub fn InputFolder.problems(self) -> List<Text> {
+// `in_use` names the files whose rows are in the catalog.
+pub fn InputFolder.problems(self, in_use: [Text] = []) -> List<Text> {
   if @listing_problem is some(problem) { return ["{@folder.name}: {problem}"] }
 
   var found = @tracker.problems()
   for name in @skipped {
     found.push((name, "it's skipped, since only plain .csv files are read"))
+  }
+
+  if @is_quiet() and @has_unread_files() {
+    for name in in_use.filter(name => @lacks(name)) {
+      found.push((name, "it's gone, but its rows stay until the other files can be read"))
+    }
   }
 
   found.sorted().map(((name, problem)) => "{@folder.name}/{name}: {problem}")

@@ -73,12 +73,14 @@ fn Intake.take_catalog(edit self) {
 
 // A file that can't be used keeps its last good version.
 fn update_files(edit files: Map<Text, List<u8>>, edit folder: InputFolder, is_alias: Bool) {
-  files.retain((name, _) => not folder.lacks(name))
   folder.take_settled((name, contents) => {
     _ = catalogs.parse(contents, is_alias) catch e { return e }
     files[name] = contents
     none
   })
+
+  // A file that can't be read yet may be one that's gone, under a new name.
+  if not folder.has_unread_files() { files.retain((name, _) => not folder.lacks(name)) }
 }
 
 fn Intake.take_statements(edit self) {
@@ -101,7 +103,9 @@ fn Intake.take_statements(edit self) {
 
 // A report that can't be saved doesn't stop the intake, and is tried again at the next scan.
 fn Intake.report(edit self) {
-  var problems = @inbox.problems() + @recordings.problems() + @aliases.problems()
+  var problems = @inbox.problems()
+    + @recordings.problems(in_use: @ledger.catalog_files.recordings.keys())
+    + @aliases.problems(in_use: @ledger.catalog_files.aliases.keys())
   if @inbox.has_settled_files() {
     problems.push("inbox: it's waiting for the catalog and the aliases to stop changing")
   }

@@ -126,3 +126,22 @@ test "a file's rows last through a rename, however long the new name can't be re
   intake.run_until_settled()
   expect intake.ledger.books.totals().matched == if folder == :catalog { 0 } else { 100 }
 }
+
+test "an open file holds up a removal, which is reported, but not another file's edit" {
+  var intake = matched_label()
+  {
+    _writer = io.open_to_write("label/aliases/open.csv")
+    io.remove("label/aliases/rows.csv")
+    io.save("label/aliases/live.csv", catalog_file(["R2,,Ana Lux,Harbor"]))
+    intake.run_until_settled()
+    expect intake.ledger.books.totals().matched == 200
+    expect intake.problems == [
+      "aliases/open.csv: it's still open for writing",
+      "aliases/rows.csv: it's gone, but its rows stay until the other files can be read",
+    ]
+  }
+
+  intake.run_until_settled()
+  expect intake.ledger.books.totals().matched == 0
+  expect intake.problems == ["aliases/open.csv: it has no header"]
+}

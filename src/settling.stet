@@ -44,6 +44,8 @@ pub fn Tracker.lacks(self, name: Str) -> Bool { @is_listed and not @files.has(na
 
 pub fn Tracker.is_quiet(self) -> Bool { @quiet_at is none }
 
+pub fn Tracker.has_unread_files(self) -> Bool { @files.any((_, file) => file.due is not none) }
+
 // The files to read now, in the order of their names.
 pub fn Tracker.settled(self, now: MonotonicTime) -> List<(Text, Stamp)> {
   @files
