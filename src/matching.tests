@@ -42,6 +42,11 @@ test "a line that fits two recordings stays parked" {
     == :parked(:conflict(:isrc("GBAAA2600001"), :name("the pines", "frost")))
 }
 
+test "an ISRC that was pasted from a document still counts" {
+  expect verdict("GB\u{2011}AAA\u{2011}26\u{a0}00002", "Ana Lux", "Night Bus")
+    == :parked(:conflict(:isrc("GBAAA2600002"), :name("ana lux", "night bus")))
+}
+
 test "a parked line says which fact it lacks" {
   expect verdict("GBAAA2600099", "Ana Lux", "Night Bus") == :parked(:unknown(:isrc("GBAAA2600099")))
   expect verdict("", "Ana Lux", "Day Bus") == :parked(:unknown(:name("ana lux", "day bus")))
