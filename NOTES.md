@@ -35,8 +35,9 @@ SPEC.md is a brief, so these were decided here. The owner may want them otherwis
 ## Other rules
 - Names, sources and statement numbers are compared without regard to case or spacing. Accents and
   punctuation count. Recording ids are compared exactly, and one may have several rows.
-- An ISRC may have hyphens, spaces or lower case. In a statement, a cell that isn't shaped like one,
-  such as N/A, counts as no ISRC. In a catalog or alias file it's a mistake.
+- An ISRC may have lower case, invisible marks, and hyphens or spaces of any kind. In a statement, a
+  cell that isn't shaped like one, such as N/A, counts as no ISRC. In a catalog or alias file it's a
+  mistake.
 - A line with neither an ISRC nor a name stays parked for good.
 - A file with any mistake is refused whole. A catalog or alias file that's refused or unreadable
   keeps its last good version, even across a restart, and statements go on being matched by that.

@@ -32,10 +32,22 @@ pub fn Spelling.clues(self) -> Clues {
   }
 }
 
+// Any kind of space or hyphen, or a mark that can't be seen. U+2212 is the minus sign.
+fn is_separator(c: Char) -> Bool {
+  c.is_space()
+    or unicode.category(c) == :dash_punctuation
+    or c == '\u{2212}'
+    or unicode.is_default_ignorable(c)
+}
+
 // An ISRC is two letters, three letters or digits, and seven digits. Anything else, such as N/A or
 // a row of zeros, stands for many recordings and mustn't be looked up.
 fn standard_isrc(cell: Str) -> Text? {
-  code = cell.replace("-", "").replace(" ", "").upper_ascii()
+  var code = ""
+  for c in cell.chars {
+    if not is_separator(c) { code.push_char(c.upper_ascii()) }
+  }
+
   is_isrc = code.size == 12
     and code.bytes[..2].all(byte => byte.is_letter())
     and code.bytes[2..5].all(byte => byte.is_letter() or byte.is_digit())
