@@ -107,6 +107,16 @@ test "an older ledger is refused, though the outbox has been emptied" with scena
   })
 }
 
+test "a ledger that has lost its catalog isn't started again with an empty one" with scenarios {
+  with_label(() => {
+    write_file("label/inbox/jan.csv", january())
+    expect scan_label() == 0
+    remove_file("label/ledger/catalog")
+    codes = (run_command("init label").exit_code, scan_label())
+    expect postings() == "matched R1 1.00" and codes == (1, 1)
+  })
+}
+
 test "a wrong command line exits with 2, and a wrong folder with 1" with scenarios {
   with_label(() => {
     expect run_command("scan label --settle 1ms").exit_code == 2
