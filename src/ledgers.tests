@@ -179,6 +179,28 @@ test "an entry that's cut short, or that repeats a statement, is noticed" {
   expect Ledger.open("label") fails Damaged { .. }
 }
 
+test "whichever of a ledger's files are lost, it's refused, and init doesn't change that" {
+  create("label")
+  work()
+  names = io.list_names("label/ledger").filter(name => name != "lock")
+  var lost = 0
+  for name in names {
+    if each(true, false) {
+      io.remove("label/ledger/{name}")
+      lost += 1
+    }
+  }
+
+  if lost == 0 { return }
+  if lost == names.size {
+    create("label")
+  } else {
+    expect create("label") fails Refusal.already_set_up
+  }
+
+  expect Ledger.open("label") fails Damaged { .. } | Refusal.behind_outbox
+}
+
 test "a lost entry is noticed" {
   create("label")
   work()
