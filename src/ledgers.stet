@@ -80,7 +80,7 @@ fn batch_path(top: Path, number: Int) -> Path {
 fn mark_path(top: Path) -> Path { Folder.outbox.file(top, ".last-batch") }
 
 pub fn create(top: Path) {
-  if io.exists(catalog_path(top)) { fail Refusal.already_set_up }
+  if is_set_up(top) { fail Refusal.already_set_up }
   for folder in Folder.all { io.make_folders(folder.path(top)) }
   io.save_new(catalog_path(top), sealed.encode(CatalogFiles {}))
 }
@@ -157,12 +157,18 @@ pub fn read_books(top: Path) -> Books {
   load(top).books
 }
 
+// Entries without a catalog are a damaged ledger, and an empty catalog would reverse their matches.
+fn is_set_up(top: Path) -> Bool {
+  io.exists(catalog_path(top)) or last_number(top, :ledger, ".entry") > 0
+}
+
 fn check_is_set_up(top: Path) {
-  if not io.exists(catalog_path(top)) { fail Refusal.not_set_up }
+  if not is_set_up(top) { fail Refusal.not_set_up }
 }
 
 // A file such as 2026.csv isn't one of ours, since its number is too short.
 fn last_number(top: Path, folder: Folder, suffix: Str) -> Int {
+  if not io.exists(folder.path(top)) { return 0 }
   numbers = io.list_names(folder.path(top)).filter_map(name => {
     digits = try name.strip_suffix(suffix)
     if digits.size >= number_width { digits.to_int() } else { none }
