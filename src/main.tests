@@ -96,7 +96,8 @@ test "an older ledger is refused, though the outbox has been emptied" with scena
       remove_file("label/{name}")
     }
 
-    expect run_command(each("scan label", "watch label")) == CommandResult {
+    command = each("scan", "watch", "status", "missing", "parked")
+    expect run_command("{command} label") == CommandResult {
       exit_code: 1,
       stderr: "royalties: the ledger is out of date, since the outbox has had a later batch\n",
     }
