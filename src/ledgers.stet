@@ -194,6 +194,9 @@ data Saved {
 }
 
 fn load(top: Path) -> Saved {
+  // No command gets books that end before the outbox's mark.
+  claim if succeeds { last read_mark returned mark and mark <= result.batch_count }
+
   batch_count = last_number(top, :ledger, ".entry")
   catalog_files = sealed.read<CatalogFiles>(catalog_path(top))
   var books = Books.new(catalog_files.catalog()), passed = Map<Spelling, Text?>()
