@@ -60,7 +60,6 @@ SPEC.md is a brief, so these were decided here. The owner may want them otherwis
 - If the ledger or the outbox can't be written, the watcher exits with 1, and the next run carries
   on. So it does if the watched folder, the ledger or ledger/lock is moved, removed or replaced. A
   report that can't be saved doesn't stop it.
-- `missing`, `parked` and `status` don't look at the outbox, so they print an out-of-date ledger's
-  books as they stand.
-- A file in the outbox that has a later batch's name is never replaced. It stops `scan` and `watch`
+- `missing`, `parked` and `status` have to be able to read the outbox, if there is one.
+- A file in the outbox that has a later batch's name is never replaced. It stops every command
   until it's removed, and so does an outbox/.last-batch that doesn't hold a number.

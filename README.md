@@ -76,8 +76,8 @@ reports, they don't guard a spreadsheet against a title that looks like a formul
 ## Restoring a backup
 
 Stop the watcher, and restore the ledger folder alone. outbox/.last-batch holds the number of the
-last batch, and `scan` and `watch` refuse a ledger that ends before it. **If the outbox is restored
-or lost along with the ledger, the program can't tell, and passes the later lines along again.**
+last batch, and every command refuses a ledger that ends before it. **If the outbox is restored or
+lost along with the ledger, the program can't tell, and passes the later lines along again.**
 
 If no backup is recent enough, the batches after the ledger's last entry have to be taken back:
 

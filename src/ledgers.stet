@@ -131,9 +131,7 @@ pub fn Ledger.open(top: Path) -> Ledger {
     _ = file_changes.remove_temps(folder.path(top))
   }
 
-  Saved { batch_count, books, catalog_files, passed } = load(top)
-  mark = read_mark(top)
-  if max(mark, last_number(top, :outbox, ".csv")) > batch_count { fail Refusal.behind_outbox }
+  Saved { batch_count, mark, books, catalog_files, passed } = load(top)
   if mark < batch_count { save_mark(top, batch_count) }
   if io.exists(staged_path(top, batch_count)) { publish(top, batch_count) }
 
@@ -188,6 +186,7 @@ fn save_mark(top: Path, number: Int) { io.save(mark_path(top), "{number}\n") }
 // `passed` is where the committed batches have left the lines of each spelling.
 data Saved {
   batch_count: Int,
+  mark: Int,
   books: Books,
   catalog_files: CatalogFiles,
   passed: Map<Spelling, Text?>,
@@ -195,7 +194,13 @@ data Saved {
 
 fn load(top: Path) -> Saved {
   // No command gets books that end before the outbox's mark.
-  claim if succeeds { last read_mark returned mark and mark <= result.batch_count }
+  claim if succeeds {
+    last read_mark returned found and found <= result.batch_count
+  }
+
+  // The outbox comes first, so that a batch which is sent meanwhile doesn't seem to lack its entry.
+  mark = read_mark(top)
+  last_sent = max(mark, last_number(top, :outbox, ".csv"))
 
   batch_count = last_number(top, :ledger, ".entry")
   catalog_files = sealed.read<CatalogFiles>(catalog_path(top))
@@ -210,7 +215,8 @@ fn load(top: Path) -> Saved {
     for outcome in outcomes { passed[outcome.spelling] = outcome.recording }
   }
 
-  Saved { batch_count, books, catalog_files, passed }
+  if last_sent > batch_count { fail Refusal.behind_outbox }
+  Saved { batch_count, mark, books, catalog_files, passed }
 }
 
 fn CatalogFiles.catalog(self) -> Catalog {

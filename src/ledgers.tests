@@ -244,6 +244,13 @@ test "a new ledger can't take over an outbox that has had batches" {
   expect Ledger.open("label") fails Refusal.behind_outbox
 }
 
+test "a copy of the ledger alone can be read" {
+  create("label")
+  work()
+  io.remove_tree("label/outbox")
+  expect read_books("label").totals().stated == 700
+}
+
 test "an outbox with no mark gets one at the next start" {
   create("label")
   work()

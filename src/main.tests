@@ -407,6 +407,23 @@ test "a command that runs in the middle of a scan sees whole books, and doubles 
   })
 }
 
+test "a scan that runs in the middle of a report doesn't make the ledger seem out of date"
+    with scenarios {
+  with_work_waiting(() => {
+    operation = each(1..=60)
+    (status, scanned) = sim.pause_at_file_operation(
+      operation,
+      1m,
+      () => run_command("status label"),
+      _ => scan_label(),
+    )
+    if operation is 1 | 60 { expect (scanned is none) == (operation == 60) }  // None was left out.
+
+    expect status.exit_code == 0
+    expect status.stdout.words().last() is some("3.00" | "7.00")
+  })
+}
+
 test "a restart waits a moment for the old watcher to go" with scenarios {
   with_label(() => {
     first = start_command("watch label")
