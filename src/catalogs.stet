@@ -137,6 +137,14 @@ pub fn Catalog.fits(self, clue: Clue?) -> [Fit] {
   if clue is some(known) and @index.get(known) is some(found) { found } else { [] }
 }
 
+// A name such as Untitled may have thousands of fits, so this doesn't look at each.
+pub fn Catalog.has_fit(self, clue: Clue?, fit: Fit) -> Bool {
+  claim result == @fits(clue).has(fit)
+
+  fits = @fits(clue)
+  fits.get(fits.partition_point(other => other.recording < fit.recording)) == fit
+}
+
 // The clues that fit other recordings in `next` than they do here.
 pub fn Catalog.changed_clues(self, next: Catalog) -> Set<Clue> {
   claim every clue: Clue { result.has(clue) == (@fits(clue) != next.fits(clue)) }

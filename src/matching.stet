@@ -61,18 +61,16 @@ pub fn judge(catalog: Catalog, clues: Clues) -> Verdict {
   // What a parked line is said to lack is true of the catalog.
   claim if result is :parked(lack) { is_lacking(lack, catalog, clues) }
 
-  decide(clues, catalog.fits(clues.isrc), catalog.fits(clues.name))
-}
-
-// The ISRC decides if there is one. The name can then only object, by being someone else's.
-fn decide(clues: Clues, by_isrc: [Fit], by_name: [Fit]) -> Verdict {
+  // The ISRC decides if there is one. The name can then only object, by being someone else's.
   clue = (clues.isrc else clues.name) else return :parked(:unidentified)
-  fits = if clues.isrc is none { by_name } else { by_isrc }
+  fits = catalog.fits(clue)
   if fits.is_empty() { return :parked(:unknown(clue)) }
   if fits.size > 1 { return :parked(:ambiguous(clue)) }
 
   fit = fits[0]
-  if clues.name is some(name) and not by_name.is_empty() and not by_name.has(fit) {
+  if clues.name is some(name)
+      and not catalog.fits(name).is_empty()
+      and not catalog.has_fit(name, fit) {
     return :parked(:conflict(clue, name))
   }
 
