@@ -64,6 +64,14 @@ test "each parked line is listed, and a title can't run as a formula" {
     """
 }
 
+test "a statement can't send escape codes to the terminal" {
+  var books = Books.new(catalog([]))
+  _ = books.add(statement("\u{1b}[A", ["\u{1b}[A,\u{9b}A,\u{1b}[2J,1"]))
+  printed = each(parked_csv(books), missing_table(books, 1))
+  expect printed.contains("\u{fffd}[2J")
+  expect not printed.contains("\u{1b}") and not printed.contains("\u{9b}")
+}
+
 test "a parked line is listed under its own statement" {
   var books = Books.new(catalog([]))
   _ = books.add(statement("jan", [",a,b,1"]))
