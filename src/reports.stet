@@ -1,5 +1,6 @@
 // The books as people read them.
 import csv
+import printf
 import unicode
 import ./books { Books, Receipt }
 import ./catalogs { Catalog }
@@ -83,7 +84,8 @@ pub fn parked_csv(books: Books) -> Text {
     for line in pile.lines {
       Receipt { source, number, .. } = books.receipts.value_at(line.statement)
       amount = money.format(line.amount)
-      out.write_row([source, number, "{line.number}", isrc, artist, title, amount, lacks])
+      cells: [Text; 8] = [source, number, "{line.number}", isrc, artist, title, amount, lacks]
+      out.write_row(cells.map(cell => printf.replace_control_chars(cell)))
     }
   }
 
