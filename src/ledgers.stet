@@ -269,6 +269,13 @@ fn moves_owed(books: Books, passed: Map<Spelling, Text?>) -> List<Move> {
 }
 
 pub fn Ledger.add(edit self, take statement: Statement) -> Delivery {
+  // Only a new statement is counted, and any other leaves the books alone.
+  claim if succeeds {
+    (result == :counted) == not (old @books).receipts.has((old statement).id())
+  }
+
+  claim if succeeds and result != :counted { identical(@books, old @books) }
+
   // A statement that's counted is saved with one batch, which has all that it changed.
   claim if succeeds {
     Ledger.commit.calls.size == if result == :counted { 1 } else { 0 }
@@ -293,6 +300,17 @@ pub fn Ledger.add(edit self, take statement: Statement) -> Delivery {
 
 // Returns how many lines were retried.
 pub fn Ledger.set_catalog(edit self, take files: CatalogFiles) -> Int {
+  // The books go by these files from now on, and so will the next start.
+  claim if succeeds {
+    (old files).catalog() returns next and identical(@books.piles.catalog, next)
+  }
+
+  claim if succeeds {
+    any io.save(path, contents, _) returned _ {
+      path == catalog_path(old @top) and contents == sealed.encode(old files)
+    }
+  }
+
   // An edit has one batch with all that it changed, or else has changed no balance.
   claim Ledger.commit.calls.size <= 1
   claim before Ledger.commit(ledger, _, batch) {
@@ -334,7 +352,17 @@ fn Ledger.commit(edit self, take statement: Contents?, batch: [Posting]) {
 
   // The reader sees it only once the entry and the mark are on disk.
   claim before publish(_, sent) {
-    sent == next and io.save_new returned _ and save_mark(number: sent) returned _
+    sent == next and any io.save_new(path, contents, _) returned _ {
+      path == entry_path(old @top, next)
+        and contents == sealed.encode(Entry {
+          statement: old statement,
+          outcomes: batches.outcomes(old @books, batch),
+        })
+    }
+  }
+
+  claim before publish(_, sent) {
+    any io.save(path, text, _) returned _ { path == mark_path(old @top) and text == "{sent}\n" }
   }
 
   claim if succeeds { publish returned _ and @batch_count == next }
