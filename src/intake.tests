@@ -1,6 +1,7 @@
 import file_details
 import system { FakeDisk, FakeLog }
 import tasks
+import ./model { Model, Reader, Step }
 import ./samples { catalog_file, statement_file }
 
 with Fs, Disk, FileInfo, FileControl = FakeDisk.new(), Log = FakeLog.new()
@@ -144,4 +145,43 @@ test "an open file holds up a removal, which is reported, but not another file's
   intake.run_until_settled()
   expect intake.ledger.books.totals().matched == 0
   expect intake.problems == ["aliases/open.csv: it has no header"]
+}
+
+type FileName = a | b | c
+
+// Saves a folder's one file under this name, and removes it from under any other.
+fn replace_file(folder: Folder, name: FileName, contents: Str) {
+  for other in FileName.all { io.remove(folder.file("label", "{other.name}.csv")) }
+  io.save(folder.file("label", "{name.name}.csv"), contents)
+}
+
+test "a reader has the model's matches, whatever the files are called and however often it restarts" (
+  steps: List<(Step, FileName, Bool)>,
+) {
+  ledgers.create("label")
+  var intake = start(), expected = Model {}, reader = Reader {}
+  for (step, name, restarts) in steps {
+    expected.apply(step)
+    if step is :deliver(number, sales) {
+      io.save("label/inbox/{name.name}.csv", model.statement_file(number, sales))
+    } else {
+      replace_file(:catalog, name, expected.catalog_file(is_alias: false))
+      replace_file(:aliases, name, expected.catalog_file(is_alias: true))
+    }
+
+    if restarts {
+      _ = take intake
+      intake = start()
+    }
+
+    intake.run(settle_ticks + 1)
+    expect batch_count() <= 1
+    for batch in io.list_names("label/outbox").filter(file => file.ends_with(".csv")) {
+      reader.read(io.read_text("label/outbox/{batch}"))
+      io.remove("label/outbox/{batch}")
+    }
+
+    expect reader.matches == expected.matches()
+    expect intake.ledger.books.totals().stated == expected.stated_cents()
+  }
 }
