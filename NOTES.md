@@ -5,14 +5,16 @@ SPEC.md is a brief, so these were decided here. The owner may want them otherwis
 
 - **What makes two files the same statement?** The source and the statement number inside them.
   File names never count. The same lines under another number are another statement, since two
-  months can really be alike.
+  months can really be alike. So a copy in which a spreadsheet has turned 0042 into 42 counts twice.
+  The alternative is to refuse a statement whose source has already sent just those lines.
 - **May a source correct a statement under its old number?** No. The first version stands, and the
   second is refused and reported. A correction needs a number of its own, and may be negative.
 - **What does "settled" mean?** That the file has finished arriving: it has stopped changing,
   nobody has it open for writing, and its lines add up to the total on its last row.
 - **When does a line fit a recording?** By its ISRC if it has one, and otherwise by artist and
   title. A known name doesn't make up for an unknown ISRC, which may be a remix or a live take.
-  An ISRC of one recording beside the name of another counts as fitting two.
+  An ISRC of one recording beside the name of another counts as fitting two. A cell with a digit
+  left out counts as no ISRC, so that line goes by its name. The alternative is to park it for good.
 - **Can an alias settle a line that fits two recordings?** No. An alias only adds a fit, so the
   catalog has to be changed until one is left.
 - **Currencies and fractions of a cent?** Everything is taken to be in one currency. A statement
@@ -21,6 +23,21 @@ SPEC.md is a brief, so these were decided here. The owner may want them otherwis
   it no longer knows what was paid. A person has to take those batches back, as README.md says. If
   the outbox is restored too, nothing here can notice, and rules 3 and 5 depend on the batches'
   reader refusing a number that it has seen.
+- **Should a catalog file say where it ends?** It doesn't. If its writer dies, and what's left is
+  valid CSV, that's taken for an edit. Matches are reversed, and a line that fits two recordings may
+  be matched, until the file is whole again. The alternative is a closing row, as statements have.
+- **Should renaming a refused catalog or alias file withdraw its last good rows?** It does. The
+  alternative is that any refused file holds up the removal of others.
+- **Should an open catalog or alias file hold up the others?** It only holds up removals. So a row
+  that's moved into a file that stays open is missing until that's closed. The alternative lets one
+  open spreadsheet stop everybody's edits.
+- **Should the ranked list go by what one catalog row would clear?** It goes by the money that's
+  parked on each fact, which can differ:
+  - An unknown ISRC clears less than its amount if some of its lines bear another recording's name.
+  - One edit may clear two entries, as removing a duplicate row does for its ISRC and its name.
+  - Lines with neither an ISRC nor a name are an entry, perhaps the first, that no row can clear.
+- **How large may a file be?** There's no limit. A .csv file that doesn't fit in memory stops `scan`
+  and `watch` at each start, until it's removed. With a limit, it could be refused and reported.
 
 ## Rules that always hold
 1. Matched and parked amounts add up to the statements' totals, to the cent.
@@ -29,12 +46,13 @@ SPEC.md is a brief, so these were decided here. The owner may want them otherwis
 4. After a catalog edit, no line stays parked that now fits, and no match stands that no longer holds.
 5. Each match and each reversal is passed along exactly once, even across a kill or a power cut.
    A ledger that's older than the outbox passes nothing along.
-6. A half-written or broken file changes nothing.
+6. Nothing is taken from a file that's broken or hasn't settled, or a statement that's cut short.
 7. The entry at the top of the ranked list is the one with the most money parked on it.
 
 ## Other rules
-- Names, sources and statement numbers are compared without regard to case or spacing. Accents and
-  punctuation count. Recording ids are compared exactly, and one may have several rows.
+- Names, sources and statement numbers are compared without regard to case, or to how much space is
+  between their words. Accents and punctuation count. Recording ids are compared exactly, and one
+  may have several rows.
 - An ISRC may have lower case, invisible marks, and hyphens or spaces of any kind. In a statement, a
   cell that isn't shaped like one, such as N/A, counts as no ISRC. In a catalog or alias file it's a
   mistake.
@@ -47,7 +65,7 @@ SPEC.md is a brief, so these were decided here. The owner may want them otherwis
 - The catalog and the aliases are read only when no .csv file in either folder has come, gone or
   changed for the settle time. Statements wait for that too, and problems.txt says so.
 - Removing a statement from the inbox doesn't take it out of the books.
-- A second delivery is a repeat if it has the same lines, in any order.
+- A second delivery is a repeat if it has the same lines, spelled just the same, in any order.
 - Names that begin with `.` or `~$`, or end with `~`, are ignored. Anything else that isn't a plain
   .csv file, including a link or a subfolder, is skipped and listed in problems.txt.
 - Linux only tells a file's owner, or root, whether it's open for writing. For other files, and on
@@ -55,8 +73,7 @@ SPEC.md is a brief, so these were decided here. The owner may want them otherwis
 - Every counted statement gets a batch, even if that has only its header.
 - The ranked list goes by net amount, and ties keep their order of arrival. It includes the lines
   that fit two recordings. An unknown ISRC and an unknown name are one entry if some line has both,
-  and money is owed on each. An entry clears less than its amount if some of its lines turn out to
-  bear another recording's name.
+  and money is owed on each.
 - If the ledger or the outbox can't be written, the watcher exits with 1, and the next run carries
   on. So it does if the watched folder, the ledger or ledger/lock is moved, removed or replaced. A
   report that can't be saved doesn't stop it.

@@ -111,6 +111,8 @@ turned into text. They say nothing of a run that's killed or panics.
   aliases.
 - After any catalog edit, every line has the verdict that judging it afresh would give. The edit
   reports each change of recording to the ledger once, and reports no others.
+- A scan counts no statement until it has taken in the catalog's edits, and the ledger saves and
+  goes by the files that it's given. Deciding which files have settled is only tested.
 
 **Batches**
 - Unless it fails, counting a statement commits one batch, and so does a catalog edit that moves any
@@ -118,6 +120,7 @@ turned into text. They say nothing of a run that's killed or panics.
   books changed. So a reader who agreed with the books before still does.
 - The same goes for each single match, so a reversal has the recording, statement, line and spelling
   of the match that it undoes, and the opposite amount.
+- No command gets books that end before the number that was read from outbox/.last-batch.
 - At a start, one batch makes up any difference between the books and what the ledger's entries say
   was passed along. Saving those entries and reading them back is only tested.
 - A new batch is staged, then its entry and its number are saved, and only then does it appear.
@@ -127,18 +130,21 @@ turned into text. They say nothing of a run that's killed or panics.
   entry, and each entry has the amount and the count of the lines that lack it.
 - No single fact has more money parked on it than the first entry has.
 - An ISRC and a name are one entry only if some line has both. Which pairs are chosen is only
-  tested, and so is that adding an entry to the catalog clears its amount.
+  tested, and so is that adding an entry to an empty catalog clears its amount. With other rows
+  there it may not, as NOTES.md says.
 
 ## What's only tested
 
 - Reading CSV, writing the text of batches and reports, that a broken file changes nothing, and that
   an edit retries no more lines than it concerns.
-- That each batch arrives exactly once, within the limits under "Restoring a backup", and that an
-  older ledger is refused. Simulated runs are killed, lose power and meet disk errors.
+- That each batch arrives exactly once, within the limits under "Restoring a backup". Simulated runs
+  are killed, lose power and meet disk errors.
 - That the batches add up across restarts. They're compared with a slow model, on generated
   histories with power cuts.
 - Settling, locking and watching, in simulation and against the real kernel.
 - Size. Taking in a million lines for 100,000 recordings takes about 4 seconds. Each command reads
   the whole ledger when it starts, which at that size takes 2 to 3 seconds and about 220 MB.
 
-The ledger's checksums and its statements' totals are checked at each start.
+The ledger's checksums and its statements' totals are checked at each start. That the ledger and
+its lock are still in place is checked at each scan and before each batch, but not in the middle of
+one, so never remove ledger/lock. It's free as soon as its watcher has ended.
