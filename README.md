@@ -111,8 +111,8 @@ turned into text. They say nothing of a run that's killed or panics.
   aliases.
 - After any catalog edit, every line has the verdict that judging it afresh would give. The edit
   reports each change of recording to the ledger once, and reports no others.
-- A scan counts no statement until it has taken in the catalog's edits, and the ledger saves and
-  goes by the files that it's given. Deciding which files have settled is only tested.
+- A scan takes in the catalog before it counts any statement, and the ledger saves and goes by the
+  files that it's given. Choosing those, as when an open file keeps its last version, is only tested.
 
 **Batches**
 - Unless it fails, counting a statement commits one batch, and so does a catalog edit that moves any

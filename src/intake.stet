@@ -34,7 +34,7 @@ pub fn Intake.open(top: Path, settle_time: Duration) -> Intake {
 
 // Fails only if the ledger has been replaced, or it or the outbox can't be written.
 pub fn Intake.scan(edit self) {
-  // No statement is judged while the catalog has an edit that's still settling.
+  // A statement never overtakes the catalog.
   claim before Ledger.add(_, _) { Intake.take_catalog returned _ }
 
   @ledger.check_is_held()
