@@ -434,3 +434,44 @@ test "a restart waits a moment for the old watcher to go" with scenarios {
     expect second.wait_for_exit(1m) == 0
   })
 }
+
+const bus_row = "R1,GBAAA2600001,Ana,Bus"
+const bus_line = "GBAAA2600001,Ana,Bus,12.50"
+
+fn with_catalog(rows: [Str], scene: fn()) {
+  with_label(() => {
+    write_file("label/catalog/songs.csv", catalog_file(rows))
+    scene()
+  })
+}
+
+// Returns the exit code of the scan that follows.
+fn deliver(number: Str, lines: [Str]) -> Int {
+  write_file("label/inbox/{number}.csv", statement_file(number, lines))
+  scan_label()
+}
+
+fn status_words() -> Text { run_command("status label").stdout.words().list().join(" ") }
+
+test "a statement that has lost its number's leading zeros is the same statement" with scenarios {
+  with_catalog([bus_row], () => {
+    expect deliver("0042", [bus_line]) == 0
+    expect deliver("42", [bus_line]) == 0
+    expect deliver("042", ["GBAAA2600001,Ana,Bus,13.00"]) == 3
+    expect read_file("label/reports/problems.txt")
+      == "inbox/042.csv: its source and number have already been counted, with other lines\n"
+    expect status_words() == "matched 12.50 parked 0.00 total of 1 statement 12.50"
+    expect read_file("label/outbox/00000001.csv")?.contains(",Tunewave,0042,") == true
+    expect read_file("label/outbox/00000002.csv") is none
+  })
+}
+
+test "other zeros in a statement's number count" with scenarios {
+  with_catalog([bus_row], () => {
+    for number in ["42", "420", "2026-01", "2026-1", "0", "000"] {
+      expect deliver(number, [bus_line]) == 0
+    }
+
+    expect status_words() == "matched 62.50 parked 0.00 total of 5 statements 62.50"
+  })
+}
