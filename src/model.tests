@@ -14,8 +14,17 @@ pub table Name | cells: Str {
   harbor       | "Ana Lux,Harbor"
 }
 
+// Statement numbers that have the same meaning are one statement.
+pub table Number | cell: Str | meaning: Str {
+  jan            | "jan"     | "January"
+  capital_jan    | "JAN"     | "January"
+  padded_jan     | "0jan"    | "not January"
+  plain          | "42"      | "forty-two"
+  padded         | "0042"    | "forty-two"
+  tenfold        | "420"     | "four hundred and twenty"
+}
+
 pub type Recording = r1 | r2 | r3
-pub type Number = jan | feb | mar
 pub data Sale { code: Code, name: Name, dollars: i8 }
 pub data Row { recording: Recording, code: Code, name: Name, is_alias: Bool }
 pub type Step = deliver(Number, List<Sale>) | add_row(Row) | remove_row(u8)
@@ -24,7 +33,9 @@ pub data Model { rows: List<Row> = [], statements: Map<Number, List<Sale>> = Map
 
 pub fn Model.apply(edit self, step: Step) {
   match step {
-    :deliver(number, sales) => if not @statements.has(number) { @statements[number] = sales }
+    :deliver(number, sales) => if not @statements.any((had, _) => had.meaning == number.meaning) {
+      @statements[number] = sales
+    }
     :add_row(row) => if row.code != :absent or row.name != :absent { @rows.push(row) }
     :remove_row(at) => if @rows.size > 0 { _ = @rows.remove(Int(at) % @rows.size) }
   }
@@ -49,7 +60,7 @@ pub fn Model.matches(self) -> Map<(Text, Int), (Text, Int)> {
   for number, sales in @statements {
     for at, sale in sales {
       if @owner(sale) is some(owner) {
-        matches[(number.name, at + 4)] = (owner.name, Int(sale.dollars) * 100)
+        matches[(number.cell, at + 4)] = (owner.name, Int(sale.dollars) * 100)
       }
     }
   }
@@ -71,7 +82,7 @@ pub fn Model.catalog_file(self, is_alias: Bool) -> Text {
 }
 
 pub fn statement_file(number: Number, sales: [Sale]) -> Text {
-  var file = "source,Tunewave\nstatement,{number.name}\nisrc,artist,title,amount\n"
+  var file = "source,Tunewave\nstatement,{number.cell}\nisrc,artist,title,amount\n"
   for sale in sales {
     file.add("{sale.code.cell},{sale.name.cells},{sale.dollars}\n")
   }

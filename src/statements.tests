@@ -69,3 +69,19 @@ test "a damaged statement is refused, or still adds up" (position: u8, byte: u8)
   contents = parse(file).contents catch _ { return }
   expect contents.lines.sum(line => line.amount) == contents.total
 }
+
+fn numbered(number: Str) -> Statement { parse(november.replace("2026-11", number)) }
+
+test "two numbers in digits are one statement just if they're equal, however long or padded" {
+  values: List<Str> = [
+    "0", "1", "10", "100", "101", "11", "18446744073709551616", "18446744073709551617",
+  ]
+  (first, second) = (each(values), each(values))
+  padded = numbered("0".repeat(each(0, 1, 30)) + first)
+  expect (padded.id() == numbered("0".repeat(each(0, 2)) + second).id()) == (first == second)
+}
+
+test "a leading zero counts in a number that has anything but the digits 0 to 9" {
+  number = each("1-1", "1.0", "1e3", "1 1", "+1", "-1", "a", "\u{661}", "\u{ff11}")
+  expect numbered("0{number}").id() != numbered(number).id()
+}
