@@ -3,10 +3,6 @@
 ## Open questions
 SPEC.md is a brief, so these were decided here. The owner may want them otherwise.
 
-- **What makes two files the same statement?** The source and the statement number inside them.
-  File names never count. The same lines under another number are another statement, since two
-  months can really be alike. So a copy in which a spreadsheet has turned 0042 into 42 counts twice.
-  The alternative is to refuse a statement whose source has already sent just those lines.
 - **May a source correct a statement under its old number?** No. The first version stands, and the
   second is refused and reported. A correction needs a number of its own, and may be negative.
 - **What does "settled" mean?** That the file has finished arriving: it has stopped changing,
@@ -42,7 +38,8 @@ SPEC.md is a brief, so these were decided here. The owner may want them otherwis
 ## Rules that always hold
 1. Matched and parked amounts add up to the statements' totals, to the cent.
 2. A line that fits two recordings stays parked.
-3. No statement is counted twice, however it's renamed or delivered again.
+3. No statement is counted twice, however it's renamed or delivered again, with or without leading
+   zeros in its number.
 4. After a catalog edit, no line stays parked that now fits, and no match stands that no longer holds.
 5. Each match and each reversal is passed along exactly once, even across a kill or a power cut.
    A ledger that's older than the outbox passes nothing along.
@@ -66,6 +63,8 @@ SPEC.md is a brief, so these were decided here. The owner may want them otherwis
   changed for the settle time. Statements wait for that too, and problems.txt says so.
 - Removing a statement from the inbox doesn't take it out of the books.
 - A second delivery is a repeat if it has the same lines, spelled just the same, in any order.
+- Books that an earlier release wrote may have counted both 0042 and 42. They keep both, and a
+  delivery of that number with the lines of either is a repeat.
 - Names that begin with `.` or `~$`, or end with `~`, are ignored. Anything else that isn't a plain
   .csv file, including a link or a subfolder, is skipped and listed in problems.txt.
 - Linux only tells a file's owner, or root, whether it's open for writing. For other files, and on

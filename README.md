@@ -68,6 +68,11 @@ file that needs attention.
 
 Input files are UTF-8 CSV, named *.csv. Columns may come in any order, and extra ones are ignored.
 
+A statement is known by the source and the number inside it, and never by its file's name. A number
+that's made only of the digits 0 to 9 is compared without its leading zeros, so 0042 and 42 are one
+statement, which keeps the number that it was counted under. **Any other rewriting, such as 2026-11
+to Nov-26, makes another statement, and its lines are counted again.**
+
 A batch appears whole, and its reader may remove it. It appears only once, provided that the
 outbox's hidden files are never removed or put back to an earlier state. A reversal has the opposite
 amount, so summing by `recording` gives what each has earned. Batches are for programs: unlike the
@@ -101,8 +106,9 @@ turned into text. They say nothing of a run that's killed or panics.
   add up to the totals of the statements that were counted.
 - Each line is filed once, with its own amount, spelling and statement. No later statement or
   catalog edit changes those.
-- A statement whose id has been counted changes nothing. Making the id from the source and the
-  number is only tested, and so is telling a repeat from a changed statement.
+- A statement whose id has been counted changes nothing, and is a repeat if and only if a statement
+  with that id and its fingerprint was counted. Making the id from the source and the number, with
+  no leading zeros, is only tested, and so is making the fingerprint from the lines.
 
 **Matching**
 - A line is matched if and only if the catalog and alias rows meet the rule above, so one that fits

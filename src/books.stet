@@ -4,17 +4,28 @@ import ./catalogs { Catalog }
 import ./money { Cents, Total }
 import ./piles { Line, Piles, Review }
 import ./spellings { Spelling }
-import ./statements { Statement }
+import ./statements { Heading, Id, Statement }
 
 // What's remembered of a statement, apart from its lines.
 pub data Receipt { source: Text, number: Text, total: Cents, fingerprint: [u8; 32] }
 
-pub type Books { pub readonly receipts: Map<statements.Id, Receipt>, pub readonly piles: Piles }
+pub type Books {
+  pub readonly receipts: Map<Heading, Receipt>,
+  pub readonly piles: Piles,
+  // The fingerprints of each id's receipts.
+  fingerprints: Map<Id, List<[u8; 32]>> = Map(),
+}
   // No cent is lost or made up.
   claim piles.all_cents(@piles.list) == @receipts.values().sum(receipt => receipt.total)
   // Nor does one go from one statement to another.
   claim every at: Size {
     piles.statement_cents(@piles.list, at) == (@receipts.values().get(at)?.total else 0)
+  }
+  claim every heading, receipt in @receipts {
+    @fingerprints.get(heading.id) is some(found) and found.has(receipt.fingerprint)
+  }
+  claim every id, found in @fingerprints {
+    found.size > 0 and every fingerprint in found { has_version(@receipts, id, fingerprint) }
   }
 
 pub fn Books.new(take catalog: Catalog) -> Books {
@@ -31,55 +42,69 @@ spec fn filed(lines: [statements.Line], spelling: Spelling, position: Size) -> [
     .map(line => Line { statement: position, number: line.number, amount: line.amount })
 }
 
-pub fn Books.add(edit self, statement: Statement) -> Delivery {
-  // A statement is counted if and only if its id is new, and otherwise nothing changes.
-  claim (result == :counted) == not (old @receipts).has(statement.id())
-  claim if result != :counted { identical(self, old self) }
-  claim if result == :counted {
-    @receipts.get(statement.id())?.total == statement.contents.total
-  }
-
-  claim every id: statements.Id {
-    id == statement.id() or @receipts.get(id) == (old @receipts).get(id)
-  }
+// `now` is `was` with this statement counted.
+spec fn is_added(statement: Statement, was: Books, now: Books) -> Bool {
+  statements.Contents { source, number, lines, total } = statement.contents
+  receipt = Receipt { source, number, total, fingerprint: statement.fingerprint() }
 
   // Its receipt goes last, so the earlier lines still point to theirs.
-  claim if result == :counted {
-    @receipts.values()
-      == (old @receipts).values() + [
-        Receipt {
-          source: statement.contents.source,
-          number: statement.contents.number,
-          total: statement.contents.total,
-          fingerprint: statement.fingerprint(),
-        },
-      ]
-  }
+  has_receipt = now.receipts.get(statement.heading()) == receipt
+    and now.receipts.values() == was.receipts.values() + [receipt]
+    and every other: Heading {
+      other == statement.heading() or now.receipts.get(other) == was.receipts.get(other)
+    }
 
   // Each line is filed once, under its own spelling and that receipt.
-  claim if result == :counted {
-    every spelling: Spelling {
-      @piles.lines_of(spelling)
-        == (old @piles).lines_of(spelling)
-          + filed(statement.contents.lines, spelling, old @receipts.size)
-    }
+  has_lines = every spelling: Spelling {
+    now.piles.lines_of(spelling)
+      == was.piles.lines_of(spelling) + filed(lines, spelling, was.receipts.size)
   }
 
-  claim identical(@piles.catalog, old @piles.catalog)
-  claim if result == :counted {
-    every account: Account {
-      account.balance(@piles.list)
-        == account.balance(old @piles.list)
-          + account.of_sales(statement.contents.lines, old @receipts.size, @piles.catalog)
-    }
+  has_balances = every account: Account {
+    account.balance(now.piles.list)
+      == account.balance(was.piles.list)
+        + account.of_sales(lines, was.receipts.size, now.piles.catalog)
   }
 
-  id = statement.id()
+  has_receipt and has_lines and has_balances and identical(now.piles.catalog, was.piles.catalog)
+}
+
+pub spec fn Books.has_counted(self, id: Id) -> Bool {
+  any heading, _ in @receipts { heading.id == id }
+}
+
+spec fn has_version(receipts: Map<Heading, Receipt>, id: Id, fingerprint: [u8; 32]) -> Bool {
+  any heading, receipt in receipts { heading.id == id and receipt.fingerprint == fingerprint }
+}
+
+pub fn Books.add(edit self, statement: Statement) -> Delivery {
+  // A statement is counted if and only if its id is new, and otherwise nothing changes.
+  claim (result == :counted) == not (old self).has_counted(statement.id())
+  claim if result == :counted {
+    is_added(statement, old self, self)
+  } else {
+    identical(self, old self)
+  }
+
+  // It's a repeat of any version that was counted under its id.
+  claim (result == :repeated) == has_version(old @receipts, statement.id(), statement.fingerprint())
+
+  if @fingerprints.get(statement.id()) is some(earlier) {
+    return if earlier.has(statement.fingerprint()) { :repeated } else { :changed }
+  }
+
+  @restore(statement)
+  :counted
+}
+
+// Puts back a statement that the ledger has counted. Earlier releases counted 0042 and 42 as two,
+// and their books keep both.
+pub fn Books.restore(edit self, statement: Statement) {
+  proved require not @receipts.has(statement.heading())
+  claim is_added(statement, old self, self)
+
+  heading = statement.heading()
   fingerprint = statement.fingerprint()
-  if @receipts.get(id) is some(earlier) {
-    return if earlier.fingerprint == fingerprint { :repeated } else { :changed }
-  }
-
   statements.Contents { source, number, lines, total } = statement.contents
   for at, line in lines {
     invariant piles.all_cents(@piles.list)
@@ -108,8 +133,8 @@ pub fn Books.add(edit self, statement: Statement) -> Delivery {
     })
   }
 
-  @receipts[id] = Receipt { source, number, total, fingerprint }
-  :counted
+  @receipts[heading] = Receipt { source, number, total, fingerprint }
+  @fingerprints.get_or_insert(heading.id, []).push(fingerprint)
 }
 
 pub fn Books.set_catalog(edit self, take next: Catalog) -> Review {

@@ -19,6 +19,16 @@ test "a statement's number is counted once" {
   expect books.totals() == Totals { stated: 300, parked: 300 }
 }
 
+test "either of two statements that were once counted under one number is a repeat" {
+  var books = Books.new(catalog([]))
+  books.restore(statement("0042", [",a,b,1"]))
+  books.restore(statement("42", [",a,b,2"]))
+  number = each("0042", "042", "42")
+  expect books.add(statement(number, [each(",a,b,1", ",a,b,2")])) == :repeated
+  expect books.add(statement(number, [",a,b,4"])) == :changed
+  expect books.totals() == Totals { stated: 300, parked: 300 }
+}
+
 test "two sources may use the same number" {
   var books = Books.new(catalog([]))
   file = statement_file("Q1", [",a,b,1"])

@@ -208,8 +208,10 @@ fn load(top: Path) -> Saved {
   for number in 1..=batch_count {
     path = entry_path(top, number)
     Entry { statement, outcomes } = sealed.read<Entry>(path)
-    if take statement is some(contents) and books.add(Statement.new(contents)) != :counted {
-      fail Damaged { path: path.display() }
+    if take statement is some(contents) {
+      counted = Statement.new(contents)
+      if books.receipts.has(counted.heading()) { fail Damaged { path: path.display() } }
+      books.restore(counted)
     }
 
     for outcome in outcomes { passed[outcome.spelling] = outcome.recording }
@@ -271,7 +273,7 @@ fn moves_owed(books: Books, passed: Map<Spelling, Text?>) -> List<Move> {
 pub fn Ledger.add(edit self, take statement: Statement) -> Delivery {
   // Only a new statement is counted, and any other leaves the books alone.
   claim if succeeds {
-    (result == :counted) == not (old @books).receipts.has((old statement).id())
+    (result == :counted) == not (old @books).has_counted((old statement).id())
   }
 
   claim if succeeds and result != :counted { identical(@books, old @books) }

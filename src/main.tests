@@ -475,3 +475,19 @@ test "other zeros in a statement's number count" with scenarios {
     expect status_words() == "matched 62.50 parked 0.00 total of 5 statements 62.50"
   })
 }
+
+// The release that took 0042 and 42 for two statements wrote this ledger.
+const ledger_with_both_spellings = embed "golden/both_spellings/"
+
+test "books that have counted both spellings of a number keep both" with scenarios {
+  with_catalog([bus_row], () => {
+    for (name, contents) in ledger_with_both_spellings {
+      write_file("label/ledger/{name}", contents)
+    }
+
+    both = "matched 25.00 parked 0.00 total of 2 statements 25.00"
+    expect status_words() == both
+    for number in ["0042", "42", "042"] { expect deliver(number, [bus_line]) == 0 }
+    expect status_words() == both and read_file("label/outbox/00000003.csv") is none
+  })
+}

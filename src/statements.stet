@@ -16,6 +16,9 @@ pub type Statement { pub readonly contents: Contents }
 // What makes two deliveries the same statement. A file's name is no part of it.
 pub data Id { source: Text, number: Text }
 
+// An id, and how many leading zeros its number was written with.
+pub data Heading { id: Id, zeros: Size }
+
 pub fn Statement.new(take contents: Contents) -> Statement {
   claim succeeds == ((old contents).lines.sum(line => line.amount) == (old contents).total)
   claim if succeeds { result.contents == old contents }
@@ -31,9 +34,17 @@ pub fn Statement.new(take contents: Contents) -> Statement {
   Statement { contents }
 }
 
-pub fn Statement.id(self) -> Id {
-  Id { source: spellings.name_key(@contents.source), number: spellings.name_key(@contents.number) }
+// A spreadsheet saves 0042 as 42, so the id of a number that's all digits has no leading zeros.
+pub fn Statement.heading(self) -> Heading {
+  number = spellings.name_key(@contents.number)
+  zeros = if number.bytes.all(byte => byte.is_digit()) { number.bytes.skip(0, "0") } else { 0 }
+  Heading {
+    id: Id { source: spellings.name_key(@contents.source), number: number[zeros..] },
+    zeros,
+  }
 }
+
+pub fn Statement.id(self) -> Id { @heading().id }
 
 // Tells a second delivery from a changed statement. The order of the lines doesn't affect it.
 pub fn Statement.fingerprint(self) -> [u8; 32] {
