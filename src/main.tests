@@ -491,3 +491,29 @@ test "books that have counted both spellings of a number keep both" with scenari
     expect status_words() == both and read_file("label/outbox/00000003.csv") is none
   })
 }
+
+test "renaming a refused catalog file keeps its last good rows" with scenarios {
+  with_catalog([bus_row], () => {
+    expect deliver("1", [bus_line]) == 0
+    write_file("label/catalog/songs.csv", catalog_file([bus_row, "R2,bad,x,y"]))
+    expect scan_label() == 3
+    rename("label/catalog/songs.csv", "label/catalog/2027.csv")
+    for _ in 0..2 {
+      expect scan_label() == 3 and postings() == "matched R1 12.50"
+      expect status_words() == "matched 12.50 parked 0.00 total of 1 statement 12.50"
+      expect read_file("label/reports/problems.txt") == """
+        catalog/2027.csv: line 3: "bad" isn't an ISRC
+        catalog/songs.csv: it's gone, but its rows stay while another file in its folder is refused
+
+        """
+    }
+
+    if each(true, false) {
+      write_file("label/catalog/2027.csv", catalog_file([bus_row]))
+      expect scan_label() == 0 and read_file("label/outbox/00000002.csv") is none
+    } else {
+      remove_file("label/catalog/2027.csv")
+      expect scan_label() == 0 and postings() == "matched R1 12.50, reversed R1 -12.50"
+    }
+  })
+}
