@@ -185,3 +185,75 @@ test "a reader has the model's matches, whatever the files are called and howeve
     expect intake.ledger.books.totals().stated == expected.stated_cents()
   }
 }
+
+type Slot = a | b | c | d
+
+fn Slot.path(self, folder: Folder) -> Path { folder.file("label", "{@name}.csv") }
+
+// Each file of the folder matches one line. Three of the four names are in use.
+fn label_with_three_files(folder: Folder) -> Intake {
+  ledgers.create("label")
+  io.save("label/catalog/listed.csv", catalog_file(["R1,,Ana Lux,Harbor"]))
+  for slot in Slot.all[..3] {
+    io.save(slot.path(folder), catalog_file(["R1,,Pines,{slot.name}"]))
+  }
+
+  io.save("label/inbox/jan.csv", statement_file("jan", [",Pines,a,1", ",Pines,b,2", ",Pines,c,4"]))
+  var intake = start()
+  intake.run(settle_ticks + 1)
+  expect intake.ledger.books.totals().matched == 700
+  intake
+}
+
+type Shuffle = rename(Slot) | add_typo(Slot) | settle | restart
+
+test "no renames to unused names reverse a match, whichever files are refused" (
+  is_alias: Bool,
+  steps: List<Shuffle>,
+) {
+  folder: Folder = if is_alias { :aliases } else { :catalog }
+  var intake = label_with_three_files(folder), unused = Slot.d
+  typo = "R2,bad,x,y\n"
+  for step in steps {
+    match step {
+      :rename(slot) => if slot != unused {
+        io.rename(slot.path(folder), unused.path(folder))
+        unused = slot
+      }
+      :add_typo(slot) => if slot != unused { io.append_lines(slot.path(folder), typo) }
+      :settle => intake.run(settle_ticks + 1)
+      :restart => {
+        _ = take intake
+        intake = start()
+      }
+    }
+  }
+
+  intake.run(settle_ticks + 1)
+  expect batch_count() == 1
+
+  // Once the files are mended, no rows are left but theirs.
+  paths = Slot.all.filter(slot => slot != unused).map(slot => slot.path(folder))
+  for path in paths { io.save(path, io.read_text(path).replace(typo, "")) }
+  intake.run(settle_ticks + 1)
+  expect batch_count() == 1 and intake.problems.is_empty()
+  for path in paths { io.save(path, catalog_file([])) }
+  intake.run(settle_ticks + 1)
+  expect intake.ledger.books.totals().matched == 0
+}
+
+test "a refused file holds up the removals in its own folder, and no edit" {
+  (folder, other) = each((Folder.catalog, Folder.aliases), (Folder.aliases, Folder.catalog))
+  var intake = label_with_three_files(folder)
+  is_beside = each(true, false)
+  refused = Slot.d.path(if is_beside { folder } else { other })
+  io.save(refused, "")
+  io.remove(Slot.a.path(folder))
+  io.save(Slot.b.path(folder), catalog_file([]))
+  intake.run_until_settled()
+  expect intake.ledger.books.totals().matched == if is_beside { 500 } else { 400 }
+
+  io.remove(refused)
+  intake.run_until_settled()
+  expect intake.ledger.books.totals().matched == 400 and intake.problems.is_empty()
+}
