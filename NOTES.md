@@ -22,8 +22,6 @@ SPEC.md is a brief, so these were decided here. The owner may want them otherwis
 - **Should a catalog file say where it ends?** It doesn't. If its writer dies, and what's left is
   valid CSV, that's taken for an edit. Matches are reversed, and a line that fits two recordings may
   be matched, until the file is whole again. The alternative is a closing row, as statements have.
-- **Should renaming a refused catalog or alias file withdraw its last good rows?** It does. The
-  alternative is that any refused file holds up the removal of others.
 - **Should an open catalog or alias file hold up the others?** It only holds up removals. So a row
   that's moved into a file that stays open is missing until that's closed. The alternative lets one
   open spreadsheet stop everybody's edits.
@@ -56,9 +54,9 @@ SPEC.md is a brief, so these were decided here. The owner may want them otherwis
 - A line with neither an ISRC nor a name stays parked for good.
 - A file with any mistake is refused whole. A catalog or alias file that's refused or unreadable
   keeps its last good version, even across a restart, and statements go on being matched by that.
-- Removing a catalog or alias file withdraws its rows, and so does renaming one that's refused. A
-  folder that's missing or can't be listed withdraws nothing. A removal waits while another file in
-  its folder is unread because it's open or unreadable, since that may be the same file renamed.
+- Removing a catalog or alias file withdraws its rows. A folder that's missing or can't be listed
+  withdraws nothing. A removal waits, even across a restart, while another file in its folder is
+  open, unreadable or refused, since that may be the same file renamed. problems.txt says so.
 - The catalog and the aliases are read only when no .csv file in either folder has come, gone or
   changed for the settle time. Statements wait for that too, and problems.txt says so.
 - Removing a statement from the inbox doesn't take it out of the books.

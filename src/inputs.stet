@@ -67,7 +67,13 @@ pub fn InputFolder.lacks(self, name: Str) -> Bool { @tracker.lacks(name) }
 
 pub fn InputFolder.is_quiet(self) -> Bool { @tracker.is_quiet() }
 
-pub fn InputFolder.has_unread_files(self) -> Bool { @tracker.has_unread_files() }
+// Why a file that's gone has to keep its rows, if it does. One that can't be used may be the same
+// file under a new name.
+pub fn InputFolder.hold_on_removals(self) -> Text? {
+  if @tracker.has_unread_files() { return "until the other files can be read" }
+  if @tracker.has_refused_files() { return "while another file in its folder is refused" }
+  none
+}
 
 pub fn InputFolder.has_settled_files(self) -> Bool { not @tracker.settled(@looked_at).is_empty() }
 
@@ -107,9 +113,9 @@ pub fn InputFolder.problems(self, in_use: [Text] = []) -> List<Text> {
     found.push((name, "it's skipped, since only plain .csv files are read"))
   }
 
-  if @is_quiet() and @has_unread_files() {
+  if @is_quiet() and @hold_on_removals() is some(hold) {
     for name in in_use.filter(name => @lacks(name)) {
-      found.push((name, "it's gone, but its rows stay until the other files can be read"))
+      found.push((name, "it's gone, but its rows stay {hold}"))
     }
   }
 

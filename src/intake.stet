@@ -79,8 +79,7 @@ fn update_files(edit files: Map<Text, List<u8>>, edit folder: InputFolder, is_al
     none
   })
 
-  // A file that can't be read yet may be one that's gone, under a new name.
-  if not folder.has_unread_files() { files.retain((name, _) => not folder.lacks(name)) }
+  if folder.hold_on_removals() is none { files.retain((name, _) => not folder.lacks(name)) }
 }
 
 fn Intake.take_statements(edit self) {

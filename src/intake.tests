@@ -143,8 +143,15 @@ test "an open file holds up a removal, which is reported, but not another file's
   }
 
   intake.run_until_settled()
-  expect intake.ledger.books.totals().matched == 0
-  expect intake.problems == ["aliases/open.csv: it has no header"]
+  expect intake.ledger.books.totals().matched == 200
+  expect intake.problems == [
+    "aliases/open.csv: it has no header",
+    "aliases/rows.csv: it's gone, but its rows stay while another file in its folder is refused",
+  ]
+
+  io.save("label/aliases/open.csv", catalog_file([]))
+  intake.run_until_settled()
+  expect intake.ledger.books.totals().matched == 0 and intake.problems.is_empty()
 }
 
 type FileName = a | b | c

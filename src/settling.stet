@@ -46,6 +46,10 @@ pub fn Tracker.is_quiet(self) -> Bool { @quiet_at is none }
 
 pub fn Tracker.has_unread_files(self) -> Bool { @files.any((_, file) => file.due is not none) }
 
+pub fn Tracker.has_refused_files(self) -> Bool {
+  @files.any((_, file) => file.due is none and file.problem is not none)
+}
+
 // The files to read now, in the order of their names.
 pub fn Tracker.settled(self, now: MonotonicTime) -> List<(Text, Stamp)> {
   @files
