@@ -264,3 +264,27 @@ test "a refused file holds up the removals in its own folder, and no edit" {
   intake.run_until_settled()
   expect intake.ledger.books.totals().matched == 400 and intake.problems.is_empty()
 }
+
+test "a good file that takes a refused file's old name doesn't push out its rows" {
+  folder = each(Folder.catalog, Folder.aliases)
+  var intake = label_with_three_files(folder)
+  io.append_lines(Slot.a.path(folder), "R2,bad,x,y\n")
+  for (from, to) in [(Slot.a, Slot.d), (:b, :a), each((Slot.c, Slot.b), (Slot.d, Slot.b))] {
+    io.rename(from.path(folder), to.path(folder))
+    if each(true, false) { intake.run_until_settled() }
+  }
+
+  intake.run_until_settled()
+  expect batch_count() == 1
+}
+
+test "a good file that's renamed beside a refused one can still be edited" {
+  folder = each(Folder.catalog, Folder.aliases)
+  var intake = label_with_three_files(folder)
+  io.append_lines(Slot.a.path(folder), "R2,bad,x,y\n")
+  io.rename(Slot.b.path(folder), Slot.d.path(folder))
+  intake.run_until_settled()
+  io.save(Slot.d.path(folder), catalog_file([]))
+  intake.run_until_settled()
+  expect intake.ledger.books.totals().matched == 500
+}
