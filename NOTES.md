@@ -42,7 +42,9 @@ SPEC.md is a brief, so these were decided here. The owner may want them otherwis
 5. Each match and each reversal is passed along exactly once, even across a kill or a power cut.
    A ledger that's older than the outbox passes nothing along.
 6. Nothing is taken from a file that's broken or hasn't settled, or a statement that's cut short.
-7. The entry at the top of the ranked list is the one with the most money parked on it.
+7. Renaming a catalog or alias file to an unused, ordinary .csv name in its folder never reverses a
+   match, even if the file is refused.
+8. The entry at the top of the ranked list is the one with the most money parked on it.
 
 ## Other rules
 - Names, sources and statement numbers are compared without regard to case, or to how much space is
@@ -57,6 +59,8 @@ SPEC.md is a brief, so these were decided here. The owner may want them otherwis
 - Removing a catalog or alias file withdraws its rows. A folder that's missing or can't be listed
   withdraws nothing. A removal waits, even across a restart, while another file in its folder is
   open, unreadable or refused, since that may be the same file renamed. problems.txt says so.
+- A good file that's renamed and not changed is known by its contents, so its old name doesn't wait.
+  Any other contents that appear under a name are an edit of the last good version of that name.
 - The catalog and the aliases are read only when no .csv file in either folder has come, gone or
   changed for the settle time. Statements wait for that too, and problems.txt says so.
 - Removing a statement from the inbox doesn't take it out of the books.

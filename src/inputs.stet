@@ -65,6 +65,8 @@ pub fn InputFolder.look(edit self) {
 
 pub fn InputFolder.lacks(self, name: Str) -> Bool { @tracker.lacks(name) }
 
+pub fn InputFolder.has_accepted(self, name: Str) -> Bool { @tracker.has_accepted(name) }
+
 pub fn InputFolder.is_quiet(self) -> Bool { @tracker.is_quiet() }
 
 // Why a file that's gone has to keep its rows, if it does. One that can't be used may be the same

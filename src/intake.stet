@@ -73,13 +73,29 @@ fn Intake.take_catalog(edit self) {
 
 // A file that can't be used keeps its last good version.
 fn update_files(edit files: Map<Text, List<u8>>, edit folder: InputFolder, is_alias: Bool) {
+  gone = Set.of(files.keys().filter(name => folder.lacks(name)))
+  var maybe_renamed = Set.of(files.keys().filter(name => not folder.has_accepted(name)))
   folder.take_settled((name, contents) => {
     _ = catalogs.parse(contents, is_alias) catch e { return e }
-    files[name] = contents
+    maybe_renamed.swap_remove(name)
+    replaced = files.put(name, contents)
+    if replaced == contents { return none }
+
+    // A renamed file takes its version with it. The one that it replaces may be the last good
+    // version of a file that has left this name, so that's kept under the name that's now free.
+    old_names = maybe_renamed.filter(other => files.get(other) == contents).into_list()
+    if old_names.first() is some(old_name) {
+      if replaced is some(version) {
+        files[old_name] = version
+      } else if gone.has(old_name) {
+        _ = files.swap_remove(old_name)
+      }
+    }
+
     none
   })
 
-  if folder.hold_on_removals() is none { files.retain((name, _) => not folder.lacks(name)) }
+  if folder.hold_on_removals() is none { files.retain((name, _) => not gone.has(name)) }
 }
 
 fn Intake.take_statements(edit self) {

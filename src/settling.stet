@@ -42,6 +42,11 @@ pub fn Tracker.observe(edit self, take seen: Map<Text, Stamp>?, now: MonotonicTi
 // Whether the file is known to be gone. A folder that can't be listed isn't taken for an empty one.
 pub fn Tracker.lacks(self, name: Str) -> Bool { @is_listed and not @files.has(name) }
 
+// Whether the file has been read as it is now, and had no problem.
+pub fn Tracker.has_accepted(self, name: Str) -> Bool {
+  @files.get(name) is some(file) and file.due is none and file.problem is none
+}
+
 pub fn Tracker.is_quiet(self) -> Bool { @quiet_at is none }
 
 pub fn Tracker.has_unread_files(self) -> Bool { @files.any((_, file) => file.due is not none) }
