@@ -1,4 +1,5 @@
 // These tests run the real main on a simulated machine.
+import csv
 import io
 import sim
 import server/scenarios {
@@ -515,5 +516,61 @@ test "renaming a refused catalog file keeps its last good rows" with scenarios {
       remove_file("label/catalog/2027.csv")
       expect scan_label() == 0 and postings() == "matched R1 12.50, reversed R1 -12.50"
     }
+  })
+}
+
+fn duplicate_rows() -> List<Str> { [bus_row, "R2,GBAAA2600001,Ana,Bus"] }
+
+// The second line has only the ISRC, and the third only the name.
+fn deliver_with_name_at(amount: Str) -> Int {
+  deliver("1", [
+    ",,,500.00",
+    "GBAAA2600001,,,30.00",
+    ",Ana,Bus,{amount}",
+    "GBAAA2600007,The Pines,Frost,40.00",
+  ])
+}
+
+test "a duplicate row is one entry, and lines that nothing can clear come last" with scenarios {
+  with_catalog(duplicate_rows(), () => {
+    expect deliver_with_name_at("30.00") == 0
+    expect read_file("label/reports/missing.csv") == """
+      rank,amount,lines,lacks,isrc,artist,title
+      1,60.00,2,just one recording with ISRC GBAAA2600001 and the name Ana / Bus (fits R1 R2),GBAAA2600001,,
+      2,40.00,1,a recording with ISRC GBAAA2600007,GBAAA2600007,The Pines,Frost
+      ,500.00,1,an ISRC or a name in the statement,,,
+
+      """
+    expect run_command("missing label -n 3").stdout.lines().map(row => row.first_bytes(19)) == [
+      "rank  amount  lines",
+      "   1   60.00      2",
+      "   2   40.00      1",
+      "      500.00      1",
+    ]
+    expect run_command("missing label -n 2").stdout.lines()[3..] == ["and 1 more"]
+
+    write_file("label/catalog/songs.csv", catalog_file([bus_row]))
+    expect scan_label() == 0 and postings() == "matched R1 30.00, matched R1 30.00"
+  })
+}
+
+// The rank, amount and ISRC of each row of missing.csv.
+fn ranked() -> List<Text> {
+  file = read_file("label/reports/missing.csv") else panic("there has been a scan")
+  csv.rows(file, ',')[1..].map(row => "{row[0]}|{row[1]}|{row[4]}")
+}
+
+test "a name that's owed nothing stays by itself" with scenarios {
+  with_catalog(duplicate_rows(), () => {
+    amount = each("-10.00", "0.00")
+    expect deliver_with_name_at(amount) == 0
+    expect ranked() == ["1|40.00|GBAAA2600007", "2|30.00|GBAAA2600001", "3|{amount}|", "|500.00|"]
+  })
+}
+
+test "a name that fits other recordings than the ISRC does stays by itself" with scenarios {
+  with_catalog(duplicate_rows() + ["R3,,Ana,Bus"], () => {
+    expect deliver_with_name_at("30.00") == 0
+    expect ranked() == ["1|40.00|GBAAA2600007", "2|30.00|GBAAA2600001", "3|30.00|", "|500.00|"]
   })
 }
