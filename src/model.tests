@@ -41,16 +41,24 @@ pub fn Model.apply(edit self, step: Step) {
   }
 }
 
+fn Model.named(self, name: Name) -> List<Recording> {
+  Recording.all.filter(
+    one => name != :absent and @rows.any(row => row.recording == one and row.name == name)
+  )
+}
+
+fn Model.fitting(self, sale: Sale) -> List<Recording> {
+  if sale.code == :absent { return @named(sale.name) }
+  Recording.all.filter(one => @rows.any(row => row.recording == one and row.code == sale.code))
+}
+
+fn Model.bears_another_name(self, sale: Sale, recording: Recording) -> Bool {
+  @named(sale.name).size > 0 and not @named(sale.name).has(recording)
+}
+
 pub fn Model.owner(self, sale: Sale) -> Recording? {
-  coded = Set.of(
-    @rows.filter(row => sale.code != :absent and row.code == sale.code).map(row => row.recording)
-  )
-  named = Set.of(
-    @rows.filter(row => sale.name != :absent and row.name == sale.name).map(row => row.recording)
-  )
-  fitting = if sale.code == :absent { named.keys() } else { coded.keys() }
-  [only] = fitting else return none
-  if named.size > 0 and not named.has(only) { return none }
+  [only] = @fitting(sale) else return none
+  if @bears_another_name(sale, only) { return none }
   if @rows.any(row => row.recording == only and not row.is_alias) { only } else { none }
 }
 
@@ -70,6 +78,72 @@ pub fn Model.matches(self) -> Map<(Text, Int), (Text, Int)> {
 
 pub fn Model.stated_cents(self) -> Int {
   @statements.values().sum(sales => sales.sum(sale => Int(sale.dollars) * 100))
+}
+
+// What a row of the ranked list is about.
+type Topic =
+  | nothing
+  | code(Code)
+  | name(Name)
+  | code_against_name(Code, Name)
+  | unlisted(Recording)
+  | duplicates(List<Recording>)
+
+fn Model.parked(self) -> List<Sale> {
+  @statements.values().flat_map(sales => sales.filter(sale => @owner(sale) is none))
+}
+
+fn Model.fact(self, sale: Sale) -> Topic {
+  if @fitting(sale) is [only] {
+    if @bears_another_name(sale, only) { return :code_against_name(sale.code, sale.name) }
+    return :unlisted(only)
+  }
+
+  if sale.code != :absent { return :code(sale.code) }
+  if sale.name != :absent { :name(sale.name) } else { :nothing }
+}
+
+fn Model.owed(self, fact: Topic) -> Int {
+  @parked().filter(sale => @fact(sale) == fact).sum(sale => Int(sale.dollars))
+}
+
+// The unknown ISRC that each unknown name is listed with. The richest pairs are chosen first.
+fn Model.pairs(self) -> Map<Name, Code> {
+  candidates = @parked().filter(
+    sale => @fitting(sale).is_empty()
+      and @named(sale.name).is_empty()
+      and @owed(:code(sale.code)) > 0
+      and @owed(:name(sale.name)) > 0
+  )
+  var pairs = Map<Name, Code>()
+  for sale in candidates.sorted_by(one => -@owed(:code(one.code)) - @owed(:name(one.name))) {
+    if not pairs.has(sale.name) and not pairs.values().has(sale.code) {
+      pairs[sale.name] = sale.code
+    }
+  }
+
+  pairs
+}
+
+// The rank, amount and number of lines in each row of the ranked list.
+pub fn Model.ranked(self) -> List<Text> {
+  pairs = @pairs()
+  var rows = Map<Topic, (Int, Int)>()
+  for sale in @parked() {
+    var topic = @fact(sale)
+    if @fitting(sale).size > 1 and @owed(topic) > 0 { topic = :duplicates(@fitting(sale)) }
+    if topic is :name(name) and pairs.get(name) is some(code) { topic = :code(code) }
+    (dollars, lines) = rows.get(topic) else (0, 0)
+    rows[topic] = (dollars + sale.dollars, lines + 1)
+  }
+
+  var ranked = List<Text>()
+  for topic in rows.keys().filter(one => one != :nothing).sorted_by(one => -rows[one].0) {
+    ranked.push("{ranked.size + 1} {rows[topic].0}.00 {rows[topic].1}")
+  }
+
+  if rows.get(:nothing) is some((dollars, lines)) { ranked.push(" {dollars}.00 {lines}") }
+  ranked
 }
 
 pub fn Model.catalog_file(self, is_alias: Bool) -> Text {

@@ -1,4 +1,7 @@
+import ./catalogs
+import ./model { Model, Row, Sale }
 import ./samples { catalog, statement }
+import ./statements
 
 fn sample() -> Books {
   var books = Books.new(
@@ -101,4 +104,22 @@ test "an ISRC and a name that one row would supply are ranked as one entry" {
     4,1.00,1,a recording with ISRC GBAAA2600008,GBAAA2600008,Pines,Rain
 
     """
+}
+
+// Giving every row to a second recording too makes many ISRCs and names fit the same ones.
+test "the ranked list is the model's" (rows: List<Row>, sales: List<Sale>) {
+  var expected = Model {}
+  for row in rows { expected.apply(:add_row(row)) }
+  if each(false, true) {
+    for row in rows { expected.apply(:add_row(Row { ..row, recording: :r1 })) }
+  }
+
+  expected.apply(:deliver(:jan, sales))
+  entries = [false, true].flat_map(is_alias => {
+    catalogs.parse(expected.catalog_file(is_alias), is_alias)
+  })
+
+  var books = Books.new(Catalog.of(entries))
+  _ = books.add(statements.parse(model.statement_file(:jan, sales)))
+  expect csv.rows(missing_csv(books), ',')[1..].map(row => row[..3].join(" ")) == expected.ranked()
 }
