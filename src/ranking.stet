@@ -38,7 +38,12 @@ spec fn cents_lacking(lack: Lack, piles: [Pile]) -> Int {
 
 // Refunds count against a gap's amount. Equal amounts stay in the order that they arrived in.
 pub fn rank(piles: [Pile]) -> List<Gap> {
-  claim every at in 1..result.size { result[at - 1].amount >= result[at].amount }
+  // The lines that no entry can clear come last, and the rest go by amount.
+  claim every at in 1..result.size {
+    result[at - 1].lack != :unidentified
+      and (result[at].lack == :unidentified or result[at - 1].amount >= result[at].amount)
+  }
+
   claim result.sum(gap => gap.amount) == parked_cents(piles)
 
   // Each parked pile is listed, and only once.
@@ -67,9 +72,10 @@ pub fn rank(piles: [Pile]) -> List<Gap> {
       and (not gap.includes_name or gap.lack is :unknown(:isrc(_)))
   }
 
-  // No single fact has more money parked on it than the first gap, even among refunds.
+  // No fact that can be supplied has more money parked on it than the first gap, even among
+  // refunds.
   claim every pile in piles {
-    if pile.verdict is :parked(lack) {
+    if pile.verdict is :parked(lack) and lack != :unidentified {
       result.first() is some(top) and cents_lacking(lack, piles) <= top.amount
     }
   }
@@ -97,9 +103,12 @@ pub fn rank(piles: [Pile]) -> List<Gap> {
     pairing_only_adds(lack, piles, pairs)
   }
 
-  ranked = gaps.values().sorted_by(gap => -gap.amount)
+  ranked = gaps.values().sorted_by(gap => (gap.lack == :unidentified, -gap.amount))
   prove every _, gap in gaps { ranked.has(gap) }
-  prove every _, gap in gaps { ranked.first() is some(top) and gap.amount <= top.amount }
+  prove every _, gap in gaps {
+    ranked.first() is some(top) and (gap.lack == :unidentified or gap.amount <= top.amount)
+  }
+
   prove every pile in piles {
     if pile.verdict is :parked(lack) {
       gaps.get(heading(lack, pairs)) is some(gap) and cents_lacking(lack, piles) <= gap.amount

@@ -48,7 +48,7 @@ fn missing_rows(books: Books) -> List<List<Text>> {
     var lacks = describe(gap.lack, spelling, books.piles.catalog)
     if gap.includes_name { lacks += " and {describe_name(spelling)}" }
     rows.push([
-      "{at + 1}",
+      if gap.lack == :unidentified { "" } else { "{at + 1}" },
       money.format(gap.amount),
       "{gap.lines}",
       lacks,

@@ -32,7 +32,7 @@ test "facts are ranked by all the money that waits on each" {
     3,9.00,1,just one recording with the name Ana Lux / Harbor (fits R2 R3),,Ana Lux,Harbor
     4,4.00,2,a catalog row for recording R9,,Pines,Thaw
     5,3.00,1,one recording with both ISRC GBAAA2600001 (fits R1) and the name Ana Lux / Harbor (fits R2 R3),GBAAA2600001,Ana Lux,Harbor
-    "6","-1.00","1","an ISRC or a name in the statement","","",""
+    "","-1.00","1","an ISRC or a name in the statement","","",""
 
     """
 }
