@@ -25,11 +25,6 @@ SPEC.md is a brief, so these were decided here. The owner may want them otherwis
 - **Should an open catalog or alias file hold up the others?** It only holds up removals. So a row
   that's moved into a file that stays open is missing until that's closed. The alternative lets one
   open spreadsheet stop everybody's edits.
-- **Should the ranked list go by what one catalog row would clear?** It goes by the money that's
-  parked on each fact, which can differ:
-  - An unknown ISRC clears less than its amount if some of its lines bear another recording's name.
-  - One edit may clear two entries, as removing a duplicate row does for its ISRC and its name.
-  - Lines with neither an ISRC nor a name are an entry, perhaps the first, that no row can clear.
 - **How large may a file be?** There's no limit. A .csv file that doesn't fit in memory stops `scan`
   and `watch` at each start, until it's removed. With a limit, it could be refused and reported.
 
@@ -44,7 +39,8 @@ SPEC.md is a brief, so these were decided here. The owner may want them otherwis
 6. Nothing is taken from a file that's broken or hasn't settled, or a statement that's cut short.
 7. Renaming a catalog or alias file to an unused, ordinary .csv name in its folder never reverses a
    match, even if the file is refused.
-8. The entry at the top of the ranked list is the one with the most money parked on it.
+8. The ranked list adds up to the parked total, with each parked line in just one row. Of the entries
+   that have a rank, the first is the one with the most money parked on it.
 
 ## Other rules
 - Names, sources and statement numbers are compared without regard to case, or to how much space is
@@ -72,9 +68,8 @@ SPEC.md is a brief, so these were decided here. The owner may want them otherwis
 - Linux only tells a file's owner, or root, whether it's open for writing. For other files, and on
   a network disk, the settle time alone decides. The folders are also scanned every 30 seconds.
 - Every counted statement gets a batch, even if that has only its header.
-- The ranked list goes by net amount, and ties keep their order of arrival. It includes the lines
-  that fit two recordings. An unknown ISRC and an unknown name are one entry if some line has both,
-  and money is owed on each.
+- In the ranked list, entries with equal amounts go by their earliest lines. An unknown ISRC and an
+  unknown name are one entry if some line has both, and money is owed on each.
 - If the ledger or the outbox can't be written, the watcher exits with 1, and the next run carries
   on. So it does if the watched folder, the ledger or ledger/lock is moved, removed or replaced. A
   report that can't be saved doesn't stop it.

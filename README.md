@@ -96,6 +96,17 @@ A line is looked up by its ISRC, or by its artist and title if it has no ISRC. I
 finds exactly one recording, the recording is in the catalog and not just in an alias, and the
 line's name doesn't belong only to other recordings. NOTES.md has the finer rules.
 
+## The ranked list
+
+It goes by the net amount that's parked on each fact. ISRCs and names that each fit the very same
+two or more recordings, as a duplicate row's do, are one entry, but one whose net amount is zero or
+less stays by itself. That entry names five at most of its ISRCs, of its names and of its recordings,
+and says how many more there are. Lines with neither an ISRC nor a name come last, with an empty
+rank, since no entry can clear them. They count as a row for `-n`.
+
+**One edit can still clear more or less than an entry shows.** A new ISRC clears less if some of its
+lines bear another recording's name, and removing a row may clear several entries at once.
+
 ## What's proved
 
 The proofs begin with statements and catalog rows that have been read, and end before anything is
@@ -132,12 +143,14 @@ turned into text. They say nothing of a run that's killed or panics.
 - A new batch is staged, then its entry and its number are saved, and only then does it appear.
 
 **The ranked list**
-- It's in order of amount, and adds up to the parked total. Each parked line is under just one
-  entry, and each entry has the amount and the count of the lines that lack it.
-- No single fact has more money parked on it than the first entry has.
-- An ISRC and a name are one entry only if some line has both. Which pairs are chosen is only
-  tested, and so is that adding an entry to an empty catalog clears its amount. With other rows
-  there it may not, as NOTES.md says.
+- It adds up to the parked total. Each parked line is under just one entry, and each entry has the
+  amount and the count of the lines that lack it.
+- Lines with neither an ISRC nor a name come last. The rest is in order of amount, and no other fact
+  has more money parked on it than the first entry has. The order of ties is only tested.
+- ISRCs and names that fit several recordings share an entry if and only if they fit the same ones,
+  and money is owed on each.
+- An unknown ISRC and an unknown name are one entry only if some line has both. Which pairs are
+  chosen is only tested, and so is that adding an entry to an empty catalog clears its amount.
 
 ## What's only tested
 

@@ -1,13 +1,26 @@
 // Ranks the missing entries by the money that's parked on them.
+import ./catalogs { Catalog, Fit }
 import ./matching { Lack }
 import ./money { Total }
 import ./piles { Pile, cents_in, parked_cents }
+import ./spellings { Clue }
 
 part proofs/ranking
 
 // `example` is the position of a pile that lacks this entry. If `includes_name` is set, the lack is
 // an ISRC, and the gap also has the lines that lack only the example's name.
-pub data Gap { lack: Lack, amount: Total, lines: Int, example: Size, includes_name: Bool = false }
+pub data Gap {
+  lack: Lack,
+  amount: Total,
+  lines: Int,
+  example: Size,
+  includes_name: Bool = false,
+  alike: List<Alike> = [],
+}
+
+// Another ISRC or name that fits the very same recordings as its gap's, and a pile that it holds
+// up.
+pub data Alike { clue: Clue, example: Size }
 
 // An unknown ISRC and an unknown name that the pile `example` has together. One catalog row would
 // supply both.
@@ -22,6 +35,7 @@ spec fn waits_for(pile: Pile, gap: Gap, piles: [Pile]) -> Bool {
       and piles.get(gap.example) is some(example)
       and example.clues.name is some(name)
       and lacks(pile, :unknown(name)))
+    or any other in gap.alike { lacks(pile, :ambiguous(other.clue)) }
 }
 
 spec fn cents_waiting(gap: Gap, piles: [Pile]) -> Int {
@@ -36,8 +50,27 @@ spec fn cents_lacking(lack: Lack, piles: [Pile]) -> Int {
   piles.sum(pile => if lacks(pile, lack) { cents_in(pile) } else { 0 })
 }
 
+spec fn has_only_alike(gap: Gap, piles: [Pile], catalog: Catalog) -> Bool {
+  every other in gap.alike {
+    gap.lack is :ambiguous(clue)
+      and catalog.fits(other.clue) == catalog.fits(clue)
+      and cents_lacking(gap.lack, piles) > 0
+      and cents_lacking(:ambiguous(other.clue), piles) > 0
+      and piles.get(other.example) is some(example)
+      and lacks(example, :ambiguous(other.clue))
+  }
+}
+
+spec fn are_alike(gap: Gap, other: Gap, catalog: Catalog) -> Bool {
+  gap.lack is :ambiguous(clue)
+    and other.lack is :ambiguous(other_clue)
+    and catalog.fits(clue) == catalog.fits(other_clue)
+    and gap.amount > 0
+    and other.amount > 0
+}
+
 // Refunds count against a gap's amount. Equal amounts stay in the order that they arrived in.
-pub fn rank(piles: [Pile]) -> List<Gap> {
+pub fn rank(piles: [Pile], catalog: Catalog) -> List<Gap> {
   // The lines that no entry can clear come last, and the rest go by amount.
   claim every at in 1..result.size {
     result[at - 1].lack != :unidentified
@@ -80,6 +113,30 @@ pub fn rank(piles: [Pile]) -> List<Gap> {
     }
   }
 
+  // Facts share a gap only if each is owed money and fits the same recordings, and then they do.
+  claim every gap in result { has_only_alike(gap, piles, catalog) }
+  claim every later in 0..result.size {
+    every at in 0..later { not are_alike(result[at], result[later], catalog) }
+  }
+
+  gaps = join_alike(find_gaps(piles), catalog, proof_only(piles))
+  spec unsorted = gaps
+  ranked = gaps.sorted_by(gap => (gap.lack == :unidentified, -gap.amount))
+  prove every gap in unsorted { ranked.has(gap) }
+  prove every gap in unsorted {
+    ranked.first() is some(top) and (gap.lack == :unidentified or gap.amount <= top.amount)
+  }
+
+  ranked
+}
+
+// A gap for each fact or pair, in the order of their earliest lines.
+fn find_gaps(piles: [Pile]) -> List<Gap> {
+  claim result.sum(gap => gap.amount) == parked_cents(piles)
+  claim every pile in piles { has_gap(pile, result, piles) }
+  claim are_apart(result, piles)
+  claim every gap in result { is_accurate(gap, piles) and gap.alike.is_empty() }
+
   singles = tally(piles, Map())
   pairs = pair_up(piles, singles)
   gaps = tally(piles, pairs)
@@ -92,7 +149,7 @@ pub fn rank(piles: [Pile]) -> List<Gap> {
   prove every _, gap in gaps { gap.amount == cents_waiting(gap, piles) }
   prove every _, gap in gaps { gap.lines == lines_waiting(gap, piles) }
 
-  // A fact has no more than its gap, and a gap no more than the first.
+  // A fact has no more than its gap.
   prove every lack: Lack {
     (singles.get(lack)?.amount else 0) == cents_lacking(lack, piles)
   }
@@ -103,19 +160,95 @@ pub fn rank(piles: [Pile]) -> List<Gap> {
     pairing_only_adds(lack, piles, pairs)
   }
 
-  ranked = gaps.values().sorted_by(gap => (gap.lack == :unidentified, -gap.amount))
-  prove every _, gap in gaps { ranked.has(gap) }
-  prove every _, gap in gaps {
-    ranked.first() is some(top) and (gap.lack == :unidentified or gap.amount <= top.amount)
-  }
-
   prove every pile in piles {
     if pile.verdict is :parked(lack) {
-      gaps.get(heading(lack, pairs)) is some(gap) and cents_lacking(lack, piles) <= gap.amount
+      gaps.get(heading(lack, pairs)) is some(gap) and holds(gap, pile, piles)
     }
   }
 
-  ranked
+  gaps.values()
+}
+
+// A duplicate row holds up its ISRC and its name together. Their gap stays where the first one was.
+fn join_alike(gaps: [Gap], catalog: Catalog, piles: ProofOnly<[Pile]>) -> List<Gap> {
+  proved require are_apart(gaps, piles)
+  proved require every gap in gaps { is_accurate(gap, piles) and gap.alike.is_empty() }
+  claim result.sum(gap => gap.amount) == gaps.sum(gap => gap.amount)
+  claim every pile in piles {
+    if has_gap(pile, gaps, piles) { has_gap(pile, result, piles) }
+  }
+
+  claim are_apart(result, piles)
+  claim every gap in result {
+    is_accurate(gap, piles) and has_only_alike(gap, piles, catalog)
+  }
+
+  claim every later in 0..result.size {
+    every at in 0..later { not are_alike(result[at], result[later], catalog) }
+  }
+
+  var joined = List<Gap>(), positions = Map<List<Fit>, Size>()
+  for at, gap in gaps {
+    invariant joined.sum(each => each.amount) == gaps[..at].sum(each => each.amount)
+    invariant every each in joined {
+      is_accurate(each, piles) and has_only_alike(each, piles, catalog)
+    }
+
+    invariant every pile in piles {
+      if has_gap(pile, gaps[..at], piles) { has_gap(pile, joined, piles) }
+    }
+
+    invariant are_apart(joined, piles)
+    invariant every each in joined {
+      every later in at..gaps.size { share_no_pile(each, gaps[later], piles) }
+    }
+
+    invariant every fits, first in positions {
+      first < joined.size and is_owed_on(joined[first], fits, catalog)
+    }
+
+    invariant every first, each in joined {
+      if each.lack is :ambiguous(clue) and each.amount > 0 {
+        positions.get(catalog.fits(clue)) == first
+      }
+    }
+
+    if gap.lack is :ambiguous(clue) and gap.amount > 0 {
+      if positions.get(catalog.fits(clue)) is some(first) {
+        joined[first].take_in(gap, clue, proof_only(catalog), piles)
+        continue
+      }
+
+      positions[catalog.fits(clue)] = joined.size
+    }
+
+    joined.push(gap)
+  }
+
+  joined
+}
+
+fn Gap.take_in(
+  edit self,
+  other: Gap,
+  clue: Clue,
+  catalog: ProofOnly<Catalog>,
+  piles: ProofOnly<[Pile]>,
+) {
+  proved require is_accurate(self, piles), has_only_alike(self, piles, catalog)
+  proved require is_accurate(other, piles), other.alike.is_empty(), other.lack == :ambiguous(clue)
+  proved require are_alike(self, other, catalog), share_no_pile(self, other, piles)
+  claim @lack == old @lack and @amount == old @amount + other.amount
+  claim every pile in piles {
+    waits_for(pile, self, piles)
+      == (waits_for(pile, old self, piles) or waits_for(pile, other, piles))
+  }
+
+  claim is_accurate(self, piles) and has_only_alike(self, piles, catalog)
+
+  @amount += other.amount
+  @lines += other.lines
+  @alike.push(Alike { clue, example: other.example })
 }
 
 // Returns the pairs by their names. The richest are chosen first, and no ISRC or name is in two,

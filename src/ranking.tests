@@ -14,7 +14,7 @@ test "adding an entry clears what the list says, and no line's own row beats the
 ) {
   var books = Books.new(catalog([]))
   _ = books.add(statements.parse(model.statement_file(:jan, sales)))
-  gaps = rank(books.piles.list).filter(gap => gap.lack != :unidentified)
+  gaps = rank(books.piles.list, books.piles.catalog).filter(gap => gap.lack != :unidentified)
   for gap in gaps {
     spelling = books.piles.list[gap.example].spelling
     isrc = if gap.lack is :unknown(:isrc(code)) { code } else { "" }

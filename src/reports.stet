@@ -6,7 +6,8 @@ import ./books { Books, Receipt }
 import ./catalogs { Catalog }
 import ./matching { Lack }
 import ./money
-import ./ranking
+import ./piles { Piles }
+import ./ranking { Alike, Gap }
 import ./spellings { Clue, Spelling }
 
 // Says what's lacking, with a name as `spelling` has it.
@@ -28,30 +29,66 @@ fn describe_clue(clue: Clue, spelling: Spelling) -> Text {
   }
 }
 
-fn describe_name(spelling: Spelling) -> Text { "the name {spelling.artist} / {spelling.title}" }
+fn written_name(spelling: Spelling) -> Text { "{spelling.artist} / {spelling.title}" }
 
-const recordings_shown = 5
+fn describe_name(spelling: Spelling) -> Text { "the name {written_name(spelling)}" }
+
+const items_shown = 5
+
+fn short_list<T>(items: [T], separator: Str, show: fn(T) -> Text) -> Text {
+  shown = items.first_items(items_shown).map(show).join(separator)
+  if items.size > items_shown { "{shown} and {items.size - items_shown} more" } else { shown }
+}
+
+fn describe_recordings(clue: Clue, catalog: Catalog) -> Text {
+  "(fits {short_list(catalog.fits(clue), " ", fit => fit.recording)})"
+}
 
 fn describe_fits(clue: Clue, spelling: Spelling, catalog: Catalog) -> Text {
-  fits = catalog.fits(clue)
-  shown = fits.first_items(recordings_shown).map(fit => fit.recording).join(" ")
-  more = if fits.size > recordings_shown { " and {fits.size - recordings_shown} more" } else { "" }
-  "{describe_clue(clue, spelling)} (fits {shown}{more})"
+  "{describe_clue(clue, spelling)} {describe_recordings(clue, catalog)}"
+}
+
+// ISRCs and names that all fit the same recordings.
+fn describe_alike(all: [Alike], piles: Piles) -> Text {
+  var codes = List<Text>(), names = List<Text>()
+  for one in all {
+    match one.clue {
+      :isrc(code) => codes.push(code)
+      :name(_, _) => names.push(written_name(piles.list[one.example].spelling))
+    }
+  }
+
+  lists = [labeled_list("ISRC", codes, " "), labeled_list("the name", names, "; ")]
+  "just one recording with {lists.filter_map(list => list).join(" and ")}"
+    + " {describe_recordings(all[0].clue, piles.catalog)}"
+}
+
+fn labeled_list(label: Str, items: [Text], separator: Str) -> Text? {
+  if items.is_empty() { return none }
+  "{label}{if items.size > 1 { "s" } else { "" }} {short_list(items, separator, item => item)}"
+}
+
+fn describe_gap(gap: Gap, piles: Piles) -> Text {
+  if gap.lack is :ambiguous(clue) {
+    return describe_alike([Alike { clue, example: gap.example }] + gap.alike, piles)
+  }
+
+  spelling = piles.list[gap.example].spelling
+  lacks = describe(gap.lack, spelling, piles.catalog)
+  if gap.includes_name { "{lacks} and {describe_name(spelling)}" } else { lacks }
 }
 
 // A header, and then a row for each missing entry. An unknown ISRC says little by itself, so each
 // row ends with how one of its lines is spelled.
 fn missing_rows(books: Books) -> List<List<Text>> {
   var rows: List<List<Text>> = [["rank", "amount", "lines", "lacks", "isrc", "artist", "title"]]
-  for at, gap in ranking.rank(books.piles.list) {
+  for at, gap in ranking.rank(books.piles.list, books.piles.catalog) {
     spelling = books.piles.list[gap.example].spelling
-    var lacks = describe(gap.lack, spelling, books.piles.catalog)
-    if gap.includes_name { lacks += " and {describe_name(spelling)}" }
     rows.push([
       if gap.lack == :unidentified { "" } else { "{at + 1}" },
       money.format(gap.amount),
       "{gap.lines}",
-      lacks,
+      describe_gap(gap, books.piles),
       spelling.isrc,
       spelling.artist,
       spelling.title,

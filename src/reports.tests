@@ -106,6 +106,31 @@ test "an ISRC and a name that one row would supply are ranked as one entry" {
     """
 }
 
+test "a joined entry names five at most of its ISRCs, its names and its recordings" {
+  var rows = List<Text>(), lines = List<Text>()
+  for song in 1..=6 {
+    for recording in 1..=8 { rows.push("R{recording},GBAAA260000{song},Ana,Take {song}") }
+    lines.extend([",ANA,Take {song},1", ",ana,take {song},1"])
+    if song <= 5 { lines.push("GBAAA260000{song},Other,Name,1") }
+  }
+
+  var books = Books.new(catalog(rows.map(row => row[..])))
+  _ = books.add(statement("1", lines.map(line => line[..])))
+  expect missing_rows(books)[1..].map(row => row[..4].join(",")) == [
+    "1,17.00,17,just one recording with"
+      + " ISRCs GBAAA2600001 GBAAA2600002 GBAAA2600003 GBAAA2600004 GBAAA2600005 and the names"
+      + " ANA / Take 1; ANA / Take 2; ANA / Take 3; ANA / Take 4; ANA / Take 5 and 1 more"
+      + " (fits R1 R2 R3 R4 R5 and 3 more)",
+  ]
+}
+
+test "in a tie, a joined entry goes by its earliest line" {
+  var books = Books.new(catalog(["R1,GBAAA2600001,Ana,Bus", "R2,GBAAA2600001,Ana,Bus"]))
+  _ = books.add(statement("1", [",a,First,3", ",Ana,Bus,1", ",a,Last,3"]))
+  _ = books.add(statement("2", ["GBAAA2600001,,,2"]))
+  expect missing_rows(books)[1..].map(row => row[6]) == ["First", "Bus", "Last"]
+}
+
 // Giving every row to a second recording too makes many ISRCs and names fit the same ones.
 test "the ranked list is the model's" (rows: List<Row>, sales: List<Sale>) {
   var expected = Model {}

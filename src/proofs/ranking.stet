@@ -1,6 +1,43 @@
 // The terms and lemmas that lead from the helpers' claims to those of `rank`.
 part of ranking
 
+// The gap has just the money and the lines that wait for it, and its example lacks its entry.
+spec fn is_accurate(gap: Gap, piles: [Pile]) -> Bool {
+  example = piles.get(gap.example) else return false
+  gap.amount == cents_waiting(gap, piles)
+    and gap.lines == lines_waiting(gap, piles)
+    and lacks(example, gap.lack)
+    and (not gap.includes_name or gap.lack is :unknown(:isrc(_)))
+}
+
+// The pile waits for the gap, which has at least the money that's parked on the pile's own fact.
+spec fn holds(gap: Gap, pile: Pile, piles: [Pile]) -> Bool {
+  pile.verdict is :parked(lack)
+    and waits_for(pile, gap, piles)
+    and cents_lacking(lack, piles) <= gap.amount
+    and (gap.lack != :unidentified or lack == :unidentified)
+}
+
+spec fn has_gap(pile: Pile, gaps: [Gap], piles: [Pile]) -> Bool {
+  pile.verdict is :matched(_) or any gap in gaps { holds(gap, pile, piles) }
+}
+
+spec fn share_no_pile(gap: Gap, other: Gap, piles: [Pile]) -> Bool {
+  every pile in piles {
+    not (waits_for(pile, gap, piles) and waits_for(pile, other, piles))
+  }
+}
+
+spec fn are_apart(gaps: [Gap], piles: [Pile]) -> Bool {
+  every later in 0..gaps.size {
+    every at in 0..later { share_no_pile(gaps[at], gaps[later], piles) }
+  }
+}
+
+spec fn is_owed_on(gap: Gap, fits: [Fit], catalog: Catalog) -> Bool {
+  gap.lack is :ambiguous(clue) and catalog.fits(clue) == fits and gap.amount > 0
+}
+
 spec fn is_pair(pair: Pair, piles: [Pile]) -> Bool {
   example = piles.get(pair.example) else return false
   pair.isrc is :unknown(:isrc(_))
@@ -39,6 +76,7 @@ spec fn lines_under(key: Lack, piles: [Pile], pairs: Map<Lack, Pair>) -> Int {
 spec fn is_heading(gap: Gap, piles: [Pile], pairs: Map<Lack, Pair>) -> Bool {
   example = piles.get(gap.example) else return false
   not pairs.has(gap.lack)
+    and gap.alike.is_empty()
     and lacks(example, gap.lack)
     and (not gap.includes_name
       or (example.clues.name is some(name) and pairs.get(:unknown(name))?.isrc == gap.lack))
