@@ -96,6 +96,12 @@ type Reading = whole(List<u8>) | not_yet(reason: Text)
 
 // Where Linux can't tell whether a file is open, as for another user's, the settle time decides.
 fn InputFolder.read(self, name: Str, stamp: Stamp) -> Reading {
+  // No more than 256 MiB is read, even of a file that grows meanwhile, and a larger one isn't
+  // opened.
+  claim before io.File.read_all(_, max_bytes) { max_bytes <= 268_435_456 }
+  claim if succeeds and result is :whole(contents) { contents.size <= 268_435_456 }
+  claim if stamp.size > 268_435_456 { file_details.open_regular_file never called }
+
   path: Path = "{@path}/{name}"
   {
     if io.is_open_for_writing(path) == true { return :not_yet("it's still open for writing") }
