@@ -25,8 +25,6 @@ SPEC.md is a brief, so these were decided here. The owner may want them otherwis
 - **Should an open catalog or alias file hold up the others?** It only holds up removals. So a row
   that's moved into a file that stays open is missing until that's closed. The alternative lets one
   open spreadsheet stop everybody's edits.
-- **How large may a file be?** There's no limit. A .csv file that doesn't fit in memory stops `scan`
-  and `watch` at each start, until it's removed. With a limit, it could be refused and reported.
 
 ## Rules that always hold
 1. Matched and parked amounts add up to the statements' totals, to the cent.

@@ -67,6 +67,7 @@ file that needs attention.
 | ledger | The program's own record. Back it up, and don't edit it |
 
 Input files are UTF-8 CSV, named *.csv. Columns may come in any order, and extra ones are ignored.
+A file of more than 256 MiB (268,435,456 bytes) is refused without being read.
 
 A statement is known by the source and the number inside it, and never by its file's name. A number
 that's made only of the digits 0 to 9 is compared without its leading zeros, so 0042 and 42 are one

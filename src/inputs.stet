@@ -5,6 +5,9 @@ import ./layout { Folder }
 import ./settling { Stamp, Tracker }
 import ./sheets { Invalid }
 
+const max_file_mib = 256
+const max_file_bytes = max_file_mib << 20
+
 pub type InputFolder {
   path: Path,
   folder: Folder,
@@ -87,12 +90,13 @@ pub fn InputFolder.take_settled<E>(edit self, accept: fn(Str, [u8]) -> Invalid? 
   for (name, stamp) in @tracker.settled(@looked_at) {
     match @read(name, stamp) {
       :whole(contents) => @tracker.finish(name, accept(name, contents)?.reason)
+      :refused(reason) => @tracker.finish(name, reason)
       :not_yet(reason) => @tracker.postpone(name, reason, @looked_at)
     }
   }
 }
 
-type Reading = whole(List<u8>) | not_yet(reason: Text)
+type Reading = whole(List<u8>) | refused(reason: Text) | not_yet(reason: Text)
 
 // Where Linux can't tell whether a file is open, as for another user's, the settle time decides.
 fn InputFolder.read(self, name: Str, stamp: Stamp) -> Reading {
@@ -102,10 +106,16 @@ fn InputFolder.read(self, name: Str, stamp: Stamp) -> Reading {
   claim if succeeds and result is :whole(contents) { contents.size <= 268_435_456 }
   claim if stamp.size > 268_435_456 { file_details.open_regular_file never called }
 
+  if stamp.size > max_file_bytes {
+    return :refused(
+      "it's over the limit of {max_file_mib} MiB ({max_file_bytes.with_commas()} bytes)"
+    )
+  }
+
   path: Path = "{@path}/{name}"
   {
     if io.is_open_for_writing(path) == true { return :not_yet("it's still open for writing") }
-    contents = file_details.open_regular_file(path).read_all()
+    contents = file_details.open_regular_file(path).read_all(max_file_bytes)
     if @stamp(name) == stamp { :whole(contents) } else { :not_yet("it's still changing") }
   } catch e {
     :not_yet("{e.reason}")

@@ -24,6 +24,9 @@ truncate -s 8G label/catalog/songs.csv
 scan_needs_attention
 grep -q '^catalog/songs.csv: .*256 MiB' label/reports/problems.txt
 "$PROGRAM" status label | grep -q '^matched  *80.00$'
+mv label/catalog/songs.csv label/catalog/renamed.csv
+scan_needs_attention
+"$PROGRAM" status label | grep -q '^matched  *80.00$'
 
 # A file of just the limit is read.
 printf '\377' > label/inbox/big.csv
