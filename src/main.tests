@@ -574,3 +574,20 @@ test "a name that fits other recordings than the ISRC does stays by itself" with
     expect ranked() == ["1|40.00|GBAAA2600007", "2|30.00|GBAAA2600001", "3|30.00|", "|500.00|"]
   })
 }
+
+test "a stray file in the outbox is named, and can be moved away" with scenarios {
+  with_catalog([bus_row], () => {
+    expect deliver("1", [bus_line]) == 0
+    write_file("label/outbox/20270108.csv", "someone's summary")
+    command = each("scan", "watch", "status", "missing", "parked")
+    expect run_command("{command} label") == CommandResult {
+      exit_code: 1,
+      stderr: "royalties: the ledger hasn't sent outbox/20270108.csv. A file that isn't one of "
+        + "this program's batches can be moved away. If it is one, the ledger is out of date\n",
+    }
+
+    rename("label/outbox/20270108.csv", "20270108.csv")
+    expect scan_label() == 0 and run_command("status label").exit_code == 0
+    expect postings() == "matched R1 12.50"
+  })
+}
