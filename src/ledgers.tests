@@ -289,3 +289,39 @@ test "a file that has a batch's name isn't replaced, and the batch waits for it 
   _ = Ledger.open("label")
   expect io.read_text("label/outbox/00000001.csv").starts_with("kind,")
 }
+
+// Why one more statement can't be counted, in words.
+fn obstacle() -> Text? {
+  {
+    var ledger = Ledger.open("label")
+    _ = ledger.add(statement("mar", []))
+    none
+  } catch e {
+    "{e}"
+  }
+}
+
+test "whatever in the outbox stops the ledger is named, and moving it away is enough" {
+  create("label")
+  work()
+  name = each("00000004.csv", "00000005.csv", "20270108.csv", "020270108.csv", "+20270108.csv")
+  strays = Set.of([name, each(name, "99999999.csv")])
+  {
+    var ledger = Ledger.open("label")
+    for stray in strays { io.save("label/outbox/{stray}", "someone else's") }
+
+    // A ledger that's already open only finds the file as it sends a batch of that name.
+    if strays.keys() == ["00000004.csv"] and each(false, true) {
+      _ = ledger.add(statement("mar", [])) catch _ {}
+    }
+  }
+
+  message = obstacle() else panic("the ledger carried on")
+  expect message.contains("can be moved away") and not message.contains("00000003")
+  for stray in strays {
+    expect message.contains("outbox/{stray}")
+    io.remove("label/outbox/{stray}")
+  }
+
+  expect obstacle() is none and read_books("label").receipts.size == 3
+}
