@@ -74,5 +74,8 @@ SPEC.md is a brief, so these were decided here. The owner may want them otherwis
 - `missing` and `parked` print a control character or a direction mark in a cell as U+FFFD, or leave
   it out. Batches and missing.csv keep it.
 - `missing`, `parked` and `status` have to be able to read the outbox, if there is one.
-- A file in the outbox that has a later batch's name is never replaced. It stops every command
-  until it's removed, and so does an outbox/.last-batch that doesn't hold a number.
+- A file in the outbox that has a later batch's name, such as 20270108.csv, is never replaced. It
+  stops every command, which names it, until it's moved away. If outbox/.last-batch shows that the
+  ledger really is out of date, they say that instead. A running watcher only stops when it comes to
+  that batch.
+- An outbox/.last-batch that doesn't hold a number stops every command.

@@ -16,6 +16,7 @@ import bytes { Bytes }
 import file_changes
 import file_details
 import io
+import system
 import ./accounts { Account }
 import ./batches { Outcome, Posting }
 import ./books { Books, Delivery }
@@ -50,6 +51,19 @@ Refusal is Shown {
   fn text(self) -> LogLine { @message }
 }
 
+// Files in the outbox that are named like batches which the ledger has yet to send.
+pub data Strays { names: List<Text> }
+
+Strays is Shown {
+  fn text(self) -> LogLine {
+    files = @names.map(name => "outbox/{name}").join(", ")
+    system.unquoted_line(
+      "the ledger hasn't sent {files}. A file that isn't one of this program's batches can be "
+        + "moved away. If it is one, the ledger is out of date"
+    )
+  }
+}
+
 // After any of its methods has failed, a Ledger may be ahead of the disk, and has to be dropped.
 pub type Ledger {
   top: Path,
@@ -73,9 +87,9 @@ fn staged_path(top: Path, number: Int) -> Path {
   Folder.outbox.file(top, ".{number.zero_pad(number_width)}.staged")
 }
 
-fn batch_path(top: Path, number: Int) -> Path {
-  Folder.outbox.file(top, "{number.zero_pad(number_width)}.csv")
-}
+fn batch_name(number: Int) -> Text { "{number.zero_pad(number_width)}.csv" }
+
+fn batch_path(top: Path, number: Int) -> Path { Folder.outbox.file(top, batch_name(number)) }
 
 fn mark_path(top: Path) -> Path { Folder.outbox.file(top, ".last-batch") }
 
@@ -156,24 +170,25 @@ pub fn read_books(top: Path) -> Books {
 }
 
 // Entries without a catalog are a damaged ledger, and an empty catalog would reverse their matches.
-fn is_set_up(top: Path) -> Bool {
-  io.exists(catalog_path(top)) or last_number(top, :ledger, ".entry") > 0
-}
+fn is_set_up(top: Path) -> Bool { io.exists(catalog_path(top)) or last_entry(top) > 0 }
 
 fn check_is_set_up(top: Path) {
   if not is_set_up(top) { fail Refusal.not_set_up }
 }
 
 // A file such as 2026.csv isn't one of ours, since its number is too short.
-fn last_number(top: Path, folder: Folder, suffix: Str) -> Int {
-  if not io.exists(folder.path(top)) { return 0 }
-  numbers = io.list_names(folder.path(top)).filter_map(name => {
-    digits = try name.strip_suffix(suffix)
-    if digits.size >= number_width { digits.to_int() } else { none }
-  })
+fn numbered_files(top: Path, folder: Folder, suffix: Str) -> Map<Text, Int> {
+  var numbers = Map<Text, Int>()
+  if not io.exists(folder.path(top)) { return numbers }
+  for name in io.list_names(folder.path(top)) {
+    digits = name.strip_suffix(suffix) else continue
+    if digits.size >= number_width and digits.to_int() is some(number) { numbers[name] = number }
+  }
 
-  numbers.max() else 0
+  numbers
 }
+
+fn last_entry(top: Path) -> Int { numbered_files(top, :ledger, ".entry").values().max() else 0 }
 
 // An outbox has no mark before its first batch, or if an earlier release filled it.
 fn read_mark(top: Path) -> Int {
@@ -200,9 +215,9 @@ fn load(top: Path) -> Saved {
 
   // The outbox comes first, so that a batch which is sent meanwhile doesn't seem to lack its entry.
   mark = read_mark(top)
-  last_sent = max(mark, last_number(top, :outbox, ".csv"))
+  sent = numbered_files(top, :outbox, ".csv")
 
-  batch_count = last_number(top, :ledger, ".entry")
+  batch_count = last_entry(top)
   catalog_files = sealed.read<CatalogFiles>(catalog_path(top))
   var books = Books.new(catalog_files.catalog()), passed = Map<Spelling, Text?>()
   for number in 1..=batch_count {
@@ -217,7 +232,10 @@ fn load(top: Path) -> Saved {
     for outcome in outcomes { passed[outcome.spelling] = outcome.recording }
   }
 
-  if last_sent > batch_count { fail Refusal.behind_outbox }
+  // Only the mark is sure to be ours. Anyone can save a file with a batch's name.
+  if mark > batch_count { fail Refusal.behind_outbox }
+  strays = sent.filter((_, number) => number > batch_count).keys()
+  if not strays.is_empty() { fail Strays { names: strays } }
   Saved { batch_count, mark, books, catalog_files, passed }
 }
 
@@ -388,6 +406,6 @@ fn Ledger.commit(edit self, take statement: Contents?, batch: [Posting]) {
 // Don't use rename_new here. On NFS it makes a link and then removes the old name, and a crash
 // between the two would leave a batch both sent and staged.
 fn publish(top: Path, number: Int) {
-  if io.exists(batch_path(top, number)) { fail io.error(batch_path(top, number), :exists) }
+  if io.exists(batch_path(top, number)) { fail Strays { names: [batch_name(number)] } }
   io.rename(staged_path(top, number), batch_path(top, number))
 }

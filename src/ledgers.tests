@@ -265,7 +265,7 @@ test "an outbox with no mark is judged by any later batch that's still there" {
   work()
   for name in [".last-batch", "00000002.csv"] { io.remove("label/outbox/{name}") }
   for number in 2..=3 { io.remove(entry_path("label", number)) }
-  expect Ledger.open("label") fails Refusal.behind_outbox
+  expect Ledger.open("label") fails Strays { names: ["00000003.csv"] }
 }
 
 test "a mark that can't be read isn't taken for none" {
@@ -281,7 +281,7 @@ test "a file that has a batch's name isn't replaced, and the batch waits for it 
   {
     var ledger = Ledger.open("label")
     io.save("label/outbox/00000001.csv", "someone else's")
-    expect ledger.add(statement("jan", [])) fails io.Error { reason: :exists, .. }
+    expect ledger.add(statement("jan", [])) fails Strays { names: ["00000001.csv"] }
   }
 
   expect io.read_text("label/outbox/00000001.csv") == "someone else's"
