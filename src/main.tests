@@ -591,3 +591,15 @@ test "a stray file in the outbox is named, and can be moved away" with scenarios
     expect postings() == "matched R1 12.50"
   })
 }
+
+test "deleted reports are back by the next regular scan" with scenarios {
+  with_watcher(() => {
+    write_file("label/inbox/broken.csv", "")
+    wait(5s)
+    paths = ["label/reports/missing.csv", "label/reports/problems.txt"]
+    reports_before = paths.map(path => read_file(path) else panic("both have been saved"))
+    for path in paths { remove_file(path) }
+    wait(31s)
+    expect paths.filter_map(path => read_file(path)) == reports_before
+  })
+}
