@@ -288,3 +288,29 @@ test "a good file that's renamed beside a refused one can still be edited" {
   intake.run_until_settled()
   expect intake.ledger.books.totals().matched == 500
 }
+
+test "after each scan the reports are there and true, whatever was removed before it" {
+  var intake = matched_label()
+  if each(true, false) {
+    io.save("label/inbox/feb.csv", statement_file("feb", [",Pines,Frost,4"]))
+    io.save("label/inbox/broken.csv", "")
+    intake.run_until_settled()
+  }
+
+  for _ in 0..2 {
+    match each("missing.csv", "problems.txt", "their folder") {
+      "their folder" => io.remove_tree("label/reports")
+      name => io.remove("label/reports/{name}")
+    }
+
+    intake.run(1)
+    expect io.read_text("label/reports/missing.csv") == reports.missing_csv(intake.ledger.books)
+    expect io.read_text("label/reports/problems.txt").lines().map(line => copy line)
+      == intake.problems
+  }
+
+  // A scan that finds both writes neither.
+  changes = Fs.changes_tried
+  intake.run(1)
+  expect Fs.changes_tried == changes
+}
