@@ -70,7 +70,7 @@ SPEC.md is a brief, so these were decided here. The owner may want them otherwis
   unknown name are one entry if some line has both, and money is owed on each.
 - If the ledger or the outbox can't be written, the watcher exits with 1, and the next run carries
   on. So it does if the watched folder, the ledger or ledger/lock is moved, removed or replaced. A
-  report that can't be saved doesn't stop it.
+  report that can't be saved doesn't stop it, and one that's deleted is back by the next scan.
 - `missing` and `parked` print a control character or a direction mark in a cell as U+FFFD, or leave
   it out. Batches and missing.csv keep it.
 - `missing`, `parked` and `status` have to be able to read the outbox, if there is one.

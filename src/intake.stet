@@ -125,12 +125,12 @@ fn Intake.report(edit self) {
     problems.push("inbox: it's waiting for the catalog and the aliases to stop changing")
   }
 
-  if @is_ranking_stale {
+  if @is_ranking_stale or not @has_report("missing.csv") {
     failure = @save_report("missing.csv", reports.missing_csv(@ledger.books))
     if failure is some(problem) { problems.push(problem) } else { @is_ranking_stale = false }
   }
 
-  if problems != @saved_problems {
+  if problems != @saved_problems or not @has_report("problems.txt") {
     text = problems.map(problem => printf.replace_control_chars(problem) + "\n").join("")
     failure = @save_report("problems.txt", text)
     if failure is some(problem) { problems.push(problem) } else { @saved_problems = problems }
@@ -142,6 +142,11 @@ fn Intake.report(edit self) {
   }
 
   @problems = problems
+}
+
+// If it can't be told, saving the report again will say why.
+fn Intake.has_report(self, name: Str) -> Bool {
+  io.exists(Folder.reports.file(@top, name)) catch _ { false }
 }
 
 // Returns the problem, if there is one.
