@@ -1,30 +1,7 @@
 # Notes
 
 ## Open questions
-SPEC.md is a brief, so these were decided here. The owner may want them otherwise.
-
-- **May a source correct a statement under its old number?** No. The first version stands, and the
-  second is refused and reported. A correction needs a number of its own, and may be negative.
-- **What does "settled" mean?** That the file has finished arriving: it has stopped changing,
-  nobody has it open for writing, and its lines add up to the total on its last row.
-- **When does a line fit a recording?** By its ISRC if it has one, and otherwise by artist and
-  title. A known name doesn't make up for an unknown ISRC, which may be a remix or a live take.
-  An ISRC of one recording beside the name of another counts as fitting two. A cell with a digit
-  left out counts as no ISRC, so that line goes by its name. The alternative is to park it for good.
-- **Can an alias settle a line that fits two recordings?** No. An alias only adds a fit, so the
-  catalog has to be changed until one is left.
-- **Currencies and fractions of a cent?** Everything is taken to be in one currency. A statement
-  with a fraction of a cent is refused, and never rounded.
-- **What if the only backup is older than the last batch?** The program refuses to carry on, since
-  it no longer knows what was paid. A person has to take those batches back, as README.md says. If
-  the outbox is restored too, nothing here can notice, and rules 3 and 5 depend on the batches'
-  reader refusing a number that it has seen.
-- **Should a catalog file say where it ends?** It doesn't. If its writer dies, and what's left is
-  valid CSV, that's taken for an edit. Matches are reversed, and a line that fits two recordings may
-  be matched, until the file is whole again. The alternative is a closing row, as statements have.
-- **Should an open catalog or alias file hold up the others?** It only holds up removals. So a row
-  that's moved into a file that stays open is missing until that's closed. The alternative lets one
-  open spreadsheet stop everybody's edits.
+None.
 
 ## Rules that always hold
 1. Matched and parked amounts add up to the statements' totals, to the cent.
@@ -41,13 +18,34 @@ SPEC.md is a brief, so these were decided here. The owner may want them otherwis
    that have a rank, the first is the one with the most money parked on it.
 
 ## Other rules
+
+**Statements**
+- The same lines under another number are another statement, since two months can really be alike.
+- A second delivery is a repeat if it has the same lines, spelled just the same, in any order.
+- A source can't correct a statement under its old number. The first version stands, and the second
+  is refused and reported. A correction needs a number of its own, and may be negative.
+- Books that an earlier release wrote may have counted both 0042 and 42. They keep both, and a
+  delivery of that number with the lines of either is a repeat.
+- Everything is taken to be in one currency. A statement with a fraction of a cent is refused, and
+  never rounded.
+- Removing a statement from the inbox doesn't take it out of the books.
+
+**Matching**
+- A known name doesn't make up for an unknown ISRC, which may be a remix or a live take. An ISRC of
+  one recording beside the name of another counts as fitting two.
+- An alias only adds a fit, so it can't settle a line that fits two recordings. The catalog has to be
+  changed until one is left.
 - Names, sources and statement numbers are compared without regard to case, or to how much space is
   between their words. Accents and punctuation count. Recording ids are compared exactly, and one
   may have several rows.
 - An ISRC may have lower case, invisible marks, and hyphens or spaces of any kind. In a statement, a
-  cell that isn't shaped like one, such as N/A, counts as no ISRC. In a catalog or alias file it's a
-  mistake.
+  cell that isn't shaped like one, such as N/A or one with a digit left out, counts as no ISRC, so
+  that line goes by its name. In a catalog or alias file it's a mistake.
 - A line with neither an ISRC nor a name stays parked for good.
+
+**Input files**
+- A statement has settled once it has stopped changing, nobody has it open for writing, and its
+  lines add up to the total on its last row.
 - A file with any mistake is refused whole. A catalog or alias file that's refused or unreadable
   keeps its last good version, even across a restart, and statements go on being matched by that.
 - Removing a catalog or alias file withdraws its rows. A folder that's missing or can't be listed
@@ -55,17 +53,22 @@ SPEC.md is a brief, so these were decided here. The owner may want them otherwis
   open, unreadable or refused, since that may be the same file renamed. problems.txt says so.
 - A good file that's renamed and not changed is known by its contents, so its old name doesn't wait.
   Any other contents that appear under a name are an edit of the last good version of that name.
+- An open catalog or alias file holds up no other file's edit. So a row that's moved into a file that
+  stays open is missing until that's closed.
+- A catalog or alias file has no closing row. One that's cut short, closed and still valid CSV is an
+  edit, so matches are reversed, and a line that fits two recordings may be matched, until it's whole.
 - The catalog and the aliases are read only when no .csv file in either folder has come, gone or
   changed for the settle time. Statements wait for that too, and problems.txt says so.
-- Removing a statement from the inbox doesn't take it out of the books.
-- A second delivery is a repeat if it has the same lines, spelled just the same, in any order.
-- Books that an earlier release wrote may have counted both 0042 and 42. They keep both, and a
-  delivery of that number with the lines of either is a repeat.
 - Names that begin with `.` or `~$`, or end with `~`, are ignored. Anything else that isn't a plain
   .csv file, including a link or a subfolder, is skipped and listed in problems.txt.
 - Linux only tells a file's owner, or root, whether it's open for writing. For other files, and on
   a network disk, the settle time alone decides. The folders are also scanned every 30 seconds.
+
+**The ledger, the batches and the reports**
 - Every counted statement gets a batch, even if that has only its header.
+- If the only backup is older than the last batch, a person has to take the later batches back, as
+  README.md says. If the outbox is restored too, rules 3 and 5 depend on the batches' reader refusing
+  a number that it has seen.
 - In the ranked list, entries with equal amounts go by their earliest lines. An unknown ISRC and an
   unknown name are one entry if some line has both, and money is owed on each.
 - If the ledger or the outbox can't be written, the watcher exits with 1, and the next run carries
