@@ -110,8 +110,9 @@ lines bear another recording's name, and removing a row may clear several entrie
 
 ## What's proved
 
-The proofs begin with statements and catalog rows that have been read, and end before anything is
-turned into text. They say nothing of a run that's killed or panics.
+The function that reads input files never takes in more than 256 MiB of one, and doesn't open one
+that was listed as larger. The other proofs begin with statements and catalog rows that have been read,
+and end before anything is turned into text. They say nothing of a run that's killed or panics.
 
 **The books**
 - A statement is accepted only if its lines add up to its total, and the matched and parked amounts
@@ -162,8 +163,11 @@ turned into text. They say nothing of a run that's killed or panics.
 - That the batches add up across restarts. They're compared with a slow model, on generated
   histories with power cuts.
 - Settling, locking and watching, in simulation and against the real kernel.
+- That renaming catalog and alias files reverses nothing, on generated renames, typos and restarts.
 - Size. Taking in a million lines for 100,000 recordings takes about 4 seconds. Each command reads
   the whole ledger when it starts, which at that size takes 2 to 3 seconds and about 220 MB.
+  A file that's just within the limit takes 2 to 3 GB and 10 to 20 seconds to take in, and more if
+  its rows are much shorter than 50 bytes.
 
 The ledger's checksums and its statements' totals are checked at each start. That the ledger and
 its lock are still in place is checked at each scan and before each batch, but not in the middle of
