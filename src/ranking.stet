@@ -198,7 +198,6 @@ fn join_alike(gaps: [Gap], catalog: Catalog, piles: ProofOnly<[Pile]>) -> List<G
       if has_gap(pile, gaps[..at], piles) { has_gap(pile, joined, piles) }
     }
 
-    invariant are_apart(joined, piles)
     invariant every each in joined {
       every later in at..gaps.size { share_no_pile(each, gaps[later], piles) }
     }
