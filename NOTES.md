@@ -1,7 +1,10 @@
 # Notes
 
 ## Open questions
-None.
+- **Is 256 MiB low enough for a machine with 4 GB?** A statement of just that size took 2.3 GB to
+  take in with lines of 48 bytes, and 3.8 GB with lines of 20. One with shorter lines, or beside
+  large books, can still use up the memory and stop each start until it's removed. The alternatives
+  are a lower limit, or reading a file a row at a time.
 
 ## Rules that always hold
 1. Matched and parked amounts add up to the statements' totals, to the cent.
