@@ -1,13 +1,10 @@
 # Notes
 
 ## Open questions
-- **Is 256 MiB low enough for a machine with 4 GB?** A statement of just that size took 2.3 GB to
-  take in with lines of 48 bytes, and 3.8 GB with lines of 20. One with shorter lines, or beside
-  large books, can still use up the memory and stop each start until it's removed. The alternatives
-  are a lower limit, or reading a file a row at a time.
+None.
 
 ## Rules that always hold
-1. Matched and parked amounts add up to the statements' totals, to the cent.
+1. Matched and parked amounts add up to the totals of the statements' current revisions, to the cent.
 2. A line that fits two recordings stays parked.
 3. No statement is counted twice, however it's renamed or delivered again, with or without leading
    zeros in its number.
@@ -19,16 +16,30 @@
    match, even if the file is refused.
 8. The ranked list adds up to the parked total, with each parked line in just one row. Of the entries
    that have a rank, the first is the one with the most money parked on it.
+9. Only the highest revision of each statement counts. In whatever order revisions arrive, and however
+   often, the totals and each recording's sum over the batches are as if that one alone had come.
+10. A replacement happens whole or not at all, and is passed along exactly once, even across a kill or
+    a power cut.
+11. A refused revision leaves the counted one standing.
 
 ## Other rules
 
 **Statements**
 - The same lines under another number are another statement, since two months can really be alike.
-- A second delivery is a repeat if it has the same lines, spelled just the same, in any order.
-- A source can't correct a statement under its old number. The first version stands, and the second
-  is refused and reported. A correction needs a number of its own, and may be negative.
+- A second delivery of a revision is a repeat if it has the same lines, spelled just the same, in
+  any order.
+- A row `revision,N` between the statement row and the header gives the revision, in digits from 1 to
+  999999999, where leading zeros don't count. Any other value refuses the file. With no row it's 1.
+- A new statement is counted whatever its revision. A higher revision replaces the counted one whole,
+  even with the same lines. A lower one is logged as superseded, whatever its lines.
+- The counted revision with other lines is refused, and problems.txt names the row that would make it
+  a correction. At 999999999 it says that there's none. The problem goes once a higher one is counted.
+- A replaced line leaves every report, and no catalog edit wakes it. The source and the number keep
+  the spelling that they were first counted under.
+- A withdrawn statement, whose highest revision has no lines, still counts as a statement.
 - Books that an earlier release wrote may have counted both 0042 and 42. They keep both, and a
-  delivery of that number with the lines of either is a repeat.
+  delivery of that number with the lines of either is a repeat. A higher revision replaces both, and
+  leaves one statement, with the first one's spelling and place.
 - Everything is taken to be in one currency. A statement with a fraction of a cent is refused, and
   never rounded.
 - Removing a statement from the inbox doesn't take it out of the books.
@@ -62,24 +73,30 @@
   edit, so matches are reversed, and a line that fits two recordings may be matched, until it's whole.
 - The catalog and the aliases are read only when no .csv file in either folder has come, gone or
   changed for the settle time. Statements wait for that too, and problems.txt says so.
+- The limit on a file's size is 256 MiB, though a file within it can use up a small machine's memory,
+  and stop each start until it's removed.
 - Names that begin with `.` or `~$`, or end with `~`, are ignored. Anything else that isn't a plain
   .csv file, including a link or a subfolder, is skipped and listed in problems.txt.
 - Linux only tells a file's owner, or root, whether it's open for writing. For other files, and on
   a network disk, the settle time alone decides. The folders are also scanned every 30 seconds.
 
 **The ledger, the batches and the reports**
-- Every counted statement gets a batch, even if that has only its header.
+- Every counted statement or revision gets one batch, even if that has only its header. A replacement's
+  has the reversals of the old version's standing matches, each from the recording that has it now, and
+  then the new version's matches. Both are in line order, and 0042 and 42 go in the order counted.
 - If the only backup is older than the last batch, a person has to take the later batches back, as
   README.md says. If the outbox is restored too, rules 3 and 5 depend on the batches' reader refusing
   a number that it has seen.
-- In the ranked list, entries with equal amounts go by their earliest lines. An unknown ISRC and an
-  unknown name are one entry if some line has both, and money is owed on each.
+- In the ranked list, entries with equal amounts go by their earliest lines, and so do the spellings
+  in `parked`. A replaced line doesn't count for that, and a revision's lines arrive when it's counted.
+- An unknown ISRC and an unknown name are one entry if some line has both, and money is owed on each.
+- `statements` lists each statement's current revision, in the order that they were first counted.
 - If the ledger or the outbox can't be written, the watcher exits with 1, and the next run carries
   on. So it does if the watched folder, the ledger or ledger/lock is moved, removed or replaced. A
   report that can't be saved doesn't stop it, and one that's deleted is back by the next scan.
-- `missing` and `parked` print a control character or a direction mark in a cell as U+FFFD, or leave
-  it out. Batches and missing.csv keep it.
-- `missing`, `parked` and `status` have to be able to read the outbox, if there is one.
+- `missing`, `parked` and `statements` print a control character or a direction mark in a cell as
+  U+FFFD, or leave it out. Batches and missing.csv keep it.
+- `missing`, `parked`, `statements` and `status` have to be able to read the outbox, if there is one.
 - A file in the outbox that has a later batch's name, such as 20270108.csv, is never replaced. It
   stops every command, which names it, until it's moved away. If outbox/.last-batch shows that the
   ledger really is out of date, they say that instead. A running watcher only stops when it comes to
