@@ -44,7 +44,7 @@ spec fn filed(lines: [statements.Line], spelling: Spelling, position: Size) -> [
 
 // `now` is `was` with this statement counted.
 spec fn is_added(statement: Statement, was: Books, now: Books) -> Bool {
-  statements.Contents { source, number, lines, total } = statement.contents
+  statements.Contents { source, number, lines, total, .. } = statement.contents
   receipt = Receipt { source, number, total, fingerprint: statement.fingerprint() }
 
   // Its receipt goes last, so the earlier lines still point to theirs.
@@ -105,7 +105,7 @@ pub fn Books.restore(edit self, statement: Statement) {
 
   heading = statement.heading()
   fingerprint = statement.fingerprint()
-  statements.Contents { source, number, lines, total } = statement.contents
+  statements.Contents { source, number, lines, total, .. } = statement.contents
   for at, line in lines {
     invariant piles.all_cents(@piles.list)
       == piles.all_cents(old @piles.list) + lines[..at].sum(each => each.amount)

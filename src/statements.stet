@@ -7,8 +7,18 @@ import ./spellings { Columns, Spelling }
 // `number` is the line's place in the statement's file.
 pub data Line { number: Size, spelling: Spelling, amount: Cents }
 
+pub const max_revision = 999_999_999
+
+pub type Revision = Int where 1 <= it <= max_revision
+
 // What a statement says, before its total has been checked.
-pub data Contents { source: Text, number: Text, lines: List<Line>, total: Cents }
+pub data Contents {
+  source: Text,
+  number: Text,
+  lines: List<Line>,
+  total: Cents,
+  revision: Revision = 1,
+}
 
 pub type Statement { pub readonly contents: Contents }
   claim @contents.lines.sum(line => line.amount) == @contents.total
@@ -69,19 +79,31 @@ pub fn parse(file: [u8]) -> Statement {
 
   source = labeled(rows[0], "source")
   number = labeled(rows[1], "statement")
-  header = rows[2]
+  revision = revision_in(rows[2])
+  header_at = if revision is none { 2 } else { 3 }
+  header = rows[header_at]
   columns = Columns.find(header)
   amount_column = header.column("amount")
   last = rows[rows.size - 1]
   total = amount_in(last, labeled(last, "total"))
 
-  lines = rows[3..rows.size - 1].map(row => {
+  lines = rows[header_at + 1..rows.size - 1].map(row => {
     row.check_width(header)
     amount = amount_in(row, row.cells[amount_column])
     Line { number: row.line, spelling: columns.read(row), amount }
   })
 
-  Statement.new(Contents { source, number, lines, total })
+  Statement.new(Contents { source, number, lines, total, revision: revision else 1 })
+}
+
+// A header may begin with a column named revision, but it has more cells than a labeled row does.
+fn revision_in(row: Row) -> Revision? {
+  cell = try row.value_of("revision")
+  if cell.parse_digits(10) is some(number) and Revision.of(number) is some(revision) {
+    return revision
+  }
+
+  fail row.invalid("\"{cell}\" isn't a revision from 1 to {max_revision}")
 }
 
 fn labeled(row: Row, label: Str) -> Text {

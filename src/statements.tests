@@ -54,7 +54,8 @@ test "a refusal says what to mend" {
 }
 
 test "a statement that's cut short anywhere is refused" {
-  for size in 0..november.size { expect parse(november.bytes[..size]) fails Invalid { .. } }
+  file = each(copy november, november_with("revision,12"))
+  for size in 0..file.size { expect parse(file.bytes[..size]) fails Invalid { .. } }
 }
 
 test "amounts that would wrap around don't add up" {
@@ -64,7 +65,7 @@ test "amounts that would wrap around don't add up" {
 }
 
 test "a damaged statement is refused, or still adds up" (position: u8, byte: u8) {
-  var file = copy november.bytes
+  var file = each(copy november, november_with("revision,12")).into_bytes()
   file[Int(position) % file.size] = byte
   contents = parse(file).contents catch _ { return }
   expect contents.lines.sum(line => line.amount) == contents.total
@@ -84,4 +85,53 @@ test "two numbers in digits are one statement just if they're equal, however lon
 test "a leading zero counts in a number that has anything but the digits 0 to 9" {
   number = each("1-1", "1.0", "1e3", "1 1", "+1", "-1", "a", "\u{661}", "\u{ff11}")
   expect numbered("0{number}").id() != numbered(number).id()
+}
+
+fn november_with(row: Str) -> Text { november.replace("isrc,", "{row}\nisrc,") }
+
+test "a revision row is written like the other labeled rows, and moves the lines down" {
+  (row, revision) = each(
+    ("revision,1", 1),
+    ("revision,2,,", 2),
+    (",Revision,, 02", 2),
+    ("revision,000000000000000000000000000007", 7),
+    ("revision,999999999", 999_999_999),
+  )
+  contents = parse(november_with(row)).contents
+  expect contents.revision == revision and contents.lines.map(line => line.number) == [5, 6]
+}
+
+test "any other revision is refused" {
+  value = each(
+    "0",
+    "00",
+    "-1",
+    "+2",
+    "1.5",
+    "2.0",
+    "1e3",
+    "1_0",
+    "two",
+    "\u{662}",
+    "1000000000",
+    "18446744073709551618",
+  )
+  expect refusal(november_with("revision,{value}"))
+    == "line 3: \"{value}\" isn't a revision from 1 to 999999999"
+}
+
+test "a revision row with no value or two, out of its place or with no header after it is refused" {
+  file = each(
+    november_with(each("revision,", "revision,2,3", "revision,2\nrevision,3")),
+    november.replace("statement,", "revision,2\nstatement,"),
+    november.replace("total,", "revision,2,,\ntotal,"),
+    "source,a\nstatement,1\nrevision,2\ntotal,0.00",
+  )
+  expect parse(file) fails Invalid { .. }
+}
+
+test "a statement with no revision row is revision 1, even with a column of that name" {
+  with_column = "source,a\nstatement,1\nrevision,isrc,artist,title,amount\n2,,a,b,1\ntotal,1"
+  contents = parse(each(november, with_column)).contents
+  expect contents.revision == 1 and contents.lines[0].number == 4
 }
