@@ -50,6 +50,7 @@ kill $!
 | `missing FOLDER [-n N]` | Prints the top of the ranked list |
 | `parked FOLDER` | Prints each parked line and what it lacks, as CSV |
 | `status FOLDER` | Prints the matched and parked totals |
+| `statements FOLDER` | Prints each counted statement's revision, lines and amounts, as CSV |
 
 A file has settled once it has stayed the same for 2 seconds (`--settle`), and nobody has it open
 for writing. The exit code is 1 for a failure, 2 for a wrong command line, and 3 if `scan` left a

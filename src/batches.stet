@@ -157,7 +157,7 @@ pub fn file(books: Books, batch: [Posting]) -> Text {
 }
 
 fn row(books: Books, posting: Posting) -> [Text; 9] {
-  Receipt { source, number, .. } = books.receipts.value_at(posting.line.statement)
+  Receipt { source, number, .. } = books.receipts[posting.line.statement]
   Spelling { isrc, artist, title } = books.piles.list[posting.pile].spelling
   [
     posting.kind.name,

@@ -4,36 +4,54 @@ import ./catalogs { Catalog }
 import ./money { Cents, Total }
 import ./piles { Line, Piles, Review }
 import ./spellings { Spelling }
-import ./statements { Heading, Id, Statement }
+import ./statements { Heading, Id, Revision, Statement }
 
 // What's remembered of a statement, apart from its lines.
-pub data Receipt { source: Text, number: Text, total: Cents, fingerprint: [u8; 32] }
+pub data Receipt {
+  heading: Heading,
+  source: Text,
+  number: Text,
+  revision: Revision,
+  total: Cents,
+  fingerprint: [u8; 32],
+}
 
 pub type Books {
-  pub readonly receipts: Map<Heading, Receipt>,
+  // These are in the order that they were counted.
+  pub readonly receipts: List<Receipt> = [],
   pub readonly piles: Piles,
-  // The fingerprints of each id's receipts.
-  fingerprints: Map<Id, List<[u8; 32]>> = Map(),
+  // The positions of each id's receipts.
+  standing: Map<Id, List<Size>> = Map(),
 }
   // No cent is lost or made up.
-  claim piles.all_cents(@piles.list) == @receipts.values().sum(receipt => receipt.total)
+  claim piles.all_cents(@piles.list) == @receipts.sum(receipt => receipt.total)
   // Nor does one go from one statement to another.
   claim every at: Size {
-    piles.statement_cents(@piles.list, at) == (@receipts.values().get(at)?.total else 0)
+    piles.statement_cents(@piles.list, at) == (@receipts.get(at)?.total else 0)
   }
-  claim every heading, receipt in @receipts {
-    @fingerprints.get(heading.id) is some(found) and found.has(receipt.fingerprint)
+  claim every at, receipt in @receipts {
+    @standing.get(receipt.heading.id) is some(found) and found.has(at)
   }
-  claim every id, found in @fingerprints {
-    found.size > 0 and every fingerprint in found { has_version(@receipts, id, fingerprint) }
+  claim every id, found in @standing {
+    found.size > 0 and every at in found { @receipts.get(at)?.heading.id == id }
   }
 
-pub fn Books.new(take catalog: Catalog) -> Books {
-  Books { receipts: Map(), piles: Piles.new(catalog) }
-}
+pub fn Books.new(take catalog: Catalog) -> Books { Books { piles: Piles.new(catalog) } }
 
 // A statement is `changed` if its number has been counted before, with other lines.
 pub type Delivery = counted | repeated | changed
+
+fn receipt_for(statement: Statement) -> Receipt {
+  statements.Contents { source, number, revision, total, .. } = statement.contents
+  Receipt {
+    heading: statement.heading(),
+    source,
+    number,
+    revision,
+    total,
+    fingerprint: statement.fingerprint(),
+  }
+}
 
 // The lines of one spelling, as the books hold them for the statement at `position`.
 spec fn filed(lines: [statements.Line], spelling: Spelling, position: Size) -> [Line] {
@@ -44,15 +62,10 @@ spec fn filed(lines: [statements.Line], spelling: Spelling, position: Size) -> [
 
 // `now` is `was` with this statement counted.
 spec fn is_added(statement: Statement, was: Books, now: Books) -> Bool {
-  statements.Contents { source, number, lines, total, .. } = statement.contents
-  receipt = Receipt { source, number, total, fingerprint: statement.fingerprint() }
+  lines = statement.contents.lines
 
   // Its receipt goes last, so the earlier lines still point to theirs.
-  has_receipt = now.receipts.get(statement.heading()) == receipt
-    and now.receipts.values() == was.receipts.values() + [receipt]
-    and every other: Heading {
-      other == statement.heading() or now.receipts.get(other) == was.receipts.get(other)
-    }
+  has_receipt = now.receipts == was.receipts + [receipt_for(statement)]
 
   // Each line is filed once, under its own spelling and that receipt.
   has_lines = every spelling: Spelling {
@@ -70,11 +83,13 @@ spec fn is_added(statement: Statement, was: Books, now: Books) -> Bool {
 }
 
 pub spec fn Books.has_counted(self, id: Id) -> Bool {
-  any heading, _ in @receipts { heading.id == id }
+  any receipt in @receipts { receipt.heading.id == id }
 }
 
-spec fn has_version(receipts: Map<Heading, Receipt>, id: Id, fingerprint: [u8; 32]) -> Bool {
-  any heading, receipt in receipts { heading.id == id and receipt.fingerprint == fingerprint }
+spec fn has_version(receipts: [Receipt], id: Id, fingerprint: [u8; 32]) -> Bool {
+  any receipt in receipts {
+    receipt.heading.id == id and receipt.fingerprint == fingerprint
+  }
 }
 
 pub fn Books.add(edit self, statement: Statement) -> Delivery {
@@ -89,23 +104,29 @@ pub fn Books.add(edit self, statement: Statement) -> Delivery {
   // It's a repeat of any version that was counted under its id.
   claim (result == :repeated) == has_version(old @receipts, statement.id(), statement.fingerprint())
 
-  if @fingerprints.get(statement.id()) is some(earlier) {
-    return if earlier.has(statement.fingerprint()) { :repeated } else { :changed }
+  if @standing.get(statement.id()) is some(earlier) {
+    fingerprint = statement.fingerprint()
+    is_repeat = earlier.any(at => @receipts[at].fingerprint == fingerprint)
+    return if is_repeat { :repeated } else { :changed }
   }
 
   @restore(statement)
   :counted
 }
 
-// Puts back a statement that the ledger has counted. Earlier releases counted 0042 and 42 as two,
-// and their books keep both.
+// Earlier releases counted 0042 and 42 as two statements, and their books keep both.
+pub fn Books.can_restore(self, statement: Statement) -> Bool {
+  heading = statement.heading()
+  earlier = @standing.get(heading.id) else return true
+  earlier.all(at => @receipts[at].heading != heading)
+}
+
+// Puts back a statement that the ledger has counted.
 pub fn Books.restore(edit self, statement: Statement) {
-  proved require not @receipts.has(statement.heading())
+  proved require @can_restore(statement)
   claim is_added(statement, old self, self)
 
-  heading = statement.heading()
-  fingerprint = statement.fingerprint()
-  statements.Contents { source, number, lines, total, .. } = statement.contents
+  lines = statement.contents.lines
   for at, line in lines {
     invariant piles.all_cents(@piles.list)
       == piles.all_cents(old @piles.list) + lines[..at].sum(each => each.amount)
@@ -133,8 +154,8 @@ pub fn Books.restore(edit self, statement: Statement) {
     })
   }
 
-  @receipts[heading] = Receipt { source, number, total, fingerprint }
-  @fingerprints.get_or_insert(heading.id, []).push(fingerprint)
+  @standing.get_or_insert(statement.id(), []).push(@receipts.size)
+  @receipts.push(receipt_for(statement))
 }
 
 pub fn Books.set_catalog(edit self, take next: Catalog) -> Review {
@@ -155,14 +176,13 @@ pub data Totals { stated: Total = 0, matched: Total = 0, parked: Total = 0 }
 
 pub fn Books.totals(self) -> Totals {
   claim result.matched + result.parked == result.stated
-  claim result.stated == @receipts.values().sum(receipt => receipt.total)
+  claim result.stated == @receipts.sum(receipt => receipt.total)
   claim result.matched == piles.matched_cents(@piles.list)
   claim result.parked == piles.parked_cents(@piles.list)
 
   var stated: Total = 0, matched: Total = 0, parked: Total = 0
-  receipts = @receipts.values()
-  for at, receipt in receipts {
-    invariant stated == receipts[..at].sum(each => each.total)
+  for at, receipt in @receipts {
+    invariant stated == @receipts[..at].sum(each => each.total)
 
     stated += receipt.total
   }
@@ -179,4 +199,23 @@ pub fn Books.totals(self) -> Totals {
   }
 
   Totals { stated, matched, parked }
+}
+
+// Where the lines of one statement stand. `statement` is the position of its receipt.
+pub data Summary { statement: Size, lines: Size = 0, matched: Total = 0, parked: Total = 0 }
+
+pub fn Books.summaries(self) -> List<Summary> {
+  var summaries = List.filled_by(@receipts.size, at => Summary { statement: at })
+  for pile in @piles.list {
+    for line in pile.lines {
+      edit summary = summaries[line.statement]
+      summary.lines += 1
+      match pile.verdict {
+        :matched(_) => summary.matched += line.amount
+        :parked(_) => summary.parked += line.amount
+      }
+    }
+  }
+
+  summaries
 }

@@ -100,7 +100,7 @@ fn Books.matches(self) -> Map<(Text, Int), (Text, Int)> {
   for pile in @piles.list {
     :matched(recording) = pile.verdict else continue
     for line in pile.lines {
-      matches[(@receipts.value_at(line.statement).number, line.number)] = (recording, line.amount)
+      matches[(@receipts[line.statement].number, line.number)] = (recording, line.amount)
     }
   }
 

@@ -225,7 +225,7 @@ fn load(top: Path) -> Saved {
     Entry { statement, outcomes } = sealed.read<Entry>(path)
     if take statement is some(contents) {
       counted = Statement.new(contents)
-      if books.receipts.has(counted.heading()) { fail Damaged { path: path.display() } }
+      if not books.can_restore(counted) { fail Damaged { path: path.display() } }
       books.restore(counted)
     }
 

@@ -16,6 +16,7 @@ type Command =
   | missing(folder: cli.File, Listing)  // rank the missing entries by the money parked on them
   | parked(folder: cli.File)            // print each parked line and what it lacks, as CSV
   | status(folder: cli.File)            // print the matched and parked totals
+  | statements(folder: cli.File)        // print each statement's revision and amounts, as CSV
 
 Command is cli.Cli
 
@@ -56,6 +57,7 @@ fn run(command: Command) -> u8 {
     :missing(folder, listing) => print(folder, books => reports.missing_table(books, listing.top))
     :parked(folder) => print(folder, reports.parked_csv)
     :status(folder) => print(folder, reports.status)
+    :statements(folder) => print(folder, reports.statements_csv)
   }
 
   0

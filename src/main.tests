@@ -97,7 +97,7 @@ test "an older ledger is refused, though the outbox has been emptied" with scena
       remove_file("label/{name}")
     }
 
-    command = each("scan", "watch", "status", "missing", "parked")
+    command = each("scan", "watch", "status", "missing", "parked", "statements")
     expect run_command("{command} label") == CommandResult {
       exit_code: 1,
       stderr: "royalties: the ledger is out of date, since the outbox has had a later batch\n",
@@ -338,6 +338,8 @@ test "the reports can be printed beside a running watcher" with scenarios {
     expect run_command("missing label -n 0").stdout.ends_with("and 1 more\n")
     expect run_command("parked label").stdout.lines()[1]
       == "Tunewave,jan,5,,Pines,Frost,2.00,a recording with the name Pines / Frost"
+    expect run_command("statements label").stdout.lines()[1..]
+      == ["Tunewave,jan,1,2,1.00,2.00,3.00"]
   })
 }
 
@@ -579,7 +581,7 @@ test "a stray file in the outbox is named, and can be moved away" with scenarios
   with_catalog([bus_row], () => {
     expect deliver("1", [bus_line]) == 0
     write_file("label/outbox/20270108.csv", "someone's summary")
-    command = each("scan", "watch", "status", "missing", "parked")
+    command = each("scan", "watch", "status", "missing", "parked", "statements")
     expect run_command("{command} label") == CommandResult {
       exit_code: 1,
       stderr: "royalties: the ledger hasn't sent outbox/20270108.csv. A file that isn't one of "

@@ -56,6 +56,21 @@ test "the status adds up" {
     """
 }
 
+test "each statement is listed in the order counted, with where its lines stand" {
+  var books = sample()
+  _ = books.add(statement("0", []))
+  _ = books.add(statement("=A1", ["GBAAA2600001,,,-1", ",Pines,Frost,0"]))
+  _ = books.add(statement("\u{1b}[2J", [",Pines,Frost,2"]))
+  expect statements_csv(books) == """
+    source,statement,revision,lines,matched,parked,total
+    Tunewave,1,1,9,100.00,36.00,136.00
+    Tunewave,0,1,0,0.00,0.00,0.00
+    "Tunewave","'=A1","1","2","-1.00","0.00","-1.00"
+    Tunewave,\u{fffd}[2J,1,1,0.00,2.00,2.00
+
+    """
+}
+
 test "each parked line is listed, and a title can't run as a formula" {
   rows = List.filled_by(7, at => "R{at + 1},,a,=b")
   var books = Books.new(catalog(rows.map(row => row[..])))
