@@ -8,8 +8,16 @@ import ./spellings { Clue, Clues, Spelling }
 // `statement` is the position of the line's statement in the books.
 pub data Line { statement: Size, number: Size, amount: Cents }
 
-// The lines that are spelled alike. They always share a verdict, so they're judged together.
+// A line that came earlier has a lower one.
+pub type Arrival = (Size, Size)
+
+pub fn Line.arrival(self) -> Arrival { (@statement, @number) }
+
+// The lines that are spelled alike. They always share a verdict, so they're judged together. A pile
+// keeps its position when its lines are removed, so it may be empty.
 pub data Pile { spelling: Spelling, clues: Clues, verdict: Verdict, lines: List<Line> }
+
+pub fn Pile.is_parked(self) -> Bool { @verdict is :parked(_) and not @lines.is_empty() }
 
 pub spec fn cents_in(pile: Pile) -> Int { pile.lines.sum(line => line.amount) }
 
@@ -45,6 +53,8 @@ pub type Piles {
   positions: Map<Spelling, Size> = Map(),
   // The piles that have each clue. Matched ones are here too, since a match can stop holding.
   dependents: Map<Clue, List<Size>> = Map(),
+  // The piles that have each statement's lines, so that removing one doesn't search all the books.
+  holders: Map<Size, List<Size>> = Map(),
 }
   // No verdict is ever out of date, though an edit only retries some of them.
   claim every pile in @list { pile.verdict == matching.judge(@catalog, pile.clues) }
@@ -54,6 +64,18 @@ pub type Piles {
   claim every at, pile in @list {
     is_indexed(@dependents, pile.clues.isrc, at) and is_indexed(@dependents, pile.clues.name, at)
   }
+  claim every pile in @list { is_by_statement(pile.lines) }
+  claim every at, pile in @list {
+    every line in pile.lines {
+      @holders.get(line.statement) is some(found) and found.has(at)
+    }
+  }
+
+spec fn is_by_statement(lines: [Line]) -> Bool {
+  every later in 0..lines.size {
+    every at in 0..later { lines[at].statement <= lines[later].statement }
+  }
+}
 
 spec fn is_indexed(dependents: Map<Clue, List<Size>>, clue: Clue?, at: Int) -> Bool {
   if clue is some(known) {
@@ -99,6 +121,10 @@ pub fn Piles.add(edit self, spelling: Spelling, line: Line) {
   }
 
   at = @position_for(spelling)
+  if @list[at].lines.last()?.statement != line.statement {
+    @holders.get_or_insert(line.statement, []).push(at)
+  }
+
   @list[at].lines.push(line)
 }
 
@@ -112,6 +138,29 @@ fn Piles.position_for(edit self, spelling: Spelling) -> Size {
   if clues.isrc is some(clue) { @dependents.get_or_insert(clue, []).push(at) }
   if clues.name is some(clue) { @dependents.get_or_insert(clue, []).push(at) }
   at
+}
+
+// A line that has been taken out of the pile at that position.
+pub data Removed { pile: Size, line: Line }
+
+// Takes out all the lines of the statement at this position.
+pub fn Piles.remove(edit self, statement: Size) -> List<Removed> {
+  var removed = List<Removed>()
+  holders = @holders.swap_remove(statement) else return removed
+  for pile in holders {
+    for line in take_out(edit @list[pile].lines, statement) { removed.push(Removed { pile, line }) }
+  }
+
+  removed
+}
+
+// A hit song's pile may have a million lines, so this doesn't look at each.
+fn take_out(edit lines: List<Line>, statement: Size) -> List<Line> {
+  start = lines.partition_point(line => line.statement < statement)
+  end = lines.partition_point(line => line.statement <= statement)
+  taken = copy lines[start..end]
+  lines.remove_range(start, end)
+  taken
 }
 
 // A pile's lines have gone from one recording to another, where none stands for parked.

@@ -2,7 +2,7 @@
 import ./catalogs { Catalog, Fit }
 import ./matching { Lack }
 import ./money { Total }
-import ./piles { Pile, cents_in, parked_cents }
+import ./piles { Arrival, Pile, cents_in, parked_cents }
 import ./spellings { Clue }
 
 part proofs/ranking
@@ -14,6 +14,7 @@ pub data Gap {
   amount: Total,
   lines: Int,
   example: Size,
+  earliest: Arrival,
   includes_name: Bool = false,
   alike: List<Alike> = [],
 }
@@ -26,7 +27,7 @@ pub data Alike { clue: Clue, example: Size }
 // supply both.
 data Pair { isrc: Lack, name: Lack, example: Size }
 
-spec fn lacks(pile: Pile, lack: Lack) -> Bool { pile.verdict == :parked(lack) }
+spec fn lacks(pile: Pile, lack: Lack) -> Bool { pile.is_parked() and pile.verdict == :parked(lack) }
 
 // The pile waits for the entry that the gap asks for.
 spec fn waits_for(pile: Pile, gap: Gap, piles: [Pile]) -> Bool {
@@ -81,7 +82,7 @@ pub fn rank(piles: [Pile], catalog: Catalog) -> List<Gap> {
 
   // Each parked pile is listed, and only once.
   claim every pile in piles {
-    if pile.verdict is :parked(_) {
+    if pile.is_parked() {
       any gap in result { waits_for(pile, gap, piles) }
     }
   }
@@ -108,7 +109,7 @@ pub fn rank(piles: [Pile], catalog: Catalog) -> List<Gap> {
   // No fact that can be supplied has more money parked on it than the first gap, even among
   // refunds.
   claim every pile in piles {
-    if pile.verdict is :parked(lack) and lack != :unidentified {
+    if pile.is_parked() and pile.verdict is :parked(lack) and lack != :unidentified {
       result.first() is some(top) and cents_lacking(lack, piles) <= top.amount
     }
   }
@@ -161,12 +162,14 @@ fn find_gaps(piles: [Pile]) -> List<Gap> {
   }
 
   prove every pile in piles {
-    if pile.verdict is :parked(lack) {
+    if pile.is_parked() and pile.verdict is :parked(lack) {
       gaps.get(heading(lack, pairs)) is some(gap) and holds(gap, pile, piles)
     }
   }
 
-  gaps.values()
+  var found = gaps.values()
+  found.sort_by(gap => gap.earliest)
+  found
 }
 
 // A duplicate row holds up its ISRC and its name together. Their gap stays where the first one was.
@@ -257,7 +260,7 @@ fn pair_up(piles: [Pile], gaps: Map<Lack, Gap>) -> Map<Lack, Pair> {
   claim are_pairs(result, piles)
   claim every _, pair in result { is_owed(pair.isrc, gaps) and is_owed(pair.name, gaps) }
 
-  var candidates = List<(Total, Pair)>()
+  var candidates = List<(Total, Pair, Arrival)>()
   for example, pile in piles {
     invariant every candidate in candidates {
       is_pair(candidate.1, piles)
@@ -265,19 +268,19 @@ fn pair_up(piles: [Pile], gaps: Map<Lack, Gap>) -> Map<Lack, Pair> {
         and is_owed(candidate.1.name, gaps)
     }
 
+    first = pile.lines.first() else continue
     :parked(:unknown(:isrc(code))) = pile.verdict else continue
     some(:name(artist, title)) = pile.clues.name else continue
     isrc = gaps[:unknown(:isrc(code))]
     name = gaps.get(:unknown(:name(artist, title))) else continue
     if isrc.amount > 0 and name.amount > 0 {
-      candidates.push(
-        (isrc.amount + name.amount, Pair { isrc: isrc.lack, name: name.lack, example })
-      )
+      pair = Pair { isrc: isrc.lack, name: name.lack, example }
+      candidates.push((isrc.amount + name.amount, pair, first.arrival()))
     }
   }
 
   var pairs = Map<Lack, Pair>(), paired_isrcs = Set<Lack>()
-  for (_, pair) in candidates.sorted_by(((amount, _)) => -amount) {
+  for (_, pair, _) in candidates.sorted_by(((amount, _, arrival)) => (-amount, arrival)) {
     invariant every _, chosen in pairs { paired_isrcs.has(chosen.isrc) }
     invariant are_pairs(pairs, piles)
     invariant every _, chosen in pairs { is_owed(chosen.isrc, gaps) and is_owed(chosen.name, gaps) }
@@ -322,11 +325,19 @@ fn tally(piles: [Pile], pairs: Map<Lack, Pair>) -> Map<Lack, Gap> {
     invariant gaps.values().sum(gap => gap.amount) == parked_cents(piles[..at])
 
     :parked(lack) = pile.verdict else continue
+    earliest = (pile.lines.first() else continue).arrival()
     key = heading(lack, pairs)
-    edit gap = gaps.get_or_insert(key, Gap { lack: key, amount: 0, lines: 0, example: at })
+    edit gap =
+      gaps.get_or_insert(key, Gap { lack: key, amount: 0, lines: 0, example: at, earliest })
     gap.amount += pile.amount()
     gap.lines += pile.lines.size
     if pairs.get(lack) is some(pair) { (gap.example, gap.includes_name) = (pair.example, true) }
+
+    // Once lines have been removed, the piles may no longer be in the order of their first lines.
+    if earliest < gap.earliest {
+      gap.earliest = earliest
+      if not gap.includes_name { gap.example = at }
+    }
   }
 
   gaps

@@ -1,5 +1,7 @@
 import ./books { Books }
-import ./model { Sale }
+import ./catalogs
+import ./model { Model, Row, Sale }
+import ./piles { Line, Piles }
 import ./samples { catalog }
 import ./statements
 
@@ -30,4 +32,40 @@ test "adding an entry clears what the list says, and no line's own row beats the
   for sale in sales.filter(sale => sale.code != :absent or sale.name != :absent) {
     expect cleared_by("R1,{sale.code.cell},{sale.name.cells}", books) <= max(gaps[0].amount, 0)
   }
+}
+
+fn Piles.add_sales(edit self, statement: Size, sales: [Sale]) {
+  for sale in statements.parse(model.statement_file(:jan, sales)).contents.lines {
+    @add(sale.spelling, Line { statement, number: sale.number, amount: sale.amount })
+  }
+}
+
+// Each example is given by its spelling, since its pile's position may differ.
+fn Piles.ranked(self) -> List<Text> {
+  rank(@list, @catalog).map(gap => {
+    examples = [@list[gap.example].spelling] + gap.alike.map(one => @list[one.example].spelling)
+    "{gap.lack} {gap.amount} {gap.lines} {gap.includes_name} {examples}"
+  })
+}
+
+test "lines that have been removed leave the list as if they had never come" (
+  rows: List<Row>,
+  deliveries: List<(List<Sale>, Bool)>,
+) {
+  var label = Model {}
+  for row in rows { label.apply(:add_row(row)) }
+  songs = Catalog.of(catalogs.parse(label.catalog_file(is_alias: false), is_alias: false))
+  var all = Piles.new(songs), kept = Piles.new(songs)
+  for at, (drawn, is_kept) in deliveries {
+    // Small amounts make many ties.
+    sales = drawn.map(sale => Sale { ..sale, dollars: sale.dollars % 2 })
+    all.add_sales(at, sales)
+    if is_kept { kept.add_sales(at, sales) }
+  }
+
+  for at, (sales, is_kept) in deliveries {
+    if not is_kept { expect all.remove(at).size == sales.size }
+  }
+
+  expect all.ranked() == kept.ranked()
 }

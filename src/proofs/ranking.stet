@@ -19,7 +19,7 @@ spec fn holds(gap: Gap, pile: Pile, piles: [Pile]) -> Bool {
 }
 
 spec fn has_gap(pile: Pile, gaps: [Gap], piles: [Pile]) -> Bool {
-  pile.verdict is :matched(_) or any gap in gaps { holds(gap, pile, piles) }
+  not pile.is_parked() or any gap in gaps { holds(gap, pile, piles) }
 }
 
 spec fn share_no_pile(gap: Gap, other: Gap, piles: [Pile]) -> Bool {
@@ -61,7 +61,7 @@ spec fn is_owed(lack: Lack, gaps: Map<Lack, Gap>) -> Bool {
 }
 
 spec fn is_under(pile: Pile, key: Lack, pairs: Map<Lack, Pair>) -> Bool {
-  pile.verdict is :parked(lack) and heading(lack, pairs) == key
+  pile.is_parked() and pile.verdict is :parked(lack) and heading(lack, pairs) == key
 }
 
 spec fn cents_under(key: Lack, piles: [Pile], pairs: Map<Lack, Pair>) -> Int {
@@ -84,6 +84,7 @@ spec fn is_heading(gap: Gap, piles: [Pile], pairs: Map<Lack, Pair>) -> Bool {
 
 // A parked pile has a gap, which says so if it took the pile in by a pair.
 spec fn is_listed(pile: Pile, gaps: Map<Lack, Gap>, pairs: Map<Lack, Pair>) -> Bool {
+  if not pile.is_parked() { return true }
   :parked(lack) = pile.verdict else return true
   gaps.get(heading(lack, pairs)) is some(gap) and (gap.includes_name or not pairs.has(lack))
 }
