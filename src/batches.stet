@@ -2,7 +2,7 @@
 import csv
 import ./accounts { Account }
 import ./books { Books, Receipt }
-import ./piles { Line, Move, Pile }
+import ./piles { Line, Move, Pile, Removed }
 import ./money { Total }
 import ./spellings { Spelling }
 import ./statements { Statement }
@@ -62,6 +62,18 @@ pub fn of_statement(books: Books, statement: Statement) -> List<Posting> {
   batch
 }
 
+// Takes back the matches of lines that the books have just removed, in the order that they came in.
+pub fn of_removed(books: Books, removed: [Removed]) -> List<Posting> {
+  var batch = List<Posting>()
+  for gone in removed {
+    :matched(recording) = books.piles.list[gone.pile].verdict else continue
+    batch.push(Posting { kind: :reversed, recording, pile: gone.pile, line: gone.line })
+  }
+
+  batch.sort_by(posting => posting.line.arrival())
+  batch
+}
+
 // The posting takes one of the pile's lines from the old recording, or gives it to the new one.
 spec fn is_part_of(posting: Posting, move: Move, list: [Pile]) -> Bool {
   pile = list.get(move.pile) else return false
@@ -118,7 +130,13 @@ pub data Outcome { spelling: Spelling, recording: Text? }
 
 spec fn is_outcome_of(outcome: Outcome, posting: Posting, books: Books) -> Bool {
   pile = books.piles.list.get(posting.pile) else return false
-  outcome.spelling == pile.spelling and outcome.recording == pile.verdict.recording()
+  outcome.spelling == pile.spelling and outcome.recording == holder(pile)
+}
+
+// No batch speaks of an empty pile when its verdict changes. If the ledger remembered a recording
+// for it, lines that are parked there later would be reversed at the next start.
+fn holder(pile: Pile) -> Text? {
+  if pile.lines.is_empty() { none } else { pile.verdict.recording() }
 }
 
 pub fn outcomes(books: Books, batch: [Posting]) -> List<Outcome> {
@@ -141,7 +159,7 @@ pub fn outcomes(books: Books, batch: [Posting]) -> List<Outcome> {
 
     if not seen.add(posting.pile) { continue }
     pile = books.piles.list[posting.pile]
-    found.push(Outcome { spelling: pile.spelling, recording: pile.verdict.recording() })
+    found.push(Outcome { spelling: pile.spelling, recording: holder(pile) })
   }
 
   found

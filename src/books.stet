@@ -2,35 +2,42 @@
 import ./accounts { Account }
 import ./catalogs { Catalog }
 import ./money { Cents, Total }
-import ./piles { Line, Piles, Review }
+import ./piles { Line, Piles, Removed, Review }
 import ./spellings { Spelling }
 import ./statements { Heading, Id, Revision, Statement }
 
-// What's remembered of a statement, apart from its lines.
+// What's remembered of one revision of a statement, apart from its lines.
 pub data Receipt {
   heading: Heading,
   source: Text,
   number: Text,
+  // The position of the statement's first receipt.
+  place: Size,
   revision: Revision,
   total: Cents,
   fingerprint: [u8; 32],
+  is_replaced: Bool = false,
+}
+
+fn Receipt.standing_total(self) -> Cents {
+  if @is_replaced { 0 } else { @total }
 }
 
 pub type Books {
-  // These are in the order that they were counted.
+  // These are in the order that they were counted. A replaced one stays, but has no lines.
   pub readonly receipts: List<Receipt> = [],
   pub readonly piles: Piles,
-  // The positions of each id's receipts.
+  // The positions of each id's receipts that haven't been replaced. Only old books have several.
   standing: Map<Id, List<Size>> = Map(),
 }
   // No cent is lost or made up.
-  claim piles.all_cents(@piles.list) == @receipts.sum(receipt => receipt.total)
+  claim piles.all_cents(@piles.list) == @receipts.sum(receipt => receipt.standing_total())
   // Nor does one go from one statement to another.
   claim every at: Size {
-    piles.statement_cents(@piles.list, at) == (@receipts.get(at)?.total else 0)
+    piles.statement_cents(@piles.list, at) == (@receipts.get(at)?.standing_total() else 0)
   }
   claim every at, receipt in @receipts {
-    @standing.get(receipt.heading.id) is some(found) and found.has(at)
+    @standing.get(receipt.heading.id) is some(found) and found.has(at) == not receipt.is_replaced
   }
   claim every id, found in @standing {
     found.size > 0 and every at in found { @receipts.get(at)?.heading.id == id }
@@ -38,19 +45,30 @@ pub type Books {
 
 pub fn Books.new(take catalog: Catalog) -> Books { Books { piles: Piles.new(catalog) } }
 
-// A statement is `changed` if its number has been counted before, with other lines.
-pub type Delivery = counted | repeated | changed
+pub type Delivery =
+  | counted                  // the statement is new
+  | replaced(List<Removed>)  // it's a higher revision, and these lines have left the books
+  | repeated                 // this revision has been counted, with the same lines
+  | changed                  // this revision has been counted, with other lines
+  | superseded               // a higher revision has been counted
 
-fn receipt_for(statement: Statement) -> Receipt {
+fn first_receipt(statement: Statement, place: Size) -> Receipt {
   statements.Contents { source, number, revision, total, .. } = statement.contents
   Receipt {
     heading: statement.heading(),
     source,
     number,
+    place,
     revision,
     total,
     fingerprint: statement.fingerprint(),
   }
+}
+
+// The statement keeps the spelling and the place that it had.
+fn Receipt.revised(self, statement: Statement) -> Receipt {
+  statements.Contents { revision, total, .. } = statement.contents
+  Receipt { ..self, revision, total, fingerprint: statement.fingerprint() }
 }
 
 // The lines of one spelling, as the books hold them for the statement at `position`.
@@ -65,7 +83,7 @@ spec fn is_added(statement: Statement, was: Books, now: Books) -> Bool {
   lines = statement.contents.lines
 
   // Its receipt goes last, so the earlier lines still point to theirs.
-  has_receipt = now.receipts == was.receipts + [receipt_for(statement)]
+  has_receipt = now.receipts == was.receipts + [first_receipt(statement, was.receipts.size)]
 
   // Each line is filed once, under its own spelling and that receipt.
   has_lines = every spelling: Spelling {
@@ -104,21 +122,27 @@ pub fn Books.add(edit self, statement: Statement) -> Delivery {
   // It's a repeat of any version that was counted under its id.
   claim (result == :repeated) == has_version(old @receipts, statement.id(), statement.fingerprint())
 
-  if @standing.get(statement.id()) is some(earlier) {
-    fingerprint = statement.fingerprint()
-    is_repeat = earlier.any(at => @receipts[at].fingerprint == fingerprint)
-    return if is_repeat { :repeated } else { :changed }
+  earlier = @standing.get(statement.id()) else {
+    @restore(statement)
+    return :counted
   }
 
-  @restore(statement)
-  :counted
+  counted = @receipts[earlier[0]].revision
+  if statement.contents.revision > counted { return :replaced(@replace(statement)) }
+  if statement.contents.revision < counted { return :superseded }
+
+  fingerprint = statement.fingerprint()
+  if earlier.any(at => @receipts[at].fingerprint == fingerprint) { :repeated } else { :changed }
 }
 
-// Earlier releases counted 0042 and 42 as two statements, and their books keep both.
+// The statement is new, or is another spelling of one. Earlier releases counted 0042 and 42 as two
+// statements, and their books keep both.
 pub fn Books.can_restore(self, statement: Statement) -> Bool {
   heading = statement.heading()
   earlier = @standing.get(heading.id) else return true
-  earlier.all(at => @receipts[at].heading != heading)
+  earlier.all(at => {
+    @receipts[at].heading != heading and @receipts[at].revision == statement.contents.revision
+  })
 }
 
 // Puts back a statement that the ledger has counted.
@@ -126,36 +150,49 @@ pub fn Books.restore(edit self, statement: Statement) {
   proved require @can_restore(statement)
   claim is_added(statement, old self, self)
 
-  lines = statement.contents.lines
+  position = @receipts.size
+  file_lines(edit @piles, statement.contents.lines, position)
+  @receipts.push(first_receipt(statement, position))
+  @standing.get_or_insert(statement.id(), []).push(position)
+}
+
+fn Books.replace(edit self, statement: Statement) -> List<Removed> {
+  position = @receipts.size
+  earlier = replace(edit @standing[statement.id()], [position])
+  file_lines(edit @piles, statement.contents.lines, position)
+  @receipts.push(@receipts[earlier[0]].revised(statement))
+
+  var removed = List<Removed>()
+  for at in earlier {
+    removed.append(@piles.remove(at))
+    @receipts[at].is_replaced = true
+  }
+
+  removed
+}
+
+fn file_lines(edit all: Piles, lines: [statements.Line], position: Size) {
   for at, line in lines {
-    invariant piles.all_cents(@piles.list)
-      == piles.all_cents(old @piles.list) + lines[..at].sum(each => each.amount)
+    invariant piles.all_cents(all.list)
+      == piles.all_cents(old all.list) + lines[..at].sum(each => each.amount)
     invariant every other: Size {
-      piles.statement_cents(@piles.list, other)
-        == piles.statement_cents(old @piles.list, other)
-          + (if other == @receipts.size { lines[..at].sum(each => each.amount) } else { 0 })
+      piles.statement_cents(all.list, other)
+        == piles.statement_cents(old all.list, other)
+          + (if other == position { lines[..at].sum(each => each.amount) } else { 0 })
     }
 
     invariant every account: Account {
-      account.balance(@piles.list)
-        == account.balance(old @piles.list)
-          + account.of_sales(lines[..at], @receipts.size, @piles.catalog)
+      account.balance(all.list)
+        == account.balance(old all.list) + account.of_sales(lines[..at], position, all.catalog)
     }
 
     invariant every spelling: Spelling {
-      @piles.lines_of(spelling)
-        == (old @piles).lines_of(spelling) + filed(lines[..at], spelling, @receipts.size)
+      all.lines_of(spelling)
+        == (old all).lines_of(spelling) + filed(lines[..at], spelling, position)
     }
 
-    @piles.add(line.spelling, Line {
-      statement: @receipts.size,
-      number: line.number,
-      amount: line.amount,
-    })
+    all.add(line.spelling, Line { statement: position, number: line.number, amount: line.amount })
   }
-
-  @standing.get_or_insert(statement.id(), []).push(@receipts.size)
-  @receipts.push(receipt_for(statement))
 }
 
 pub fn Books.set_catalog(edit self, take next: Catalog) -> Review {
@@ -176,15 +213,15 @@ pub data Totals { stated: Total = 0, matched: Total = 0, parked: Total = 0 }
 
 pub fn Books.totals(self) -> Totals {
   claim result.matched + result.parked == result.stated
-  claim result.stated == @receipts.sum(receipt => receipt.total)
+  claim result.stated == @receipts.sum(receipt => receipt.standing_total())
   claim result.matched == piles.matched_cents(@piles.list)
   claim result.parked == piles.parked_cents(@piles.list)
 
   var stated: Total = 0, matched: Total = 0, parked: Total = 0
   for at, receipt in @receipts {
-    invariant stated == @receipts[..at].sum(each => each.total)
+    invariant stated == @receipts[..at].sum(each => each.standing_total())
 
-    stated += receipt.total
+    stated += receipt.standing_total()
   }
 
   for at, pile in @piles.list {
@@ -204,6 +241,7 @@ pub fn Books.totals(self) -> Totals {
 // Where the lines of one statement stand. `statement` is the position of its receipt.
 pub data Summary { statement: Size, lines: Size = 0, matched: Total = 0, parked: Total = 0 }
 
+// One for each statement's current revision, in the order that the statements were first counted.
 pub fn Books.summaries(self) -> List<Summary> {
   var summaries = List.filled_by(@receipts.size, at => Summary { statement: at })
   for pile in @piles.list {
@@ -218,4 +256,6 @@ pub fn Books.summaries(self) -> List<Summary> {
   }
 
   summaries
+    .filter(summary => not @receipts[summary.statement].is_replaced)
+    .sorted_by(summary => @receipts[summary.statement].place)
 }

@@ -106,6 +106,11 @@ fn Intake.take_statements(edit self) {
         @is_ranking_stale = true
         Log.line("inbox/{name}: counted")
       }
+      :replaced(_) => {
+        @is_ranking_stale = true
+        Log.line("inbox/{name}: counted in place of an earlier revision")
+      }
+      :superseded => Log.line("inbox/{name}: superseded by a higher revision")
       :repeated => Log.line("inbox/{name}: already counted")
       :changed => return Invalid {
         reason: "its source and number have already been counted, with other lines",

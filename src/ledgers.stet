@@ -225,8 +225,11 @@ fn load(top: Path) -> Saved {
     Entry { statement, outcomes } = sealed.read<Entry>(path)
     if take statement is some(contents) {
       counted = Statement.new(contents)
-      if not books.can_restore(counted) { fail Damaged { path: path.display() } }
-      books.restore(counted)
+      if books.can_restore(counted) {
+        books.restore(counted)
+      } else if books.add(counted) is not :replaced(_) {
+        fail Damaged { path: path.display() }
+      }
     }
 
     for outcome in outcomes { passed[outcome.spelling] = outcome.recording }
@@ -310,11 +313,14 @@ pub fn Ledger.add(edit self, take statement: Statement) -> Delivery {
   claim every Ledger.commit(ledger, _, _) returned _ { identical(@books, ledger.books) }
 
   delivery = @books.add(statement)
-  if delivery == :counted {
-    batch = batches.of_statement(@books, statement)
-    @commit(statement.contents, batch)
+  var batch = match delivery {
+    :counted => List<Posting>()
+    :replaced(removed) => batches.of_removed(@books, removed)
+    :repeated | :changed | :superseded => return delivery
   }
 
+  batch.append(batches.of_statement(@books, statement))
+  @commit(statement.contents, batch)
   delivery
 }
 
@@ -356,7 +362,9 @@ pub fn Ledger.set_catalog(edit self, take files: CatalogFiles) -> Int {
 }
 
 fn Ledger.commit_moves(edit self, moves: [Move]) {
-  if not moves.is_empty() { @commit(none, batches.of_moves(@books, moves)) }
+  // A pile that has been emptied moves with no postings.
+  batch = batches.of_moves(@books, moves)
+  if not batch.is_empty() { @commit(none, batch) }
 }
 
 fn Ledger.commit(edit self, take statement: Contents?, batch: [Posting]) {

@@ -6,7 +6,7 @@ import server/scenarios {
   CommandResult, main_host, power_loss, read_file, read_file_bytes, remove_file, run_command,
   start_command, wait, write_file,
 }
-import ./samples { catalog_file, statement_file }
+import ./samples { catalog_file, revision_file, statement_file }
 
 fn with_label(scene: fn()) {
   scenarios.run(main, autostart: false, () => {
@@ -603,5 +603,161 @@ test "deleted reports are back by the next regular scan" with scenarios {
     for path in paths { remove_file(path) }
     wait(31s)
     expect paths.filter_map(path => read_file(path)) == reports_before
+  })
+}
+
+const frost_line = "GBAAA2600007,The Pines,Frost,40.00"
+const corrected_lines: List<Str> = ["GBAAA2600001,Ana,Bus,13.00", ",Cy,Rain,5.00"]
+
+fn original() -> Text { statement_file("2026-11", [bus_line, frost_line]) }
+fn correction() -> Text { revision_file("2026-11", "2", corrected_lines) }
+
+// Returns the exit code of the scan that follows.
+fn deliver_file(name: Str, file: Str) -> Int {
+  write_file("label/inbox/{name}.csv", file)
+  scan_label()
+}
+
+fn set_catalog(rows: [Str]) {
+  write_file("label/catalog/songs.csv", catalog_file(rows))
+  expect scan_label() == 0
+}
+
+fn rows_below(header: Str, file: Str) -> List<Text> {
+  expect file.lines()[0] == header
+  file.lines()[1..].map(row => copy row)
+}
+
+fn batch(number: Int) -> List<Text>? {
+  file = try read_file("label/outbox/{number.zero_pad(8)}.csv")
+  rows_below("kind,recording,amount,source,statement,line,isrc,artist,title", file)
+}
+
+fn listed() -> List<Text> {
+  printed = run_command("statements label").stdout
+  rows_below("source,statement,revision,lines,matched,parked,total", printed)
+}
+
+fn expect_original_is_corrected() {
+  expect batch(2) == [
+    "reversed,R1,-12.50,Tunewave,2026-11,4,GBAAA2600001,Ana,Bus",
+    "matched,R1,13.00,Tunewave,2026-11,5,GBAAA2600001,Ana,Bus",
+  ]
+  expect status_words() == "matched 13.00 parked 5.00 total of 1 statement 18.00"
+  expect read_file("label/reports/missing.csv")?.lines()[1..]
+    == ["1,5.00,1,a recording with the name Cy / Rain,,Cy,Rain"]
+  expect listed() == ["Tunewave,2026-11,2,2,13.00,5.00,18.00"]
+}
+
+test "a correction replaces the original, whose parked line no edit wakes" with scenarios {
+  with_catalog([bus_row], () => {
+    expect deliver_file("a", original()) == 0 and deliver_file("b", correction()) == 0
+    expect_original_is_corrected()
+    set_catalog([bus_row, "R7,GBAAA2600007,The Pines,Frost"])
+    expect scan_label() == 0 and batch(3) is none
+  })
+}
+
+test "a lower revision is superseded, and the same one is a repeat" with scenarios {
+  with_catalog([bus_row], () => {
+    expect deliver_file("b", correction()) == 0
+    write_file("label/inbox/a.csv", original())
+    scanned = run_command("scan label")
+    expect scanned.exit_code == 0 and scanned.stderr.contains("inbox/a.csv: superseded")
+    expect deliver_file("c", revision_file("2026-11", "02", corrected_lines.reversed())) == 0
+    expect listed() == ["Tunewave,2026-11,2,2,13.00,5.00,18.00"]
+    expect batch(1)?.size == 1 and batch(2) is none
+  })
+}
+
+test "a withdrawal reverses each match from the recording that has it now" with scenarios {
+  with_catalog([bus_row], () => {
+    expect deliver_file("a", original()) == 0
+    set_catalog(["R9,GBAAA2600001,Ana,Bus", "R7,GBAAA2600007,The Pines,Frost"])
+    expect deliver_file("b", revision_file("2026-11", "2", [])) == 0
+    expect batch(3) == [
+      "reversed,R9,-12.50,Tunewave,2026-11,4,GBAAA2600001,Ana,Bus",
+      "reversed,R7,-40.00,Tunewave,2026-11,5,GBAAA2600007,The Pines,Frost",
+    ]
+
+    expect deliver_file("c", original()) == 0 and batch(4) is none
+    expect listed() == ["Tunewave,2026-11,2,0,0.00,0.00,0.00"]
+    expect deliver_file("d", revision_file("2026-11", "3", [bus_line, frost_line])) == 0
+    expect status_words() == "matched 52.50 parked 0.00 total of 1 statement 52.50"
+  })
+}
+
+test "a withdrawal keeps its statement's spelling, and leaves the others alone" with scenarios {
+  with_catalog([bus_row], () => {
+    expect deliver_file("a", original()) == 0
+    expect deliver_file("b", original().replace("2026-11", "Nov-26")) == 0
+    expect deliver_file("c", original().replace("Tunewave", "Beatbox")) == 0
+    expect deliver_file("d", revision_file("nov-26", "2", []).replace("Tunewave", "TUNEWAVE")) == 0
+    expect batch(4) == ["reversed,R1,-12.50,Tunewave,Nov-26,4,GBAAA2600001,Ana,Bus"]
+    expect status_words() == "matched 25.00 parked 80.00 total of 3 statements 105.00"
+    expect read_file("label/reports/missing.csv")?.lines()[1..]
+      == ["1,80.00,2,a recording with ISRC GBAAA2600007,GBAAA2600007,The Pines,Frost"]
+    expect listed()[1] == "Tunewave,Nov-26,2,0,0.00,0.00,0.00"
+  })
+}
+
+test "a revision replaces both spellings of a number that old books counted" with scenarios {
+  with_catalog([bus_row], () => {
+    for (name, contents) in ledger_with_both_spellings {
+      write_file("label/ledger/{name}", contents)
+    }
+
+    expect listed() == ["Tunewave,0042,1,1,12.50,0.00,12.50", "Tunewave,42,1,1,12.50,0.00,12.50"]
+    expect deliver_file("a", revision_file("042", "2", [bus_line])) == 0
+    expect batch(3) == [
+      "reversed,R1,-12.50,Tunewave,0042,4,GBAAA2600001,Ana,Bus",
+      "reversed,R1,-12.50,Tunewave,42,4,GBAAA2600001,Ana,Bus",
+      "matched,R1,12.50,Tunewave,0042,5,GBAAA2600001,Ana,Bus",
+    ]
+    expect deliver("42", [bus_line]) == 0 and batch(4) is none
+    expect listed() == ["Tunewave,0042,2,1,12.50,0.00,12.50"]
+    expect status_words() == "matched 12.50 parked 0.00 total of 1 statement 12.50"
+  })
+}
+
+test "a refused revision leaves the counted one standing" with scenarios {
+  with_catalog([bus_row], () => {
+    expect deliver_file("a", original()) == 0
+    refused = ["0", "-1", "1.5", "two", "1000000000"].map(
+      revision => revision_file("2026-11", revision, corrected_lines)
+    )
+    for file in refused + [correction().replace("18.00", "18.01")] {
+      expect deliver_file("b", file) == 3 and batch(2) is none
+      expect listed() == ["Tunewave,2026-11,1,2,12.50,40.00,52.50"]
+    }
+
+    expect deliver_file("b", revision_file("2026-11", "2,,", corrected_lines)) == 0
+    expect_original_is_corrected()
+
+    with_column = "revision,isrc,artist,title,amount\n2,{bus_line}\ntotal,12.50\n"
+    expect deliver_file("c", "source,Tunewave\nstatement,2026-12\n{with_column}") == 0
+    expect listed()[1] == "Tunewave,2026-12,1,1,12.50,0.00,12.50"
+  })
+}
+
+test "a revision's lines have only just arrived, but its statement keeps its place" with scenarios {
+  with_catalog([bus_row], () => {
+    expect deliver("A", [frost_line]) == 0 and deliver("B", [",Cy,Rain,40.00"]) == 0
+    expect ranked() == ["1|40.00|GBAAA2600007", "2|40.00|"]
+    expect deliver_file("A2", revision_file("A", "2", [frost_line])) == 0
+    expect batch(3)?.size == 0
+    expect ranked() == ["1|40.00|", "2|40.00|GBAAA2600007"]
+    expect listed() == ["Tunewave,A,2,1,0.00,40.00,40.00", "Tunewave,B,1,1,0.00,40.00,40.00"]
+    expect csv.rows(run_command("parked label").stdout, ',')[1..].map(row => row[1..6].join(","))
+      == ["B,4,,Cy,Rain", "A,5,GBAAA2600007,The Pines,Frost"]
+  })
+}
+
+test "a line that's parked where a withdrawn match was isn't reversed at a start" with scenarios {
+  with_catalog([bus_row], () => {
+    expect deliver("1", [bus_line]) == 0 and deliver_file("b", revision_file("1", "2", [])) == 0
+    set_catalog([])
+    expect deliver("2", [bus_line]) == 0 and scan_label() == 0
+    expect postings() == "matched R1 12.50, reversed R1 -12.50"
   })
 }

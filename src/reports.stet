@@ -6,7 +6,7 @@ import ./books { Books, Receipt }
 import ./catalogs { Catalog }
 import ./matching { Lack }
 import ./money
-import ./piles { Piles }
+import ./piles { Pile, Piles }
 import ./ranking { Alike, Gap }
 import ./spellings { Clue, Spelling }
 
@@ -111,10 +111,21 @@ pub fn missing_csv(books: Books) -> Text {
   out.take_text()
 }
 
+// The positions of the parked piles, in the order of their first lines.
+fn parked_by_arrival(list: [Pile]) -> List<Size> {
+  var positions = List<Size>()
+  for at, pile in list {
+    if pile.is_parked() { positions.push(at) }
+  }
+
+  positions.sorted_by(at => list[at].lines[0].arrival())
+}
+
 pub fn parked_csv(books: Books) -> Text {
   var out = csv.Writer.for_people(',', line_ending: :lf)
   out.write_row(["source", "statement", "line", "isrc", "artist", "title", "amount", "lacks"])
-  for pile in books.piles.list {
+  for at in parked_by_arrival(books.piles.list) {
+    pile = books.piles.list[at]
     :parked(lack) = pile.verdict else continue
     Spelling { isrc, artist, title } = pile.spelling
     lacks = describe(lack, pile.spelling, books.piles.catalog)
@@ -151,14 +162,12 @@ pub fn statements_csv(books: Books) -> Text {
 
 pub fn status(books: Books) -> Text {
   totals = books.totals()
+  count = books.receipts.count(receipt => not receipt.is_replaced)
   unicode.format_table(
     [
       ["matched", money.format(totals.matched)],
       ["parked", money.format(totals.parked)],
-      [
-        "total of {books.receipts.size.with_noun("statement", "statements")}",
-        money.format(totals.stated),
-      ],
+      ["total of {count.with_noun("statement", "statements")}", money.format(totals.stated)],
     ],
     [:left, :right],
   )

@@ -14,6 +14,10 @@ pub fn statement_file(number: Str, lines: [Str]) -> Text {
   "{file}total,{money.format(total)}\n"
 }
 
+pub fn revision_file(number: Str, revision: Str, lines: [Str]) -> Text {
+  statement_file(number, lines).replace("isrc,artist,", "revision,{revision}\nisrc,artist,")
+}
+
 // Each row is `recording,isrc,artist,title`.
 pub fn catalog_file(rows: [Str]) -> Text { "recording,isrc,artist,title\n{rows.join("\n")}\n" }
 
