@@ -96,6 +96,9 @@ pub fn InputFolder.take_settled<E>(edit self, accept: fn(Str, [u8]) -> Invalid? 
   }
 }
 
+// The next `take_settled` passes this file on again, if it's still there and has settled.
+pub fn InputFolder.retry(edit self, name: Str) { @tracker.retry(name, @looked_at) }
+
 type Reading = whole(List<u8>) | refused(reason: Text) | not_yet(reason: Text)
 
 // Where Linux can't tell whether a file is open, as for another user's, the settle time decides.

@@ -8,7 +8,7 @@ import ./ledgers { Ledger }
 import ./reports
 import ./sheets { Invalid }
 import ./catalogs
-import ./statements
+import ./statements { Id, Revision }
 
 pub type Intake {
   top: Path,
@@ -16,6 +16,8 @@ pub type Intake {
   inbox: InputFolder,
   recordings: InputFolder,
   aliases: InputFolder,
+  // The statement in each file that has been refused for having other lines than were counted.
+  changed_files: Map<Text, Id> = Map(),
   is_ranking_stale: Bool = true,
   // What needs a person's attention, as of the last scan.
   pub readonly problems: List<Text> = [],
@@ -99,8 +101,26 @@ fn update_files(edit files: Map<Text, List<u8>>, edit folder: InputFolder, is_al
 }
 
 fn Intake.take_statements(edit self) {
+  @changed_files.retain((name, _) => not @inbox.lacks(name))
+  loop {
+    replaced = @take_settled_statements()
+
+    // A file that was refused as changed may now be superseded, and need no attention.
+    overtaken = @changed_files.filter((_, id) => replaced.has(id)).keys()
+    if overtaken.is_empty() { return }
+    for name in overtaken {
+      _ = @changed_files.swap_remove(name)
+      @inbox.retry(name)
+    }
+  }
+}
+
+// Returns the statements that were replaced.
+fn Intake.take_settled_statements(edit self) -> Set<Id> {
+  var replaced = Set<Id>()
   @inbox.take_settled((name, contents) => {
     statement = statements.parse(contents) catch e { return e }
+    (id, revision) = (statement.id(), statement.contents.revision)
     match @ledger.add(statement) {
       :counted => {
         @is_ranking_stale = true
@@ -108,17 +128,31 @@ fn Intake.take_statements(edit self) {
       }
       :replaced(_) => {
         @is_ranking_stale = true
+        replaced.add(id)
         Log.line("inbox/{name}: counted in place of an earlier revision")
       }
       :superseded => Log.line("inbox/{name}: superseded by a higher revision")
       :repeated => Log.line("inbox/{name}: already counted")
-      :changed => return Invalid {
-        reason: "its source and number have already been counted, with other lines",
+      :changed => {
+        @changed_files[name] = id
+        return refusal_of_change(revision)
       }
     }
 
     none
   })
+
+  replaced
+}
+
+fn refusal_of_change(counted: Revision) -> Invalid {
+  remedy = if counted < statements.max_revision {
+    "To make it a correction, give it the row revision,{counted + 1} below its statement row"
+  } else {
+    "It can't be corrected, since no revision is higher than {counted}"
+  }
+
+  Invalid { reason: "its source and number have already been counted, with other lines. {remedy}" }
 }
 
 // A report that can't be saved doesn't stop the intake, and is tried again at the next scan.

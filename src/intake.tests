@@ -2,7 +2,7 @@ import file_details
 import system { FakeDisk, FakeLog }
 import tasks
 import ./model { Model, Reader, Step }
-import ./samples { catalog_file, statement_file }
+import ./samples { catalog_file, revision_file, statement_file }
 
 with Fs, Disk, FileInfo, FileControl = FakeDisk.new(), Log = FakeLog.new()
 
@@ -313,4 +313,34 @@ test "after each scan the reports are there and true, whatever was removed befor
   changes = Fs.changes_tried
   intake.run(1)
   expect Fs.changes_tried == changes
+}
+
+test "a revision clears no problem but those of the files that it supersedes" {
+  var intake = matched_label()
+  io.save("label/inbox/feb.csv", statement_file("feb", []))
+  intake.run_until_settled()
+  for (name, number) in [("a", "jan"), ("b", "jan"), ("c", "feb")] {
+    io.save("label/inbox/{name}.csv", statement_file(number, [",Pines,Frost,4"]))
+  }
+
+  intake.run_until_settled()
+  io.save("label/inbox/b.csv", "")
+  io.save("label/inbox/x.csv", revision_file("jan", "2", []))
+  io.save("label/inbox/y.csv", revision_file("jan", "2", [",Pines,Frost,4"]))
+  intake.run_until_settled()
+  expect intake.problems.map(problem => problem.cut(':').0)
+    == ["inbox/b.csv", "inbox/c.csv", "inbox/y.csv"]
+}
+
+test "a refused file that's being saved again isn't read early when a revision is counted" {
+  var intake = matched_label()
+  io.save("label/inbox/a.csv", statement_file("jan", []))
+  intake.run_until_settled()
+  io.save("label/inbox/b.csv", revision_file("jan", "2", []))
+  intake.run(settle_ticks - 1)
+  io.save("label/inbox/a.csv", revision_file("jan", "3", [",Ana Lux,Harbor,4"]))
+  intake.run(settle_ticks)
+  expect batch_count() == 2 and intake.problems.is_empty()
+  intake.run(1)
+  expect batch_count() == 3
 }

@@ -78,7 +78,7 @@ test "each file that can't be used is reported, and the others are taken in" wit
     for name in [".f.csv", "~$f.csv", "f.csv~"] { write_file("label/inbox/{name}", "") }
     expect scan_label() == 3 and postings() == "matched R1 1.00"
     expect read_file("label/reports/problems.txt") == """
-      inbox/b.csv: its source and number have already been counted, with other lines
+      inbox/b.csv: its source and number have already been counted, with other lines. To make it a correction, give it the row revision,2 below its statement row
       inbox/c.csv: its lines add up to 3.00, but its total is 4.00
       inbox/d\u{fffd}.xlsx: it's skipped, since only plain .csv files are read
       aliases/e.csv: line 1: the header has no isrc column
@@ -462,7 +462,8 @@ test "a statement that has lost its number's leading zeros is the same statement
     expect deliver("42", [bus_line]) == 0
     expect deliver("042", ["GBAAA2600001,Ana,Bus,13.00"]) == 3
     expect read_file("label/reports/problems.txt")
-      == "inbox/042.csv: its source and number have already been counted, with other lines\n"
+      == "inbox/042.csv: its source and number have already been counted, with other lines. "
+        + "To make it a correction, give it the row revision,2 below its statement row\n"
     expect status_words() == "matched 12.50 parked 0.00 total of 1 statement 12.50"
     expect read_file("label/outbox/00000001.csv")?.contains(",Tunewave,0042,") == true
     expect read_file("label/outbox/00000002.csv") is none
@@ -759,5 +760,43 @@ test "a line that's parked where a withdrawn match was isn't reversed at a start
     set_catalog([])
     expect deliver("2", [bus_line]) == 0 and scan_label() == 0
     expect postings() == "matched R1 12.50, reversed R1 -12.50"
+  })
+}
+
+test "a changed revision is a problem until a higher one is counted" with scenarios {
+  with_catalog([bus_row], () => {
+    expect deliver_file("b", correction()) == 0 and deliver_file("a", original()) == 0
+    watcher = start_command("watch label")
+    write_file("label/inbox/c.csv", revision_file("2026-11", "2", ["GBAAA2600001,Ana,Bus,14.00"]))
+    wait(3s)
+    expect read_file("label/reports/problems.txt")?.contains(" revision,3 ") == true
+    expect listed() == ["Tunewave,2026-11,2,2,13.00,5.00,18.00"]
+
+    write_file("label/inbox/d.csv", revision_file("2026-11", "7", ["GBAAA2600001,Ana,Bus,14.00"]))
+    wait(3s)
+    expect status_words() == "matched 14.00 parked 0.00 total of 1 statement 14.00"
+    expect read_file("label/reports/problems.txt") == ""
+    expect read_file("label/reports/missing.csv")?.lines().size == 1
+    watcher.signal(:term)
+  })
+}
+
+test "one scan clears a changed file that it overtakes, whichever it reads first" with scenarios {
+  with_catalog([bus_row], () => {
+    expect deliver_file("a", original()) == 0
+    write_file("label/inbox/c.csv", statement_file("2026-11", [bus_line]))
+    expect deliver_file(each("b", "d"), correction()) == 0
+    expect read_file("label/reports/problems.txt") == ""
+    expect_original_is_corrected()
+  })
+}
+
+test "a change to the last possible revision isn't told to use a higher one" with scenarios {
+  with_catalog([bus_row], () => {
+    expect deliver_file("a", revision_file("1", "999999999", [bus_line])) == 0
+    expect deliver_file("b", revision_file("1", "999999999", [])) == 3
+    expect read_file("label/reports/problems.txt")
+      == "inbox/b.csv: its source and number have already been counted, with other lines. "
+        + "It can't be corrected, since no revision is higher than 999999999\n"
   })
 }

@@ -78,6 +78,11 @@ pub fn Tracker.postpone(edit self, name: Str, take problem: Text?, now: Monotoni
   (file.due, file.problem) = (now + @settle_time, problem)
 }
 
+// Has a file read again though it hasn't changed. One that has changed still has to settle.
+pub fn Tracker.retry(edit self, name: Str, now: MonotonicTime) {
+  if edit @files.get(name) is some(file) and file.due is none { file.due = now }
+}
+
 // The first time after `now` that a file or the folder will have settled.
 pub fn Tracker.next_deadline(self, now: MonotonicTime) -> MonotonicTime? {
   var deadlines = @files.filter_map((_, file) => file.due)
