@@ -39,9 +39,11 @@ test "whoever reads the batches has the model's matches after every step" (steps
   var books = Books.new(catalog([])), expected = Model {}, reader = Reader {}
   for step in steps {
     expected.apply(step)
-    if step is :deliver(number, sales) {
-      delivered = statements.parse(model.statement_file(number, sales))
-      if books.add(delivered) == :counted {
+    if step is :deliver(sheet) {
+      delivered = statements.parse(sheet.file())
+      delivery = books.add(delivered)
+      if delivery is :replaced(removed) { reader.read(file(books, of_removed(books, removed))) }
+      if delivery is :counted | :replaced(_) {
         reader.read(file(books, of_statement(books, delivered)))
       }
     } else {
@@ -55,4 +57,13 @@ test "whoever reads the batches has the model's matches after every step" (steps
 
     expect reader.matches == expected.matches()
   }
+}
+
+test "reversals are in line order, though the spellings alternate" {
+  var books = Books.new(catalog(["R1,,a,b", "R2,,c,d"]))
+  _ = books.add(statement("1", [",c,d,1"]))
+  _ = books.add(statement("2", [",a,b,1", ",c,d,2", ",e,f,3", ",a,b,4", ",c,d,5"]))
+  :replaced(removed) = books.add(statements.parse(samples.revision_file("2", "2", [])))
+    else panic("it's a higher revision")
+  expect of_removed(books, removed).map(posting => posting.line.number) == [4, 5, 7, 8]
 }

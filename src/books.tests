@@ -111,8 +111,8 @@ test "the books agree with the model after every step" (steps: List<Step>) {
   var books = Books.new(catalog([])), expected = Model {}
   for step in steps {
     expected.apply(step)
-    if step is :deliver(number, sales) {
-      _ = books.add(statements.parse(model.statement_file(number, sales)))
+    if step is :deliver(sheet) {
+      _ = books.add(statements.parse(sheet.file()))
     } else {
       entries = [false, true].flat_map(is_alias => {
         catalogs.parse(expected.catalog_file(is_alias), is_alias)

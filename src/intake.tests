@@ -169,8 +169,8 @@ test "a reader has the model's matches, whatever the files are called and howeve
   var intake = start(), expected = Model {}, reader = Reader {}
   for (step, name, restarts) in steps {
     expected.apply(step)
-    if step is :deliver(number, sales) {
-      io.save("label/inbox/{name.name}.csv", model.statement_file(number, sales))
+    if step is :deliver(sheet) {
+      io.save("label/inbox/{name.name}.csv", sheet.file())
     } else {
       replace_file(:catalog, name, expected.catalog_file(is_alias: false))
       replace_file(:aliases, name, expected.catalog_file(is_alias: true))

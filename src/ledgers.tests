@@ -72,8 +72,8 @@ test "a line that was reversed and parked isn't reversed again at the next start
 }
 
 fn Ledger.take_step(edit self, step: Step, expected: Model) {
-  if step is :deliver(number, sales) {
-    _ = @add(statements.parse(model.statement_file(number, sales)))
+  if step is :deliver(sheet) {
+    _ = @add(statements.parse(sheet.file()))
   } else {
     var files = CatalogFiles {}
     files.recordings["songs.csv"] = expected.catalog_file(is_alias: false).into_bytes()

@@ -24,21 +24,44 @@ pub table Number | cell: Str | meaning: Str {
   tenfold        | "420"     | "four hundred and twenty"
 }
 
+pub table Revision | row: Str        | value: Int {
+  unmarked         | ""              | 1
+  first            | "revision,1\n"  | 1
+  second           | "revision,02\n" | 2
+  ninth            | "revision,9\n"  | 9
+  tenth            | "revision,10\n" | 10
+}
+
 pub type Recording = r1 | r2 | r3
 pub data Sale { code: Code, name: Name, dollars: i8 }
 pub data Row { recording: Recording, code: Code, name: Name, is_alias: Bool }
-pub type Step = deliver(Number, List<Sale>) | add_row(Row) | remove_row(u8)
+pub data Sheet { number: Number, revision: Revision = :unmarked, sales: List<Sale> }
+pub type Step = deliver(Sheet) | add_row(Row) | remove_row(u8)
 
-pub data Model { rows: List<Row> = [], statements: Map<Number, List<Sale>> = Map() }
+// `sheets` has every delivery, whether it counts or not.
+pub data Model { rows: List<Row> = [], sheets: List<Sheet> = [] }
 
 pub fn Model.apply(edit self, step: Step) {
   match step {
-    :deliver(number, sales) => if not @statements.any((had, _) => had.meaning == number.meaning) {
-      @statements[number] = sales
-    }
+    :deliver(sheet) => @sheets.push(sheet)
     :add_row(row) => if row.code != :absent or row.name != :absent { @rows.push(row) }
     :remove_row(at) => if @rows.size > 0 { _ = @rows.remove(Int(at) % @rows.size) }
   }
+}
+
+// The first delivery of each statement's highest revision, in the order that those arrived. Each
+// has the number that its statement first came under.
+fn Model.counted(self) -> List<Sheet> {
+  var counted = List<Sheet>()
+  for sheet in @sheets {
+    versions = @sheets.filter(other => other.number.meaning == sheet.number.meaning)
+    is_highest = versions.all(other => other.revision.value <= sheet.revision.value)
+    if is_highest and not counted.any(other => other.number == versions[0].number) {
+      counted.push(Sheet { ..sheet, number: versions[0].number })
+    }
+  }
+
+  counted
 }
 
 fn Model.named(self, name: Name) -> List<Recording> {
@@ -65,10 +88,11 @@ pub fn Model.owner(self, sale: Sale) -> Recording? {
 // The recording of each matched line, by its statement and its place in that file.
 pub fn Model.matches(self) -> Map<(Text, Int), (Text, Int)> {
   var matches = Map<(Text, Int), (Text, Int)>()
-  for number, sales in @statements {
-    for at, sale in sales {
+  for sheet in @counted() {
+    first_line = if sheet.revision == :unmarked { 4 } else { 5 }
+    for at, sale in sheet.sales {
       if @owner(sale) is some(owner) {
-        matches[(number.cell, at + 4)] = (owner.name, Int(sale.dollars) * 100)
+        matches[(sheet.number.cell, first_line + at)] = (owner.name, Int(sale.dollars) * 100)
       }
     }
   }
@@ -76,8 +100,21 @@ pub fn Model.matches(self) -> Map<(Text, Int), (Text, Int)> {
   matches
 }
 
-pub fn Model.stated_cents(self) -> Int {
-  @statements.values().sum(sales => sales.sum(sale => Int(sale.dollars) * 100))
+pub fn Model.stated_cents(self) -> Int { @counted().sum(sheet => dollars_in(sheet.sales) * 100) }
+
+fn dollars_in(sales: [Sale]) -> Int { sales.sum(sale => Int(sale.dollars)) }
+
+// The rows that `statements` prints.
+pub fn Model.listed(self) -> List<Text> {
+  counted = @counted().sorted_by(
+    sheet => @sheets.find_where(one => one.number == sheet.number) else panic("it was delivered")
+  )
+  counted.map(sheet => {
+    matched = dollars_in(sheet.sales.filter(sale => @owner(sale) is not none))
+    parked = dollars_in(sheet.sales.filter(sale => @owner(sale) is none))
+    "Tunewave,{sheet.number.cell},{sheet.revision.value},{sheet.sales.size},"
+      + "{matched}.00,{parked}.00,{dollars_in(sheet.sales)}.00"
+  })
 }
 
 // What a row of the ranked list is about.
@@ -90,7 +127,7 @@ type Topic =
   | duplicates(List<Recording>)
 
 fn Model.parked(self) -> List<Sale> {
-  @statements.values().flat_map(sales => sales.filter(sale => @owner(sale) is none))
+  @counted().flat_map(sheet => sheet.sales.filter(sale => @owner(sale) is none))
 }
 
 fn Model.fact(self, sale: Sale) -> Topic {
@@ -155,13 +192,13 @@ pub fn Model.catalog_file(self, is_alias: Bool) -> Text {
   file
 }
 
-pub fn statement_file(number: Number, sales: [Sale]) -> Text {
-  var file = "source,Tunewave\nstatement,{number.cell}\nisrc,artist,title,amount\n"
-  for sale in sales {
+pub fn Sheet.file(self) -> Text {
+  var file = "source,Tunewave\nstatement,{@number.cell}\n{@revision.row}isrc,artist,title,amount\n"
+  for sale in @sales {
     file.add("{sale.code.cell},{sale.name.cells},{sale.dollars}\n")
   }
 
-  "{file}total,{sales.sum(sale => Int(sale.dollars))}\n"
+  "{file}total,{dollars_in(@sales)}\n"
 }
 
 // Plays whoever reads the batches. It refuses a second match of a line, and a reversal that doesn't

@@ -1,6 +1,6 @@
 import ./books { Books }
 import ./catalogs
-import ./model { Model, Row, Sale }
+import ./model { Model, Row, Sale, Sheet }
 import ./piles { Line, Piles }
 import ./samples { catalog }
 import ./statements
@@ -15,7 +15,7 @@ test "adding an entry clears what the list says, and no line's own row beats the
   sales: List<Sale>,
 ) {
   var books = Books.new(catalog([]))
-  _ = books.add(statements.parse(model.statement_file(:jan, sales)))
+  _ = books.add(statements.parse(Sheet { number: :jan, sales }.file()))
   gaps = rank(books.piles.list, books.piles.catalog).filter(gap => gap.lack != :unidentified)
   for gap in gaps {
     spelling = books.piles.list[gap.example].spelling
@@ -35,7 +35,7 @@ test "adding an entry clears what the list says, and no line's own row beats the
 }
 
 fn Piles.add_sales(edit self, statement: Size, sales: [Sale]) {
-  for sale in statements.parse(model.statement_file(:jan, sales)).contents.lines {
+  for sale in statements.parse(Sheet { number: :jan, sales }.file()).contents.lines {
     @add(sale.spelling, Line { statement, number: sale.number, amount: sale.amount })
   }
 }

@@ -1,5 +1,5 @@
 import ./catalogs
-import ./model { Model, Row, Sale }
+import ./model { Model, Row, Sale, Sheet, Step }
 import ./samples { catalog, statement }
 import ./statements
 
@@ -154,12 +154,31 @@ test "the ranked list is the model's" (rows: List<Row>, sales: List<Sale>) {
     for row in rows { expected.apply(:add_row(Row { ..row, recording: :r1 })) }
   }
 
-  expected.apply(:deliver(:jan, sales))
+  expected.apply(:deliver(Sheet { number: :jan, sales }))
   entries = [false, true].flat_map(is_alias => {
     catalogs.parse(expected.catalog_file(is_alias), is_alias)
   })
 
   var books = Books.new(Catalog.of(entries))
-  _ = books.add(statements.parse(model.statement_file(:jan, sales)))
+  _ = books.add(statements.parse(Sheet { number: :jan, sales }.file()))
+  expect csv.rows(missing_csv(books), ',')[1..].map(row => row[..3].join(" ")) == expected.ranked()
+}
+
+test "the statements and the ranked list are the model's after any history" (steps: List<Step>) {
+  var books = Books.new(catalog([])), expected = Model {}
+  for step in steps {
+    expected.apply(step)
+    if step is :deliver(sheet) {
+      _ = books.add(statements.parse(sheet.file()))
+    } else {
+      entries = [false, true].flat_map(is_alias => {
+        catalogs.parse(expected.catalog_file(is_alias), is_alias)
+      })
+
+      _ = books.set_catalog(Catalog.of(entries))
+    }
+  }
+
+  expect csv.rows(statements_csv(books), ',')[1..].map(row => row.join(",")) == expected.listed()
   expect csv.rows(missing_csv(books), ',')[1..].map(row => row[..3].join(" ")) == expected.ranked()
 }
