@@ -1,7 +1,7 @@
 import system { FakeDisk, FakeLog }
 import ./books { Totals }
 import ./model { Model, Reader, Step }
-import ./samples { catalog_file, statement }
+import ./samples { catalog_file, revision_file, statement }
 
 with Fs, Disk, FileInfo, FileControl = FakeDisk.new(), Log = FakeLog.new()
 
@@ -324,4 +324,53 @@ test "whatever in the outbox stops the ledger is named, and moving it away is en
   }
 
   expect obstacle() is none and read_books("label").receipts.size == 3
+}
+
+fn revise_january(revision: Str) {
+  var ledger = Ledger.open("label")
+  _ = ledger.add(statements.parse(revision_file("jan", revision, [",Ana Lux,Harbor,8"])))
+}
+
+test "a replacement is whole and arrives once, wherever the power or the disk fails" {
+  Fs.supports_new_renames = each(true, false)
+  create("label")
+  work()
+  var reader = Reader {}
+  reader.empty_outbox()
+  before = reader.matches
+  after: Map<(Text, Int), (Text, Int)> =
+    Map.of_pairs([(("jan", 5), ("R2", 800)), (("feb", 4), ("R2", 400))])
+
+  change = each(0..=40)
+  if each(true, false) {
+    Fs.power_loss_after = change
+  } else {
+    Fs.failing_changes = [Fs.changes_tried + change]
+  }
+
+  revise_january("2") catch _ { expect change < 40 }  // So no change was left out.
+  Disk.restart(each(0..4))
+  Fs.failing_changes = []
+
+  // The books and the reader agree on which version stands, even if the file never comes again.
+  reader.empty_outbox()
+  totals = Ledger.open("label").books.totals()
+  reader.empty_outbox()
+  if reader.matches == before {
+    expect totals == Totals { stated: 700, matched: 500, parked: 200 }
+  } else {
+    expect totals == Totals { stated: 1200, matched: 1200 } and reader.matches == after
+  }
+
+  revise_january("2")
+  reader.empty_outbox()
+  expect reader.matches == after and last_entry("label") == 4
+}
+
+test "an entry that repeats a revision, or goes back to a lower one, is noticed" {
+  create("label")
+  work()
+  for revision in ["2", "3"] { revise_january(revision) }
+  io.save(entry_path("label", 6), io.read(entry_path("label", each(1, 4, 5))))
+  expect Ledger.open("label") fails Damaged { .. }
 }

@@ -800,3 +800,37 @@ test "a change to the last possible revision isn't told to use a higher one" wit
         + "It can't be corrected, since no revision is higher than 999999999\n"
   })
 }
+
+// Leaves two copies of the correction for the next scan.
+fn with_correction_waiting(scene: fn()) {
+  with_catalog([bus_row], () => {
+    expect deliver_file("a", original()) == 0
+    for name in ["b.csv", "c.csv"] { write_file("label/inbox/{name}", correction()) }
+    main_host().run_function(() => io.sync_tree("label") catch e { panic("{e}") })
+    scene()
+  })
+}
+
+test "whatever fails during a replacement, it's passed along once" with scenarios {
+  with_correction_waiting(() => {
+    simulate(() => { _ = scan_label() })
+    expect scan_label() == 0
+    power_loss()
+    expect scan_label() == 0 and batch(3) is none
+    expect_original_is_corrected()
+  })
+}
+
+test "a list that's printed in the middle of a replacement has one whole version" with scenarios {
+  with_correction_waiting(() => {
+    operation = each(1..=220)
+    (scanned, rows) = sim.pause_at_file_operation(operation, 1m, () => scan_label(), _ => listed())
+    if operation is 1 | 220 { expect (rows is none) == (operation == 220) }  // None was left out.
+
+    expect scanned == 0
+    if rows is some(printed) {
+      expect printed == ["Tunewave,2026-11,1,2,12.50,40.00,52.50"]
+        or printed == ["Tunewave,2026-11,2,2,13.00,5.00,18.00"]
+    }
+  })
+}
