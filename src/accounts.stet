@@ -1,7 +1,7 @@
 // Terms for claiming that the batches agree with the books. Nothing here is built.
 import ./catalogs { Catalog }
 import ./matching
-import ./piles { Line, Move, Pile }
+import ./piles { Line, Move, Pile, Removed }
 import ./spellings { Spelling }
 import ./statements
 
@@ -49,6 +49,15 @@ pub spec fn Account.of_sales(
       amount: sale.amount,
     })
   )
+}
+
+// What lines were worth until they were taken out of their piles.
+pub spec fn Account.of_removed(self, removed: [Removed], list: [Pile]) -> Int {
+  removed.sum(gone => if list.get(gone.pile) is some(pile) {
+    @worth(pile.verdict.recording(), pile.spelling, gone.line)
+  } else {
+    0
+  })
 }
 
 pub spec fn Account.of_move(self, move: Move, list: [Pile]) -> Int {

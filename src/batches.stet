@@ -64,8 +64,21 @@ pub fn of_statement(books: Books, statement: Statement) -> List<Posting> {
 
 // Takes back the matches of lines that the books have just removed, in the order that they came in.
 pub fn of_removed(books: Books, removed: [Removed]) -> List<Posting> {
+  claim every posting in result {
+    posting.kind == :reversed and removed.has(Removed { pile: posting.pile, line: posting.line })
+  }
+
+  claim every at in 1..result.size { result[at - 1].line.arrival() <= result[at].line.arrival() }
+  claim every account: Account {
+    net(result, books.piles.list, account) == -account.of_removed(removed, books.piles.list)
+  }
+
   var batch = List<Posting>()
-  for gone in removed {
+  for at, gone in removed {
+    invariant every account: Account {
+      net(batch, books.piles.list, account) == -account.of_removed(removed[..at], books.piles.list)
+    }
+
     :matched(recording) = books.piles.list[gone.pile].verdict else continue
     batch.push(Posting { kind: :reversed, recording, pile: gone.pile, line: gone.line })
   }

@@ -2,9 +2,11 @@
 import ./accounts { Account }
 import ./catalogs { Catalog }
 import ./money { Cents, Total }
-import ./piles { Line, Piles, Removed, Review }
+import ./piles { Line, Pile, Piles, Removed, Review }
 import ./spellings { Spelling }
 import ./statements { Heading, Id, Revision, Statement }
+
+part proofs/books
 
 // What's remembered of one revision of a statement, apart from its lines.
 pub data Receipt {
@@ -35,6 +37,14 @@ pub type Books {
   // Nor does one go from one statement to another.
   claim every at: Size {
     piles.statement_cents(@piles.list, at) == (@receipts.get(at)?.standing_total() else 0)
+  }
+  // A revision counts if and only if no higher one of its statement has been counted.
+  claim every receipt in @receipts {
+    receipt.is_replaced == has_higher(@receipts, receipt.heading.id, receipt.revision)
+  }
+  // A replaced revision has no lines left, not even ones that add up to nothing.
+  claim every at: Size {
+    if @piles.may_hold(at) { @receipts.get(at)?.is_replaced == false }
   }
   claim every at, receipt in @receipts {
     @standing.get(receipt.heading.id) is some(found) and found.has(at) == not receipt.is_replaced
@@ -100,27 +110,88 @@ spec fn is_added(statement: Statement, was: Books, now: Books) -> Bool {
   has_receipt and has_lines and has_balances and identical(now.piles.catalog, was.piles.catalog)
 }
 
+// `now` is `was` with this statement in place of its earlier revisions, whose lines are `removed`.
+spec fn is_replacement(statement: Statement, removed: [Removed], was: Books, now: Books) -> Bool {
+  statements.Contents { lines, revision, total, .. } = statement.contents
+  id = statement.id()
+  position = was.receipts.size
+  if now.receipts.size != position + 1 { return false }
+
+  newest = now.receipts[position]
+  has_receipts = newest.heading.id == id
+    and (newest.revision, newest.total, newest.is_replaced) == (revision, total, false)
+    and newest.fingerprint == statement.fingerprint()
+    and every at, receipt in was.receipts {
+      now.receipts[at]
+        == Receipt { ..receipt, is_replaced: receipt.is_replaced or receipt.heading.id == id }
+    }
+
+  // The other statements' lines stay as they were, and each new line is filed once.
+  has_lines = every spelling: Spelling {
+    now.piles.lines_of(spelling)
+      == was.piles.lines_of(spelling).filter(line => not is_of(line, id, was.receipts))
+        + filed(lines, spelling, position)
+  }
+
+  has_balances = every account: Account {
+    account.balance(now.piles.list)
+      == account.balance(was.piles.list)
+        - account.of_removed(removed, now.piles.list)
+        + account.of_sales(lines, position, now.piles.catalog)
+  }
+
+  has_receipts
+    and has_lines
+    and has_balances
+    and identical(now.piles.catalog, was.piles.catalog)
+    and every gone in removed { is_of(gone.line, id, was.receipts) }
+}
+
+spec fn is_of(line: Line, id: Id, receipts: [Receipt]) -> Bool {
+  receipts.get(line.statement)?.heading.id == id
+}
+
 pub spec fn Books.has_counted(self, id: Id) -> Bool {
   any receipt in @receipts { receipt.heading.id == id }
 }
 
-spec fn has_version(receipts: [Receipt], id: Id, fingerprint: [u8; 32]) -> Bool {
+// The statement is new, or its revision is higher than any that has been counted.
+pub spec fn Books.is_behind(self, statement: Statement) -> Bool {
+  every receipt in @receipts {
+    if receipt.heading.id == statement.id() { receipt.revision < statement.contents.revision }
+  }
+}
+
+spec fn has_higher(receipts: [Receipt], id: Id, revision: Int) -> Bool {
+  any receipt in receipts { receipt.heading.id == id and receipt.revision > revision }
+}
+
+spec fn has_version(receipts: [Receipt], statement: Statement) -> Bool {
   any receipt in receipts {
-    receipt.heading.id == id and receipt.fingerprint == fingerprint
+    receipt.heading.id == statement.id()
+      and receipt.revision == statement.contents.revision
+      and receipt.fingerprint == statement.fingerprint()
   }
 }
 
 pub fn Books.add(edit self, statement: Statement) -> Delivery {
-  // A statement is counted if and only if its id is new, and otherwise nothing changes.
+  // A statement is counted if and only if its id is new, and replaces one if and only if its
+  // revision is higher. Otherwise nothing changes.
   claim (result == :counted) == not (old self).has_counted(statement.id())
-  claim if result == :counted {
-    is_added(statement, old self, self)
-  } else {
-    identical(self, old self)
+  claim (result is :counted | :replaced(_)) == (old self).is_behind(statement)
+  claim match result {
+    :counted => is_added(statement, old self, self)
+    :replaced(removed) => is_replacement(statement, removed, old self, self)
+    :repeated | :changed | :superseded => identical(self, old self)
   }
 
-  // It's a repeat of any version that was counted under its id.
-  claim (result == :repeated) == has_version(old @receipts, statement.id(), statement.fingerprint())
+  // A lower revision is superseded whatever its lines, and the counted one is a repeat of any
+  // version that was counted under its id.
+  claim (result == :superseded)
+    == has_higher(old @receipts, statement.id(), statement.contents.revision)
+  claim if result != :superseded {
+    (result == :repeated) == has_version(old @receipts, statement)
+  }
 
   earlier = @standing.get(statement.id()) else {
     @restore(statement)
@@ -157,22 +228,110 @@ pub fn Books.restore(edit self, statement: Statement) {
 }
 
 fn Books.replace(edit self, statement: Statement) -> List<Removed> {
+  proved require @has_counted(statement.id()), @is_behind(statement)
+  claim is_replacement(statement, result, old self, self)
+
   position = @receipts.size
   earlier = replace(edit @standing[statement.id()], [position])
+  prove every at, receipt in @receipts {
+    earlier.has(at) == (receipt.heading.id == statement.id() and not receipt.is_replaced)
+  }
+
+  prove every at in earlier { at < position }
   file_lines(edit @piles, statement.contents.lines, position)
   @receipts.push(@receipts[earlier[0]].revised(statement))
+  prove is_balanced(@piles, @receipts)
+  removed = retire(edit @piles, edit @receipts, earlier)
+
+  prove every spelling: Spelling {
+    every line in (old @piles).lines_of(spelling) {
+      earlier.has(line.statement) == is_of(line, statement.id(), old @receipts)
+    }
+  }
+
+  prove every spelling: Spelling {
+    @piles.lines_of(spelling)
+      == (old @piles).lines_of(spelling)
+          .filter(line => not is_of(line, statement.id(), old @receipts))
+        + filed(statement.contents.lines, spelling, position)
+  } by {
+    filter_join(
+      (old @piles).lines_of(spelling),
+      filed(statement.contents.lines, spelling, position),
+      line => not earlier.has(line.statement),
+    )
+    filter_all(
+      filed(statement.contents.lines, spelling, position),
+      line => not earlier.has(line.statement),
+    )
+    filter_same(
+      (old @piles).lines_of(spelling),
+      line => not earlier.has(line.statement),
+      line => not is_of(line, statement.id(), old @receipts),
+    )
+  }
+
+  removed
+}
+
+// Marks the receipts at these positions as replaced, and takes out their lines.
+fn retire(edit all: Piles, edit receipts: List<Receipt>, positions: [Size]) -> List<Removed> {
+  proved require is_balanced(all, receipts)
+  claim is_balanced(all, receipts)
+  claim are_retired(positions, old receipts, receipts)
+  claim are_removed(positions, result, old all, all)
 
   var removed = List<Removed>()
-  for at in earlier {
-    removed.append(@piles.remove(at))
-    @receipts[at].is_replaced = true
+  for done, at in positions {
+    invariant is_balanced(all, receipts)
+    invariant are_retired(positions[..done], old receipts, receipts)
+    invariant are_removed(positions[..done], removed, old all, all)
+
+    prove every spelling: Spelling {
+      piles.without(all.lines_of(spelling), at) == (old all).lines_of(spelling)
+        .filter(line => not positions[..done + 1].has(line.statement))
+    } by {
+      one_more_removed((old all).lines_of(spelling), positions, done)
+    }
+
+    removed.append(all.remove(at))
+    receipts[at].is_replaced = true
   }
 
   removed
 }
 
 fn file_lines(edit all: Piles, lines: [statements.Line], position: Size) {
+  proved require every other: Size {
+    if all.may_hold(other) { other < position }
+  }
+
+  claim identical(all.catalog, old all.catalog)
+  claim every other: Size {
+    if all.may_hold(other) { other == position or (old all).may_hold(other) }
+  }
+
+  claim piles.all_cents(all.list) == piles.all_cents(old all.list) + lines.sum(each => each.amount)
+  claim every other: Size {
+    piles.statement_cents(all.list, other)
+      == piles.statement_cents(old all.list, other)
+        + (if other == position { lines.sum(each => each.amount) } else { 0 })
+  }
+
+  claim every account: Account {
+    account.balance(all.list)
+      == account.balance(old all.list) + account.of_sales(lines, position, all.catalog)
+  }
+
+  claim every spelling: Spelling {
+    all.lines_of(spelling) == (old all).lines_of(spelling) + filed(lines, spelling, position)
+  }
+
   for at, line in lines {
+    invariant every other: Size {
+      if all.may_hold(other) { other == position or (old all).may_hold(other) }
+    }
+
     invariant piles.all_cents(all.list)
       == piles.all_cents(old all.list) + lines[..at].sum(each => each.amount)
     invariant every other: Size {
@@ -243,19 +402,67 @@ pub data Summary { statement: Size, lines: Size = 0, matched: Total = 0, parked:
 
 // One for each statement's current revision, in the order that the statements were first counted.
 pub fn Books.summaries(self) -> List<Summary> {
+  // The columns add up to what `status` shows, and each row to its own statement's total.
+  claim result.sum(summary => summary.matched) == piles.matched_cents(@piles.list)
+  claim result.sum(summary => summary.parked) == piles.parked_cents(@piles.list)
+  claim every summary in result {
+    @receipts.get(summary.statement) is some(receipt)
+      and not receipt.is_replaced
+      and summary.matched + summary.parked == receipt.total
+  }
+
+  claim every at, receipt in @receipts {
+    receipt.is_replaced or any summary in result { summary.statement == at }
+  }
+
   var summaries = List.filled_by(@receipts.size, at => Summary { statement: at })
-  for pile in @piles.list {
-    for line in pile.lines {
-      edit summary = summaries[line.statement]
-      summary.lines += 1
-      match pile.verdict {
-        :matched(_) => summary.matched += line.amount
-        :parked(_) => summary.parked += line.amount
-      }
+  for at, pile in @piles.list {
+    spec done = @piles.list[..at]
+
+    invariant summaries.size == @receipts.size
+    invariant summaries.sum(summary => summary.matched) == piles.matched_cents(done)
+    invariant summaries.sum(summary => summary.parked) == piles.parked_cents(done)
+    invariant every position, summary in summaries {
+      summary.statement == position
+        and summary.matched + summary.parked == piles.statement_cents(done, position)
+        and (@piles.may_hold(position) or (summary.matched, summary.parked) == (0, 0))
     }
+
+    add_to_summaries(edit summaries, pile)
   }
 
   summaries
     .filter(summary => not @receipts[summary.statement].is_replaced)
     .sorted_by(summary => @receipts[summary.statement].place)
+}
+
+fn add_to_summaries(edit summaries: List<Summary>, pile: Pile) {
+  for at, line in pile.lines {
+    spec done = pile.lines[..at]
+    spec cents = done.sum(each => each.amount)
+
+    invariant summaries.size == (old summaries).size
+    invariant summaries.sum(summary => summary.matched)
+      == (old summaries).sum(summary => summary.matched)
+        + (if pile.verdict is :matched(_) { cents } else { 0 })
+    invariant summaries.sum(summary => summary.parked)
+      == (old summaries).sum(summary => summary.parked)
+        + (if pile.verdict is :parked(_) { cents } else { 0 })
+    invariant every position, now in summaries {
+      was = (old summaries)[position]
+      now.statement == was.statement
+        and (now == was or any each in pile.lines { each.statement == position })
+        and now.matched + now.parked
+          == was.matched
+            + was.parked
+            + done.sum(each => if each.statement == position { each.amount } else { 0 })
+    }
+
+    edit summary = summaries[line.statement]
+    summary.lines += 1
+    match pile.verdict {
+      :matched(_) => summary.matched += line.amount
+      :parked(_) => summary.parked += line.amount
+    }
+  }
 }

@@ -292,16 +292,19 @@ fn moves_owed(books: Books, passed: Map<Spelling, Text?>) -> List<Move> {
 }
 
 pub fn Ledger.add(edit self, take statement: Statement) -> Delivery {
-  // Only a new statement is counted, and any other leaves the books alone.
+  spec is_news = (old @books).is_behind(old statement)
+
+  // Only a new statement or a higher revision is counted, and any other leaves the books alone.
   claim if succeeds {
     (result == :counted) == not (old @books).has_counted((old statement).id())
   }
 
-  claim if succeeds and result != :counted { identical(@books, old @books) }
+  claim if succeeds { (result is :counted | :replaced(_)) == is_news }
+  claim if not is_news { identical(@books, old @books) }
 
   // A statement that's counted is saved with one batch, which has all that it changed.
   claim if succeeds {
-    Ledger.commit.calls.size == if result == :counted { 1 } else { 0 }
+    Ledger.commit.calls.size == if is_news { 1 } else { 0 }
   }
 
   claim before Ledger.commit(ledger, saved, batch) {

@@ -99,7 +99,18 @@ pub spec fn Piles.lines_of(self, spelling: Spelling) -> [Line] {
   if @position(spelling) is some(at) { @list[at].lines } else { [] }
 }
 
+// If this is false, the statement at that position has no line here.
+pub spec fn Piles.may_hold(self, statement: Size) -> Bool { @holders.has(statement) }
+
 pub fn Piles.add(edit self, spelling: Spelling, line: Line) {
+  proved require every other: Size {
+    if @may_hold(other) { other <= line.statement }
+  }
+
+  claim every other: Size {
+    @may_hold(other) == ((old self).may_hold(other) or other == line.statement)
+  }
+
   claim all_cents(@list) == all_cents(old @list) + line.amount
   claim identical(@catalog, old @catalog)
   claim every statement: Size {
@@ -140,19 +151,103 @@ fn Piles.position_for(edit self, spelling: Spelling) -> Size {
 // A line that has been taken out of the pile at that position.
 pub data Removed { pile: Size, line: Line }
 
+// Each pile has the spelling and the verdict that it had.
+pub spec fn keeps_verdicts(was: [Pile], now: [Pile]) -> Bool {
+  now.size == was.size and every at in 0..now.size {
+    now[at].spelling == was[at].spelling and now[at].verdict == was[at].verdict
+  }
+}
+
+pub spec fn without(lines: [Line], statement: Size) -> [Line] {
+  lines.filter(line => line.statement != statement)
+}
+
 // Takes out all the lines of the statement at this position.
 pub fn Piles.remove(edit self, statement: Size) -> List<Removed> {
-  var removed = List<Removed>()
-  holders = @holders.swap_remove(statement) else return removed
-  for pile in holders {
-    for line in take_out(edit @list[pile].lines, statement) { removed.push(Removed { pile, line }) }
+  claim identical(@catalog, old @catalog) and keeps_verdicts(old @list, @list)
+  claim every other: Size {
+    @may_hold(other) == ((old self).may_hold(other) and other != statement)
   }
 
+  // No other line is touched, even if it's spelled the same.
+  claim every spelling: Spelling {
+    @lines_of(spelling) == without((old self).lines_of(spelling), statement)
+  }
+
+  claim all_cents(@list) == all_cents(old @list) - statement_cents(old @list, statement)
+  claim every other: Size {
+    statement_cents(@list, other)
+      == if other == statement { 0 } else { statement_cents(old @list, other) }
+  }
+
+  claim every gone in result { gone.pile < @list.size and gone.line.statement == statement }
+  claim every account: Account {
+    account.balance(@list) == account.balance(old @list) - account.of_removed(result, @list)
+  }
+
+  var removed = List<Removed>()
+  holders = @holders.swap_remove(statement) else return removed
+  for at, pile in holders {
+    invariant keeps_verdicts(old @list, @list)
+    invariant every other, now in @list {
+      now.clues == (old @list)[other].clues and is_by_statement(now.lines)
+    }
+
+    invariant every other, now in @list {
+      had = (old @list)[other].lines
+      now.lines == if holders[..at].has(other) { without(had, statement) } else { had }
+    }
+
+    invariant every gone in removed { gone.pile < @list.size and gone.line.statement == statement }
+    invariant every account: Account {
+      account.balance(@list) == account.balance(old @list) - account.of_removed(removed, old @list)
+    }
+
+    spec before = @list
+    taken = take_out(edit @list[pile].lines, statement)
+    spec was = before[pile]
+    gone = taken.map(line => Removed { pile, line })
+    prove every account: Account {
+      account.of_removed(gone, old @list)
+        == account.of_lines(was.verdict.recording(), was.spelling, taken)
+    }
+
+    prove every account: Account {
+      account.of_lines(was.verdict.recording(), was.spelling, was.lines)
+        == account.of_lines(was.verdict.recording(), was.spelling, taken)
+          + account.of_lines(was.verdict.recording(), was.spelling, @list[pile].lines)
+    }
+
+    removed.append(gone)
+  }
+
+  prove every at, now in @list { now.lines == without((old @list)[at].lines, statement) }
+  proof cents_without(old @list, @list, statement)
   removed
+}
+
+proof fn cents_without(was: [Pile], now: [Pile], statement: Size) {
+  require now.size == was.size,
+    every at, pile in now { pile.lines == without(was[at].lines, statement) }
+  claim all_cents(now) == all_cents(was) - statement_cents(was, statement)
+  claim every other: Size {
+    statement_cents(now, other) == if other == statement { 0 } else { statement_cents(was, other) }
+  }
+
+  decreases now.size
+
+  if now.size > 0 {
+    cents_without(was[..now.size - 1], now[..now.size - 1], statement)
+  }
 }
 
 // A hit song's pile may have a million lines, so this doesn't look at each.
 fn take_out(edit lines: List<Line>, statement: Size) -> List<Line> {
+  proved require is_by_statement(lines)
+  claim is_by_statement(lines)
+  claim lines == without(old lines, statement)
+  claim result == (old lines).filter(line => line.statement == statement)
+
   start = lines.partition_point(line => line.statement < statement)
   end = lines.partition_point(line => line.statement <= statement)
   taken = copy lines[start..end]
