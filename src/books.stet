@@ -221,6 +221,9 @@ pub fn Books.restore(edit self, statement: Statement) {
   proved require @can_restore(statement)
   claim is_added(statement, old self, self)
 
+  // Any revision that has been counted is no higher than one that stands, and so than this one.
+  prove not has_higher(@receipts, statement.id(), statement.contents.revision)
+
   position = @receipts.size
   file_lines(edit @piles, statement.contents.lines, position)
   @receipts.push(first_receipt(statement, position))
@@ -240,7 +243,6 @@ fn Books.replace(edit self, statement: Statement) -> List<Removed> {
   prove every at in earlier { at < position }
   file_lines(edit @piles, statement.contents.lines, position)
   @receipts.push(@receipts[earlier[0]].revised(statement))
-  prove is_balanced(@piles, @receipts)
   removed = retire(edit @piles, edit @receipts, earlier)
 
   prove every spelling: Spelling {
