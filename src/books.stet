@@ -225,8 +225,10 @@ pub fn Books.restore(edit self, statement: Statement) {
   prove not has_higher(@receipts, statement.id(), statement.contents.revision)
 
   position = @receipts.size
-  file_lines(edit @piles, statement.contents.lines, position)
+
+  // The fingerprint takes memory for each line, so it's made before the piles grow.
   @receipts.push(first_receipt(statement, position))
+  file_lines(edit @piles, statement.contents.lines, position)
   @standing.get_or_insert(statement.id(), []).push(position)
 }
 
@@ -241,8 +243,8 @@ fn Books.replace(edit self, statement: Statement) -> List<Removed> {
   }
 
   prove every at in earlier { at < position }
-  file_lines(edit @piles, statement.contents.lines, position)
   @receipts.push(@receipts[earlier[0]].revised(statement))
+  file_lines(edit @piles, statement.contents.lines, position)
   removed = retire(edit @piles, edit @receipts, earlier)
 
   prove every spelling: Spelling {

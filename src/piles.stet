@@ -53,7 +53,7 @@ pub type Piles {
   positions: Map<Spelling, Size> = Map(),
   // The piles that have each clue. Matched ones are here too, since a match can stop holding.
   dependents: Map<Clue, List<Size>> = Map(),
-  // The pile of each line, by its statement, so that removing one doesn't search all the books.
+  // The piles that have each statement's lines, so that removing one doesn't search all the books.
   holders: Map<Size, List<Size>> = Map(),
 }
   // No verdict is ever out of date, though an edit only retries some of them.
@@ -132,7 +132,10 @@ pub fn Piles.add(edit self, spelling: Spelling, line: Line) {
   }
 
   at = @position_for(spelling)
-  @holders.get_or_insert(line.statement, []).push(at)
+  if @list[at].lines.last()?.statement != line.statement {
+    @holders.get_or_insert(line.statement, []).push(at)
+  }
+
   @list[at].lines.push(line)
 }
 
