@@ -32,8 +32,9 @@ None.
   999999999, where leading zeros don't count. Any other value refuses the file. With no row it's 1.
 - A new statement is counted whatever its revision. A higher revision replaces the counted one whole,
   even with the same lines. A lower one is logged as superseded, whatever its lines.
-- The counted revision with other lines is refused, and problems.txt names the row that would make it
-  a correction. At 999999999 it says that there's none. The problem goes once a higher one is counted.
+- The counted revision with other lines is refused, and problems.txt names the row that would make
+  it a correction. At 999999999 it says that there's none. The problem goes once a higher one is
+  counted.
 - A replaced line leaves every report, and no catalog edit wakes it. The source and the number keep
   the spelling that they were first counted under.
 - A withdrawn statement, whose highest revision has no lines, still counts as a statement.
@@ -70,7 +71,8 @@ None.
 - An open catalog or alias file holds up no other file's edit. So a row that's moved into a file that
   stays open is missing until that's closed.
 - A catalog or alias file has no closing row. One that's cut short, closed and still valid CSV is an
-  edit, so matches are reversed, and a line that fits two recordings may be matched, until it's whole.
+  edit, so matches are reversed, and a line that fits two recordings may be matched, until it's
+  whole.
 - The catalog and the aliases are read only when no .csv file in either folder has come, gone or
   changed for the settle time. Statements wait for that too, and problems.txt says so.
 - The limit on a file's size is 256 MiB, though a file within it can use up a small machine's memory,
@@ -81,14 +83,16 @@ None.
   a network disk, the settle time alone decides. The folders are also scanned every 30 seconds.
 
 **The ledger, the batches and the reports**
-- Every counted statement or revision gets one batch, even if that has only its header. A replacement's
-  has the reversals of the old version's standing matches, each from the recording that has it now, and
-  then the new version's matches. Both are in line order, and 0042 and 42 go in the order counted.
+- Every counted statement or revision gets one batch, even if that has only its header. A
+  replacement's has the reversals of the old version's standing matches, each from the recording
+  that has it now, and then the new version's matches. Both are in line order, and 0042 and 42 go in
+  the order counted.
 - If the only backup is older than the last batch, a person has to take the later batches back, as
   README.md says. If the outbox is restored too, rules 3 and 5 depend on the batches' reader refusing
   a number that it has seen.
 - In the ranked list, entries with equal amounts go by their earliest lines, and so do the spellings
-  in `parked`. A replaced line doesn't count for that, and a revision's lines arrive when it's counted.
+  in `parked`. A replaced line doesn't count for that, and a revision's lines arrive when it's
+  counted.
 - An unknown ISRC and an unknown name are one entry if some line has both, and money is owed on each.
 - `statements` lists each statement's current revision, in the order that they were first counted.
 - If the ledger or the outbox can't be written, the watcher exits with 1, and the next run carries

@@ -73,12 +73,53 @@ A file of more than 256 MiB (268,435,456 bytes) is refused without being read.
 A statement is known by the source and the number inside it, and never by its file's name. A number
 that's made only of the digits 0 to 9 is compared without its leading zeros, so 0042 and 42 are one
 statement, which keeps the number that it was counted under. **Any other rewriting, such as 2026-11
-to Nov-26, makes another statement, and its lines are counted again.**
+to Nov-26, makes another statement, and its lines are counted again** until it's withdrawn.
 
 A batch appears whole, and its reader may remove it. It appears only once, provided that the
 outbox's hidden files are never removed or put back to an earlier state. A reversal has the opposite
 amount, so summing by `recording` gives what each has earned. Batches are for programs: unlike the
 reports, they don't guard a spreadsheet against a title that looks like a formula.
+
+## Correcting or withdrawing a statement
+
+Deliver the whole statement again, with a `revision` row below its statement row. A statement without
+one is revision 1, and `statements` shows which revision has been counted.
+
+```sh
+cat > label/inbox/november-corrected.csv <<END
+source,Tunewave
+statement,2026-11
+revision,2
+isrc,artist,title,amount
+GBAAA2600001,Ana Lux,Night Bus,13.00
+,Cy,Rain,5.00
+total,18.00
+END
+
+royalties scan label
+royalties statements label   # Tunewave,2026-11,2,2,13.00,5.00,18.00
+```
+
+A higher revision, up to 999999999, replaces the counted one whole. One batch reverses the old
+version's matches and then has the new one's, and the old parked lines are dropped. A lower revision
+changes nothing, so the old file may stay in the inbox. The same revision with other lines is refused.
+
+To withdraw a statement, deliver a higher revision with no lines. If `statements` shows that 2026-11
+was counted a second time as Nov-26, this takes that copy back and leaves 2026-11 alone:
+
+```sh
+cat > label/inbox/withdraw-nov-26.csv <<END
+source,Tunewave
+statement,Nov-26
+revision,2
+isrc,artist,title,amount
+total,0.00
+END
+
+royalties scan label
+```
+
+Nov-26 stays on the list, at 0.00, so that its old file can't bring it back. A yet higher revision can.
 
 ## Restoring a backup
 
@@ -117,12 +158,19 @@ and end before anything is turned into text. They say nothing of a run that's ki
 
 **The books**
 - A statement is accepted only if its lines add up to its total, and the matched and parked amounts
-  add up to the totals of the statements that were counted.
-- Each line is filed once, with its own amount, spelling and statement. No later statement or
-  catalog edit changes those.
-- A statement whose id has been counted changes nothing, and is a repeat if and only if a statement
-  with that id and its fingerprint was counted. Making the id from the source and the number, with
-  no leading zeros, is only tested, and so is making the fingerprint from the lines.
+  add up to the totals of the revisions that count.
+- Each line is filed once, with its own amount, spelling and statement. No catalog edit or other
+  statement changes those.
+- A revision counts if and only if no higher one with its id has been counted. A higher one takes out
+  all the lines of the earlier ones, and no others. That it keeps their spelling and place is only
+  tested.
+- Any other delivery of a counted id changes nothing. It's superseded if and only if its revision is
+  lower, and otherwise is a repeat if and only if that id, revision and fingerprint were counted.
+  Making the id from the source and the number, with no leading zeros, is only tested, and so is
+  making the fingerprint from the lines.
+- `statements` lists every revision that counts, and no other. Its matched and parked amounts add up
+  to each row's total, and to those of `status`. How one row's total is split between the two, its
+  count of lines and the order of the rows are only tested.
 
 **Matching**
 - A line is matched if and only if the catalog and alias rows meet the rule above, so one that fits
@@ -135,11 +183,12 @@ and end before anything is turned into text. They say nothing of a run that's ki
   files that it's given. Choosing those, as when an open file keeps its last version, is only tested.
 
 **Batches**
-- Unless it fails, counting a statement commits one batch, and so does a catalog edit that moves any
-  line. That batch changes each recording's earnings, and the matched total, by just as much as the
-  books changed. So a reader who agreed with the books before still does.
+- Unless it fails, counting a statement or a higher revision commits one batch, and so does a
+  catalog edit that moves any line. That batch changes each recording's earnings, and the matched
+  total, by just as much as the books changed. So a reader who agreed with the books before still
+  does.
 - The same goes for each single match, so a reversal has the recording, statement, line and spelling
-  of the match that it undoes, and the opposite amount.
+  of the match that it undoes, and the opposite amount. The order of a batch's rows is only tested.
 - No command gets books that end before the number that was read from outbox/.last-batch.
 - At a start, one batch makes up any difference between the books and what the ledger's entries say
   was passed along. Saving those entries and reading them back is only tested.
@@ -161,14 +210,16 @@ and end before anything is turned into text. They say nothing of a run that's ki
   an edit retries no more lines than it concerns.
 - That each batch arrives exactly once, within the limits under "Restoring a backup". Simulated runs
   are killed, lose power and meet disk errors.
-- That the batches add up across restarts. They're compared with a slow model, on generated
-  histories with power cuts.
+- That the batches add up across restarts, in whatever order revisions come. They're compared with a
+  slow model, on generated histories with power cuts.
 - Settling, locking and watching, in simulation and against the real kernel.
 - That renaming catalog and alias files reverses nothing, on generated renames, typos and restarts.
 - Size. Taking in a million lines for 100,000 recordings takes about 4 seconds. Each command reads
   the whole ledger when it starts, which at that size takes 2 to 3 seconds and about 220 MB.
   A file that's just within the limit takes 2 to 3 GB and 10 to 20 seconds to take in, and more if
-  its rows are much shorter than 50 bytes.
+  its rows are much shorter than 50 bytes. Replacing one such statement with another takes about
+  3.3 GB. Replaced revisions stay in the ledger and are read at each start, so a large one goes on
+  costing time, but 200 small ones make no difference that can be measured.
 
 The ledger's checksums and its statements' totals are checked at each start. That the ledger and
 its lock are still in place is checked at each scan and before each batch, but not in the middle of
