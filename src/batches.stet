@@ -143,7 +143,8 @@ pub data Outcome { spelling: Spelling, recording: Text? }
 
 spec fn is_outcome_of(outcome: Outcome, posting: Posting, books: Books) -> Bool {
   pile = books.piles.list.get(posting.pile) else return false
-  outcome.spelling == pile.spelling and outcome.recording == holder(pile)
+  outcome.spelling == pile.spelling
+    and outcome.recording == if pile.lines.size > 0 { pile.verdict.recording() } else { none }
 }
 
 // No batch speaks of an empty pile when its verdict changes. If the ledger remembered a recording

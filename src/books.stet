@@ -90,10 +90,19 @@ spec fn filed(lines: [statements.Line], spelling: Spelling, position: Size) -> [
 
 // `now` is `was` with this statement counted.
 spec fn is_added(statement: Statement, was: Books, now: Books) -> Bool {
-  lines = statement.contents.lines
+  statements.Contents { source, number, lines, total, revision } = statement.contents
+  receipt = Receipt {
+    heading: statement.heading(),
+    source,
+    number,
+    place: was.receipts.size,
+    revision,
+    total,
+    fingerprint: statement.fingerprint(),
+  }
 
   // Its receipt goes last, so the earlier lines still point to theirs.
-  has_receipt = now.receipts == was.receipts + [first_receipt(statement, was.receipts.size)]
+  has_receipt = now.receipts == was.receipts + [receipt]
 
   // Each line is filed once, under its own spelling and that receipt.
   has_lines = every spelling: Spelling {
