@@ -106,3 +106,5 @@ None.
   ledger really is out of date, they say that instead. A running watcher only stops when it comes to
   that batch.
 - An outbox/.last-batch that doesn't hold a number stops every command.
+- A ledger from before revisions opens with each statement at revision 1. Once this release has
+  counted a statement in it, the earlier release calls it damaged.
