@@ -1,7 +1,10 @@
 # Notes
 
 ## Open questions
-None.
+**Should two months that have just the same lines, and no statement rows, both be counted?** The
+ticket that takes a number from a file's name says that it's a number like any other. But the second
+file can't be told from the first one renamed, which SPEC.md and rule 3 say is never counted twice.
+For now the rule is kept, and the second file is refused until it's given a statement row.
 
 ## Rules that always hold
 1. Matched and parked amounts add up to the totals of the statements' current revisions, to the cent.
@@ -11,7 +14,8 @@ None.
 4. After a catalog edit, no line stays parked that now fits, and no match stands that no longer holds.
 5. Each match and each reversal is passed along exactly once, even across a kill or a power cut.
    A ledger that's older than the outbox passes nothing along.
-6. Nothing is taken from a file that's broken or hasn't settled, or a statement that's cut short.
+6. Nothing is taken from a file that's broken or hasn't settled, or a statement that's cut short or
+   doesn't add up to its total, with or without a statement row.
 7. Renaming a catalog or alias file to an unused, ordinary .csv name in its folder never reverses a
    match, even if the file is refused.
 8. The ranked list adds up to the parked total, with each parked line in just one row. Of the entries
@@ -21,20 +25,34 @@ None.
 10. A replacement happens whole or not at all, and is passed along exactly once, even across a kill or
     a power cut.
 11. A refused revision leaves the counted one standing.
+12. A file with a statement row is read and counted the same, whatever its name.
 
 ## Other rules
 
 **Statements**
-- The same lines under another number are another statement, since two months can really be alike.
+- With no statement row, the number is the file's name, without the last `.csv` in any case, and
+  without white space at either end. If that leaves nothing, or the name isn't UTF-8, the file is
+  refused, and problems.txt says to add the row. A file named just `.csv` is hidden, and so ignored.
+- A statement row with no value, or several, refuses the file. A header may begin with a column named
+  `statement`, which is ignored.
+- The same lines under another statement row are another statement, since two months can really be
+  alike.
+- A file with no statement row isn't counted, and replaces nothing, if it may be another file renamed.
+  That's when its source, revision and lines are those of a revision that was ever counted, or of a
+  superseded file that had no statement row. It's refused, and problems.txt names that statement and
+  says to add the row. It's looked at again when a statement is counted under its own number.
+- A file with no lines is never taken for a renamed one, since it has nothing to count twice. Nor is
+  one that was only ever refused, or whose lines or revision were changed along with its name.
 - A second delivery of a revision is a repeat if it has the same lines, spelled just the same, in
   any order.
-- A row `revision,N` between the statement row and the header gives the revision, in digits from 1 to
-  999999999, where leading zeros don't count. Any other value refuses the file. With no row it's 1.
+- A row `revision,N` right below the statement row, or the source row if there's none, gives the
+  revision, in digits from 1 to 999999999, where leading zeros don't count. Any other value refuses
+  the file. With no row it's 1.
 - A new statement is counted whatever its revision. A higher revision replaces the counted one whole,
   even with the same lines. A lower one is logged as superseded, whatever its lines.
 - The counted revision with other lines is refused, and problems.txt names the row that would make
-  it a correction. At 999999999 it says that there's none. The problem goes once a higher one is
-  counted.
+  it a correction, and where to put it. At 999999999 it says that there's none. The problem goes once
+  a higher one is counted.
 - A replaced line leaves every report, and no catalog edit wakes it. The source and the number keep
   the spelling that they were first counted under.
 - A withdrawn statement, whose highest revision has no lines, still counts as a statement.
