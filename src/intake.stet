@@ -119,8 +119,9 @@ fn Intake.take_statements(edit self) {
 fn Intake.take_settled_statements(edit self) -> Set<Id> {
   var replaced = Set<Id>()
   @inbox.take_settled((name, contents) => {
-    statement = statements.parse(contents) catch e { return e }
+    statement = statements.parse(contents, name) catch e { return e }
     (id, revision) = (statement.id(), statement.contents.revision)
+    row_above = if statement.is_numbered_by_name { "source" } else { "statement" }
     match @ledger.add(statement) {
       :counted => {
         @is_ranking_stale = true
@@ -135,7 +136,7 @@ fn Intake.take_settled_statements(edit self) -> Set<Id> {
       :repeated => Log.line("inbox/{name}: already counted")
       :changed => {
         @changed_files[name] = id
-        return refusal_of_change(revision)
+        return refusal_of_change(revision, row_above)
       }
     }
 
@@ -145,9 +146,9 @@ fn Intake.take_settled_statements(edit self) -> Set<Id> {
   replaced
 }
 
-fn refusal_of_change(counted: Revision) -> Invalid {
+fn refusal_of_change(counted: Revision, row_above: Str) -> Invalid {
   remedy = if counted < statements.max_revision {
-    "To make it a correction, give it the row revision,{counted + 1} below its statement row"
+    "To make it a correction, give it the row revision,{counted + 1} below its {row_above} row"
   } else {
     "It can't be corrected, since no revision is higher than {counted}"
   }

@@ -6,7 +6,7 @@ import server/scenarios {
   CommandResult, main_host, power_loss, read_file, read_file_bytes, remove_file, run_command,
   start_command, wait, write_file,
 }
-import ./samples { catalog_file, revision_file, statement_file }
+import ./samples { catalog_file, revision_file, statement_file, without_statement_row }
 
 fn with_label(scene: fn()) {
   scenarios.run(main, autostart: false, () => {
@@ -832,5 +832,106 @@ test "a list that's printed in the middle of a replacement has one whole version
       expect printed == ["Tunewave,2026-11,1,2,12.50,40.00,52.50"]
         or printed == ["Tunewave,2026-11,2,2,13.00,5.00,18.00"]
     }
+  })
+}
+
+// A statement that only its file's name can number.
+fn unnumbered(lines: [Str]) -> Text { without_statement_row(statement_file("", lines)) }
+
+fn unnumbered_revision(revision: Str, lines: [Str]) -> Text {
+  without_statement_row(revision_file("", revision, lines))
+}
+
+fn bus_at(amount: Str) -> Text { "GBAAA2600001,Ana,Bus,{amount}" }
+fn november() -> Text { unnumbered([bus_line, frost_line]) }
+
+fn problems() -> Text {
+  read_file("label/reports/problems.txt") else panic("there was a scan")
+}
+
+const november_row = "Tunewave,2026-11,1,2,12.50,40.00,52.50"
+
+fn with_november(scene: fn()) {
+  with_catalog([bus_row], () => {
+    expect deliver_file("2026-11", november()) == 0
+    scene()
+  })
+}
+
+test "a statement with no statement row is numbered by its file's name" with scenarios {
+  with_november(() => {
+    expect batch(1) == ["matched,R1,12.50,Tunewave,2026-11,3,GBAAA2600001,Ana,Bus"]
+    expect run_command("parked label").stdout
+      .lines()[1]
+      .starts_with("Tunewave,2026-11,4,GBAAA2600007,")
+    expect listed() == [november_row]
+    expect scan_label() == 0 and batch(2) is none
+  })
+}
+
+test "a name keeps its other dots, and two sources may use the same one" with scenarios {
+  with_november(() => {
+    write_file("label/inbox/Q4 v1.2.CSV", unnumbered([bus_at("3.00")]))
+    expect scan_label() == 0
+    expect deliver_file("2026-11", unnumbered([bus_at("7.00")]).replace("Tunewave", "Beatbox")) == 0
+    expect listed()
+      == [november_row, "Tunewave,Q4 v1.2,1,1,3.00,0.00,3.00", "Beatbox,2026-11,1,1,7.00,0.00,7.00"]
+  })
+}
+
+test "a statement row outranks the file's name" with scenarios {
+  with_catalog([bus_row], () => {
+    expect deliver_file("2026-11", statement_file("A7", [bus_line])) == 0
+    expect listed() == ["Tunewave,A7,1,1,12.50,0.00,12.50"]
+  })
+}
+
+test "a statement that's numbered by its name can be corrected and withdrawn" with scenarios {
+  with_november(() => {
+    expect deliver_file("2026-11", unnumbered([bus_at("13.00")])) == 3
+    expect problems()
+      == "inbox/2026-11.csv: its source and number have already been counted, with other lines. "
+        + "To make it a correction, give it the row revision,2 below its source row\n"
+    expect deliver_file("2026-11", unnumbered_revision("2", [bus_at("13.00")])) == 0
+    expect batch(2) == [
+      "reversed,R1,-12.50,Tunewave,2026-11,3,GBAAA2600001,Ana,Bus",
+      "matched,R1,13.00,Tunewave,2026-11,4,GBAAA2600001,Ana,Bus",
+    ]
+
+    expect deliver_file("fix", revision_file("2026-11", "3", [])) == 0
+    expect listed() == ["Tunewave,2026-11,3,0,0.00,0.00,0.00"]
+  })
+}
+
+test "a number from a name is compared with those from statement rows" with scenarios {
+  with_catalog([bus_row], () => {
+    expect deliver_file("a", statement_file("42", [bus_line])) == 0
+    expect deliver_file("0042", unnumbered([bus_at("9.00")])) == 3
+    expect problems().starts_with("inbox/0042.csv: its source and number have already been counted")
+    expect status_words() == "matched 12.50 parked 0.00 total of 1 statement 12.50"
+  })
+}
+
+test "a file with no statement row has to be whole, and have a name" with scenarios {
+  with_catalog([bus_row], () => {
+    (name, file) = each(
+      ("2026-11", november().replace("source,Tunewave\n", "")),
+      ("2026-11", november().replace("total,52.50\n", "")),
+      ("2026-11", november().replace("52.50", "52.51")),
+      ("2026-11", november().replace("isrc,", "statement,\nisrc,")),
+      (" ", unnumbered([bus_at("1.00")])),
+    )
+    expect deliver_file(name, file) == 3 and listed() == [] and batch(1) is none
+    expect problems().contains("add a statement row") == (name == " ")
+  })
+}
+
+test "a column named statement is ignored, and a file may have just three rows" with scenarios {
+  with_catalog([bus_row], () => {
+    with_column = "statement,isrc,artist,title,amount\n99,{bus_at("2.00")}\ntotal,2.00\n"
+    expect deliver_file("2026-12", "source,Tunewave\n{with_column}") == 0
+    expect deliver_file("2027-01", unnumbered([])) == 0
+    expect listed()
+      == ["Tunewave,2026-12,1,1,2.00,0.00,2.00", "Tunewave,2027-01,1,0,0.00,0.00,0.00"]
   })
 }

@@ -18,6 +18,10 @@ pub fn revision_file(number: Str, revision: Str, lines: [Str]) -> Text {
   statement_file(number, lines).replace("isrc,artist,", "revision,{revision}\nisrc,artist,")
 }
 
+pub fn without_statement_row(file: Str) -> Text {
+  file.lines().filter(row => not row.starts_with("statement,")).join("\n") + "\n"
+}
+
 // Each row is `recording,isrc,artist,title`.
 pub fn catalog_file(rows: [Str]) -> Text { "recording,isrc,artist,title\n{rows.join("\n")}\n" }
 

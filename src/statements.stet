@@ -1,5 +1,7 @@
 // Reads a sales statement, and accepts it only if it's whole.
 import sha256
+import system
+import unicode
 import ./money { Cents, Total }
 import ./sheets { Invalid, Row }
 import ./spellings { Columns, Spelling }
@@ -20,16 +22,20 @@ pub data Contents {
   revision: Revision = 1,
 }
 
-pub type Statement { pub readonly contents: Contents }
+pub type Statement {
+  pub readonly contents: Contents,
+  // It has no statement row. The ledger doesn't save this.
+  pub readonly is_numbered_by_name: Bool,
+}
   claim @contents.lines.sum(line => line.amount) == @contents.total
 
-// What makes two deliveries the same statement. A file's name is no part of it.
+// What makes two deliveries the same statement.
 pub data Id { source: Text, number: Text }
 
 // An id, and how many leading zeros its number was written with.
 pub data Heading { id: Id, zeros: Size }
 
-pub fn Statement.new(take contents: Contents) -> Statement {
+pub fn Statement.new(take contents: Contents, is_numbered_by_name: Bool = false) -> Statement {
   claim succeeds == ((old contents).lines.sum(line => line.amount) == (old contents).total)
   claim if succeeds { result.contents == old contents }
 
@@ -41,7 +47,7 @@ pub fn Statement.new(take contents: Contents) -> Statement {
     }
   }
 
-  Statement { contents }
+  Statement { contents, is_numbered_by_name }
 }
 
 // A spreadsheet saves 0042 as 42, so the id of a number that's all digits has no leading zeros.
@@ -71,16 +77,23 @@ pub fn Statement.fingerprint(self) -> [u8; 32] {
 }
 
 // The total comes last, so that a file that was cut short is never taken for a whole one.
-pub fn parse(file: [u8]) -> Statement {
+// `file_name` is only used if there's no statement row.
+pub fn parse(file: [u8], file_name: Str = "") -> Statement {
   rows = sheets.rows(file)
-  if rows.size < 4 {
+  has_number = rows.get(1) is some(second) and is_statement_row(second)
+  if has_number and rows.size < 4 {
     fail Invalid { reason: "it needs a source row, a statement row, a header and a total row" }
   }
 
+  if rows.size < 3 {
+    fail Invalid { reason: "it needs a source row, a header and a total row" }
+  }
+
   source = labeled(rows[0], "source")
-  number = labeled(rows[1], "statement")
-  revision = revision_in(rows[2])
-  header_at = if revision is none { 2 } else { 3 }
+  number = if has_number { labeled(rows[1], "statement") } else { number_in(file_name) }
+  revision_at = if has_number { 2 } else { 1 }
+  revision = revision_in(rows[revision_at])
+  header_at = if revision is none { revision_at } else { revision_at + 1 }
   header = rows[header_at]
   columns = Columns.find(header)
   amount_column = header.column("amount")
@@ -93,7 +106,31 @@ pub fn parse(file: [u8]) -> Statement {
     Line { number: row.line, spelling: columns.read(row), amount }
   })
 
-  Statement.new(Contents { source, number, lines, total, revision: revision else 1 })
+  contents = Contents { source, number, lines, total, revision: revision else 1 }
+  Statement.new(contents, is_numbered_by_name: not has_number)
+}
+
+// One with no value or several still counts, and is refused. A header may begin with a column named
+// statement, but it goes on to name the columns that are read.
+fn is_statement_row(row: Row) -> Bool {
+  cells = row.cells.filter(cell => not cell.is_empty())
+  is_header = cells.size > 2
+    and cells.any(cell => cell.lower_ascii() is "isrc" | "artist" | "title" | "amount")
+  cells[0].equals_no_case_ascii("statement") and not is_header
+}
+
+// `file_name` is as a folder's listing has it, with escapes for any bytes that aren't UTF-8.
+fn number_in(file_name: Str) -> Text {
+  raw = system.raw_name_bytes(file_name)
+  name = raw.utf8() else fail needs_statement_row("its name isn't UTF-8")
+  stem = if name.lower_ascii().ends_with(".csv") { name[..name.size - ".csv".size] } else { name }
+  number = unicode.trim(stem)
+  if number.is_empty() { fail needs_statement_row("its name gives no number") }
+  number
+}
+
+fn needs_statement_row(why: Str) -> Invalid {
+  Invalid { reason: "{why}, so add a statement row below its source row" }
 }
 
 // A header may begin with a column named revision, but it has more cells than a labeled row does.

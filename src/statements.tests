@@ -1,3 +1,5 @@
+import ./samples { without_statement_row }
+
 const november = """
   source,Tunewave
   statement,2026-11
@@ -7,8 +9,8 @@ const november = """
   total,11.75
   """
 
-fn refusal(file: [u8]) -> Text {
-  _ = parse(file) catch e { return e.reason }
+fn refusal(file: [u8], file_name: Str = "a.csv") -> Text {
+  _ = parse(file, file_name) catch e { return e.reason }
   "accepted"
 }
 
@@ -55,7 +57,10 @@ test "a refusal says what to mend" {
 
 test "a statement that's cut short anywhere is refused" {
   file = each(copy november, november_with("revision,12"))
-  for size in 0..file.size { expect parse(file.bytes[..size]) fails Invalid { .. } }
+  whole = each(copy file, copy without_statement_row(file).trim())
+  for size in 0..whole.size {
+    expect parse(whole.bytes[..size], "a.csv") fails Invalid { .. }
+  }
 }
 
 test "amounts that would wrap around don't add up" {
@@ -65,9 +70,10 @@ test "amounts that would wrap around don't add up" {
 }
 
 test "a damaged statement is refused, or still adds up" (position: u8, byte: u8) {
-  var file = each(copy november, november_with("revision,12")).into_bytes()
+  whole = each(copy november, november_with("revision,12"))
+  var file = each(copy whole, without_statement_row(whole)).into_bytes()
   file[Int(position) % file.size] = byte
-  contents = parse(file).contents catch _ { return }
+  contents = parse(file, "a.csv").contents catch _ { return }
   expect contents.lines.sum(line => line.amount) == contents.total
 }
 
@@ -127,11 +133,59 @@ test "a revision row with no value or two, out of its place or with no header af
     november.replace("total,", "revision,2,,\ntotal,"),
     "source,a\nstatement,1\nrevision,2\ntotal,0.00",
   )
-  expect parse(file) fails Invalid { .. }
+  expect parse(file, "a.csv") fails Invalid { .. }
 }
 
 test "a statement with no revision row is revision 1, even with a column of that name" {
   with_column = "source,a\nstatement,1\nrevision,isrc,artist,title,amount\n2,,a,b,1\ntotal,1"
   contents = parse(each(november, with_column)).contents
   expect contents.revision == 1 and contents.lines[0].number == 4
+}
+
+test "with no statement row, the number is the name without its last .csv or outer spaces" {
+  (name, number) = each(
+    ("2026-11.csv", "2026-11"),
+    ("Q4 v1.2.CSV", "Q4 v1.2"),
+    ("a.csv.cSv", "a.csv"),
+    ("  0042\u{a0} .csv", "0042"),
+    ("März,  \"İ\".csv", "März,  \"İ\""),
+    ("\u{10feff}.csv", "\u{10feff}"),  // This is UTF-8, though it's also a listing's escape.
+  )
+  contents = parse(without_statement_row(november), system.decode_file_name(name)).contents
+  expect contents.number == number and contents.lines.map(line => line.number) == [3, 4]
+}
+
+test "a name that gives no number is refused, with what to add" {
+  file = without_statement_row(november)
+  expect refusal(file, each(" .csv", "\u{a0}\t.CSV"))
+    == "its name gives no number, so add a statement row below its source row"
+  expect refusal(file, system.decode_file_name(concat(["M", [0xe4], "rz.csv"])))
+    == "its name isn't UTF-8, so add a statement row below its source row"
+}
+
+test "a statement row alone gives the number, whatever the name" (name: List<u8>) {
+  number = each("2026-11", "amount", "statement")
+  file = november.replace("statement,2026-11", "{each("statement,", ",STATEMENT,,")}{number}")
+  statement = parse(file, system.decode_file_name(name))
+  expect statement.contents == Contents { ..parse(november).contents, number }
+  expect not statement.is_numbered_by_name
+}
+
+test "a statement row with no value or two isn't made up for by the name" {
+  row = each("statement", "statement,", ",Statement, ,,", "statement,Nov,2026")
+  expect refusal(november.replace("statement,2026-11", row)) == "line 2: expected the statement row"
+}
+
+test "a file that's too short is told just the rows that it needs" {
+  expect refusal("source,a\nstatement,1\ntotal,0")
+    == "it needs a source row, a statement row, a header and a total row"
+  expect refusal(each("", "source,a\ntotal,0")) == "it needs a source row, a header and a total row"
+  expect refusal("source,a\nrevision,2\ntotal,0") == "line 3: the header has no isrc column"
+}
+
+test "with no statement row, a header may begin with a column named statement or revision" {
+  (row, revision) = each(("", 1), ("revision,7\n", 7))
+  header = "{each("statement", "Statement", "revision")},ISRC,Artist,Title,Amount"
+  contents = parse("source,a\n{row}{header}\n99,,a,b,1\ntotal,1", "5.csv").contents
+  expect (contents.number, contents.revision, contents.lines.size) == ("5", revision, 1)
 }

@@ -30,3 +30,15 @@ status=0
 "$PROGRAM" scan label --settle 50ms || status=$?
 test $status = 3
 test "$(grep -c 'only plain .csv files' label/reports/problems.txt)" = 2
+
+# With no statement row, a name that isn't UTF-8 can't give the number, and any other can.
+printf 'source,Tunewave\nisrc,artist,title,amount\n,Ana Lux,Harbor,2\ntotal,2\n' > march.csv
+rm label/inbox/*
+cp march.csv "label/inbox/$(printf 'M\344rz').csv"
+status=0
+"$PROGRAM" scan label --settle 50ms || status=$?
+test $status = 3
+grep -q "its name isn't UTF-8, so add a statement row" label/reports/problems.txt
+mv label/inbox/* label/inbox/März.csv
+"$PROGRAM" scan label --settle 50ms
+grep -q '^matched,R1,2.00,Tunewave,März,3,' label/outbox/00000003.csv
