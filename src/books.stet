@@ -4,7 +4,7 @@ import ./catalogs { Catalog }
 import ./money { Cents, Total }
 import ./piles { Line, Pile, Piles, Removed, Review }
 import ./spellings { Spelling }
-import ./statements { Heading, Id, Revision, Statement }
+import ./statements { Heading, Id, Likeness, Revision, Statement }
 
 part proofs/books
 
@@ -23,6 +23,10 @@ pub data Receipt {
 
 fn Receipt.standing_total(self) -> Cents {
   if @is_replaced { 0 } else { @total }
+}
+
+fn Receipt.likeness(self) -> Likeness {
+  Likeness { source: @heading.id.source, revision: @revision, fingerprint: @fingerprint }
 }
 
 pub type Books {
@@ -61,6 +65,7 @@ pub type Delivery =
   | repeated                 // this revision has been counted, with the same lines
   | changed                  // this revision has been counted, with other lines
   | superseded               // a higher revision has been counted
+  | copied(number: Text)     // it may be the file of this other statement, renamed
 
 fn first_receipt(statement: Statement, place: Size) -> Receipt {
   statements.Contents { source, number, revision, total, .. } = statement.contents
@@ -191,7 +196,7 @@ pub fn Books.add(edit self, statement: Statement) -> Delivery {
   claim match result {
     :counted => is_added(statement, old self, self)
     :replaced(removed) => is_replacement(statement, removed, old self, self)
-    :repeated | :changed | :superseded => identical(self, old self)
+    :repeated | :changed | :superseded | :copied(_) => identical(self, old self)
   }
 
   // A lower revision is superseded whatever its lines, and the counted one is a repeat of any
@@ -203,16 +208,28 @@ pub fn Books.add(edit self, statement: Statement) -> Delivery {
   }
 
   earlier = @standing.get(statement.id()) else {
+    if @original_of(statement) is some(number) { return :copied(number) }
     @restore(statement)
     return :counted
   }
 
   counted = @receipts[earlier[0]].revision
-  if statement.contents.revision > counted { return :replaced(@replace(statement)) }
+  if statement.contents.revision > counted {
+    if @original_of(statement) is some(number) { return :copied(number) }
+    return :replaced(@replace(statement))
+  }
+
   if statement.contents.revision < counted { return :superseded }
 
   fingerprint = statement.fingerprint()
   if earlier.any(at => @receipts[at].fingerprint == fingerprint) { :repeated } else { :changed }
+}
+
+// The number that this file may have had before a rename. A replaced revision's file may still be
+// in the inbox, so its receipt is looked at too.
+fn Books.original_of(self, statement: Statement) -> Text? {
+  likeness = try statement.likeness()
+  @receipts.first_where(receipt => receipt.likeness() == likeness)?.number
 }
 
 // The statement is new, or is another spelling of one. Earlier releases counted 0042 and 42 as two

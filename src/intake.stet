@@ -16,8 +16,8 @@ pub type Intake {
   inbox: InputFolder,
   recordings: InputFolder,
   aliases: InputFolder,
-  // The statement in each file that has been refused for having other lines than were counted.
-  changed_files: Map<Text, Id> = Map(),
+  // The statement in each file that has been refused for what the books hold, as changed or copied.
+  clashing_files: Map<Text, Id> = Map(),
   is_ranking_stale: Bool = true,
   // What needs a person's attention, as of the last scan.
   pub readonly problems: List<Text> = [],
@@ -101,23 +101,23 @@ fn update_files(edit files: Map<Text, List<u8>>, edit folder: InputFolder, is_al
 }
 
 fn Intake.take_statements(edit self) {
-  @changed_files.retain((name, _) => not @inbox.lacks(name))
+  @clashing_files.retain((name, _) => not @inbox.lacks(name))
   loop {
-    replaced = @take_settled_statements()
+    counted = @take_settled_statements()
 
-    // A file that was refused as changed may now be superseded, and need no attention.
-    overtaken = @changed_files.filter((_, id) => replaced.has(id)).keys()
+    // A file that was refused may now be superseded or a repeat, and need no attention.
+    overtaken = @clashing_files.filter((_, id) => counted.has(id)).keys()
     if overtaken.is_empty() { return }
     for name in overtaken {
-      _ = @changed_files.swap_remove(name)
+      _ = @clashing_files.swap_remove(name)
       @inbox.retry(name)
     }
   }
 }
 
-// Returns the statements that were replaced.
+// Returns the statements that were counted or replaced.
 fn Intake.take_settled_statements(edit self) -> Set<Id> {
-  var replaced = Set<Id>()
+  var counted = Set<Id>()
   @inbox.take_settled((name, contents) => {
     statement = statements.parse(contents, name) catch e { return e }
     (id, revision) = (statement.id(), statement.contents.revision)
@@ -125,25 +125,30 @@ fn Intake.take_settled_statements(edit self) -> Set<Id> {
     match @ledger.add(statement) {
       :counted => {
         @is_ranking_stale = true
+        counted.add(id)
         Log.line("inbox/{name}: counted")
       }
       :replaced(_) => {
         @is_ranking_stale = true
-        replaced.add(id)
+        counted.add(id)
         Log.line("inbox/{name}: counted in place of an earlier revision")
       }
       :superseded => Log.line("inbox/{name}: superseded by a higher revision")
       :repeated => Log.line("inbox/{name}: already counted")
       :changed => {
-        @changed_files[name] = id
+        @clashing_files[name] = id
         return refusal_of_change(revision, row_above)
+      }
+      :copied(number) => {
+        @clashing_files[name] = id
+        return refusal_of_copy(number)
       }
     }
 
     none
   })
 
-  replaced
+  counted
 }
 
 fn refusal_of_change(counted: Revision, row_above: Str) -> Invalid {
@@ -154,6 +159,13 @@ fn refusal_of_change(counted: Revision, row_above: Str) -> Invalid {
   }
 
   Invalid { reason: "its source and number have already been counted, with other lines. {remedy}" }
+}
+
+fn refusal_of_copy(number: Str) -> Invalid {
+  Invalid {
+    reason: "it has the same lines as statement {number}, and may be that file renamed. If it is, "
+      + "remove it. If it's another statement, add a statement row below its source row",
+  }
 }
 
 // A report that can't be saved doesn't stop the intake, and is tried again at the next scan.

@@ -319,7 +319,7 @@ pub fn Ledger.add(edit self, take statement: Statement) -> Delivery {
   var batch = match delivery {
     :counted => List<Posting>()
     :replaced(removed) => batches.of_removed(@books, removed)
-    :repeated | :changed | :superseded => return delivery
+    :repeated | :changed | :superseded | :copied(_) => return delivery
   }
 
   batch.append(batches.of_statement(@books, statement))

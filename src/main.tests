@@ -935,3 +935,91 @@ test "a column named statement is ignored, and a file may have just three rows" 
       == ["Tunewave,2026-12,1,1,2.00,0.00,2.00", "Tunewave,2027-01,1,0,0.00,0.00,0.00"]
   })
 }
+
+test "a file that's numbered by its name isn't counted again under another" with scenarios {
+  with_november(() => {
+    if each(true, false) { remove_file("label/inbox/2026-11.csv") }
+    resaved = unnumbered([frost_line, bus_at("12.5")]).replace("Tunewave", "TUNEWAVE")
+    expect deliver_file("2026-11 (1)", each(november(), resaved)) == 3
+    expect problems()
+      == "inbox/2026-11 (1).csv: it has the same lines as statement 2026-11, and may be that file "
+        + "renamed. If it is, remove it. If it's another statement, add a statement row below its "
+        + "source row\n"
+    expect listed() == [november_row] and batch(2) is none
+
+    rename("label/inbox/2026-11 (1).csv", "label/inbox/2026-11 .CSV")
+    expect scan_label() == 0 and batch(2) is none
+  })
+}
+
+test "a statement whose row was typed in isn't counted again without it" with scenarios {
+  with_catalog([bus_row], () => {
+    expect deliver_file("2026-11", original()) == 0
+    expect deliver_file("2026-11", november()) == 0
+    expect deliver_file("2026-11 (1)", november()) == 3 and listed() == [november_row]
+  })
+}
+
+test "a rename doesn't bring back a replaced revision" with scenarios {
+  with_november(() => {
+    expect deliver_file("fix", revision_file("2026-11", "2", each(copy corrected_lines, []))) == 0
+    rename("label/inbox/2026-11.csv", "label/inbox/old.csv")
+    expect scan_label() == 3 and batch(3) is none and listed().size == 1
+  })
+}
+
+test "a correction that's given another statement's name doesn't replace it" with scenarios {
+  with_november(() => {
+    expect deliver_file("2026-12", unnumbered_revision("2", corrected_lines)) == 0
+    rename("label/inbox/2026-12.csv", "label/inbox/2026-11.csv")
+    expect scan_label() == 3 and batch(3) is none and listed()[0] == november_row
+  })
+}
+
+test "what can't be a renamed file is counted, though its lines are the same" with scenarios {
+  with_november(() => {
+    (name, file) = each(
+      ("2026-12", statement_file("2026-12", [bus_line, frost_line])),
+      ("2026-12", november().replace("Tunewave", "Beatbox")),
+      ("2026-11", unnumbered_revision("2", [bus_line, frost_line])),
+    )
+    expect deliver_file(name, file) == 0 and batch(2) is not none
+  })
+}
+
+test "any number of months may be empty, or be withdrawn, with no statement row" with scenarios {
+  with_november(() => {
+    for name in ["2026-12", "2027-01"] { expect deliver_file(name, unnumbered([])) == 0 }
+    for name in ["2026-11", "2026-12"] {
+      expect deliver_file(name, unnumbered_revision("2", [])) == 0
+    }
+
+    expect listed() == [
+      "Tunewave,2026-11,2,0,0.00,0.00,0.00",
+      "Tunewave,2026-12,2,0,0.00,0.00,0.00",
+      "Tunewave,2027-01,1,0,0.00,0.00,0.00",
+    ]
+  })
+}
+
+test "a file that was refused as changed is counted once it has its right name" with scenarios {
+  with_november(() => {
+    expect deliver_file("2026-11", unnumbered([bus_at("13.00")])) == 3
+    rename("label/inbox/2026-11.csv", "label/inbox/2026-12.csv")
+    expect scan_label() == 0 and listed() == [november_row, "Tunewave,2026-12,1,1,13.00,0.00,13.00"]
+  })
+}
+
+test "a month that's just like another is a problem until it comes with its row" with scenarios {
+  with_november(() => {
+    watcher = start_command("watch label")
+    write_file("label/inbox/2026-12.csv", november())
+    wait(3s)
+    expect problems().contains("the same lines as statement 2026-11")
+
+    write_file("label/inbox/typed.csv", statement_file("2026-12", [bus_line, frost_line]))
+    wait(3s)
+    expect problems() == "" and listed() == [november_row, "Tunewave,2026-12,1,2,12.50,40.00,52.50"]
+    watcher.signal(:term)
+  })
+}

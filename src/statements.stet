@@ -35,6 +35,9 @@ pub data Id { source: Text, number: Text }
 // An id, and how many leading zeros its number was written with.
 pub data Heading { id: Id, zeros: Size }
 
+// All that's left to know a file by if its name was its number, and it has been renamed.
+pub data Likeness { source: Text, revision: Revision, fingerprint: [u8; 32] }
+
 pub fn Statement.new(take contents: Contents, is_numbered_by_name: Bool = false) -> Statement {
   claim succeeds == ((old contents).lines.sum(line => line.amount) == (old contents).total)
   claim if succeeds { result.contents == old contents }
@@ -74,6 +77,12 @@ pub fn Statement.fingerprint(self) -> [u8; 32] {
   var hash = sha256.Sha256.new()
   for digest in digests { hash.add(digest) }
   hash.digest()
+}
+
+// It's none if no rename could count a line twice.
+pub fn Statement.likeness(self) -> Likeness? {
+  if not @is_numbered_by_name or @contents.lines.is_empty() { return none }
+  Likeness { source: @id().source, revision: @contents.revision, fingerprint: @fingerprint() }
 }
 
 // The total comes last, so that a file that was cut short is never taken for a whole one.
