@@ -35,6 +35,8 @@ pub type Books {
   pub readonly piles: Piles,
   // The positions of each id's receipts that haven't been replaced. Only old books have several.
   standing: Map<Id, List<Size>> = Map(),
+  // The numbers of files that were superseded before they could be counted, and so have no receipt.
+  pub readonly superseded: Map<Likeness, Text>,
 }
   // No cent is lost or made up.
   claim piles.all_cents(@piles.list) == @receipts.sum(receipt => receipt.standing_total())
@@ -57,7 +59,9 @@ pub type Books {
     found.size > 0 and every at in found { @receipts.get(at)?.heading.id == id }
   }
 
-pub fn Books.new(take catalog: Catalog) -> Books { Books { piles: Piles.new(catalog) } }
+pub fn Books.new(take catalog: Catalog, take superseded: Map<Likeness, Text> = Map()) -> Books {
+  Books { piles: Piles.new(catalog), superseded }
+}
 
 pub type Delivery =
   | counted                  // the statement is new
@@ -219,16 +223,24 @@ pub fn Books.add(edit self, statement: Statement) -> Delivery {
     return :replaced(@replace(statement))
   }
 
-  if statement.contents.revision < counted { return :superseded }
+  if statement.contents.revision < counted {
+    if statement.likeness() is some(likeness) and @number_of(likeness) is none {
+      @superseded[likeness] = @receipts[earlier[0]].number
+    }
+
+    return :superseded
+  }
 
   fingerprint = statement.fingerprint()
   if earlier.any(at => @receipts[at].fingerprint == fingerprint) { :repeated } else { :changed }
 }
 
-// The number that this file may have had before a rename. A replaced revision's file may still be
-// in the inbox, so its receipt is looked at too.
-fn Books.original_of(self, statement: Statement) -> Text? {
-  likeness = try statement.likeness()
+// The number that this file may have had before a rename.
+fn Books.original_of(self, statement: Statement) -> Text? { @number_of(try statement.likeness()) }
+
+// The file of a replaced or superseded revision may still be in the inbox, so those are known too.
+fn Books.number_of(self, likeness: Likeness) -> Text? {
+  if @superseded.get(likeness) is some(number) { return number }
   @receipts.first_where(receipt => receipt.likeness() == likeness)?.number
 }
 

@@ -2,6 +2,7 @@
 //
 //   ledger/catalog           the last good version of each catalog file and alias file
 //   ledger/00000007.entry    the statement behind batch 7, if any, and where it left each line
+//   ledger/superseded        what to know a superseded file by if it's renamed, once there's one
 //   outbox/.00000007.staged  batch 7, until it's renamed to 00000007.csv
 //   outbox/.last-batch       the number of the last batch that the reader may have seen
 //
@@ -25,7 +26,7 @@ import ./catalogs { Catalog }
 import ./layout { Folder }
 import ./sealed { Damaged }
 import ./spellings { Spelling }
-import ./statements { Contents, Statement }
+import ./statements { Contents, Likeness, Statement }
 
 data Entry { statement: Contents?, outcomes: List<Outcome> }
 Entry is Bytes { is_saved = true }
@@ -37,6 +38,9 @@ pub data CatalogFiles {
 }
 
 pub CatalogFiles is Bytes { is_saved = true }
+
+data Superseded { numbers: Map<Likeness, Text> = Map() }
+Superseded is Bytes { is_saved = true }
 
 pub table Refusal | message: LogLine {
   not_set_up      | "the folder has no ledger, so run init first"
@@ -78,6 +82,8 @@ const number_width = 8
 fn lock_path(top: Path) -> Path { Folder.ledger.file(top, "lock") }
 
 fn catalog_path(top: Path) -> Path { Folder.ledger.file(top, "catalog") }
+
+fn superseded_path(top: Path) -> Path { Folder.ledger.file(top, "superseded") }
 
 fn entry_path(top: Path, number: Int) -> Path {
   Folder.ledger.file(top, "{number.zero_pad(number_width)}.entry")
@@ -198,6 +204,11 @@ fn read_mark(top: Path) -> Int {
 
 fn save_mark(top: Path, number: Int) { io.save(mark_path(top), "{number}\n") }
 
+fn read_superseded(top: Path) -> Map<Likeness, Text> {
+  if not io.exists(superseded_path(top)) { return Map() }
+  sealed.read<Superseded>(superseded_path(top)).numbers
+}
+
 // `passed` is where the committed batches have left the lines of each spelling.
 data Saved {
   batch_count: Int,
@@ -219,7 +230,8 @@ fn load(top: Path) -> Saved {
 
   batch_count = last_entry(top)
   catalog_files = sealed.read<CatalogFiles>(catalog_path(top))
-  var books = Books.new(catalog_files.catalog()), passed = Map<Spelling, Text?>()
+  var books = Books.new(catalog_files.catalog(), read_superseded(top))
+  var passed = Map<Spelling, Text?>()
   for number in 1..=batch_count {
     path = entry_path(top, number)
     Entry { statement, outcomes } = sealed.read<Entry>(path)
@@ -315,7 +327,13 @@ pub fn Ledger.add(edit self, take statement: Statement) -> Delivery {
 
   claim every Ledger.commit(ledger, _, _) returned _ { identical(@books, ledger.books) }
 
+  known = @books.superseded.size
   delivery = @books.add(statement)
+  if @books.superseded.size > known {
+    @check_is_held()
+    io.save(superseded_path(@top), sealed.encode(Superseded { numbers: @books.superseded }))
+  }
+
   var batch = match delivery {
     :counted => List<Posting>()
     :replaced(removed) => batches.of_removed(@books, removed)

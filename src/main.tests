@@ -1023,3 +1023,36 @@ test "a month that's just like another is a problem until it comes with its row"
     watcher.signal(:term)
   })
 }
+
+// November comes after its correction, so the next scan finds it superseded.
+fn with_november_too_late(scene: fn()) {
+  with_catalog([bus_row], () => {
+    expect deliver_file("fix", correction()) == 0
+    write_file("label/inbox/2026-11.csv", november())
+    main_host().run_function(() => io.sync_tree("label") catch e { panic("{e}") })
+    scene()
+  })
+}
+
+test "whatever fails, a file that was superseded isn't counted by renaming it" with scenarios {
+  with_november_too_late(() => {
+    simulate(() => { _ = scan_label() })
+    expect scan_label() == 0
+    power_loss()
+    rename("label/inbox/2026-11.csv", "label/inbox/old.csv")
+    expect scan_label() == 3 and problems().contains("the same lines as statement 2026-11,")
+    expect listed() == ["Tunewave,2026-11,2,2,13.00,5.00,18.00"] and batch(2) is none
+  })
+}
+
+test "a damaged record of superseded files isn't taken for an empty one" with scenarios {
+  with_november_too_late(() => {
+    expect scan_label() == 0
+    write_file("label/ledger/superseded", "")
+    expect run_command("scan label") == CommandResult {
+      exit_code: 1,
+      stderr: "royalties: \"label/ledger/superseded\" is damaged or missing, so restore the ledger "
+        + "from a backup\n",
+    }
+  })
+}

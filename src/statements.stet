@@ -66,6 +66,7 @@ pub fn Statement.heading(self) -> Heading {
 pub fn Statement.id(self) -> Id { @heading().id }
 
 // Tells a second delivery from a changed statement. The order of the lines doesn't affect it.
+// The ledger saves some, so it has to stay the same from one release to the next.
 pub fn Statement.fingerprint(self) -> [u8; 32] {
   var digests = @contents.lines.map(line => {
     Spelling { isrc, artist, title } = line.spelling

@@ -1,3 +1,4 @@
+import codec
 import ./samples { without_statement_row }
 
 const november = """
@@ -39,6 +40,11 @@ test "a changed line changes the fingerprint, even if the total stays" {
     november.replace("Ana Lux,Night Bus", "Ana LuxN,ight Bus"),
   )
   expect parse(changed).fingerprint() != parse(november).fingerprint()
+}
+
+test "a fingerprint is the one that earlier releases saved" {
+  expect codec.hex(parse(november).fingerprint())
+    == "34e5046eb44bd3a24b13cc8ebb17f5a3e35d8d5c8a0729e2b8db2de1de5d7458"
 }
 
 test "a refusal says what to mend" {
