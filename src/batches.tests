@@ -40,7 +40,7 @@ test "whoever reads the batches has the model's matches after every step" (steps
   for step in steps {
     expected.apply(step)
     if step is :deliver(sheet) {
-      delivered = statements.parse(sheet.file())
+      delivered = statements.parse(sheet.file(), sheet.file_name())
       delivery = books.add(delivered)
       if delivery is :replaced(removed) { reader.read(file(books, of_removed(books, removed))) }
       if delivery is :counted | :replaced(_) {

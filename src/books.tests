@@ -112,7 +112,7 @@ test "the books agree with the model after every step" (steps: List<Step>) {
   for step in steps {
     expected.apply(step)
     if step is :deliver(sheet) {
-      _ = books.add(statements.parse(sheet.file()))
+      _ = books.add(statements.parse(sheet.file(), sheet.file_name()))
     } else {
       entries = [false, true].flat_map(is_alias => {
         catalogs.parse(expected.catalog_file(is_alias), is_alias)

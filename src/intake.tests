@@ -170,7 +170,8 @@ test "a reader has the model's matches, whatever the files are called and howeve
   for (step, name, restarts) in steps {
     expected.apply(step)
     if step is :deliver(sheet) {
-      io.save("label/inbox/{name.name}.csv", sheet.file())
+      file_name = if sheet.has_statement_row { "{name.name}.csv" } else { sheet.file_name() }
+      io.save("label/inbox/{file_name}", sheet.file())
     } else {
       replace_file(:catalog, name, expected.catalog_file(is_alias: false))
       replace_file(:aliases, name, expected.catalog_file(is_alias: true))
@@ -182,6 +183,12 @@ test "a reader has the model's matches, whatever the files are called and howeve
     }
 
     intake.run(settle_ticks + 1)
+
+    // The model has each delivery once, but a refused file would be read again at the next start.
+    if step is :deliver(sheet) and not sheet.has_statement_row {
+      io.remove("label/inbox/{sheet.file_name()}")
+    }
+
     expect batch_count() <= 1
     for batch in io.list_names("label/outbox").filter(file => file.ends_with(".csv")) {
       reader.read(io.read_text("label/outbox/{batch}"))

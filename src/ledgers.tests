@@ -1,6 +1,6 @@
 import system { FakeDisk, FakeLog }
 import ./books { Totals }
-import ./model { Model, Reader, Step }
+import ./model { Model, Number, Reader, Sale, Sheet, Step }
 import ./samples { catalog_file, revision_file, statement }
 
 with Fs, Disk, FileInfo, FileControl = FakeDisk.new(), Log = FakeLog.new()
@@ -73,7 +73,7 @@ test "a line that was reversed and parked isn't reversed again at the next start
 
 fn Ledger.take_step(edit self, step: Step, expected: Model) {
   if step is :deliver(sheet) {
-    _ = @add(statements.parse(sheet.file()))
+    _ = @add(statements.parse(sheet.file(), sheet.file_name()))
   } else {
     var files = CatalogFiles {}
     files.recordings["songs.csv"] = expected.catalog_file(is_alias: false).into_bytes()
@@ -108,6 +108,32 @@ test "a reader has the model's matches, with a power cut in or after every step"
     reader.empty_outbox()
     expect reader.matches == expected.matches()
     expect ledger.books.totals().stated == expected.stated_cents()
+  }
+}
+
+// The sheets have so few lines to choose from that one is often another under a new name.
+test "a reader has the model's matches however files are renamed, with a restart after each" (
+  deliveries: List<(Number, model.Revision, Bool, List<Bool>)>,
+) {
+  create("label")
+  var expected = Model {}, reader = Reader {}
+  var steps: List<Step> = [
+    :add_row(model.Row { recording: :r1, code: :first, name: :bus, is_alias: false }),
+  ]
+  for (number, revision, has_statement_row, picks) in deliveries {
+    sales = picks.first_items(2).map(is_dear => {
+      Sale { code: :first, name: :bus, dollars: if is_dear { 2 } else { 1 } }
+    })
+
+    steps.push(:deliver(Sheet { number, revision, sales, has_statement_row }))
+  }
+
+  for step in steps {
+    expected.apply(step)
+    var ledger = Ledger.open("label")
+    ledger.take_step(step, expected)
+    reader.empty_outbox()
+    expect reader.matches == expected.matches()
   }
 }
 

@@ -35,18 +35,51 @@ pub table Revision | row: Str        | value: Int {
 pub type Recording = r1 | r2 | r3
 pub data Sale { code: Code, name: Name, dollars: i8 }
 pub data Row { recording: Recording, code: Code, name: Name, is_alias: Bool }
-pub data Sheet { number: Number, revision: Revision = :unmarked, sales: List<Sale> }
+
+pub data Sheet {
+  number: Number,
+  revision: Revision = :unmarked,
+  sales: List<Sale>,
+  has_statement_row: Bool = true,
+}
+
 pub type Step = deliver(Sheet) | add_row(Row) | remove_row(u8)
 
-// `sheets` has every delivery, whether it counts or not.
+// `sheets` has every delivery that can't be a renamed file, whether it counts or not.
 pub data Model { rows: List<Row> = [], sheets: List<Sheet> = [] }
 
 pub fn Model.apply(edit self, step: Step) {
   match step {
-    :deliver(sheet) => @sheets.push(sheet)
+    :deliver(sheet) => if not @may_be_renamed(sheet) { @sheets.push(sheet) }
     :add_row(row) => if row.code != :absent or row.name != :absent { @rows.push(row) }
     :remove_row(at) => if @rows.size > 0 { _ = @rows.remove(Int(at) % @rows.size) }
   }
+}
+
+// The highest revision of this sheet's statement among these, or 0.
+fn highest_revision(sheets: [Sheet], sheet: Sheet) -> Int {
+  versions = sheets.filter(other => other.number.meaning == sheet.number.meaning)
+  versions.map(other => other.revision.value).max() else 0
+}
+
+fn Sheet.sorted_lines(self) -> List<Text> {
+  @sales.map(sale => "{sale.code.cell},{sale.name.cells},{sale.dollars}").sorted()
+}
+
+fn Model.may_be_renamed(self, sheet: Sheet) -> Bool {
+  would_count = sheet.revision.value > highest_revision(@sheets, sheet)
+  if sheet.has_statement_row or sheet.sales.is_empty() or not would_count { return false }
+
+  for at, other in @sheets {
+    highest_then = highest_revision(@sheets[..at], other)
+    was_counted = other.revision.value > highest_then
+    was_superseded = other.revision.value < highest_then and not other.has_statement_row
+    is_alike =
+      other.revision.value == sheet.revision.value and other.sorted_lines() == sheet.sorted_lines()
+    if is_alike and (was_counted or was_superseded) { return true }
+  }
+
+  false
 }
 
 // The first delivery of each statement's highest revision, in the order that those arrived. Each
@@ -89,7 +122,7 @@ pub fn Model.owner(self, sale: Sale) -> Recording? {
 pub fn Model.matches(self) -> Map<(Text, Int), (Text, Int)> {
   var matches = Map<(Text, Int), (Text, Int)>()
   for sheet in @counted() {
-    first_line = if sheet.revision == :unmarked { 4 } else { 5 }
+    first_line = 3 + [sheet.has_statement_row, sheet.revision != :unmarked].count(has => has)
     for at, sale in sheet.sales {
       if @owner(sale) is some(owner) {
         matches[(sheet.number.cell, first_line + at)] = (owner.name, Int(sale.dollars) * 100)
@@ -192,8 +225,13 @@ pub fn Model.catalog_file(self, is_alias: Bool) -> Text {
   file
 }
 
+pub fn Sheet.file_name(self) -> Text {
+  if @has_statement_row { "420.csv" } else { "{@number.cell}.csv" }
+}
+
 pub fn Sheet.file(self) -> Text {
-  var file = "source,Tunewave\nstatement,{@number.cell}\n{@revision.row}isrc,artist,title,amount\n"
+  statement_row = if @has_statement_row { "statement,{@number.cell}\n" } else { "" }
+  var file = "source,Tunewave\n{statement_row}{@revision.row}isrc,artist,title,amount\n"
   for sale in @sales {
     file.add("{sale.code.cell},{sale.name.cells},{sale.dollars}\n")
   }

@@ -169,7 +169,7 @@ test "the statements and the ranked list are the model's after any history" (ste
   for step in steps {
     expected.apply(step)
     if step is :deliver(sheet) {
-      _ = books.add(statements.parse(sheet.file()))
+      _ = books.add(statements.parse(sheet.file(), sheet.file_name()))
     } else {
       entries = [false, true].flat_map(is_alias => {
         catalogs.parse(expected.catalog_file(is_alias), is_alias)
