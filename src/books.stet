@@ -192,15 +192,48 @@ spec fn has_version(receipts: [Receipt], statement: Statement) -> Bool {
   }
 }
 
+// It has lines and no statement row, and its source, revision and lines have been seen before.
+pub spec fn Books.recognizes(self, statement: Statement) -> Bool {
+  source = statement.id().source
+  revision = statement.contents.revision
+  fingerprint = statement.fingerprint()
+  was_counted = any receipt in @receipts {
+    (receipt.heading.id.source, receipt.revision, receipt.fingerprint)
+      == (source, revision, fingerprint)
+  }
+
+  statement.is_numbered_by_name
+    and statement.contents.lines.size > 0
+    and (was_counted or @superseded.has(Likeness { source, revision, fingerprint }))
+}
+
+// `now` is `was`, but for the superseded files that it knows.
+pub spec fn has_same_lines(was: Books, now: Books) -> Bool {
+  identical(now, Books { ..was, superseded: now.superseded })
+}
+
 pub fn Books.add(edit self, statement: Statement) -> Delivery {
-  // A statement is counted if and only if its id is new, and replaces one if and only if its
-  // revision is higher. Otherwise nothing changes.
-  claim (result == :counted) == not (old self).has_counted(statement.id())
-  claim (result is :counted | :replaced(_)) == (old self).is_behind(statement)
+  spec is_known = (old self).recognizes(statement)
+
+  // Unless it may be a renamed file, a statement is counted if and only if its id is new, and
+  // replaces one if and only if its revision is higher. Otherwise no line or receipt changes.
+  claim (result == :counted) == (not (old self).has_counted(statement.id()) and not is_known)
+  claim (result is :counted | :replaced(_)) == ((old self).is_behind(statement) and not is_known)
+  claim (result is :copied(_)) == ((old self).is_behind(statement) and is_known)
   claim match result {
     :counted => is_added(statement, old self, self)
     :replaced(removed) => is_replacement(statement, removed, old self, self)
-    :repeated | :changed | :superseded | :copied(_) => identical(self, old self)
+    :repeated | :changed | :copied(_) => identical(self, old self)
+    :superseded => has_same_lines(old self, self)
+  }
+
+  // A file that has once been accepted can't be counted under another name, whatever comes later.
+  claim if statement.is_numbered_by_name and statement.contents.lines.size > 0 {
+    result == :changed or @recognizes(statement)
+  }
+
+  claim every other: Statement {
+    if (old self).recognizes(other) { @recognizes(other) }
   }
 
   // A lower revision is superseded whatever its lines, and the counted one is a repeat of any
@@ -257,7 +290,7 @@ pub fn Books.can_restore(self, statement: Statement) -> Bool {
 // Puts back a statement that the ledger has counted.
 pub fn Books.restore(edit self, statement: Statement) {
   proved require @can_restore(statement)
-  claim is_added(statement, old self, self)
+  claim is_added(statement, old self, self) and identical(@superseded, old @superseded)
 
   // Any revision that has been counted is no higher than one that stands, and so than this one.
   prove not has_higher(@receipts, statement.id(), statement.contents.revision)
@@ -273,6 +306,7 @@ pub fn Books.restore(edit self, statement: Statement) {
 fn Books.replace(edit self, statement: Statement) -> List<Removed> {
   proved require @has_counted(statement.id()), @is_behind(statement)
   claim is_replacement(statement, result, old self, self)
+  claim identical(@superseded, old @superseded)
 
   position = @receipts.size
   earlier = replace(edit @standing[statement.id()], [position])

@@ -304,15 +304,17 @@ fn moves_owed(books: Books, passed: Map<Spelling, Text?>) -> List<Move> {
 }
 
 pub fn Ledger.add(edit self, take statement: Statement) -> Delivery {
-  spec is_news = (old @books).is_behind(old statement)
+  spec is_known = (old @books).recognizes(old statement)
+  spec is_news = (old @books).is_behind(old statement) and not is_known
 
-  // Only a new statement or a higher revision is counted, and any other leaves the books alone.
+  // Only a new statement or a higher revision is counted, and not if it may be a renamed file. Any
+  // other leaves the lines and the receipts alone.
   claim if succeeds {
-    (result == :counted) == not (old @books).has_counted((old statement).id())
+    (result == :counted) == (not (old @books).has_counted((old statement).id()) and not is_known)
   }
 
   claim if succeeds { (result is :counted | :replaced(_)) == is_news }
-  claim if not is_news { identical(@books, old @books) }
+  claim if not is_news { books.has_same_lines(old @books, @books) }
 
   // A statement that's counted is saved with one batch, which has all that it changed.
   claim if succeeds {

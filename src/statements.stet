@@ -41,6 +41,7 @@ pub data Likeness { source: Text, revision: Revision, fingerprint: [u8; 32] }
 pub fn Statement.new(take contents: Contents, is_numbered_by_name: Bool = false) -> Statement {
   claim succeeds == ((old contents).lines.sum(line => line.amount) == (old contents).total)
   claim if succeeds { result.contents == old contents }
+  claim if succeeds { result.is_numbered_by_name == is_numbered_by_name }
 
   var sum: Total = 0
   for line in contents.lines { sum += line.amount }
@@ -118,6 +119,13 @@ pub fn parse(file: [u8], file_name: Str = "") -> Statement {
 
   contents = Contents { source, number, lines, total, revision: revision else 1 }
   Statement.new(contents, is_numbered_by_name: not has_number)
+}
+
+// The name makes no difference to a file with a statement row.
+pub proof fn row_outranks_name(file: [u8], name: Str, other_name: Str) {
+  claim if parse(file, name) returns statement and not statement.is_numbered_by_name {
+    parse(file, other_name) == statement
+  }
 }
 
 // One with no value or several still counts, and is refused. A header may begin with a column named
