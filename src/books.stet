@@ -432,6 +432,7 @@ fn file_lines(edit all: Piles, lines: [statements.Line], position: Size) {
 
 pub fn Books.set_catalog(edit self, take next: Catalog) -> Review {
   claim identical(@piles.catalog, old next) and identical(@receipts, old @receipts)
+  claim identical(@superseded, old @superseded)
   claim piles.keeps_lines(old @piles.list, @piles.list)
   claim piles.are_changes(result.moves, old @piles.list, @piles.list)
   claim every account: Account {
