@@ -124,5 +124,7 @@ For now the rule is kept, and the second file is refused until it's given a stat
   ledger really is out of date, they say that instead. A running watcher only stops when it comes to
   that batch.
 - An outbox/.last-batch that doesn't hold a number stops every command.
+- ledger/superseded remembers the superseded files that had no statement row and were never counted.
+  If it's damaged, every command stops. If it's missing, there are taken to be none.
 - A ledger from before revisions opens with each statement at revision 1. Once this release has
   counted a statement in it, the earlier release calls it damaged.

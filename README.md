@@ -70,20 +70,47 @@ file that needs attention.
 Input files are UTF-8 CSV, named *.csv. Columns may come in any order, and extra ones are ignored.
 A file of more than 256 MiB (268,435,456 bytes) is refused without being read.
 
-A statement is known by the source and the number inside it, and never by its file's name. A number
-that's made only of the digits 0 to 9 is compared without its leading zeros, so 0042 and 42 are one
-statement, which keeps the number that it was counted under. **Any other rewriting, such as 2026-11
-to Nov-26, makes another statement, and its lines are counted again** until it's withdrawn.
+A statement is known by its source and its number. If it has a statement row, that alone gives the
+number, whatever the file is called. A number that's made only of the digits 0 to 9 is compared
+without its leading zeros, so 0042 and 42 are one statement, which keeps the number that it was
+counted under. **Any other rewriting of that row, such as 2026-11 to Nov-26, makes another statement,
+and its lines are counted again** until it's withdrawn.
 
 A batch appears whole, and its reader may remove it. It appears only once, provided that the
 outbox's hidden files are never removed or put back to an earlier state. A reversal has the opposite
 amount, so summing by `recording` gives what each has earned. Batches are for programs: unlike the
 reports, they don't guard a spreadsheet against a title that looks like a formula.
 
+## A statement with no statement row
+
+Its number is its file's name, without the last `.csv` and any spaces at either end. It still needs
+its source row and its total row.
+
+```sh
+cat > label/inbox/2026-12.csv <<END
+source,Tunewave
+isrc,artist,title,amount
+GBAAA2600001,Ana Lux,Night Bus,9.00
+total,9.00
+END
+
+royalties scan label
+royalties statements label   # Tunewave,2026-12,1,1,9.00,0.00,9.00
+```
+
+Renaming that file, or delivering it again as `2026-12 (1).csv`, doesn't count it twice. A file with
+no statement row is refused if it has the source, the revision and the lines of another statement,
+and problems.txt says which. If two months really are alike, give the second a statement row. Months
+with no lines don't need one.
+
+**A file with a new name and other lines, or another revision, is another statement.** So a
+correction has to keep the name, or have a statement row.
+
 ## Correcting or withdrawing a statement
 
-Deliver the whole statement again, with a `revision` row below its statement row. A statement without
-one is revision 1, and `statements` shows which revision has been counted.
+Deliver the whole statement again, with a `revision` row below its statement row, or below its source
+row if it has none. A statement with no revision row is revision 1, and `statements` shows which
+revision has been counted.
 
 ```sh
 cat > label/inbox/november-corrected.csv <<END
@@ -153,8 +180,10 @@ lines bear another recording's name, and removing a row may clear several entrie
 ## What's proved
 
 The function that reads input files never takes in more than 256 MiB of one, and doesn't open one
-that was listed as larger. The other proofs begin with statements and catalog rows that have been read,
-and end before anything is turned into text. They say nothing of a run that's killed or panics.
+that was listed as larger. A file that's read as having a statement row is read the same under any
+name. Finding that row, and making a number from a name, are only tested. The other proofs begin with
+statements and catalog rows that have been read, and end before anything is turned into text. They
+say nothing of a run that's killed or panics.
 
 **The books**
 - A statement is accepted only if its lines add up to its total, and the matched and parked amounts
@@ -164,10 +193,14 @@ and end before anything is turned into text. They say nothing of a run that's ki
 - A revision counts if and only if no higher one with its id has been counted. A higher one takes out
   all the lines of the earlier ones, and no others. That it keeps their spelling and place is only
   tested.
-- Any other delivery of a counted id changes nothing. It's superseded if and only if its revision is
-  lower, and otherwise is a repeat if and only if that id, revision and fingerprint were counted.
-  Making the id from the source and the number, with no leading zeros, is only tested, and so is
-  making the fingerprint from the lines.
+- A new id or a higher revision is counted, unless the file has lines and no statement row, and its
+  source, revision and fingerprint are those of a counted revision or a remembered file. Once a file
+  with lines and no such row has been counted or superseded, the books go on knowing it by those
+  three. That a rename leaves the three alone, and that a restart keeps them, is only tested.
+- Any other delivery of a counted id changes no line or total. It's superseded if and only if its
+  revision is lower, and otherwise is a repeat if and only if that id, revision and fingerprint were
+  counted. Making the id from the source and the number, with no leading zeros, is only tested, and
+  so is making the fingerprint from the lines.
 - `statements` lists every revision that counts, and no other. Its matched and parked amounts add up
   to each row's total, and to those of `status`. How one row's total is split between the two, its
   count of lines and the order of the rows are only tested.
@@ -217,9 +250,10 @@ and end before anything is turned into text. They say nothing of a run that's ki
 - Size. Taking in a million lines for 100,000 recordings takes about 4 seconds. Each command reads
   the whole ledger when it starts, which at that size takes 2 to 3 seconds and about 220 MB.
   A file that's just within the limit takes 2 to 3 GB and 10 to 20 seconds to take in, and more if
-  its rows are much shorter than 50 bytes. Replacing one such statement with another takes about
-  3.3 GB. Replaced revisions stay in the ledger and are read at each start, so a large one goes on
-  costing time, but 200 small ones make no difference that can be measured.
+  its rows are much shorter than 50 bytes. With no statement row it takes about 3 seconds longer.
+  Replacing one such statement with another takes about 3.3 GB. Replaced revisions stay in the ledger
+  and are read at each start, so a large one goes on costing time, but 200 small ones make no
+  difference that can be measured.
 
 The ledger's checksums and its statements' totals are checked at each start. That the ledger and
 its lock are still in place is checked at each scan and before each batch, but not in the middle of
