@@ -404,6 +404,7 @@ fn file_lines(edit all: Piles, lines: [statements.Line], position: Size) {
   }
 
   for at, line in lines {
+    // Each of the claims above holds of the lines that have been filed so far.
     invariant every other: Size {
       if all.may_hold(other) { other == position or (old all).may_hold(other) }
     }

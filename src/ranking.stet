@@ -197,6 +197,7 @@ fn join_alike(gaps: [Gap], catalog: Catalog, piles: ProofOnly<[Pile]>) -> List<G
       is_accurate(each, piles) and has_only_alike(each, piles, catalog)
     }
 
+    // Joining loses no pile.
     invariant every pile in piles {
       if has_gap(pile, gaps[..at], piles) { has_gap(pile, joined, piles) }
     }
