@@ -179,53 +179,63 @@ lines bear another recording's name, and removing a row may clear several entrie
 
 ## What's proved
 
-The function that reads input files never takes in more than 256 MiB of one, and doesn't open one
-that was listed as larger. A file that's read as having a statement row is read the same under any
-name. Finding that row, and making a number from a name, are only tested. The other proofs begin with
-statements and catalog rows that have been read, and end before anything is turned into text. They
-say nothing of a run that's killed or panics.
+The proofs begin with statements and catalog rows that have been read, and end before anything is
+turned into text. They say nothing of a run that's killed or panics. Each command rebuilds the books
+from the ledger when it starts, and that it gets back what was saved is only tested.
+
+**Input files** have just two proofs.
+- No more than 256 MiB of a file is taken in, even if it grows while it's read.
+- A file that's found to have a statement row is read the same under any name. Finding that row is
+  only tested.
 
 **The books**
 - A statement is accepted only if its lines add up to its total, and the matched and parked amounts
   add up to the totals of the revisions that count.
 - Each line is filed once, with its own amount, spelling and statement. No catalog edit or other
   statement changes those.
-- A revision counts if and only if no higher one with its id has been counted. A higher one takes out
-  all the lines of the earlier ones, and no others. That it keeps their spelling and place is only
+- Of a statement's counted revisions, only the highest stands. It takes out all the lines of the
+  earlier ones, and no others. That the statement keeps the spelling of its source and number is only
   tested.
-- A new id or a higher revision is counted, unless the file has lines and no statement row, and its
-  source, revision and fingerprint are those of a counted revision or a remembered file. Once a file
-  with lines and no such row has been counted or superseded, the books go on knowing it by those
-  three. That a rename leaves the three alone, and that a restart keeps them, is only tested.
-- Any other delivery of a counted id changes no line or total. It's superseded if and only if its
-  revision is lower, and otherwise is a repeat if and only if that id, revision and fingerprint were
-  counted. Making the id from the source and the number, with no leading zeros, is only tested, and
-  so is making the fingerprint from the lines.
+- A new statement or a higher revision is always counted, unless it may be a renamed file. That's a
+  file with lines and no statement row, whose source, revision and lines are those of a revision that
+  was ever counted, or of a superseded file with no such row. Such a file is never counted.
+- Any other delivery changes no line or total. A lower revision is superseded. The counted revision
+  is a repeat if it has the same lines, and is refused if it doesn't.
 - `statements` lists every revision that counts, and no other. Its matched and parked amounts add up
   to each row's total, and to those of `status`. How one row's total is split between the two, its
   count of lines and the order of the rows are only tested.
 
+**That a statement is never counted twice is only partly proved.** Telling whether two files have the
+same source, number or lines is only tested, and that includes making a number from a name and
+ignoring leading zeros. Nor does any proof say which of two copies with no statement row gives the
+statement its number. If it's the wrong one, a correction is counted beside the original, as
+REVIEWS.md shows.
+
 **Matching**
 - A line is matched if and only if the catalog and alias rows meet the rule above, so one that fits
   two recordings stays parked. What a parked line is said to lack is true of the catalog. Putting
-  ISRCs and names in a standard form is only tested, and so is marking the rows of an alias file as
-  aliases.
-- After any catalog edit, every line has the verdict that judging it afresh would give. The edit
-  reports each change of recording to the ledger once, and reports no others.
-- A scan takes in the catalog before it counts any statement, and the ledger saves and goes by the
-  files that it's given. Choosing those, as when an open file keeps its last version, is only tested.
+  ISRCs and names in a standard form is only tested.
+- Once a catalog edit has been taken in, it's saved, and every line is matched or parked just as a new
+  line would be.
+- A scan checks for catalog edits before it counts any statement.
+
+**That those rows are the ones in your files is only tested.** That covers noticing an edit or a
+removal, choosing the version of a file that's open, refused or renamed, gathering every file's rows,
+and telling aliases from catalog rows.
 
 **Batches**
 - Unless it fails, counting a statement or a higher revision commits one batch, and so does a
-  catalog edit that moves any line. That batch changes each recording's earnings, and the matched
-  total, by just as much as the books changed. So a reader who agreed with the books before still
-  does.
+  catalog edit that makes or undoes any match. That batch changes each recording's earnings, and the
+  matched total, by just as much as the books changed. So a reader who agreed with the books before
+  still does.
 - The same goes for each single match, so a reversal has the recording, statement, line and spelling
   of the match that it undoes, and the opposite amount. The order of a batch's rows is only tested.
-- No command gets books that end before the number that was read from outbox/.last-batch.
-- At a start, one batch makes up any difference between the books and what the ledger's entries say
-  was passed along. Saving those entries and reading them back is only tested.
-- A new batch is staged, then its entry and its number are saved, and only then does it appear.
+- A ledger is refused if its last batch is older than the one that outbox/.last-batch names. Reading
+  those two numbers is only tested.
+- When `watch` or `scan` starts, one batch makes up any difference between the books and what the
+  ledger says was passed along.
+- A new batch appears only after it has been written in full, and recorded in the ledger and in
+  outbox/.last-batch.
 
 **The ranked list**
 - It adds up to the parked total. Each parked line is under just one entry, and each entry has the
@@ -236,6 +246,7 @@ say nothing of a run that's killed or panics.
   and money is owed on each.
 - An unknown ISRC and an unknown name are one entry only if some line has both. Which pairs are
   chosen is only tested, and so is that adding an entry to an empty catalog clears its amount.
+- That reports/missing.csv is kept up to date is only tested.
 
 ## What's only tested
 
