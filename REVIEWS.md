@@ -79,3 +79,85 @@ Perhaps paid wrongly:
 - A `currency` column is ignored, so 5 USD and 500 JPY are passed along as 505.00 if the total says so.
 - A statement that's cut short just after a subtotal row labeled `total` is counted as whole, though
   the whole file would be refused.
+
+## 2027-01-08, at 61f4097
+
+A second review of the same code, so bugs 1 and 2 still stand. I read it and ran the built program,
+looking where the first review didn't. One more bug, which is narrow but can pay twice.
+
+These gave no wrong answer:
+- 600 random histories of 25 steps, a third of them under a watcher, checked against a separate model.
+  Catalog and alias files were edited, broken, copied, overwritten and moved between the two folders,
+  while revisions came in any order, with blank rows, CRLF and line breaks in cells. While a file was
+  refused, I only checked the totals and that no row was passed along twice.
+- Ledgers that three earlier commits wrote (7f94376, 583f6cd and 7c4354c), then corrected by this one.
+- Writes that fail partway, too few file descriptors, and output that's full or closed.
+- A watcher that's paused for 60,000 file changes, one with deep or fleeting subfolders, and one that's
+  sent 1,500 deliveries and corrections while `status` runs. A top folder that's a link, or isn't UTF-8.
+- 20,000 statements with no statement row (48 s), then all renamed (3 s); 5,000 superseded ones with
+  their corrections (19 s); and a million parked spellings, made ambiguous and then cleared (8 s each).
+- README.md's examples, and its steps for taking batches back, apart from the gap below.
+
+I didn't try a power cut, a network disk or another user's files either.
+
+### Bug 3: Turkish in capitals isn't the same number or name, so a statement is paid twice
+
+Start from `init`, with `R1,GBAAA2600001,Ana,Bus` in the catalog. Scan this as a.csv. Kasım is November.
+
+```
+source,Tunewave
+statement,Kasım 2026
+isrc,artist,title,amount
+GBAAA2600001,Ana,Bus,12.50
+total,12.50
+```
+
+Deliver it again as b.csv, with the number in capitals, `KASIM 2026`, and scan.
+
+**Right answer:** it's a repeat, and R1 has 12.50. NOTES.md says that names, sources and statement
+numbers are compared without regard to case, and `KASIM` is just what upper-casing `Kasım` gives.
+
+**What it did:** both are counted, R1 is paid 25.00, and the scan exits with 0. Likewise:
+- With no statement row, a correction to 13.00 in KASIM.csv is counted beside Kasım.csv, for 25.50.
+  problems.txt is empty.
+- With `R2,,Yıldız,Işık` in the catalog, the line `,YILDIZ,IŞIK,1.00` isn't matched, though
+  `,STRASSE,ÇA` does match `Straße,Ça`.
+- With that row, `GBAAA2600001,Yıldız,Işık,1.00` is rightly parked as fitting two recordings, but
+  `GBAAA2600001,YILDIZ,IŞIK,2.00` is paid to R1, against rule 2.
+
+### More gaps for the owner to decide
+
+Each follows from README.md or NOTES.md, or is something that the program can't tell. I saw each happen.
+
+Not paid, with exit 0 and nothing in problems.txt:
+- **Once a statement with no statement row has been corrected or withdrawn, a new one with that file
+  name is dropped as superseded.** So goes next year's November.csv, or the next `statement (1).csv`.
+  If November.csv is then renamed `November 2027.csv`, it's refused as "that file renamed. If it is,
+  remove it", though its lines were never counted.
+- A withdrawal with no statement row that's renamed to another month's name withdraws that month too.
+
+Paid twice, with exit 0:
+- **README.md's steps for restoring a backup can count a renamed file.** Back up the ledger, and count
+  2026-11.csv at 12.50. Rename it nov-old.csv, which is rightly refused, and count a new 2026-11.csv
+  with `revision,2` at 13.00. Restore the backup, take the batches back and scan: R1 gets 25.50.
+- A mark that can't be seen, such as U+200B after `2026-11`, makes another statement number, so a
+  correction is counted beside its original. `statements` shows two numbers that look the same. An
+  ISRC may have such marks.
+- A file with no statement row that's saved under a new name with one cell rewritten, as when a
+  spreadsheet turns the title 007 into 7, is counted again.
+
+Perhaps paid wrongly, for a time:
+- While some catalog file is refused, `mv new.csv songs.csv` leaves the overwritten rows of songs.csv
+  matching, even for new statements. problems.txt says that it's the rows of new.csv that stay.
+- If a catalog file is renamed, and a refused file takes its old name before the next scan, deleting a
+  row from the renamed file reverses nothing while the other is refused.
+- If an older backup is copied over the ledger, and not put in its place, the later entries stay and
+  it's accepted. One batch then goes back to the old catalog's matches, even for a line that now fits
+  two recordings, and the next batch undoes that.
+
+Misleading:
+- If a source calls every statement report.csv, the second is refused with the advice to add
+  `revision,2`. That would replace the first, and the advice to add a statement row isn't given.
+- None of inbox, catalog, outbox, ledger and reports may be a link to a folder outside the label's,
+  such as a shared drive. It gives "access is denied", and README.md doesn't say so. With a linked
+  catalog, statements are still counted, and none of the catalog's rows is read.
