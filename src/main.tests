@@ -1056,3 +1056,31 @@ test "a damaged record of superseded files isn't taken for an empty one" with sc
     }
   })
 }
+
+fn bus_november() -> Text { unnumbered([bus_line]) }
+fn bus_correction() -> Text { unnumbered_revision("2", [bus_at("13.00")]) }
+
+const corrected_row = "Tunewave,2026-11,2,1,13.00,0.00,13.00"
+
+test "a correction under another name is refused, until it has its statement's" with scenarios {
+  with_catalog([bus_row], () => {
+    expect deliver_file("2026-11", bus_november()) == 0
+    expect deliver_file("2026-11 (1)", bus_correction()) == 3 and batch(2) is none
+    expect problems()
+      == "inbox/2026-11 (1).csv: it's a revision above 1, but its name isn't the number of a "
+        + "counted statement. Add a statement row below its source row, with the number of the "
+        + "statement that it corrects, or its own if there's none\n"
+
+    rename("label/inbox/2026-11 (1).csv", "label/inbox/2026-11.csv")
+    expect scan_label() == 0 and listed() == [corrected_row]
+  })
+}
+
+test "a correction that comes first is counted by the scan that counts its statement"
+    with scenarios {
+  with_catalog([bus_row], () => {
+    expect deliver_file("2026-11", bus_correction()) == 3 and listed() == []
+    expect deliver_file(each("0", "z"), statement_file("2026-11", [bus_line])) == 0
+    expect listed() == [corrected_row]
+  })
+}
