@@ -227,6 +227,11 @@ pub fn Books.add(edit self, statement: Statement) -> Delivery {
     :superseded => has_same_lines(old self, self)
   }
 
+  // A name alone never puts a correction beside the statement that it may correct.
+  claim if statement.is_numbered_by_name and statement.contents.revision > 1 {
+    every id: Id { @has_counted(id) == (old self).has_counted(id) }
+  }
+
   // A file that has once been accepted can't be counted under another name, whatever comes later.
   claim if statement.is_numbered_by_name and statement.contents.lines.size > 0 {
     result == :changed or @recognizes(statement)
