@@ -21,7 +21,9 @@ For now the rule is kept, and the second file is refused until it's given a stat
 8. The ranked list adds up to the parked total, with each parked line in just one row. Of the entries
    that have a rank, the first is the one with the most money parked on it.
 9. Only the highest revision of each statement counts. In whatever order revisions arrive, and however
-   often, the totals and each recording's sum over the batches are as if that one alone had come.
+   often, the totals and each recording's sum over the batches are as if that one alone had come. But
+   a correction that comes before its statement is refused until it has a statement row, or that
+   statement is counted.
 10. A replacement happens whole or not at all, and is passed along exactly once, even across a kill or
     a power cut.
 11. A refused revision leaves the counted one standing.
@@ -48,8 +50,11 @@ For now the rule is kept, and the second file is refused until it's given a stat
 - A row `revision,N` right below the statement row, or the source row if there's none, gives the
   revision, in digits from 1 to 999999999, where leading zeros don't count. Any other value refuses
   the file. With no row it's 1.
-- A new statement is counted whatever its revision. A higher revision replaces the counted one whole,
-  even with the same lines. A lower one is logged as superseded, whatever its lines.
+- A file with no statement row and a revision above 1 is refused, even with no lines, if its name
+  isn't the number of a counted statement of its source. It's looked at again once that is counted.
+- A new statement with a statement row is counted whatever its revision. A higher revision replaces
+  the counted one whole, even with the same lines. A lower one is logged as superseded, whatever its
+  lines.
 - The counted revision with other lines is refused, and problems.txt names the row that would make
   it a correction, and where to put it. At 999999999 it says that there's none. The problem goes once
   a higher one is counted.

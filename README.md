@@ -103,8 +103,9 @@ no statement row is refused if it has the source, the revision and the lines of 
 and problems.txt says which. If two months really are alike, give the second a statement row. Months
 with no lines don't need one.
 
-**A file with a new name and other lines, or another revision, is another statement.** So a
-correction has to keep the name, or have a statement row.
+**A file with a new name and other lines is another statement.** So a correction has to keep the
+name, or have a statement row. A revision above 1 with no row is refused if its name isn't the number
+of a counted statement, so one that comes before its original needs the row, or waits for it.
 
 ## Correcting or withdrawing a statement
 

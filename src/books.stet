@@ -70,6 +70,7 @@ pub type Delivery =
   | changed                  // this revision has been counted, with other lines
   | superseded               // a higher revision has been counted
   | copied(number: Text)     // it may be the file of this other statement, renamed
+  | unplaced                 // it's a correction, and nothing says of which statement
 
 fn first_receipt(statement: Statement, place: Size) -> Receipt {
   statements.Contents { source, number, revision, total, .. } = statement.contents
@@ -207,6 +208,13 @@ pub spec fn Books.recognizes(self, statement: Statement) -> Bool {
     and (was_counted or @superseded.has(Likeness { source, revision, fingerprint }))
 }
 
+// It's a correction with no statement row, and its name isn't the number of a counted statement.
+pub spec fn Books.cannot_place(self, statement: Statement) -> Bool {
+  statement.is_numbered_by_name
+    and statement.contents.revision > 1
+    and not @has_counted(statement.id())
+}
+
 // `now` is `was`, but for the superseded files that it knows.
 pub spec fn has_same_lines(was: Books, now: Books) -> Bool {
   identical(now, Books { ..was, superseded: now.superseded })
@@ -214,16 +222,19 @@ pub spec fn has_same_lines(was: Books, now: Books) -> Bool {
 
 pub fn Books.add(edit self, statement: Statement) -> Delivery {
   spec is_known = (old self).recognizes(statement)
+  spec is_barred = is_known or (old self).cannot_place(statement)
 
-  // Unless it may be a renamed file, a statement is counted if and only if its id is new, and
-  // replaces one if and only if its revision is higher. Otherwise no line or receipt changes.
-  claim (result == :counted) == (not (old self).has_counted(statement.id()) and not is_known)
-  claim (result is :counted | :replaced(_)) == ((old self).is_behind(statement) and not is_known)
+  // Unless it may be a renamed file or can't be placed, a statement is counted if and only if its
+  // id is new, and replaces one if and only if its revision is higher. Otherwise no line or receipt
+  // changes.
+  claim (result == :counted) == (not (old self).has_counted(statement.id()) and not is_barred)
+  claim (result is :counted | :replaced(_)) == ((old self).is_behind(statement) and not is_barred)
+  claim (result == :unplaced) == (is_barred and not is_known)
   claim (result is :copied(_)) == ((old self).is_behind(statement) and is_known)
   claim match result {
     :counted => is_added(statement, old self, self)
     :replaced(removed) => is_replacement(statement, removed, old self, self)
-    :repeated | :changed | :copied(_) => identical(self, old self)
+    :repeated | :changed | :copied(_) | :unplaced => identical(self, old self)
     :superseded => has_same_lines(old self, self)
   }
 
@@ -234,7 +245,7 @@ pub fn Books.add(edit self, statement: Statement) -> Delivery {
 
   // A file that has once been accepted can't be counted under another name, whatever comes later.
   claim if statement.is_numbered_by_name and statement.contents.lines.size > 0 {
-    result == :changed or @recognizes(statement)
+    result is :changed | :unplaced or @recognizes(statement)
   }
 
   claim every other: Statement {
@@ -251,6 +262,7 @@ pub fn Books.add(edit self, statement: Statement) -> Delivery {
 
   earlier = @standing.get(statement.id()) else {
     if @original_of(statement) is some(number) { return :copied(number) }
+    if statement.is_numbered_by_name and statement.contents.revision > 1 { return :unplaced }
     @restore(statement)
     return :counted
   }

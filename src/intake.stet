@@ -16,7 +16,7 @@ pub type Intake {
   inbox: InputFolder,
   recordings: InputFolder,
   aliases: InputFolder,
-  // The statement in each file that has been refused for what the books hold, as changed or copied.
+  // The statement in each file that has been refused for what the books hold or lack.
   clashing_files: Map<Text, Id> = Map(),
   is_ranking_stale: Bool = true,
   // What needs a person's attention, as of the last scan.
@@ -105,7 +105,7 @@ fn Intake.take_statements(edit self) {
   loop {
     counted = @take_settled_statements()
 
-    // A file that was refused may now be superseded or a repeat, and need no attention.
+    // A file that was refused may now count, or be superseded or a repeat.
     overtaken = @clashing_files.filter((_, id) => counted.has(id)).keys()
     if overtaken.is_empty() { return }
     for name in overtaken {
@@ -143,6 +143,10 @@ fn Intake.take_settled_statements(edit self) -> Set<Id> {
         @clashing_files[name] = id
         return refusal_of_copy(number)
       }
+      :unplaced => {
+        @clashing_files[name] = id
+        return refusal_of_unplaced()
+      }
     }
 
     none
@@ -165,6 +169,14 @@ fn refusal_of_copy(number: Str) -> Invalid {
   Invalid {
     reason: "it has the same lines as statement {number}, and may be that file renamed. If it is, "
       + "remove it. If it's another statement, add a statement row below its source row",
+  }
+}
+
+fn refusal_of_unplaced() -> Invalid {
+  Invalid {
+    reason: "it's a revision above 1, but its name isn't the number of a counted statement. Add a "
+      + "statement row below its source row, with the number of the statement that it corrects, or "
+      + "its own if there's none",
   }
 }
 

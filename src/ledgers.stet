@@ -304,13 +304,14 @@ fn moves_owed(books: Books, passed: Map<Spelling, Text?>) -> List<Move> {
 }
 
 pub fn Ledger.add(edit self, take statement: Statement) -> Delivery {
-  spec is_known = (old @books).recognizes(old statement)
-  spec is_news = (old @books).is_behind(old statement) and not is_known
+  spec is_barred =
+    (old @books).recognizes(old statement) or (old @books).cannot_place(old statement)
+  spec is_news = (old @books).is_behind(old statement) and not is_barred
 
-  // Only a new statement or a higher revision is counted, and not if it may be a renamed file. Any
-  // other leaves the lines and the receipts alone.
+  // Only a new statement or a higher revision is counted, and not if it may be a renamed file or
+  // can't be placed. Any other leaves the lines and the receipts alone.
   claim if succeeds {
-    (result == :counted) == (not (old @books).has_counted((old statement).id()) and not is_known)
+    (result == :counted) == (not (old @books).has_counted((old statement).id()) and not is_barred)
   }
 
   claim if succeeds { (result is :counted | :replaced(_)) == is_news }
@@ -339,7 +340,7 @@ pub fn Ledger.add(edit self, take statement: Statement) -> Delivery {
   var batch = match delivery {
     :counted => List<Posting>()
     :replaced(removed) => batches.of_removed(@books, removed)
-    :repeated | :changed | :superseded | :copied(_) => return delivery
+    :repeated | :changed | :superseded | :copied(_) | :unplaced => return delivery
   }
 
   batch.append(batches.of_statement(@books, statement))

@@ -970,9 +970,10 @@ test "a rename doesn't bring back a replaced revision" with scenarios {
 
 test "a correction that's given another statement's name doesn't replace it" with scenarios {
   with_november(() => {
+    expect deliver_file("2026-12", unnumbered([])) == 0
     expect deliver_file("2026-12", unnumbered_revision("2", corrected_lines)) == 0
     rename("label/inbox/2026-12.csv", "label/inbox/2026-11.csv")
-    expect scan_label() == 3 and batch(3) is none and listed()[0] == november_row
+    expect scan_label() == 3 and batch(4) is none and listed()[0] == november_row
   })
 }
 
@@ -1082,5 +1083,16 @@ test "a correction that comes first is counted by the scan that counts its state
     expect deliver_file("2026-11", bus_correction()) == 3 and listed() == []
     expect deliver_file(each("0", "z"), statement_file("2026-11", [bus_line])) == 0
     expect listed() == [corrected_row]
+  })
+}
+
+test "a withdrawal needs a counted statement of its own source too, or a statement row"
+    with scenarios {
+  with_november(() => {
+    (name, source) = each(("2026-12", "Tunewave"), ("2026-11", "Beatbox"))
+    expect deliver_file(name, unnumbered_revision("2", []).replace("Tunewave", source)) == 3
+    expect listed() == [november_row]
+    expect deliver_file(name, revision_file(name, "2", []).replace("Tunewave", source)) == 0
+    expect listed() == [november_row, "{source},{name},2,0,0.00,0.00,0.00"]
   })
 }

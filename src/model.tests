@@ -45,12 +45,15 @@ pub data Sheet {
 
 pub type Step = deliver(Sheet) | add_row(Row) | remove_row(u8)
 
-// `sheets` has every delivery that can't be a renamed file, whether it counts or not.
+// `sheets` has every delivery that can't be a renamed file or a stray correction, whether it counts
+// or not.
 pub data Model { rows: List<Row> = [], sheets: List<Sheet> = [] }
 
 pub fn Model.apply(edit self, step: Step) {
   match step {
-    :deliver(sheet) => if not @may_be_renamed(sheet) { @sheets.push(sheet) }
+    :deliver(sheet) => if not @may_be_renamed(sheet) and not @is_stray_correction(sheet) {
+      @sheets.push(sheet)
+    }
     :add_row(row) => if row.code != :absent or row.name != :absent { @rows.push(row) }
     :remove_row(at) => if @rows.size > 0 { _ = @rows.remove(Int(at) % @rows.size) }
   }
@@ -64,6 +67,10 @@ fn highest_revision(sheets: [Sheet], sheet: Sheet) -> Int {
 
 fn Sheet.sorted_lines(self) -> List<Text> {
   @sales.map(sale => "{sale.code.cell},{sale.name.cells},{sale.dollars}").sorted()
+}
+
+fn Model.is_stray_correction(self, sheet: Sheet) -> Bool {
+  not sheet.has_statement_row and sheet.revision.value > 1 and highest_revision(@sheets, sheet) == 0
 }
 
 fn Model.may_be_renamed(self, sheet: Sheet) -> Bool {
