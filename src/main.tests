@@ -1096,3 +1096,31 @@ test "a withdrawal needs a counted statement of its own source too, or a stateme
     expect listed() == [november_row, "{source},{name},2,0,0.00,0.00,0.00"]
   })
 }
+
+test "a new month with a corrected one's name is refused, until it has a statement row"
+    with scenarios {
+  with_catalog([bus_row], () => {
+    for file in [bus_november(), bus_correction(), bus_november()] {
+      expect deliver_file("November", file) == 0
+    }
+
+    expect deliver_file("November", unnumbered([bus_at("80.00")])) == 3
+    expect problems()
+      == "inbox/November.csv: its source and number have been counted at a higher revision, and "
+        + "never with these lines. If it's an old version, remove it. If it's another statement, "
+        + "add a statement row below its source row\n"
+
+    rename("label/inbox/November.csv", "label/inbox/November 2027.csv")
+    expect scan_label() == 3 and batch(3) is none
+    expect deliver_file("November 2027", statement_file("2027-11", [bus_at("80.00")])) == 0
+    expect status_words() == "matched 93.00 parked 0.00 total of 2 statements 93.00"
+  })
+}
+
+test "a changed file with no statement row is told that it may need one" with scenarios {
+  with_catalog([bus_row], () => {
+    expect deliver_file("report", bus_november()) == 0
+    expect deliver_file("report", unnumbered([bus_at("80.00")])) == 3
+    expect problems().contains("revision,2") and problems().contains("add a statement row")
+  })
+}
