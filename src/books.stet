@@ -193,6 +193,13 @@ spec fn has_version(receipts: [Receipt], statement: Statement) -> Bool {
   }
 }
 
+// Some revision of this statement was counted with these lines.
+spec fn had_lines(receipts: [Receipt], statement: Statement) -> Bool {
+  any receipt in receipts {
+    receipt.heading.id == statement.id() and receipt.fingerprint == statement.fingerprint()
+  }
+}
+
 // It has lines and no statement row, and its source, revision and lines have been seen before.
 pub spec fn Books.recognizes(self, statement: Statement) -> Bool {
   source = statement.id().source
@@ -241,6 +248,12 @@ pub fn Books.add(edit self, statement: Statement) -> Delivery {
   // A name alone never puts a correction beside the statement that it may correct.
   claim if statement.is_numbered_by_name and statement.contents.revision > 1 {
     every id: Id { @has_counted(id) == (old self).has_counted(id) }
+  }
+
+  // With no statement row, lines that the statement has never been counted with are never let go
+  // without a refusal.
+  claim if statement.is_numbered_by_name and statement.contents.lines.size > 0 {
+    result is :changed | :copied(_) | :unplaced or had_lines(@receipts, statement)
   }
 
   // A file that has once been accepted can't be counted under another name, whatever comes later.
