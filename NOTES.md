@@ -28,6 +28,8 @@ For now the rule is kept, and the second file is refused until it's given a stat
     a power cut.
 11. A refused revision leaves the counted one standing.
 12. A file with a statement row is read and counted the same, whatever its name.
+13. A statement with no statement row, and lines that were never counted, is never dropped without a
+    word in problems.txt.
 
 ## Other rules
 
@@ -41,10 +43,12 @@ For now the rule is kept, and the second file is refused until it's given a stat
   alike.
 - A file with no statement row isn't counted, and replaces nothing, if it may be another file renamed.
   That's when its source, revision and lines are those of a revision that was ever counted, or of a
-  superseded file that had no statement row. It's refused, and problems.txt names that statement and
-  says to add the row. It's looked at again when a statement is counted under its own number.
+  lower revision that came too late and had no statement row. It's refused, and problems.txt names
+  that statement and says to add the row. It's looked at again when a statement is counted under its
+  own number.
 - A file with no lines is never taken for a renamed one, since it has nothing to count twice. Nor is
-  one that was only ever refused, or whose lines or revision were changed along with its name.
+  one that was only ever refused for another reason, or whose lines or revision were changed along
+  with its name.
 - A second delivery of a revision is a repeat if it has the same lines, spelled just the same, in
   any order.
 - A row `revision,N` right below the statement row, or the source row if there's none, gives the
@@ -53,11 +57,13 @@ For now the rule is kept, and the second file is refused until it's given a stat
 - A file with no statement row and a revision above 1 is refused, even with no lines, if its name
   isn't the number of a counted statement of its source. It's looked at again once that is counted.
 - A new statement with a statement row is counted whatever its revision. A higher revision replaces
-  the counted one whole, even with the same lines. A lower one is logged as superseded, whatever its
-  lines.
+  the counted one whole, even with the same lines. A lower one is logged as superseded.
+- But a lower revision that has lines and no statement row is refused, unless some revision of that
+  statement was counted with those lines. problems.txt says to remove it if it's an old version, and
+  to add the row if it's another statement.
 - The counted revision with other lines is refused, and problems.txt names the row that would make
-  it a correction, and where to put it. At 999999999 it says that there's none. The problem goes once
-  a higher one is counted.
+  it a correction, and where to put it. At 999999999 it says that there's none. If the file has no
+  statement row, it offers that too. The file is looked at again once a higher one is counted.
 - A replaced line leaves every report, and no catalog edit wakes it. The source and the number keep
   the spelling that they were first counted under.
 - A withdrawn statement, whose highest revision has no lines, still counts as a statement.
@@ -129,7 +135,7 @@ For now the rule is kept, and the second file is refused until it's given a stat
   ledger really is out of date, they say that instead. A running watcher only stops when it comes to
   that batch.
 - An outbox/.last-batch that doesn't hold a number stops every command.
-- ledger/superseded remembers the superseded files that had no statement row and were never counted.
+- ledger/superseded remembers the lower revisions that had no statement row and were never counted.
   If it's damaged, every command stops. If it's missing, there are taken to be none.
 - A ledger from before revisions opens with each statement at revision 1. Once this release has
   counted a statement in it, the earlier release calls it damaged.

@@ -131,6 +131,8 @@ royalties statements label   # Tunewave,2026-11,2,2,13.00,5.00,18.00
 A higher revision, up to 999999999, replaces the counted one whole. One batch reverses the old
 version's matches and then has the new one's, and the old parked lines are dropped. A lower revision
 changes nothing, so the old file may stay in the inbox. The same revision with other lines is refused.
+So is a lower one with no statement row and lines that the statement never had, since it may be next
+year's November.csv. Give that a statement row: renaming it doesn't count it.
 
 To withdraw a statement, deliver a higher revision with no lines. If `statements` shows that 2026-11
 was counted a second time as Nov-26, this takes that copy back and leaves 2026-11 alone:

@@ -69,6 +69,7 @@ pub type Delivery =
   | repeated                 // this revision has been counted, with the same lines
   | changed                  // this revision has been counted, with other lines
   | superseded               // a higher revision has been counted
+  | too_low                  // so has one here, but this may be another statement with its name
   | copied(number: Text)     // it may be the file of this other statement, renamed
   | unplaced                 // it's a correction, and nothing says of which statement
 
@@ -230,6 +231,10 @@ pub spec fn has_same_lines(was: Books, now: Books) -> Bool {
 pub fn Books.add(edit self, statement: Statement) -> Delivery {
   spec is_known = (old self).recognizes(statement)
   spec is_barred = is_known or (old self).cannot_place(statement)
+  spec is_lower = has_higher(old @receipts, statement.id(), statement.contents.revision)
+  spec is_stranger = statement.is_numbered_by_name
+    and statement.contents.lines.size > 0
+    and not had_lines(old @receipts, statement)
 
   // Unless it may be a renamed file or can't be placed, a statement is counted if and only if its
   // id is new, and replaces one if and only if its revision is higher. Otherwise no line or receipt
@@ -242,7 +247,7 @@ pub fn Books.add(edit self, statement: Statement) -> Delivery {
     :counted => is_added(statement, old self, self)
     :replaced(removed) => is_replacement(statement, removed, old self, self)
     :repeated | :changed | :copied(_) | :unplaced => identical(self, old self)
-    :superseded => has_same_lines(old self, self)
+    :superseded | :too_low => has_same_lines(old self, self)
   }
 
   // A name alone never puts a correction beside the statement that it may correct.
@@ -253,7 +258,7 @@ pub fn Books.add(edit self, statement: Statement) -> Delivery {
   // With no statement row, lines that the statement has never been counted with are never let go
   // without a refusal.
   claim if statement.is_numbered_by_name and statement.contents.lines.size > 0 {
-    result is :changed | :copied(_) | :unplaced or had_lines(@receipts, statement)
+    result is :changed | :too_low | :copied(_) | :unplaced or had_lines(@receipts, statement)
   }
 
   // A file that has once been accepted can't be counted under another name, whatever comes later.
@@ -265,11 +270,11 @@ pub fn Books.add(edit self, statement: Statement) -> Delivery {
     if (old self).recognizes(other) { @recognizes(other) }
   }
 
-  // A lower revision is superseded whatever its lines, and the counted one is a repeat of any
-  // version that was counted under its id.
-  claim (result == :superseded)
-    == has_higher(old @receipts, statement.id(), statement.contents.revision)
-  claim if result != :superseded {
+  // A lower revision is superseded, unless only a name ties its lines to the statement. The counted
+  // one is a repeat of any version that was counted under its id.
+  claim (result is :superseded | :too_low) == is_lower
+  claim (result == :too_low) == (is_lower and is_stranger)
+  claim if not is_lower {
     (result == :repeated) == has_version(old @receipts, statement)
   }
 
@@ -287,15 +292,21 @@ pub fn Books.add(edit self, statement: Statement) -> Delivery {
   }
 
   if statement.contents.revision < counted {
-    if statement.likeness() is some(likeness) and @number_of(likeness) is none {
-      @superseded[likeness] = @receipts[earlier[0]].number
+    likeness = statement.likeness() else return :superseded
+    if @number_of(likeness) is none { @superseded[likeness] = @receipts[earlier[0]].number }
+    return if @was_counted_with(statement.id(), likeness.fingerprint) {
+      :superseded
+    } else {
+      :too_low
     }
-
-    return :superseded
   }
 
   fingerprint = statement.fingerprint()
   if earlier.any(at => @receipts[at].fingerprint == fingerprint) { :repeated } else { :changed }
+}
+
+fn Books.was_counted_with(self, id: Id, fingerprint: [u8; 32]) -> Bool {
+  @receipts.any(receipt => receipt.fingerprint == fingerprint and receipt.heading.id == id)
 }
 
 // The number that this file may have had before a rename.

@@ -2,6 +2,7 @@
 import io
 import printf
 import system
+import ./books { Delivery }
 import ./inputs { InputFolder }
 import ./layout { Folder }
 import ./ledgers { Ledger }
@@ -121,63 +122,67 @@ fn Intake.take_settled_statements(edit self) -> Set<Id> {
   @inbox.take_settled((name, contents) => {
     statement = statements.parse(contents, name) catch e { return e }
     (id, revision) = (statement.id(), statement.contents.revision)
-    row_above = if statement.is_numbered_by_name { "source" } else { "statement" }
-    match @ledger.add(statement) {
-      :counted => {
-        @is_ranking_stale = true
-        counted.add(id)
-        Log.line("inbox/{name}: counted")
-      }
-      :replaced(_) => {
-        @is_ranking_stale = true
-        counted.add(id)
-        Log.line("inbox/{name}: counted in place of an earlier revision")
-      }
-      :superseded => Log.line("inbox/{name}: superseded by a higher revision")
-      :repeated => Log.line("inbox/{name}: already counted")
-      :changed => {
-        @clashing_files[name] = id
-        return refusal_of_change(revision, row_above)
-      }
-      :copied(number) => {
-        @clashing_files[name] = id
-        return refusal_of_copy(number)
-      }
-      :unplaced => {
-        @clashing_files[name] = id
-        return refusal_of_unplaced()
-      }
+    is_numbered_by_name = statement.is_numbered_by_name
+    delivery = @ledger.add(statement)
+    if delivery is :counted | :replaced(_) {
+      @is_ranking_stale = true
+      counted.add(id)
     }
 
-    none
+    match outcome(delivery, revision, is_numbered_by_name) {
+      :taken(how) => {
+        Log.line("inbox/{name}: {how}")
+        none
+      }
+      :refused(reason) => {
+        @clashing_files[name] = id
+        Invalid { reason }
+      }
+    }
   })
 
   counted
 }
 
-fn refusal_of_change(counted: Revision, row_above: Str) -> Invalid {
+type Outcome = taken(how: LogLine) | refused(reason: Text)
+
+const row_advice = "If it's another statement, add a statement row below its source row"
+
+fn outcome(delivery: Delivery, revision: Revision, is_numbered_by_name: Bool) -> Outcome {
+  match delivery {
+    :counted => :taken("counted")
+    :replaced(_) => :taken("counted in place of an earlier revision")
+    :superseded => :taken("superseded by a higher revision")
+    :repeated => :taken("already counted")
+    :changed => :refused(
+      "its source and number have already been counted, with other lines. "
+        + advice_on_change(revision, is_numbered_by_name)
+    )
+    :too_low => :refused(
+      "its source and number have been counted at a higher revision, and never with these lines. "
+        + "If it's an old version, remove it. {row_advice}"
+    )
+    :copied(number) => :refused(
+      "it has the same lines as statement {number}, and may be that file renamed. If it is, "
+        + "remove it. {row_advice}"
+    )
+    :unplaced => :refused(
+      "it's a revision above 1, but its name isn't the number of a counted statement. Add a "
+        + "statement row below its source row, with the number of the statement that it corrects, "
+        + "or its own if there's none"
+    )
+  }
+}
+
+fn advice_on_change(counted: Revision, is_numbered_by_name: Bool) -> Text {
+  row_above = if is_numbered_by_name { "source" } else { "statement" }
   remedy = if counted < statements.max_revision {
     "To make it a correction, give it the row revision,{counted + 1} below its {row_above} row"
   } else {
     "It can't be corrected, since no revision is higher than {counted}"
   }
 
-  Invalid { reason: "its source and number have already been counted, with other lines. {remedy}" }
-}
-
-fn refusal_of_copy(number: Str) -> Invalid {
-  Invalid {
-    reason: "it has the same lines as statement {number}, and may be that file renamed. If it is, "
-      + "remove it. If it's another statement, add a statement row below its source row",
-  }
-}
-
-fn refusal_of_unplaced() -> Invalid {
-  Invalid {
-    reason: "it's a revision above 1, but its name isn't the number of a counted statement. Add a "
-      + "statement row below its source row, with the number of the statement that it corrects, or "
-      + "its own if there's none",
-  }
+  if is_numbered_by_name { "{remedy}. {row_advice}" } else { remedy }
 }
 
 // A report that can't be saved doesn't stop the intake, and is tried again at the next scan.

@@ -340,7 +340,7 @@ pub fn Ledger.add(edit self, take statement: Statement) -> Delivery {
   var batch = match delivery {
     :counted => List<Posting>()
     :replaced(removed) => batches.of_removed(@books, removed)
-    :repeated | :changed | :superseded | :copied(_) | :unplaced => return delivery
+    :repeated | :changed | :superseded | :too_low | :copied(_) | :unplaced => return delivery
   }
 
   batch.append(batches.of_statement(@books, statement))

@@ -891,7 +891,8 @@ test "a statement that's numbered by its name can be corrected and withdrawn" wi
     expect deliver_file("2026-11", unnumbered([bus_at("13.00")])) == 3
     expect problems()
       == "inbox/2026-11.csv: its source and number have already been counted, with other lines. "
-        + "To make it a correction, give it the row revision,2 below its source row\n"
+        + "To make it a correction, give it the row revision,2 below its source row. If it's "
+        + "another statement, add a statement row below its source row\n"
     expect deliver_file("2026-11", unnumbered_revision("2", [bus_at("13.00")])) == 0
     expect batch(2) == [
       "reversed,R1,-12.50,Tunewave,2026-11,3,GBAAA2600001,Ana,Bus",
@@ -1025,7 +1026,7 @@ test "a month that's just like another is a problem until it comes with its row"
   })
 }
 
-// November comes after its correction, so the next scan finds it superseded.
+// November comes after its correction, so the next scan refuses it, and remembers it.
 fn with_november_too_late(scene: fn()) {
   with_catalog([bus_row], () => {
     expect deliver_file("fix", correction()) == 0
@@ -1038,7 +1039,7 @@ fn with_november_too_late(scene: fn()) {
 test "whatever fails, a file that was superseded isn't counted by renaming it" with scenarios {
   with_november_too_late(() => {
     simulate(() => { _ = scan_label() })
-    expect scan_label() == 0
+    expect scan_label() == 3
     power_loss()
     rename("label/inbox/2026-11.csv", "label/inbox/old.csv")
     expect scan_label() == 3 and problems().contains("the same lines as statement 2026-11,")
@@ -1048,7 +1049,7 @@ test "whatever fails, a file that was superseded isn't counted by renaming it" w
 
 test "a damaged record of superseded files isn't taken for an empty one" with scenarios {
   with_november_too_late(() => {
-    expect scan_label() == 0
+    expect scan_label() == 3
     write_file("label/ledger/superseded", "")
     expect run_command("scan label") == CommandResult {
       exit_code: 1,
@@ -1122,5 +1123,15 @@ test "a changed file with no statement row is told that it may need one" with sc
     expect deliver_file("report", bus_november()) == 0
     expect deliver_file("report", unnumbered([bus_at("80.00")])) == 3
     expect problems().contains("revision,2") and problems().contains("add a statement row")
+  })
+}
+
+test "a lower revision needs no attention if it has a row, no lines, or any revision's lines"
+    with scenarios {
+  with_november(() => {
+    expect deliver_file("2026-11", bus_correction()) == 0
+    lower =
+      each(statement_file("2026-11", [bus_at("80.00")]), unnumbered(each([], [bus_at("13.00")])))
+    expect deliver_file("2026-11", lower) == 0 and listed() == [corrected_row]
   })
 }
