@@ -1135,3 +1135,68 @@ test "a lower revision needs no attention if it has a row, no lines, or any revi
     expect deliver_file("2026-11", lower) == 0 and listed() == [corrected_row]
   })
 }
+
+fn refused_names() -> List<Text> { problems().lines().map(problem => copy problem.cut(':').0) }
+
+test "a file that comes with its copy keeps its number, and so can be corrected" with scenarios {
+  with_catalog([bus_row], () => {
+    write_file("label/inbox/2026-11 (1).csv", bus_november())
+    expect deliver_file("2026-11", bus_november()) == 3
+    expect refused_names() == ["inbox/2026-11 (1).csv"]
+    expect listed() == ["Tunewave,2026-11,1,1,12.50,0.00,12.50"]
+
+    write_file("label/inbox/2026-11 (1).csv", bus_correction())
+    expect deliver_file("2026-11", bus_correction()) == 3
+    expect_november_is_corrected()
+  })
+}
+
+fn expect_november_is_corrected() {
+  expect refused_names() == ["inbox/2026-11 (1).csv"] and batch(3) is none
+  expect batch(2) == [
+    "reversed,R1,-12.50,Tunewave,2026-11,3,GBAAA2600001,Ana,Bus",
+    "matched,R1,13.00,Tunewave,2026-11,4,GBAAA2600001,Ana,Bus",
+  ]
+}
+
+// One mv is a rename for each file, and the first wakes the watcher.
+test "a watcher that sees the copy a moment early still prefers the file" with scenarios {
+  with_catalog([bus_row], () => {
+    watcher = start_command("watch label")
+    wait(3s)
+    gap = each(0ms, 1ms, 500ms)
+    for file in [bus_november(), bus_correction()] {
+      write_file("label/inbox/2026-11 (1).csv", file)
+      wait(gap)
+      write_file("label/inbox/2026-11.csv", file)
+      wait(3s)
+    }
+
+    expect_november_is_corrected()
+    watcher.signal(:term)
+  })
+}
+
+// Leaves A7.csv refused as changed, and b.csv as its copy.
+fn with_refused_pair(scene: fn()) {
+  with_catalog([bus_row], () => {
+    write_file("label/inbox/a.csv", bus_november())
+    expect deliver_file("zz", statement_file("A7", [bus_line])) == 3
+    expect refused_names() == ["inbox/a.csv"]
+    expect listed() == ["Tunewave,A7,1,1,12.50,0.00,12.50"]
+
+    write_file("label/inbox/A7.csv", unnumbered([bus_at("9.00")]))
+    expect deliver_file("b", unnumbered([bus_at("9.00")])) == 3
+    scene()
+  })
+}
+
+test "a copy isn't counted though the file that's preferred is refused" with scenarios {
+  with_refused_pair(() => {
+    [changed, _, copied] = problems().lines() else panic("three files are refused")
+    expect changed.starts_with("inbox/A7.csv: ") and changed.contains("revision,2")
+    expect changed.contains("add a statement row")
+    expect copied.starts_with("inbox/b.csv: it has the same lines as statement A7,")
+    expect status_words() == "matched 12.50 parked 0.00 total of 1 statement 12.50"
+  })
+}
