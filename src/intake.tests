@@ -2,7 +2,7 @@ import file_details
 import system { FakeDisk, FakeLog }
 import tasks
 import ./model { Model, Reader, Step }
-import ./samples { catalog_file, revision_file, statement_file }
+import ./samples { catalog_file, revision_file, statement_file, without_statement_row }
 
 with Fs, Disk, FileInfo, FileControl = FakeDisk.new(), Log = FakeLog.new()
 
@@ -350,4 +350,105 @@ test "a refused file that's being saved again isn't read early when a revision i
   expect batch_count() == 2 and intake.problems.is_empty()
   intake.run(1)
   expect batch_count() == 3
+}
+
+// In the order that the ticket prefers them, if none is a counted statement's number.
+table InboxName | number: Str {
+  b             | "b"
+  z             | "z"
+  november      | "nov"
+  second_copy   | "nov (1)"
+}
+
+fn InboxName.path(self) -> Path { "label/inbox/{@number}.csv" }
+
+// One of several files with the same sale. `row` is the number in its statement row.
+data Twin { name: InboxName, row: InboxName? }
+
+type SmallRevision = Int where 1 <= it <= 3
+
+fn Twin.save(self, revision: Int) {
+  file = revision_file(@row?.number else "", "{revision}", [",Pines,Frost,1"])
+  io.save(@name.path(), if @row is none { without_statement_row(file) } else { file })
+}
+
+// These statements have been counted with no lines, so only the twins' sale adds to the total.
+fn label_that_has_counted(earlier: Map<InboxName, SmallRevision>) -> Intake {
+  ledgers.create("label")
+  var intake = start()
+  for name, revision in earlier {
+    _ = intake.ledger.add(statements.parse(revision_file(name.number, "{revision}", [])))
+  }
+
+  intake.run(settle_ticks + 1)
+  intake
+}
+
+fn Intake.problem_with(self, name: InboxName) -> Text? {
+  @problems.first_where(problem => problem.starts_with("inbox/{name.number}.csv: "))
+}
+
+type Sequel = wait | restart | remove(is_first: Bool) | take_advice
+type Sequels = List<Sequel> where it.size <= 6
+
+test "a file and its copy that come together are paid once at most, whatever happens next" (
+  earlier: Map<InboxName, SmallRevision>,
+  revision: SmallRevision,
+  is_staggered: Bool,
+  sequels: Sequels,
+) {
+  first = Twin { name: :november, row: none }
+  second = Twin { name: each(InboxName.b, :z), row: each(none, InboxName.z, InboxName.november) }
+  var intake = label_that_has_counted(earlier)
+  first.save(revision)
+  if is_staggered { intake.run(1) }
+  second.save(revision)
+  intake.run_until_settled()
+  for sequel in sequels {
+    match sequel {
+      :wait => intake.run(settle_ticks + 1)
+      :restart => {
+        _ = take intake
+        intake = start()
+        intake.run(2)
+      }
+      :remove(is_first) => io.remove((if is_first { first } else { second }).name.path())
+      :take_advice => for twin in [first, second] {
+        if intake.problem_with(twin.name)?.contains("revision,{revision + 1}") == true {
+          twin.save(revision + 1)
+        }
+      }
+    }
+  }
+
+  intake.run_until_settled()
+  expect intake.ledger.books.totals().stated <= 100
+}
+
+test "of files with the same lines, none that lacks a row is counted but the preferred one" (
+  earlier: Map<InboxName, SmallRevision>,
+  rows: Map<InboxName, Bool>,
+  revision: SmallRevision,
+  is_staggered: Bool,
+) {
+  var intake = label_that_has_counted(earlier)
+  for name, has_row in rows {
+    Twin { name, row: if has_row { name } else { none } }.save(revision)
+    if is_staggered { intake.run(1) }
+  }
+
+  intake.run_until_settled()
+  names = InboxName.all.filter(name => rows.has(name))
+  preferred = (
+    names.filter(name => rows[name]) + names.filter(name => earlier.has(name)) + names
+  ).first() else return
+  for name in names {
+    had = earlier.get(name) else 0
+    is_copy = name != preferred and not rows[name]
+    would_count = revision > had and (rows[name] or had > 0 or revision == 1)
+    is_counted =
+      intake.ledger.books.receipts.any(one => one.number == name.number and one.total > 0)
+    expect is_counted == (would_count and not is_copy)
+    expect (intake.problem_with(name)?.contains("that file renamed") == true) == is_copy
+  }
 }
