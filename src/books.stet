@@ -82,14 +82,14 @@ fn first_receipt(statement: Statement, place: Size) -> Receipt {
     place,
     revision,
     total,
-    fingerprint: statement.fingerprint(),
+    fingerprint: statement.fingerprint,
   }
 }
 
 // The statement keeps the spelling and the place that it had.
 fn Receipt.revised(self, statement: Statement) -> Receipt {
   statements.Contents { revision, total, .. } = statement.contents
-  Receipt { ..self, revision, total, fingerprint: statement.fingerprint() }
+  Receipt { ..self, revision, total, fingerprint: statement.fingerprint }
 }
 
 // The lines of one spelling, as the books hold them for the statement at `position`.
@@ -109,7 +109,7 @@ spec fn is_added(statement: Statement, was: Books, now: Books) -> Bool {
     place: was.receipts.size,
     revision,
     total,
-    fingerprint: statement.fingerprint(),
+    fingerprint: statement.fingerprint,
   }
 
   // Its receipt goes last, so the earlier lines still point to theirs.
@@ -140,7 +140,7 @@ spec fn is_replacement(statement: Statement, removed: [Removed], was: Books, now
   newest = now.receipts[position]
   has_receipts = newest.heading.id == id
     and (newest.revision, newest.total, newest.is_replaced) == (revision, total, false)
-    and newest.fingerprint == statement.fingerprint()
+    and newest.fingerprint == statement.fingerprint
     and every at, receipt in was.receipts {
       now.receipts[at]
         == Receipt { ..receipt, is_replaced: receipt.is_replaced or receipt.heading.id == id }
@@ -190,14 +190,14 @@ spec fn has_version(receipts: [Receipt], statement: Statement) -> Bool {
   any receipt in receipts {
     receipt.heading.id == statement.id()
       and receipt.revision == statement.contents.revision
-      and receipt.fingerprint == statement.fingerprint()
+      and receipt.fingerprint == statement.fingerprint
   }
 }
 
 // Some revision of this statement was counted with these lines.
 spec fn had_lines(receipts: [Receipt], statement: Statement) -> Bool {
   any receipt in receipts {
-    receipt.heading.id == statement.id() and receipt.fingerprint == statement.fingerprint()
+    receipt.heading.id == statement.id() and receipt.fingerprint == statement.fingerprint
   }
 }
 
@@ -205,7 +205,7 @@ spec fn had_lines(receipts: [Receipt], statement: Statement) -> Bool {
 pub spec fn Books.recognizes(self, statement: Statement) -> Bool {
   source = statement.id().source
   revision = statement.contents.revision
-  fingerprint = statement.fingerprint()
+  fingerprint = statement.fingerprint
   was_counted = any receipt in @receipts {
     (receipt.heading.id.source, receipt.revision, receipt.fingerprint)
       == (source, revision, fingerprint)
@@ -301,7 +301,7 @@ pub fn Books.add(edit self, statement: Statement) -> Delivery {
     }
   }
 
-  fingerprint = statement.fingerprint()
+  fingerprint = statement.fingerprint
   if earlier.any(at => @receipts[at].fingerprint == fingerprint) { :repeated } else { :changed }
 }
 
@@ -337,8 +337,6 @@ pub fn Books.restore(edit self, statement: Statement) {
   prove not has_higher(@receipts, statement.id(), statement.contents.revision)
 
   position = @receipts.size
-
-  // The fingerprint takes memory for each line, so it's made before the piles grow.
   @receipts.push(first_receipt(statement, position))
   file_lines(edit @piles, statement.contents.lines, position)
   @standing.get_or_insert(statement.id(), []).push(position)

@@ -3,7 +3,6 @@ import file_details
 import io
 import ./layout { Folder }
 import ./settling { Stamp, Tracker }
-import ./sheets { Invalid }
 
 const max_file_mib = 256
 const max_file_bytes = max_file_mib << 20
@@ -80,23 +79,29 @@ pub fn InputFolder.hold_on_removals(self) -> Text? {
   none
 }
 
-pub fn InputFolder.has_settled_files(self) -> Bool { not @tracker.settled(@looked_at).is_empty() }
+// The files that have settled and have yet to be taken, in the order of their names.
+pub fn InputFolder.settled(self) -> List<Text> { @tracker.settled(@looked_at) }
 
 pub fn InputFolder.next_deadline(self) -> MonotonicTime? { @tracker.next_deadline(@looked_at) }
 
-// Passes the name and contents of each newly settled file to `accept`, which returns why it refuses
-// the file, if it does.
-pub fn InputFolder.take_settled<E>(edit self, accept: fn(Str, [u8]) -> Invalid? fails E) {
-  for (name, stamp) in @tracker.settled(@looked_at) {
-    match @read(name, stamp) {
-      :whole(contents) => @tracker.finish(name, accept(name, contents)?.reason)
-      :refused(reason) => @tracker.finish(name, reason)
-      :not_yet(reason) => @tracker.postpone(name, reason, @looked_at)
+// The contents of a settled file, which counts as accepted unless `refuse` follows. If it can't be
+// read, that becomes its problem.
+pub fn InputFolder.take_file(edit self, name: Str) -> List<u8>? {
+  match @read(name, @tracker.stamp(name)) {
+    :whole(contents) => {
+      @tracker.finish(name, none)
+      return contents
     }
+    :refused(reason) => @tracker.finish(name, reason)
+    :not_yet(reason) => @tracker.postpone(name, reason, @looked_at)
   }
+
+  none
 }
 
-// The next `take_settled` passes this file on again, if it's still there and has settled.
+pub fn InputFolder.refuse(edit self, name: Str, reason: Str) { @tracker.finish(name, copy reason) }
+
+// `settled` lists this file again, if it's still there and has settled.
 pub fn InputFolder.retry(edit self, name: Str) { @tracker.retry(name, @looked_at) }
 
 type Reading = whole(List<u8>) | refused(reason: Text) | not_yet(reason: Text)

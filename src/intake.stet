@@ -7,9 +7,8 @@ import ./inputs { InputFolder }
 import ./layout { Folder }
 import ./ledgers { Ledger }
 import ./reports
-import ./sheets { Invalid }
 import ./catalogs
-import ./statements { Id, Revision }
+import ./statements { Id, Revision, Statement }
 
 pub type Intake {
   top: Path,
@@ -78,11 +77,16 @@ fn Intake.take_catalog(edit self) {
 fn update_files(edit files: Map<Text, List<u8>>, edit folder: InputFolder, is_alias: Bool) {
   gone = Set.of(files.keys().filter(name => folder.lacks(name)))
   var maybe_renamed = Set.of(files.keys().filter(name => not folder.has_accepted(name)))
-  folder.take_settled((name, contents) => {
-    _ = catalogs.parse(contents, is_alias) catch e { return e }
+  for name in folder.settled() {
+    contents = folder.take_file(name) else continue
+    _ = catalogs.parse(contents, is_alias) catch e {
+      folder.refuse(name, e.reason)
+      continue
+    }
+
     maybe_renamed.swap_remove(name)
     replaced = files.put(name, contents)
-    if replaced == contents { return none }
+    if replaced == contents { continue }
 
     // A renamed file takes its version with it. The one that it replaces may be the last good
     // version of a file that has left this name, so that's kept under the name that's now free.
@@ -94,9 +98,7 @@ fn update_files(edit files: Map<Text, List<u8>>, edit folder: InputFolder, is_al
         _ = files.swap_remove(old_name)
       }
     }
-
-    none
-  })
+  }
 
   if folder.hold_on_removals() is none { files.retain((name, _) => not gone.has(name)) }
 }
@@ -119,29 +121,38 @@ fn Intake.take_statements(edit self) {
 // Returns the statements that were counted or replaced.
 fn Intake.take_settled_statements(edit self) -> Set<Id> {
   var counted = Set<Id>()
-  @inbox.take_settled((name, contents) => {
-    statement = statements.parse(contents, name) catch e { return e }
-    (id, revision) = (statement.id(), statement.contents.revision)
-    is_numbered_by_name = statement.is_numbered_by_name
-    delivery = @ledger.add(statement)
-    if delivery is :counted | :replaced(_) {
-      @is_ranking_stale = true
-      counted.add(id)
-    }
-
-    match outcome(delivery, revision, is_numbered_by_name) {
-      :taken(how) => {
-        Log.line("inbox/{name}: {how}")
-        none
-      }
-      :refused(reason) => {
-        @clashing_files[name] = id
-        Invalid { reason }
-      }
-    }
-  })
+  for name in @inbox.settled() {
+    statement = @read_statement(name) else continue
+    @deliver(name, statement, edit counted)
+  }
 
   counted
+}
+
+fn Intake.read_statement(edit self, name: Str) -> Statement? {
+  contents = try @inbox.take_file(name)
+  statements.parse(contents, name) catch e {
+    @inbox.refuse(name, e.reason)
+    none
+  }
+}
+
+fn Intake.deliver(edit self, name: Str, take statement: Statement, edit counted: Set<Id>) {
+  (id, revision) = (statement.id(), statement.contents.revision)
+  is_numbered_by_name = statement.is_numbered_by_name
+  delivery = @ledger.add(statement)
+  if delivery is :counted | :replaced(_) {
+    @is_ranking_stale = true
+    counted.add(id)
+  }
+
+  match outcome(delivery, revision, is_numbered_by_name) {
+    :taken(how) => Log.line("inbox/{name}: {how}")
+    :refused(reason) => {
+      @clashing_files[name] = id
+      @inbox.refuse(name, reason)
+    }
+  }
 }
 
 type Outcome = taken(how: LogLine) | refused(reason: Text)
@@ -190,7 +201,7 @@ fn Intake.report(edit self) {
   var problems = @inbox.problems()
     + @recordings.problems(in_use: @ledger.catalog_files.recordings.keys())
     + @aliases.problems(in_use: @ledger.catalog_files.aliases.keys())
-  if @inbox.has_settled_files() {
+  if not @inbox.settled().is_empty() {
     problems.push("inbox: it's waiting for the catalog and the aliases to stop changing")
   }
 

@@ -56,15 +56,11 @@ pub fn Tracker.has_refused_files(self) -> Bool {
 }
 
 // The files to read now, in the order of their names.
-pub fn Tracker.settled(self, now: MonotonicTime) -> List<(Text, Stamp)> {
-  @files
-    .filter_map((name, file) => if file.due is some(due) and due <= now {
-      (name, file.stamp)
-    } else {
-      none
-    })
-    .sorted_by(file => file.0[..])
+pub fn Tracker.settled(self, now: MonotonicTime) -> List<Text> {
+  @files.filter((_, file) => file.due is some(due) and due <= now).keys().sorted()
 }
+
+pub fn Tracker.stamp(self, name: Str) -> Stamp { @files[name].stamp }
 
 // The file won't be read again until it changes.
 pub fn Tracker.finish(edit self, name: Str, take problem: Text?) {

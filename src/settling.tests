@@ -8,9 +8,7 @@ fn listing(sizes: [(Text, Int)]) -> Map<Text, Stamp> {
   )
 }
 
-fn Tracker.settled_names(self, now: MonotonicTime) -> Text {
-  @settled(now).map(file => file.0).join(" ")
-}
+fn Tracker.settled_names(self, now: MonotonicTime) -> Text { @settled(now).join(" ") }
 
 test "a file settles once it has stayed the same, whatever the others do" {
   start = Clock.monotonic()

@@ -26,6 +26,7 @@ pub type Statement {
   pub readonly contents: Contents,
   // It has no statement row. The ledger doesn't save this.
   pub readonly is_numbered_by_name: Bool,
+  pub readonly fingerprint: [u8; 32],
 }
   claim @contents.lines.sum(line => line.amount) == @contents.total
 
@@ -51,7 +52,8 @@ pub fn Statement.new(take contents: Contents, is_numbered_by_name: Bool = false)
     }
   }
 
-  Statement { contents, is_numbered_by_name }
+  fingerprint = fingerprint_of(contents.lines)
+  Statement { contents, is_numbered_by_name, fingerprint }
 }
 
 // A spreadsheet saves 0042 as 42, so the id of a number that's all digits has no leading zeros.
@@ -68,8 +70,8 @@ pub fn Statement.id(self) -> Id { @heading().id }
 
 // Tells a second delivery from a changed statement. The order of the lines doesn't affect it.
 // The ledger saves some, so it has to stay the same from one release to the next.
-pub fn Statement.fingerprint(self) -> [u8; 32] {
-  var digests = @contents.lines.map(line => {
+fn fingerprint_of(lines: [Line]) -> [u8; 32] {
+  var digests = lines.map(line => {
     Spelling { isrc, artist, title } = line.spelling
     sha256.sha256("{line.amount} {isrc.size} {artist.size} {isrc}{artist}{title}")
   })
@@ -84,7 +86,7 @@ pub fn Statement.fingerprint(self) -> [u8; 32] {
 // It's none if no rename could count a line twice.
 pub fn Statement.likeness(self) -> Likeness? {
   if not @is_numbered_by_name or @contents.lines.is_empty() { return none }
-  Likeness { source: @id().source, revision: @contents.revision, fingerprint: @fingerprint() }
+  Likeness { source: @id().source, revision: @contents.revision, fingerprint: @fingerprint }
 }
 
 // The total comes last, so that a file that was cut short is never taken for a whole one.

@@ -30,7 +30,7 @@ test "a spreadsheet's copy, sorted and with more columns, is the same statement"
       + "Night Bus, Ana Lux ,GB,GBAAA2600001,12.5\r\nTotal,,,,11.75\r\n"
   )
   expect resaved.id() == parse(november).id()
-  expect resaved.fingerprint() == parse(november).fingerprint()
+  expect resaved.fingerprint == parse(november).fingerprint
 }
 
 test "a changed line changes the fingerprint, even if the total stays" {
@@ -39,11 +39,11 @@ test "a changed line changes the fingerprint, even if the total stays" {
     november.replace("12.50", "12.51").replace("-0.75", "-0.76"),
     november.replace("Ana Lux,Night Bus", "Ana LuxN,ight Bus"),
   )
-  expect parse(changed).fingerprint() != parse(november).fingerprint()
+  expect parse(changed).fingerprint != parse(november).fingerprint
 }
 
 test "a fingerprint is the one that earlier releases saved" {
-  expect codec.hex(parse(november).fingerprint())
+  expect codec.hex(parse(november).fingerprint)
     == "34e5046eb44bd3a24b13cc8ebb17f5a3e35d8d5c8a0729e2b8db2de1de5d7458"
 }
 
