@@ -1,10 +1,10 @@
 # Notes
 
 ## Open questions
-**Should two months that have just the same lines, and no statement rows, both be counted?** The
-ticket that takes a number from a file's name says that it's a number like any other. But the second
-file can't be told from the first one renamed, which SPEC.md and rule 3 say is never counted twice.
-For now the rule is kept, and the second file is refused until it's given a statement row.
+**Should a correction that's a copy of another statement's file be passed over quietly?** It has no
+statement row, a higher revision, and lines that its own statement once had. The ticket on copies says
+neither to count it nor to refuse it as renamed. But silence would leave the lower revision standing,
+against rule 9, so for now it's refused until it's given a statement row.
 
 ## Rules that always hold
 1. Matched and parked amounts add up to the totals of the statements' current revisions, to the cent.
@@ -30,6 +30,8 @@ For now the rule is kept, and the second file is refused until it's given a stat
 12. A file with a statement row is read and counted the same, whatever its name.
 13. A statement with no statement row, and lines that were never counted, is never dropped without a
     word in problems.txt.
+14. When a file and its copy come together, and either has no statement row, their sales are paid once
+    at most.
 
 ## Other rules
 
@@ -40,12 +42,19 @@ For now the rule is kept, and the second file is refused until it's given a stat
 - A statement row with no value, or several, refuses the file. A header may begin with a column named
   `statement`, which is ignored.
 - The same lines under another statement row are another statement, since two months can really be
-  alike.
+  alike. The second of two such months needs its row.
 - A file with no statement row isn't counted, and replaces nothing, if it may be another file renamed.
   That's when its source, revision and lines are those of a revision that was ever counted, or of a
   lower revision that came too late and had no statement row. It's refused, and problems.txt names
   that statement and says to add the row. It's looked at again when a statement is counted under its
   own number.
+- Of files in the inbox with the same source, revision and lines, README.md says which is preferred.
+  A name's length is counted in characters. Any other that has no statement row isn't counted, and is
+  refused as renamed, unless its own statement was once counted with those lines. A whole file that
+  has yet to settle can be the preferred one, but one that's open or unreadable can't.
+- Such a copy is looked at again if the preferred file changes or goes, once every file in the inbox
+  has settled and been read. It stays refused, even across a restart, if that file's statement has a
+  higher revision than the copy, or if its lines have been counted at any revision.
 - A file with no lines is never taken for a renamed one, since it has nothing to count twice. Nor is
   one that was only ever refused for another reason, or whose lines or revision were changed along
   with its name.
@@ -136,6 +145,7 @@ For now the rule is kept, and the second file is refused until it's given a stat
   that batch.
 - An outbox/.last-batch that doesn't hold a number stops every command.
 - ledger/superseded remembers the lower revisions that had no statement row and were never counted.
-  If it's damaged, every command stops. If it's missing, there are taken to be none.
+  If it's damaged, every command stops. If it's missing, there are taken to be none. ledger/copies
+  does the same for refused copies, but only `watch` and `scan` read it.
 - A ledger from before revisions opens with each statement at revision 1. Once this release has
   counted a statement in it, the earlier release calls it damaged.

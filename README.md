@@ -103,6 +103,13 @@ no statement row is refused if it has the source, the revision and the lines of 
 and problems.txt says which. If two months really are alike, give the second a statement row. Months
 with no lines don't need one.
 
+If files in the inbox have the same source, revision and lines, one is preferred: one with a statement
+row, then one that's named for a counted statement, then the shortest name, then the first in byte
+order. No other is counted unless it has a row, even if the preferred one is refused or superseded.
+**A copy that comes first and alone still gives the number,** so if `2026-12 (1).csv` was counted
+before 2026-12.csv came, that's the statement to correct. A copy is also alone if the other file is
+still open for writing, or can't be read.
+
 **A file with a new name and other lines is another statement.** So a correction has to keep the
 name, or have a statement row. A revision above 1 with no row is refused if its name isn't the number
 of a counted statement, so one that comes before its original needs the row, or waits for it.
@@ -153,7 +160,10 @@ Nov-26 stays on the list, at 0.00, so that its old file can't bring it back. A y
 
 ## Restoring a backup
 
-Stop the watcher, and restore the ledger folder alone. outbox/.last-batch holds the number of the
+Stop the watcher. **First take the refused copies that problems.txt lists out of the inbox,** since
+an older ledger may not know them for copies, and would count them.
+
+Then restore the ledger folder alone. outbox/.last-batch holds the number of the
 last batch, and every command refuses a ledger that ends before it. **If the outbox is restored or
 lost along with the ledger, the program can't tell, and passes the later lines along again.**
 

@@ -228,13 +228,14 @@ pub spec fn has_same_lines(was: Books, now: Books) -> Bool {
   identical(now, Books { ..was, superseded: now.superseded })
 }
 
-pub fn Books.add(edit self, statement: Statement) -> Delivery {
-  spec is_known = (old self).recognizes(statement)
+// `original` is the number of another file that this one is known to be a copy of.
+pub fn Books.add(edit self, statement: Statement, original: Text? = none) -> Delivery {
+  spec is_named = statement.is_numbered_by_name and statement.contents.lines.size > 0
+  spec is_copy = is_named and original is not none
+  spec is_known = is_copy or (old self).recognizes(statement)
   spec is_barred = is_known or (old self).cannot_place(statement)
   spec is_lower = has_higher(old @receipts, statement.id(), statement.contents.revision)
-  spec is_stranger = statement.is_numbered_by_name
-    and statement.contents.lines.size > 0
-    and not had_lines(old @receipts, statement)
+  spec is_stranger = is_named and not had_lines(old @receipts, statement)
 
   // Unless it may be a renamed file or can't be placed, a statement is counted if and only if its
   // id is new, and replaces one if and only if its revision is higher. Otherwise no line or receipt
@@ -242,7 +243,8 @@ pub fn Books.add(edit self, statement: Statement) -> Delivery {
   claim (result == :counted) == (not (old self).has_counted(statement.id()) and not is_barred)
   claim (result is :counted | :replaced(_)) == ((old self).is_behind(statement) and not is_barred)
   claim (result == :unplaced) == (is_barred and not is_known)
-  claim (result is :copied(_)) == ((old self).is_behind(statement) and is_known)
+  claim (result is :copied(_))
+    == if (old self).is_behind(statement) { is_known } else { is_copy and is_stranger }
   claim match result {
     :counted => is_added(statement, old self, self)
     :replaced(removed) => is_replacement(statement, removed, old self, self)
@@ -257,13 +259,14 @@ pub fn Books.add(edit self, statement: Statement) -> Delivery {
 
   // With no statement row, lines that the statement has never been counted with are never let go
   // without a refusal.
-  claim if statement.is_numbered_by_name and statement.contents.lines.size > 0 {
+  claim if is_named {
     result is :changed | :too_low | :copied(_) | :unplaced or had_lines(@receipts, statement)
   }
 
-  // A file that has once been accepted can't be counted under another name, whatever comes later.
-  claim if statement.is_numbered_by_name and statement.contents.lines.size > 0 {
-    result is :changed | :unplaced or @recognizes(statement)
+  // A file that has once been accepted, or has come too late, can't be counted under another name,
+  // whatever comes later.
+  claim if is_named {
+    result is :changed | :unplaced or (is_copy and result is :copied(_)) or @recognizes(statement)
   }
 
   claim every other: Statement {
@@ -272,48 +275,62 @@ pub fn Books.add(edit self, statement: Statement) -> Delivery {
 
   // A lower revision is superseded, unless only a name ties its lines to the statement. The counted
   // one is a repeat of any version that was counted under its id.
-  claim (result is :superseded | :too_low) == is_lower
-  claim (result == :too_low) == (is_lower and is_stranger)
+  claim (result == :superseded) == (is_lower and not is_stranger)
+  claim (result == :too_low) == (is_lower and is_stranger and not is_copy)
   claim if not is_lower {
     (result == :repeated) == has_version(old @receipts, statement)
   }
 
-  earlier = @standing.get(statement.id()) else {
-    if @original_of(statement) is some(number) { return :copied(number) }
-    if statement.is_numbered_by_name and statement.contents.revision > 1 { return :unplaced }
+  revision = statement.contents.revision
+  counted = @revision_of(statement.id()) else 0
+  if revision > counted {
+    if statement.depends_on_name()
+        and (@number_of(statement.likeness()) else original) is some(number) {
+      return :copied(number)
+    }
+
+    if counted > 0 { return :replaced(@replace(statement)) }
+    if statement.is_numbered_by_name and revision > 1 { return :unplaced }
     @restore(statement)
     return :counted
   }
 
-  counted = @receipts[earlier[0]].revision
-  if statement.contents.revision > counted {
-    if @original_of(statement) is some(number) { return :copied(number) }
-    return :replaced(@replace(statement))
-  }
-
-  if statement.contents.revision < counted {
-    likeness = statement.likeness() else return :superseded
-    if @number_of(likeness) is none { @superseded[likeness] = @receipts[earlier[0]].number }
-    return if @was_counted_with(statement.id(), likeness.fingerprint) {
-      :superseded
-    } else {
-      :too_low
-    }
-  }
-
-  fingerprint = statement.fingerprint
-  if earlier.any(at => @receipts[at].fingerprint == fingerprint) { :repeated } else { :changed }
+  if @is_repeat(statement) { return :repeated }
+  is_foreign = statement.depends_on_name() and not @was_counted_with_lines(statement)
+  if is_foreign and original is some(number) { return :copied(number) }
+  if revision == counted { return :changed }
+  if statement.depends_on_name() { @remember_superseded(statement) }
+  if is_foreign { :too_low } else { :superseded }
 }
 
-fn Books.was_counted_with(self, id: Id, fingerprint: [u8; 32]) -> Bool {
-  @receipts.any(receipt => receipt.fingerprint == fingerprint and receipt.heading.id == id)
+// The revision that counts, if the statement has been counted.
+pub fn Books.revision_of(self, id: Id) -> Revision? {
+  @receipts[(try @standing.get(id))[0]].revision
 }
 
-// The number that this file may have had before a rename.
-fn Books.original_of(self, statement: Statement) -> Text? { @number_of(try statement.likeness()) }
+pub fn Books.is_repeat(self, statement: Statement) -> Bool {
+  earlier = @standing.get(statement.id()) else return false
+  @revision_of(statement.id()) == statement.contents.revision
+    and earlier.any(at => @receipts[at].fingerprint == statement.fingerprint)
+}
 
-// The file of a replaced or superseded revision may still be in the inbox, so those are known too.
-fn Books.number_of(self, likeness: Likeness) -> Text? {
+fn Books.was_counted_with_lines(self, statement: Statement) -> Bool {
+  id = statement.id()
+  @receipts.any(
+    receipt => receipt.fingerprint == statement.fingerprint and receipt.heading.id == id
+  )
+}
+
+fn Books.remember_superseded(edit self, statement: Statement) {
+  likeness = statement.likeness()
+  if @number_of(likeness) is none {
+    @superseded[likeness] = @receipts[@standing[statement.id()][0]].number
+  }
+}
+
+// The number that a file may have had before a rename. The file of a replaced or superseded
+// revision may still be in the inbox, so those are known too.
+pub fn Books.number_of(self, likeness: Likeness) -> Text? {
   if @superseded.get(likeness) is some(number) { return number }
   @receipts.first_where(receipt => receipt.likeness() == likeness)?.number
 }

@@ -67,9 +67,14 @@ pub fn InputFolder.look(edit self) {
 
 pub fn InputFolder.lacks(self, name: Str) -> Bool { @tracker.lacks(name) }
 
+pub fn InputFolder.has_read(self, name: Str) -> Bool { @tracker.has_read(name) }
+
 pub fn InputFolder.has_accepted(self, name: Str) -> Bool { @tracker.has_accepted(name) }
 
 pub fn InputFolder.is_quiet(self) -> Bool { @tracker.is_quiet() }
+
+// Some file is open or unreadable, or has only just come, gone or changed.
+pub fn InputFolder.is_busy(self) -> Bool { not @is_quiet() or @tracker.has_unread_files() }
 
 // Why a file that's gone has to keep its rows, if it does. One that can't be used may be the same
 // file under a new name.
@@ -97,6 +102,15 @@ pub fn InputFolder.take_file(edit self, name: Str) -> List<u8>? {
   }
 
   none
+}
+
+// The files that have yet to be taken as they are now, whether or not they've settled.
+pub fn InputFolder.unread(self) -> List<Text> { @tracker.unread() }
+
+// The contents of a file that may not have settled, if it can be read. It's still unread
+// afterwards.
+pub fn InputFolder.peek(self, name: Str) -> List<u8>? {
+  if @read(name, @tracker.stamp(name)) is :whole(contents) { contents } else { none }
 }
 
 pub fn InputFolder.refuse(edit self, name: Str, reason: Str) { @tracker.finish(name, copy reason) }

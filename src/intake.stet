@@ -3,6 +3,7 @@ import io
 import printf
 import system
 import ./books { Delivery }
+import ./copies { Arrival }
 import ./inputs { InputFolder }
 import ./layout { Folder }
 import ./ledgers { Ledger }
@@ -10,14 +11,19 @@ import ./reports
 import ./catalogs
 import ./statements { Id, Revision, Statement }
 
+// What a statement was refused under, so that it's looked at again if either changes.
+data Clash { id: Id, original: Text? }
+
 pub type Intake {
   top: Path,
   ledger: Ledger,
   inbox: InputFolder,
   recordings: InputFolder,
   aliases: InputFolder,
-  // The statement in each file that has been refused for what the books hold or lack.
-  clashing_files: Map<Text, Id> = Map(),
+  // The whole statements in the inbox, by their files' names.
+  arrivals: Map<Text, Arrival> = Map(),
+  // Those that have been refused for what the books or the other files hold.
+  clashing_files: Map<Text, Clash> = Map(),
   is_ranking_stale: Bool = true,
   // What needs a person's attention, as of the last scan.
   pub readonly problems: List<Text> = [],
@@ -104,12 +110,10 @@ fn update_files(edit files: Map<Text, List<u8>>, edit folder: InputFolder, is_al
 }
 
 fn Intake.take_statements(edit self) {
-  @clashing_files.retain((name, _) => not @inbox.lacks(name))
+  @arrivals.retain((name, _) => @inbox.has_read(name))
+  @clashing_files.retain((name, _) => @inbox.has_read(name))
   loop {
-    counted = @take_settled_statements()
-
-    // A file that was refused may now count, or be superseded or a repeat.
-    overtaken = @clashing_files.filter((_, id) => counted.has(id)).keys()
+    overtaken = @overtaken_files(@take_settled_statements())
     if overtaken.is_empty() { return }
     for name in overtaken {
       _ = @clashing_files.swap_remove(name)
@@ -118,12 +122,62 @@ fn Intake.take_statements(edit self) {
   }
 }
 
+// The refused files that may now count, or be superseded or repeats, or need other advice.
+fn Intake.overtaken_files(self, counted: Set<Id>) -> List<Text> {
+  if @clashing_files.is_empty() { return [] }
+
+  // While the inbox is busy, an original that seems to have gone may only be being saved again.
+  if @inbox.is_busy() {
+    return @clashing_files.filter((_, clash) => counted.has(clash.id)).keys()
+  }
+
+  originals = copies.originals(@arrivals, @ledger.books)
+  @clashing_files
+    .filter(
+      (name, clash) => counted.has(clash.id) or @original_of(name, originals) != clash.original
+    )
+    .keys()
+}
+
+// The number of the file that this one is a copy of, as the ledger or else the inbox has it.
+fn Intake.original_of(self, name: Str, originals: Map<Text, Text>) -> Text? {
+  arrival = @arrivals[name]
+  if @ledger.copies.get(arrival.likeness) is some(original)
+      and arrival.is_still_copy(original, @ledger.books, @inbox.is_busy()) {
+    return original
+  }
+
+  originals.get(name)
+}
+
 // Returns the statements that were counted or replaced.
 fn Intake.take_settled_statements(edit self) -> Set<Id> {
-  var counted = Set<Id>()
+  // A file that may be a copy waits until all have been read, and those after it wait their turn.
+  // Statements can be huge, so all but the first of them are dropped meanwhile, and read again.
+  var counted = Set<Id>(), waiting = List<(Text, Statement?)>()
   for name in @inbox.settled() {
     statement = @read_statement(name) else continue
-    @deliver(name, statement, edit counted)
+    if @ledger.books.is_repeat(statement)
+        or (waiting.is_empty() and not statement.depends_on_name()) {
+      @deliver(name, statement, none, edit counted)
+    } else if waiting.is_empty() {
+      waiting.push((name, statement))
+    } else {
+      waiting.push((name, none))
+    }
+  }
+
+  if waiting.is_empty() { return counted }
+  @see_unsettled_statements()
+  originals = copies.originals(@arrivals, @ledger.books)
+
+  // Copies go last, since what becomes of one can depend on what became of its original.
+  waiting.sort_by(
+    ((name, _)) => originals.has(name) or @ledger.copies.has(@arrivals[name].likeness)
+  )
+  for (name, kept) in take waiting {
+    statement = (take kept else @read_statement(name)) else continue
+    @deliver(name, statement, @original_of(name, originals), edit counted)
   }
 
   counted
@@ -131,25 +185,47 @@ fn Intake.take_settled_statements(edit self) -> Set<Id> {
 
 fn Intake.read_statement(edit self, name: Str) -> Statement? {
   contents = try @inbox.take_file(name)
-  statements.parse(contents, name) catch e {
+  statement = statements.parse(contents, name) catch e {
     @inbox.refuse(name, e.reason)
-    none
+    return none
+  }
+
+  @arrivals[name] = Arrival.of(statement)
+  statement
+}
+
+// Files that come together aren't always seen at the same moment, so a copy may settle first.
+fn Intake.see_unsettled_statements(edit self) {
+  for name in @inbox.unread() {
+    contents = @inbox.peek(name) else continue
+    statement = statements.parse(contents, name) catch _ { continue }
+    @arrivals[name] = Arrival.of(statement)
   }
 }
 
-fn Intake.deliver(edit self, name: Str, take statement: Statement, edit counted: Set<Id>) {
+fn Intake.deliver(
+  edit self,
+  name: Str,
+  take statement: Statement,
+  original: Text?,
+  edit counted: Set<Id>,
+) {
   (id, revision) = (statement.id(), statement.contents.revision)
   is_numbered_by_name = statement.is_numbered_by_name
-  delivery = @ledger.add(statement)
+  delivery = @ledger.add(statement, original)
   if delivery is :counted | :replaced(_) {
     @is_ranking_stale = true
     counted.add(id)
   }
 
+  if delivery is :copied(_) and original is some(number) {
+    @ledger.remember_copy(@arrivals[name].likeness, number)
+  }
+
   match outcome(delivery, revision, is_numbered_by_name) {
     :taken(how) => Log.line("inbox/{name}: {how}")
     :refused(reason) => {
-      @clashing_files[name] = id
+      @clashing_files[name] = Clash { id, original }
       @inbox.refuse(name, reason)
     }
   }

@@ -3,6 +3,7 @@
 //   ledger/catalog           the last good version of each catalog file and alias file
 //   ledger/00000007.entry    the statement behind batch 7, if any, and where it left each line
 //   ledger/superseded        what to know a superseded file by if it's renamed, once there's one
+//   ledger/copies            the same for a refused copy of a file that hadn't been counted
 //   outbox/.00000007.staged  batch 7, until it's renamed to 00000007.csv
 //   outbox/.last-batch       the number of the last batch that the reader may have seen
 //
@@ -42,6 +43,9 @@ pub CatalogFiles is Bytes { is_saved = true }
 data Superseded { numbers: Map<Likeness, Text> = Map() }
 Superseded is Bytes { is_saved = true }
 
+data Copies { originals: Map<Likeness, Text> = Map() }
+Copies is Bytes { is_saved = true }
+
 pub table Refusal | message: LogLine {
   not_set_up      | "the folder has no ledger, so run init first"
   already_set_up  | "the folder already has a ledger"
@@ -75,6 +79,8 @@ pub type Ledger {
   batch_count: Int,
   pub readonly books: Books,
   pub readonly catalog_files: CatalogFiles,
+  // The number of the file that was preferred to each refused copy that the books don't know.
+  pub readonly copies: Map<Likeness, Text>,
 }
 
 const number_width = 8
@@ -84,6 +90,8 @@ fn lock_path(top: Path) -> Path { Folder.ledger.file(top, "lock") }
 fn catalog_path(top: Path) -> Path { Folder.ledger.file(top, "catalog") }
 
 fn superseded_path(top: Path) -> Path { Folder.ledger.file(top, "superseded") }
+
+fn copies_path(top: Path) -> Path { Folder.ledger.file(top, "copies") }
 
 fn entry_path(top: Path, number: Int) -> Path {
   Folder.ledger.file(top, "{number.zero_pad(number_width)}.entry")
@@ -155,7 +163,7 @@ pub fn Ledger.open(top: Path) -> Ledger {
   if mark < batch_count { save_mark(top, batch_count) }
   if io.exists(staged_path(top, batch_count)) { publish(top, batch_count) }
 
-  var ledger = Ledger { top, lock, batch_count, books, catalog_files }
+  var ledger = Ledger { top, lock, batch_count, books, catalog_files, copies: read_copies(top) }
   ledger.commit_moves(moves_owed(ledger.books, passed))
   ledger
 }
@@ -207,6 +215,11 @@ fn save_mark(top: Path, number: Int) { io.save(mark_path(top), "{number}\n") }
 fn read_superseded(top: Path) -> Map<Likeness, Text> {
   if not io.exists(superseded_path(top)) { return Map() }
   sealed.read<Superseded>(superseded_path(top)).numbers
+}
+
+fn read_copies(top: Path) -> Map<Likeness, Text> {
+  if not io.exists(copies_path(top)) { return Map() }
+  sealed.read<Copies>(copies_path(top)).originals
 }
 
 // `passed` is where the committed batches have left the lines of each spelling.
@@ -303,9 +316,11 @@ fn moves_owed(books: Books, passed: Map<Spelling, Text?>) -> List<Move> {
   moves
 }
 
-pub fn Ledger.add(edit self, take statement: Statement) -> Delivery {
-  spec is_barred =
-    (old @books).recognizes(old statement) or (old @books).cannot_place(old statement)
+// `original` is the number of another file that this one is known to be a copy of.
+pub fn Ledger.add(edit self, take statement: Statement, original: Text? = none) -> Delivery {
+  spec is_barred = (original is not none and (old statement).depends_on_name())
+    or (old @books).recognizes(old statement)
+    or (old @books).cannot_place(old statement)
   spec is_news = (old @books).is_behind(old statement) and not is_barred
 
   // Only a new statement or a higher revision is counted, and not if it may be a renamed file or
@@ -331,7 +346,7 @@ pub fn Ledger.add(edit self, take statement: Statement) -> Delivery {
   claim every Ledger.commit(ledger, _, _) returned _ { identical(@books, ledger.books) }
 
   known = @books.superseded.size
-  delivery = @books.add(statement)
+  delivery = @books.add(statement, original)
   if @books.superseded.size > known {
     @check_is_held()
     io.save(superseded_path(@top), sealed.encode(Superseded { numbers: @books.superseded }))
@@ -346,6 +361,13 @@ pub fn Ledger.add(edit self, take statement: Statement) -> Delivery {
   batch.append(batches.of_statement(@books, statement))
   @commit(statement.contents, batch)
   delivery
+}
+
+pub fn Ledger.remember_copy(edit self, likeness: Likeness, original: Str) {
+  if @copies.get(likeness) == original or @books.number_of(likeness) is not none { return }
+  @copies[likeness] = original
+  @check_is_held()
+  io.save(copies_path(@top), sealed.encode(Copies { originals: @copies }))
 }
 
 // Returns how many lines were retried.

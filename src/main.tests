@@ -1200,3 +1200,73 @@ test "a copy isn't counted though the file that's preferred is refused" with sce
     expect status_words() == "matched 12.50 parked 0.00 total of 1 statement 12.50"
   })
 }
+
+test "a copy isn't counted once its original has been made a correction" with scenarios {
+  with_refused_pair(() => {
+    rename("label/inbox/b.csv", "label/inbox/0 (1).csv")
+    corrected =
+      each(unnumbered_revision("2", [bus_at("9.00")]), revision_file("Q", "2", [bus_at("9.00")]))
+    expect deliver_file("A7", corrected) == 3
+    remove_file("label/inbox/A7.csv")
+    expect scan_label() == 3 and refused_names() == ["inbox/0 (1).csv", "inbox/a.csv"]
+    expect batch(2) is not none and batch(3) is none
+  })
+}
+
+test "a copy of a superseded file isn't counted once that file has gone" with scenarios {
+  with_catalog([bus_row], () => {
+    expect deliver_file("fix", correction()) == 0
+    write_file("label/inbox/a.csv", november())
+    write_file("label/inbox/old.csv", original())
+    main_host().run_function(() => io.sync_tree("label") catch e { panic("{e}") })
+    expect scan_label() == 3 and refused_names() == ["inbox/a.csv"]
+    power_loss()
+    remove_file("label/inbox/old.csv")
+    expect scan_label() == 3 and batch(2) is none
+
+    write_file("label/ledger/copies", "")
+    expect scan_label() == 1 and batch(2) is none
+  })
+}
+
+test "a copy is counted once a refused original has gone, and not while it's away for a moment"
+    with scenarios {
+  with_refused_pair(() => {
+    watcher = start_command("watch label")
+    wait(3s)
+    rename("label/inbox/A7.csv", "label/A7.csv")
+    wait(1s)
+    rename("label/A7.csv", "label/inbox/A7.csv")
+    wait(5s)
+    expect batch(2) is none
+
+    remove_file("label/inbox/A7.csv")
+    wait(3s)
+    expect listed()[1..] == ["Tunewave,b,1,1,9.00,0.00,9.00"] and refused_names() == ["inbox/a.csv"]
+    watcher.signal(:term)
+  })
+}
+
+test "files that aren't copies are counted in the order of their names, beside a busy one"
+    with scenarios {
+  with_catalog([bus_row], () => {
+    watcher = start_command("watch label")
+    wait(3s)
+    for name, file in Map.of_pairs([
+      ("a", unnumbered([bus_at("1")])),
+      ("b", statement_file("b", [bus_at("2")])),
+      ("cc", unnumbered([bus_at("3")])),
+      ("é", unnumbered([bus_at("3")])),
+    ]) {
+      write_file("label/inbox/{name}.csv", file)
+    }
+
+    for second in 4..8 {
+      write_file("label/inbox/busy.csv", unnumbered([bus_at("{second}")]))
+      wait(1s)
+    }
+
+    expect listed().map(row => copy row.split(',').list()[1]) == ["a", "b", "é"]
+    watcher.signal(:term)
+  })
+}

@@ -42,9 +42,17 @@ pub fn Tracker.observe(edit self, take seen: Map<Text, Stamp>?, now: MonotonicTi
 // Whether the file is known to be gone. A folder that can't be listed isn't taken for an empty one.
 pub fn Tracker.lacks(self, name: Str) -> Bool { @is_listed and not @files.has(name) }
 
-// Whether the file has been read as it is now, and had no problem.
+// Whether the file has been read as it is now.
+pub fn Tracker.has_read(self, name: Str) -> Bool {
+  @files.get(name) is some(file) and file.due is none
+}
+
 pub fn Tracker.has_accepted(self, name: Str) -> Bool {
-  @files.get(name) is some(file) and file.due is none and file.problem is none
+  @has_read(name) and @files[name].problem is none
+}
+
+pub fn Tracker.unread(self) -> List<Text> {
+  @files.filter((_, file) => file.due is not none).keys()
 }
 
 pub fn Tracker.is_quiet(self) -> Bool { @quiet_at is none }

@@ -57,14 +57,13 @@ pub fn Statement.new(take contents: Contents, is_numbered_by_name: Bool = false)
 }
 
 // A spreadsheet saves 0042 as 42, so the id of a number that's all digits has no leading zeros.
-pub fn Statement.heading(self) -> Heading {
-  number = spellings.name_key(@contents.number)
-  zeros = if number.bytes.all(byte => byte.is_digit()) { number.bytes.skip(0, "0") } else { 0 }
-  Heading {
-    id: Id { source: spellings.name_key(@contents.source), number: number[zeros..] },
-    zeros,
-  }
+pub fn Heading.of(source: Str, number: Str) -> Heading {
+  key = spellings.name_key(number)
+  zeros = if key.bytes.all(byte => byte.is_digit()) { key.bytes.skip(0, "0") } else { 0 }
+  Heading { id: Id { source: spellings.name_key(source), number: key[zeros..] }, zeros }
 }
+
+pub fn Statement.heading(self) -> Heading { Heading.of(@contents.source, @contents.number) }
 
 pub fn Statement.id(self) -> Id { @heading().id }
 
@@ -83,10 +82,13 @@ fn fingerprint_of(lines: [Line]) -> [u8; 32] {
   hash.digest()
 }
 
-// It's none if no rename could count a line twice.
-pub fn Statement.likeness(self) -> Likeness? {
-  if not @is_numbered_by_name or @contents.lines.is_empty() { return none }
+pub fn Statement.likeness(self) -> Likeness {
   Likeness { source: @id().source, revision: @contents.revision, fingerprint: @fingerprint }
+}
+
+// Under another name, this file's lines would be another statement's.
+pub fn Statement.depends_on_name(self) -> Bool {
+  @is_numbered_by_name and not @contents.lines.is_empty()
 }
 
 // The total comes last, so that a file that was cut short is never taken for a whole one.

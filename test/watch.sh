@@ -69,6 +69,13 @@ rm label/outbox/*.csv label/catalog/songs.csv log
 start
 wait_for has_postings reversed,R2,-1.00
 
+# One mv brings in a copy just ahead of its file, and the watcher may see it alone at first.
+printf 'source,Tunewave\nisrc,artist,title,amount\n,Cy,Rain,2\ntotal,2\n' | tee feb.csv > 'feb (1).csv'
+mv 'feb (1).csv' feb.csv label/inbox
+wait_for grep -q 'inbox/feb.csv.*counted' log
+wait_for grep -q '^inbox/feb (1).csv: it has the same lines as statement feb,' label/reports/problems.txt
+"$PROGRAM" statements label | grep -q '^Tunewave,feb,1,'
+
 mv label moved
 status=0
 wait $watcher || status=$?
