@@ -1270,3 +1270,28 @@ test "files that aren't copies are counted in the order of their names, beside a
     watcher.signal(:term)
   })
 }
+
+const yildiz_row = "R2,,Yıldız,Işık"
+
+test "Turkish in capitals is the same name, and the same number" with scenarios {
+  with_catalog([bus_row, yildiz_row], () => {
+    lines: List<Str> = [",YILDIZ,IŞIK,4.00", "GBAAA2600001,YILDIZ,IŞIK,2.00"]
+    expect deliver_file("a", statement_file("Ekim", lines)) == 0
+    expect deliver_file("b", statement_file("EKİM", lines)) == 0
+    expect postings() == "matched R2 4.00" and listed() == ["Tunewave,Ekim,1,2,4.00,2.00,6.00"]
+  })
+}
+
+// The release that told I, İ and ı apart wrote these ledgers.
+const ledger_with_kasim_twice = embed "golden/kasim_twice/"
+
+test "books that have counted Kasım and KASIM keep both, until a revision replaces both"
+    with scenarios {
+  with_catalog([bus_row], () => {
+    for (name, contents) in ledger_with_kasim_twice { write_file("label/ledger/{name}", contents) }
+    expect status_words() == "matched 25.00 parked 0.00 total of 2 statements 25.00"
+    expect scan_label() == 0 and batch(3) is none
+    expect deliver_file("a", revision_file("kasim 2026", "2", [bus_at("13.00")])) == 0
+    expect listed() == ["Tunewave,Kasım 2026,2,1,13.00,0.00,13.00"]
+  })
+}
