@@ -11,3 +11,32 @@ test "no kind of space or hyphen changes an ISRC, wherever it is, and anything e
 
   for c in "A1é?".chars { expect standard_isrc("{code[..at]}{c}{code[at..]}") is none }
 }
+
+fn turkish_upper(text: Str) -> Text { unicode.upper(text.replace("i", "İ")) }
+fn turkish_lower(text: Str) -> Text { unicode.lower(text.replace("I", "ı").replace("İ", "i")) }
+
+fn recasings(text: Str) -> List<Text> {
+  [unicode.upper(text), unicode.lower(text), turkish_upper(text), turkish_lower(text)].flat_map(
+    recased => [recased, unicode.nfd(recased)]
+  )
+}
+
+test "no change of case, in Turkish or any other language, changes any letter's key" {
+  for code in unicode.case_pairs() + [Int('ı'), Int('İ')] {
+    letter = Char.of(u32(code)) else panic("it's a letter")
+    for name in ["a{letter}b", "{letter}\u{301}", "{letter}\u{323}"].map(
+      text => unicode.nfc(text)
+    ) {
+      for recased in recasings(name) { expect name_key(recased) == name_key(name) }
+    }
+  }
+}
+
+test "no change of case changes an ISRC" {
+  for recased in recasings("ITi1I2600001") { expect standard_isrc(recased) == "ITI1I2600001" }
+}
+
+test "other letters and accents still count" {
+  names = ["i", "í", "ï", "î", "j", "l", "z", "ż", "iz", "iż", "s", "ş"]
+  expect Set.of(names.map(name => name_key(name))).size == names.size
+}

@@ -195,3 +195,12 @@ test "with no statement row, a header may begin with a column named statement or
   contents = parse("source,a\n{row}{header}\n99,,a,b,1\ntotal,1", "5.csv").contents
   expect (contents.number, contents.revision, contents.lines.size) == ("5", revision, 1)
 }
+
+test "every label and column may be written with any i" {
+  file = each(november_with("revision,2"), "source,a\nstatement,isrc,artist,title,amount\ntotal,0")
+  recased = file
+    .replace("isrc,artist,title", "?src,art?st,t?tle")
+    .replace("revision", "rev?s?on")
+    .replace("?", each("I", "İ", "ı", "I\u{307}"))
+  expect parse(recased, "a.csv") == parse(file, "a.csv")
+}
