@@ -79,6 +79,9 @@ against rule 9, so for now it's refused until it's given a statement row.
 - Books that an earlier release wrote may have counted both 0042 and 42. They keep both, and a
   delivery of that number with the lines of either is a repeat. A higher revision replaces both, and
   leaves one statement, with the first one's spelling and place.
+- The same goes for books that have counted both Kasım and KASIM, in a number or a source. They keep
+  both even at different revisions, since one may have been withdrawn to undo the double payment. Only
+  a revision above both replaces them, and one that's below either is a lower revision.
 - Everything is taken to be in one currency. A statement with a fraction of a cent is refused, and
   never rounded.
 - Removing a statement from the inbox doesn't take it out of the books.
@@ -91,6 +94,8 @@ against rule 9, so for now it's refused until it's given a statement row.
 - Names, sources and statement numbers are compared without regard to case, or to how much space is
   between their words. Accents and punctuation count. Recording ids are compared exactly, and one
   may have several rows.
+- I, i, İ and ı are one letter in ISRCs, labels and the names of columns too. But a column such as
+  TİTLE is ignored beside one that's spelled with a plain i, since a ledger may hold such a file.
 - An ISRC may have lower case, invisible marks, and hyphens or spaces of any kind. In a statement, a
   cell that isn't shaped like one, such as N/A or one with a digit left out, counts as no ISRC, so
   that line goes by its name. In a catalog or alias file it's a mistake.
@@ -148,4 +153,4 @@ against rule 9, so for now it's refused until it's given a statement row.
   If it's damaged, every command stops. If it's missing, there are taken to be none. ledger/copies
   does the same for refused copies, but only `watch` and `scan` read it.
 - A ledger from before revisions opens with each statement at revision 1. Once this release has
-  counted a statement in it, the earlier release calls it damaged.
+  added to a ledger, earlier releases call it damaged.

@@ -179,6 +179,11 @@ A line is looked up by its ISRC, or by its artist and title if it has no ISRC. I
 finds exactly one recording, the recording is in the catalog and not just in an alias, and the
 line's name doesn't belong only to other recordings. NOTES.md has the finer rules.
 
+Wherever case is ignored, as in names, sources and statement numbers, I, i, İ and ı are taken as one
+letter, so that `IŞIK` is `Işık`. **That also joins a few different words,** such as `kır` and `kir`.
+Books that have already counted two such spellings of a statement keep both, until a revision above
+both replaces them.
+
 ## The ranked list
 
 It goes by the net amount that's parked on each fact. ISRCs and names that each fit the very same

@@ -19,6 +19,9 @@ pub data Receipt {
   total: Cents,
   fingerprint: [u8; 32],
   is_replaced: Bool = false,
+  // The id that it had, if it was counted by a release that took Kasım and KASIM for two numbers.
+  // It then replaced only the revisions that had the same.
+  former_id: Id?,
 }
 
 fn Receipt.standing_total(self) -> Cents {
@@ -33,8 +36,8 @@ pub type Books {
   // These are in the order that they were counted. A replaced one stays, but has no lines.
   pub readonly receipts: List<Receipt> = [],
   pub readonly piles: Piles,
-  // The positions of each id's receipts that haven't been replaced. Only old books have several.
-  standing: Map<Id, List<Size>> = Map(),
+  // The positions of each id's receipts. Only old books have several that haven't been replaced.
+  versions: Map<Id, List<Size>> = Map(),
   // The numbers of files that were superseded before they could be counted, and so have no receipt.
   pub readonly superseded: Map<Likeness, Text>,
 }
@@ -44,18 +47,20 @@ pub type Books {
   claim every at: Size {
     piles.statement_cents(@piles.list, at) == (@receipts.get(at)?.standing_total() else 0)
   }
-  // A revision counts if and only if no higher one of its statement has been counted.
+  // A revision counts if and only if no higher one of its statement has been counted, other than by
+  // an earlier release that took it for another statement.
   claim every receipt in @receipts {
-    receipt.is_replaced == has_higher(@receipts, receipt.heading.id, receipt.revision)
+    receipt.is_replaced
+      == is_outranked(@receipts, receipt.heading.id, receipt.former_id, receipt.revision)
   }
   // A replaced revision has no lines left, not even ones that add up to nothing.
   claim every at: Size {
     if @piles.may_hold(at) { @receipts.get(at)?.is_replaced == false }
   }
   claim every at, receipt in @receipts {
-    @standing.get(receipt.heading.id) is some(found) and found.has(at) == not receipt.is_replaced
+    @versions.get(receipt.heading.id) is some(found) and found.has(at)
   }
-  claim every id, found in @standing {
+  claim every id, found in @versions {
     found.size > 0 and every at in found { @receipts.get(at)?.heading.id == id }
   }
 
@@ -73,7 +78,7 @@ pub type Delivery =
   | copied(number: Text)     // it may be the file of this other statement, renamed
   | unplaced                 // it's a correction, and nothing says of which statement
 
-fn first_receipt(statement: Statement, place: Size) -> Receipt {
+fn first_receipt(statement: Statement, former_id: Id?, place: Size) -> Receipt {
   statements.Contents { source, number, revision, total, .. } = statement.contents
   Receipt {
     heading: statement.heading(),
@@ -83,13 +88,21 @@ fn first_receipt(statement: Statement, place: Size) -> Receipt {
     revision,
     total,
     fingerprint: statement.fingerprint,
+    former_id,
   }
 }
 
 // The statement keeps the spelling and the place that it had.
-fn Receipt.revised(self, statement: Statement) -> Receipt {
+fn Receipt.revised(self, statement: Statement, former_id: Id?) -> Receipt {
   statements.Contents { revision, total, .. } = statement.contents
-  Receipt { ..self, revision, total, fingerprint: statement.fingerprint }
+  Receipt {
+    ..self,
+    revision,
+    total,
+    fingerprint: statement.fingerprint,
+    is_replaced: false,
+    former_id,
+  }
 }
 
 // The lines of one spelling, as the books hold them for the statement at `position`.
@@ -100,7 +113,7 @@ spec fn filed(lines: [statements.Line], spelling: Spelling, position: Size) -> [
 }
 
 // `now` is `was` with this statement counted.
-spec fn is_added(statement: Statement, was: Books, now: Books) -> Bool {
+spec fn is_added(statement: Statement, former_id: Id?, was: Books, now: Books) -> Bool {
   statements.Contents { source, number, lines, total, revision } = statement.contents
   receipt = Receipt {
     heading: statement.heading(),
@@ -110,6 +123,7 @@ spec fn is_added(statement: Statement, was: Books, now: Books) -> Bool {
     revision,
     total,
     fingerprint: statement.fingerprint,
+    former_id,
   }
 
   // Its receipt goes last, so the earlier lines still point to theirs.
@@ -131,7 +145,13 @@ spec fn is_added(statement: Statement, was: Books, now: Books) -> Bool {
 }
 
 // `now` is `was` with this statement in place of its earlier revisions, whose lines are `removed`.
-spec fn is_replacement(statement: Statement, removed: [Removed], was: Books, now: Books) -> Bool {
+spec fn is_replacement(
+  statement: Statement,
+  former_id: Id?,
+  removed: [Removed],
+  was: Books,
+  now: Books,
+) -> Bool {
   statements.Contents { lines, revision, total, .. } = statement.contents
   id = statement.id()
   position = was.receipts.size
@@ -140,16 +160,19 @@ spec fn is_replacement(statement: Statement, removed: [Removed], was: Books, now
   newest = now.receipts[position]
   has_receipts = newest.heading.id == id
     and (newest.revision, newest.total, newest.is_replaced) == (revision, total, false)
-    and newest.fingerprint == statement.fingerprint
+    and (newest.fingerprint, newest.former_id) == (statement.fingerprint, former_id)
     and every at, receipt in was.receipts {
-      now.receipts[at]
-        == Receipt { ..receipt, is_replaced: receipt.is_replaced or receipt.heading.id == id }
+      now.receipts[at] == Receipt {
+        ..receipt,
+        is_replaced: receipt.is_replaced or yields(receipt, statement, former_id),
+      }
     }
 
   // The other statements' lines stay as they were, and each new line is filed once.
   has_lines = every spelling: Spelling {
     now.piles.lines_of(spelling)
-      == was.piles.lines_of(spelling).filter(line => not is_of(line, id, was.receipts))
+      == was.piles.lines_of(spelling)
+          .filter(line => not is_taken_out(line, statement, former_id, was.receipts))
         + filed(lines, spelling, position)
   }
 
@@ -164,11 +187,31 @@ spec fn is_replacement(statement: Statement, removed: [Removed], was: Books, now
     and has_lines
     and has_balances
     and identical(now.piles.catalog, was.piles.catalog)
-    and every gone in removed { is_of(gone.line, id, was.receipts) }
+    and every gone in removed { is_taken_out(gone.line, statement, former_id, was.receipts) }
 }
 
-spec fn is_of(line: Line, id: Id, receipts: [Receipt]) -> Bool {
-  receipts.get(line.statement)?.heading.id == id
+// The receipt is one that this statement replaces.
+spec fn yields(receipt: Receipt, statement: Statement, former_id: Id?) -> Bool {
+  receipt.heading.id == statement.id()
+    and receipt.revision < statement.contents.revision
+    and (former_id is none or former_id == receipt.former_id)
+}
+
+spec fn is_taken_out(
+  line: Line,
+  statement: Statement,
+  former_id: Id?,
+  receipts: [Receipt],
+) -> Bool {
+  receipts.get(line.statement) is some(receipt) and yields(receipt, statement, former_id)
+}
+
+spec fn is_outranked(receipts: [Receipt], id: Id, former_id: Id?, revision: Int) -> Bool {
+  any other in receipts {
+    other.heading.id == id
+      and other.revision > revision
+      and (other.former_id is none or other.former_id == former_id)
+  }
 }
 
 pub spec fn Books.has_counted(self, id: Id) -> Bool {
@@ -246,8 +289,8 @@ pub fn Books.add(edit self, statement: Statement, original: Text? = none) -> Del
   claim (result is :copied(_))
     == if (old self).is_behind(statement) { is_known } else { is_copy and is_stranger }
   claim match result {
-    :counted => is_added(statement, old self, self)
-    :replaced(removed) => is_replacement(statement, removed, old self, self)
+    :counted => is_added(statement, none, old self, self)
+    :replaced(removed) => is_replacement(statement, none, removed, old self, self)
     :repeated | :changed | :copied(_) | :unplaced => identical(self, old self)
     :superseded | :too_low => has_same_lines(old self, self)
   }
@@ -289,9 +332,9 @@ pub fn Books.add(edit self, statement: Statement, original: Text? = none) -> Del
       return :copied(number)
     }
 
-    if counted > 0 { return :replaced(@replace(statement)) }
+    if counted > 0 { return :replaced(@replace(statement, none)) }
     if statement.is_numbered_by_name and revision > 1 { return :unplaced }
-    @restore(statement)
+    @append(statement, none)
     return :counted
   }
 
@@ -303,28 +346,30 @@ pub fn Books.add(edit self, statement: Statement, original: Text? = none) -> Del
   if is_foreign { :too_low } else { :superseded }
 }
 
-// The revision that counts, if the statement has been counted.
+fn Books.versions_of(self, id: Id) -> [Size] {
+  if @versions.get(id) is some(found) { found } else { [] }
+}
+
+// The highest revision, if the statement has been counted.
 pub fn Books.revision_of(self, id: Id) -> Revision? {
-  @receipts[(try @standing.get(id))[0]].revision
+  @versions_of(id).map(at => @receipts[at].revision).max()
 }
 
 pub fn Books.is_repeat(self, statement: Statement) -> Bool {
-  earlier = @standing.get(statement.id()) else return false
-  @revision_of(statement.id()) == statement.contents.revision
-    and earlier.any(at => @receipts[at].fingerprint == statement.fingerprint)
+  (id, revision) = (statement.id(), statement.contents.revision)
+  @revision_of(id) == revision and @versions_of(id).any(at => {
+    @receipts[at].revision == revision and @receipts[at].fingerprint == statement.fingerprint
+  })
 }
 
 fn Books.was_counted_with_lines(self, statement: Statement) -> Bool {
-  id = statement.id()
-  @receipts.any(
-    receipt => receipt.fingerprint == statement.fingerprint and receipt.heading.id == id
-  )
+  @versions_of(statement.id()).any(at => @receipts[at].fingerprint == statement.fingerprint)
 }
 
 fn Books.remember_superseded(edit self, statement: Statement) {
   likeness = statement.likeness()
   if @number_of(likeness) is none {
-    @superseded[likeness] = @receipts[@standing[statement.id()][0]].number
+    @superseded[likeness] = @receipts[@versions_of(statement.id())[0]].number
   }
 }
 
@@ -335,56 +380,82 @@ pub fn Books.number_of(self, likeness: Likeness) -> Text? {
   @receipts.first_where(receipt => receipt.likeness() == likeness)?.number
 }
 
-// The statement is new, or is another spelling of one. Earlier releases counted 0042 and 42 as two
-// statements, and their books keep both.
-pub fn Books.can_restore(self, statement: Statement) -> Bool {
-  heading = statement.heading()
-  earlier = @standing.get(heading.id) else return true
-  earlier.all(at => {
-    @receipts[at].heading != heading and @receipts[at].revision == statement.contents.revision
+// Puts back a statement as an earlier release counted it, or returns false if none could have.
+// Those counted 0042 and 42, or Kasım and KASIM, as two statements, and their books keep both.
+pub fn Books.restore(edit self, statement: Statement) -> Bool {
+  (heading, revision) = (statement.heading(), statement.contents.revision)
+  former_id = statement.former_id()
+  is_possible = @versions_of(heading.id).all(at => {
+    earlier = @receipts[at]
+    if earlier.former_id != former_id { return earlier.former_id is not none }
+    earlier.revision < revision or (earlier.revision == revision and earlier.heading != heading)
+  })
+
+  if not is_possible { return false }
+  if @replaced_by(statement, former_id).is_empty() {
+    @append(statement, former_id)
+  } else {
+    _ = @replace(statement, former_id)
+  }
+
+  true
+}
+
+// The positions of the receipts that this statement would replace.
+fn Books.replaced_by(self, statement: Statement, former_id: Id?) -> List<Size> {
+  claim every at in result { at < @receipts.size }
+  claim every at, receipt in @receipts { result.has(at) == yields(receipt, statement, former_id) }
+
+  @versions_of(statement.id()).filter(at => {
+    @receipts[at].revision < statement.contents.revision
+      and (former_id is none or former_id == @receipts[at].former_id)
   })
 }
 
-// Puts back a statement that the ledger has counted.
-pub fn Books.restore(edit self, statement: Statement) {
-  proved require @can_restore(statement)
-  claim is_added(statement, old self, self) and identical(@superseded, old @superseded)
-
-  // Any revision that has been counted is no higher than one that stands, and so than this one.
-  prove not has_higher(@receipts, statement.id(), statement.contents.revision)
+fn Books.append(edit self, statement: Statement, former_id: Id?) {
+  proved require not is_outranked(
+    @receipts,
+    statement.id(),
+    former_id,
+    statement.contents.revision,
+  ),
+    every receipt in @receipts { not yields(receipt, statement, former_id) }
+  claim is_added(statement, former_id, old self, self) and identical(@superseded, old @superseded)
 
   position = @receipts.size
-  @receipts.push(first_receipt(statement, position))
+  @receipts.push(first_receipt(statement, former_id, position))
   file_lines(edit @piles, statement.contents.lines, position)
-  @standing.get_or_insert(statement.id(), []).push(position)
+  @versions.get_or_insert(statement.id(), []).push(position)
 }
 
-fn Books.replace(edit self, statement: Statement) -> List<Removed> {
-  proved require @has_counted(statement.id()), @is_behind(statement)
-  claim is_replacement(statement, result, old self, self)
+fn Books.replace(edit self, statement: Statement, former_id: Id?) -> List<Removed> {
+  proved require not is_outranked(
+    @receipts,
+    statement.id(),
+    former_id,
+    statement.contents.revision,
+  ),
+    any receipt in @receipts { yields(receipt, statement, former_id) }
+  claim is_replacement(statement, former_id, result, old self, self)
   claim identical(@superseded, old @superseded)
 
   position = @receipts.size
-  earlier = replace(edit @standing[statement.id()], [position])
-  prove every at, receipt in @receipts {
-    earlier.has(at) == (receipt.heading.id == statement.id() and not receipt.is_replaced)
-  }
-
-  prove every at in earlier { at < position }
-  @receipts.push(@receipts[earlier[0]].revised(statement))
+  earlier = @replaced_by(statement, former_id)
+  @versions.get_or_insert(statement.id(), []).push(position)
+  @receipts.push(@receipts[earlier[0]].revised(statement, former_id))
   file_lines(edit @piles, statement.contents.lines, position)
   removed = retire(edit @piles, edit @receipts, earlier)
 
   prove every spelling: Spelling {
     every line in (old @piles).lines_of(spelling) {
-      earlier.has(line.statement) == is_of(line, statement.id(), old @receipts)
+      earlier.has(line.statement) == is_taken_out(line, statement, former_id, old @receipts)
     }
   }
 
   prove every spelling: Spelling {
     @piles.lines_of(spelling)
       == (old @piles).lines_of(spelling)
-          .filter(line => not is_of(line, statement.id(), old @receipts))
+          .filter(line => not is_taken_out(line, statement, former_id, old @receipts))
         + filed(statement.contents.lines, spelling, position)
   } by {
     filter_join(
@@ -399,7 +470,7 @@ fn Books.replace(edit self, statement: Statement) -> List<Removed> {
     filter_same(
       (old @piles).lines_of(spelling),
       line => not earlier.has(line.statement),
-      line => not is_of(line, statement.id(), old @receipts),
+      line => not is_taken_out(line, statement, former_id, old @receipts),
     )
   }
 

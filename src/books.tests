@@ -1,6 +1,6 @@
 import ./model { Model, Step }
 import ./piles { Move }
-import ./samples { catalog, statement, statement_file }
+import ./samples { catalog, revision_file, statement, statement_file }
 
 const night_bus = "R1,GBAAA2600001,Ana Lux,Night Bus"
 
@@ -21,8 +21,7 @@ test "a statement's number is counted once" {
 
 test "either of two statements that were once counted under one number is a repeat" {
   var books = Books.new(catalog([]))
-  books.restore(statement("0042", [",a,b,1"]))
-  books.restore(statement("42", [",a,b,2"]))
+  expect books.restore(statement("0042", [",a,b,1"])) and books.restore(statement("42", [",a,b,2"]))
   number = each("0042", "042", "42")
   expect books.add(statement(number, [each(",a,b,1", ",a,b,2")])) == :repeated
   expect books.add(statement(number, [",a,b,4"])) == :changed
@@ -126,4 +125,27 @@ test "the books agree with the model after every step" (steps: List<Step>) {
     expect totals.stated == expected.stated_cents()
     expect totals.matched + totals.parked == totals.stated
   }
+}
+
+type Kasim = Int where 0 <= it <= 2
+type SmallRevision = Int where 1 <= it <= 4
+
+test "old books come back as their release had them, and a higher revision replaces every spelling" (
+  entries: List<(Kasim, SmallRevision)>,
+) {
+  spellings: List<Str> = ["Kasım", "KASIM", "KASİM"]
+  var books = Books.new(catalog([])), highest = Map<Int, Int>()
+  for (at, revision) in entries {
+    file = revision_file(spellings[at], "{revision}", [",a,b,{revision}"])
+    is_higher = revision > (highest.get(at) else 0)
+    expect books.restore(statements.parse(file)) == is_higher
+    if is_higher { highest[at] = revision }
+    expect books.totals().stated == 100 * highest.values().sum()
+  }
+
+  first = entries.first() else return
+  _ = books.add(statements.parse(revision_file("kasim", "5", [",a,b,9"])))
+  expect books.totals().stated == 900
+  expect books.summaries().map(row => books.receipts[row.statement].number) == [spellings[first.0]]
+  expect not books.restore(statements.parse(revision_file(each(spellings), "6", [])))
 }

@@ -29,7 +29,8 @@ import ./sealed { Damaged }
 import ./spellings { Spelling }
 import ./statements { Contents, Likeness, Statement }
 
-data Entry { statement: Contents?, outcomes: List<Outcome> }
+// `has_one_i` is false if the release that wrote it took Kasım and KASIM for two numbers.
+data Entry { statement: Contents?, outcomes: List<Outcome>, has_one_i: Bool = false }
 Entry is Bytes { is_saved = true }
 
 // The contents of each file, by its name.
@@ -214,7 +215,11 @@ fn save_mark(top: Path, number: Int) { io.save(mark_path(top), "{number}\n") }
 
 fn read_superseded(top: Path) -> Map<Likeness, Text> {
   if not io.exists(superseded_path(top)) { return Map() }
-  sealed.read<Superseded>(superseded_path(top)).numbers
+
+  // Earlier releases saved each source's former key.
+  Map.of_pairs(sealed.read<Superseded>(superseded_path(top)).numbers.map((likeness, number) => {
+    (Likeness { ..likeness, source: spellings.name_key(likeness.source) }, copy number)
+  }))
 }
 
 fn read_copies(top: Path) -> Map<Likeness, Text> {
@@ -247,14 +252,16 @@ fn load(top: Path) -> Saved {
   var passed = Map<Spelling, Text?>()
   for number in 1..=batch_count {
     path = entry_path(top, number)
-    Entry { statement, outcomes } = sealed.read<Entry>(path)
+    Entry { statement, outcomes, has_one_i } = sealed.read<Entry>(path)
     if take statement is some(contents) {
       counted = Statement.new(contents)
-      if books.can_restore(counted) {
+      is_in_order = if has_one_i {
+        books.add(counted) is :counted | :replaced(_)
+      } else {
         books.restore(counted)
-      } else if books.add(counted) is not :replaced(_) {
-        fail Damaged { path: path.display() }
       }
+
+      if not is_in_order { fail Damaged { path: path.display() } }
     }
 
     for outcome in outcomes { passed[outcome.spelling] = outcome.recording }
@@ -431,6 +438,7 @@ fn Ledger.commit(edit self, take statement: Contents?, batch: [Posting]) {
         and contents == sealed.encode(Entry {
           statement: old statement,
           outcomes: batches.outcomes(old @books, batch),
+          has_one_i: true,
         })
     }
   }
@@ -447,7 +455,7 @@ fn Ledger.commit(edit self, take statement: Contents?, batch: [Posting]) {
   io.save(staged_path(@top, number), file)
   io.save_new(
     entry_path(@top, number),
-    sealed.encode(Entry { statement, outcomes: batches.outcomes(@books, batch) }),
+    sealed.encode(Entry { statement, outcomes: batches.outcomes(@books, batch), has_one_i: true }),
   )
   @batch_count = number
   save_mark(@top, number)

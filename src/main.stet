@@ -35,8 +35,8 @@ Listing is cli.Cli { top as "-n --top N" }
 // Two writes within a tick of the disk's clock can leave a file with the same stamp.
 type SettleTime = Duration where it >= 50ms, "has to be at least 50ms"
 
-// Books.restore would count 42 beside 0042, so a delivery can only reach it through Books.add.
-claim never uses Books.restore except [Books.add, ledgers.load]
+// Books.restore would count 42 beside 0042, so no delivery may reach it.
+claim never uses Books.restore except [ledgers.load]
 
 const failed: u8 = 1
 const needs_attention: u8 = 3

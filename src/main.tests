@@ -1284,6 +1284,8 @@ test "Turkish in capitals is the same name, and the same number" with scenarios 
 
 // The release that told I, İ and ı apart wrote these ledgers.
 const ledger_with_kasim_twice = embed "golden/kasim_twice/"
+const ledger_with_kasim_revised = embed "golden/kasim_revised/"
+const ledger_with_yildiz = embed "golden/yildiz/"
 
 test "books that have counted Kasım and KASIM keep both, until a revision replaces both"
     with scenarios {
@@ -1293,5 +1295,45 @@ test "books that have counted Kasım and KASIM keep both, until a revision repla
     expect scan_label() == 0 and batch(3) is none
     expect deliver_file("a", revision_file("kasim 2026", "2", [bus_at("13.00")])) == 0
     expect listed() == ["Tunewave,Kasım 2026,2,1,13.00,0.00,13.00"]
+  })
+}
+
+test "books that have counted such spellings at different revisions keep each as it was paid"
+    with scenarios {
+  with_catalog([bus_row], () => {
+    for (name, contents) in ledger_with_kasim_revised {
+      write_file("label/ledger/{name}", contents)
+    }
+
+    expect deliver_file("Kasım", unnumbered_revision("2", [bus_at("4")])) == 0
+    expect deliver_file("a", revision_file("Kasım", "3", [bus_at("16")])) == 3
+    expect problems().contains("revision,4") and batch(5) is none
+    expect listed() == [
+      "Tunewave,Kasım,2,1,4.00,0.00,4.00",
+      "Tunewave,KASIM,3,1,2.00,0.00,2.00",
+      "Tunewave,KASİM,1,1,8.00,0.00,8.00",
+    ]
+
+    expect deliver_file("a", revision_file("KASIM", "4", [bus_at("16")])) == 0
+    expect batch(5)?.map(row => copy row.split(',').list()[2])
+      == ["-2.00", "-4.00", "-8.00", "16.00"]
+    expect scan_label() == 0 and batch(6) is none
+    expect listed() == ["Tunewave,Kasım,4,1,16.00,0.00,16.00"]
+  })
+}
+
+// This ledger also has an alias file with both a title and a TİTLE column, and a superseded file.
+test "the next scan puts old books' Turkish matches right, and they forget no superseded file"
+    with scenarios {
+  with_catalog([bus_row, yildiz_row], () => {
+    for (name, contents) in ledger_with_yildiz { write_file("label/ledger/{name}", contents) }
+    expect scan_label() == 0
+    expect batch(2) == [
+      "matched,R2,4.00,Kıyı,1,5,,YILDIZ,IŞIK",
+      "reversed,R1,-2.00,Kıyı,1,6,GBAAA2600001,YILDIZ,IŞIK",
+    ]
+
+    renamed = unnumbered([bus_at("1")]).replace("Tunewave", each("Kıyı", "KIYI"))
+    expect deliver_file("renamed", renamed) == 3 and batch(3) is none
   })
 }

@@ -18,6 +18,8 @@ pub table Name | cells: Str {
 pub table Number | cell: Str | meaning: Str {
   jan            | "jan"     | "January"
   capital_jan    | "JAN"     | "January"
+  kasim          | "Kasım"   | "November"
+  capital_kasim  | "KASIM"   | "November"
   padded_jan     | "0jan"    | "not January"
   plain          | "42"      | "forty-two"
   padded         | "0042"    | "forty-two"

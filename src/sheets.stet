@@ -26,13 +26,31 @@ pub fn rows(contents: [u8]) -> List<Row> {
   found
 }
 
+// Turkish pairs i with İ and ı with I, so where case is ignored the four have to be one letter.
+// This turns İ and ı into I and i, and leaves any accents as separate characters.
+pub fn with_plain_i(text: Str) -> Text {
+  if not ["ı", "İ", "\u{307}"].any(odd => text.contains(odd)) { return text }
+
+  var plain = "", is_on_i = false
+  for c in unicode.nfd(text).chars {
+    if unicode.category(c) != :nonspacing_mark { is_on_i = c is 'I' | 'i' | 'ı' }
+    if is_on_i and c == '\u{307}' { continue }  // This is the dot of İ.
+    plain.push_char(if c == 'ı' { 'i' } else { c })
+  }
+
+  plain
+}
+
+// Whether the cell is this label or column name, in any case.
+pub fn is_word(cell: Str, word: Str) -> Bool { with_plain_i(cell).equals_no_case_ascii(word) }
+
 // Finds a column in this header row. Case doesn't matter.
 pub fn Row.column(self, name: Str) -> Size {
-  found = @cells.find_where(cell => cell.equals_no_case_ascii(name))
-    else fail @invalid("the header has no {name} column")
-  if @cells[found + 1..].any(cell => cell.equals_no_case_ascii(name)) {
-    fail @invalid("the header has two {name} columns")
-  }
+  // Earlier releases ignored TİTLE beside title, and the ledger may hold such a file.
+  is_plain = @cells.any(cell => cell.equals_no_case_ascii(name))
+  are_named = @cells.map(cell => is_word(cell, name) and (cell.is_ascii() or not is_plain))
+  found = are_named.find(true) else fail @invalid("the header has no {name} column")
+  if are_named[found + 1..].has(true) { fail @invalid("the header has two {name} columns") }
 
   found
 }
@@ -47,5 +65,5 @@ pub fn Row.check_width(self, header: Row) {
 // The value of a row such as `total,12.50`, whichever cells around the two are empty.
 pub fn Row.value_of(self, label: Str) -> Text? {
   [first, value] = @cells.filter(cell => not cell.is_empty()) else return none
-  if first.equals_no_case_ascii(label) { value } else { none }
+  if is_word(first, label) { value } else { none }
 }

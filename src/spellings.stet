@@ -44,7 +44,7 @@ fn is_separator(c: Char) -> Bool {
 // a row of zeros, stands for many recordings and mustn't be looked up.
 fn standard_isrc(cell: Str) -> Text? {
   var code = ""
-  for c in cell.chars {
+  for c in sheets.with_plain_i(cell).chars {
     if not is_separator(c) { code.push_char(c.upper_ascii()) }
   }
 
@@ -60,6 +60,12 @@ expect standard_isrc(each("", "N/A", "000000000000", "GBAAA260001", "GBAAA26000�
 
 // Two names have the same key if they differ only in case, spacing or how accents are encoded.
 pub fn name_key(name: Str) -> Text {
+  key = former_name_key(name)
+  if key.is_ascii() { key } else { unicode.nfc(sheets.with_plain_i(key)) }
+}
+
+// The key that earlier releases used, in which İ and ı weren't i. Their ledgers are read by it.
+pub fn former_name_key(name: Str) -> Text {
   var spaced = ""
   for c in name.chars {
     spaced.push_char(if c.is_space() { ' ' } else { c })

@@ -24,12 +24,17 @@ fn recasings(text: Str) -> List<Text> {
 test "no change of case, in Turkish or any other language, changes any letter's key" {
   for code in unicode.case_pairs() + [Int('ı'), Int('İ')] {
     letter = Char.of(u32(code)) else panic("it's a letter")
-    for name in ["a{letter}b", "{letter}\u{301}", "{letter}\u{323}"].map(
-      text => unicode.nfc(text)
-    ) {
+
+    // The accents go in their standard order, since a capital moves a Greek ι out from among them.
+    for name in ["a{letter}b", unicode.nfd("{letter}\u{301}"), unicode.nfd("{letter}\u{323}")] {
       for recased in recasings(name) { expect name_key(recased) == name_key(name) }
     }
   }
+}
+
+test "a key that an earlier release saved leads to the name's key" (name: Text) {
+  whole = each("", "İ", "ı", "I\u{307}", "\u{fb01}") + name
+  expect name_key(former_name_key(whole)) == name_key(whole)
 }
 
 test "no change of case changes an ISRC" {

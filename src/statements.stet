@@ -3,7 +3,7 @@ import sha256
 import system
 import unicode
 import ./money { Cents, Total }
-import ./sheets { Invalid, Row }
+import ./sheets { Invalid, Row, is_word }
 import ./spellings { Columns, Spelling }
 
 // `number` is the line's place in the statement's file.
@@ -57,15 +57,24 @@ pub fn Statement.new(take contents: Contents, is_numbered_by_name: Bool = false)
 }
 
 // A spreadsheet saves 0042 as 42, so the id of a number that's all digits has no leading zeros.
-pub fn Heading.of(source: Str, number: Str) -> Heading {
-  key = spellings.name_key(number)
+fn heading_by(key_of: fn(Str) -> Text, source: Str, number: Str) -> Heading {
+  key = key_of(number)
   zeros = if key.bytes.all(byte => byte.is_digit()) { key.bytes.skip(0, "0") } else { 0 }
-  Heading { id: Id { source: spellings.name_key(source), number: key[zeros..] }, zeros }
+  Heading { id: Id { source: key_of(source), number: key[zeros..] }, zeros }
+}
+
+pub fn Heading.of(source: Str, number: Str) -> Heading {
+  heading_by(spellings.name_key, source, number)
 }
 
 pub fn Statement.heading(self) -> Heading { Heading.of(@contents.source, @contents.number) }
 
 pub fn Statement.id(self) -> Id { @heading().id }
+
+// Its id under the releases that took Kasım and KASIM for two numbers.
+pub fn Statement.former_id(self) -> Id {
+  heading_by(spellings.former_name_key, @contents.source, @contents.number).id
+}
 
 // Tells a second delivery from a changed statement. The order of the lines doesn't affect it.
 // The ledger saves some, so it has to stay the same from one release to the next.
@@ -137,8 +146,8 @@ pub proof fn row_outranks_name(file: [u8], name: Str, other_name: Str) {
 fn is_statement_row(row: Row) -> Bool {
   cells = row.cells.filter(cell => not cell.is_empty())
   is_header = cells.size > 2
-    and cells.any(cell => cell.lower_ascii() is "isrc" | "artist" | "title" | "amount")
-  cells[0].equals_no_case_ascii("statement") and not is_header
+    and cells.any(cell => ["isrc", "artist", "title", "amount"].any(word => is_word(cell, word)))
+  is_word(cells[0], "statement") and not is_header
 }
 
 // `file_name` is as a folder's listing has it, with escapes for any bytes that aren't UTF-8.
