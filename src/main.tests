@@ -1337,3 +1337,15 @@ test "the next scan puts old books' Turkish matches right, and they forget no su
     expect deliver_file("renamed", renamed) == 3 and batch(3) is none
   })
 }
+
+test "a deleted alias is reversed, though its file is now what a refused one was" with scenarios {
+  with_catalog([bus_row], () => {
+    write_file("label/aliases/a.csv", catalog_file([]))
+    write_file("label/aliases/b.csv", catalog_file(["R1,,Cy,Rain"]))
+    expect deliver_file("1", unnumbered([",Cy,Rain,5.00"])) == 0
+    write_file("label/aliases/a.csv", catalog_file(["R1,x"]))
+    expect scan_label() == 3
+    write_file("label/aliases/b.csv", catalog_file([]))
+    expect scan_label() == 3 and batch(2) == ["reversed,R1,-5.00,Tunewave,1,3,,Cy,Rain"]
+  })
+}
