@@ -219,7 +219,7 @@ fn label_with_three_files(folder: Folder) -> Intake {
   intake
 }
 
-type Shuffle = rename(Slot) | add_typo(Slot) | settle | restart
+type Shuffle = rename(Slot) | add_typo(Slot) | mend(Slot) | settle | restart
 
 test "no renames to unused names reverse a match, whichever files are refused" (
   is_alias: Bool,
@@ -235,6 +235,9 @@ test "no renames to unused names reverse a match, whichever files are refused" (
         unused = slot
       }
       :add_typo(slot) => if slot != unused { io.append_lines(slot.path(folder), typo) }
+      :mend(slot) => if slot != unused {
+        io.save(slot.path(folder), io.read_text(slot.path(folder)).replace(typo, ""))
+      }
       :settle => intake.run(settle_ticks + 1)
       :restart => {
         _ = take intake
@@ -254,6 +257,62 @@ test "no renames to unused names reverse a match, whichever files are refused" (
   for path in paths { io.save(path, catalog_file([])) }
   intake.run(settle_ticks + 1)
   expect intake.ledger.books.totals().matched == 0
+}
+
+// A file has the row for one of these titles, or none. They're few, so that files are often alike.
+table Rows | title: Str | cents: Int {
+  empty    | ""         | 0
+  a        | "a"        | 100
+  b        | "b"        | 200
+  c        | "c"        | 400
+}
+
+fn Rows.file(self) -> Text {
+  catalog_file(if self == :empty { [] } else { ["R1,,Pines,{@title}"] })
+}
+
+fn save_in_place(path: Path, text: Str) {
+  file = io.open_to_write(path)
+  file.resize(0)
+  file.write_at(0, text)
+}
+
+test "a good file's edit takes effect, whatever the refused files' last good versions are" (
+  is_alias: Bool,
+  steps: List<(Slot, Rows?, Bool, Bool)>,
+) {
+  folder: Folder = if is_alias { :aliases } else { :catalog }
+  var intake = label_with_three_files(folder), refused = Set<Slot>()
+  var last_good = Map.of_pairs([(Slot.a, Rows.a), (Slot.b, Rows.b), (Slot.c, Rows.c)])
+  for (slot, rows, is_in_place, restarts) in steps {
+    // One refused file that's mended to be just like another may be that one, renamed.
+    if refused.has(slot) and refused.any(other => other != slot and last_good.get(other) == rows) {
+      continue
+    }
+
+    text = rows?.file() else "broken"
+    if is_in_place {
+      save_in_place(slot.path(folder), text)
+    } else {
+      io.save(slot.path(folder), text)
+    }
+
+    if rows is some(good) {
+      last_good[slot] = good
+      _ = refused.swap_remove(slot)
+    } else {
+      refused.add(slot)
+    }
+
+    if restarts {
+      _ = take intake
+      intake = start()
+    }
+
+    intake.run(settle_ticks + 1)
+    expect intake.ledger.books.totals().matched
+      == Set.of(last_good.values()).keys().sum(one => one.cents)
+  }
 }
 
 test "a refused file holds up the removals in its own folder, and no edit" {
