@@ -111,6 +111,10 @@ against rule 9, so for now it's refused until it's given a statement row.
   open, unreadable or refused, since that may be the same file renamed. problems.txt says so.
 - A good file that's renamed and not changed is known by its contents, so its old name doesn't wait.
   Any other contents that appear under a name are an edit of the last good version of that name.
+- A good file that's edited to be just what a refused one last was isn't taken for that one renamed.
+  But rule 7 comes first where the two may have swapped names, and then the old rows stay until the
+  other is mended or removed. That's if the edited file was itself refused, or a refused file in the
+  folder has also changed since the last scan, or that scan was an earlier release's.
 - An open catalog or alias file holds up no other file's edit. So a row that's moved into a file that
   stays open is missing until that's closed.
 - A catalog or alias file has no closing row. One that's cut short, closed and still valid CSV is an

@@ -2,7 +2,7 @@
 import file_details
 import io
 import ./layout { Folder }
-import ./settling { Stamp, Tracker }
+import ./settling { Sighting, Stamp, Tracker }
 
 const max_file_mib = 256
 const max_file_bytes = max_file_mib << 20
@@ -70,6 +70,8 @@ pub fn InputFolder.lacks(self, name: Str) -> Bool { @tracker.lacks(name) }
 pub fn InputFolder.has_read(self, name: Str) -> Bool { @tracker.has_read(name) }
 
 pub fn InputFolder.has_accepted(self, name: Str) -> Bool { @tracker.has_accepted(name) }
+
+pub fn InputFolder.sightings(self) -> Map<Text, Sighting> { @tracker.sightings() }
 
 pub fn InputFolder.is_quiet(self) -> Bool { @tracker.is_quiet() }
 

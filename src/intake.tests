@@ -225,6 +225,28 @@ test "no renames to unused names reverse a match, whichever files are refused" (
   is_alias: Bool,
   steps: List<Shuffle>,
 ) {
+  expect_no_reversal(is_alias, steps)
+}
+
+test "a refused file's rows last when one scan moves several versions along" {
+  script = each(
+    "rename c, rename a, typo c, settle, rename d, settle, rename b, typo d, rename a, mend c, "
+      + "settle, rename c, rename b",
+    "rename a, settle, typo d, typo b, rename d, settle, rename c, rename b, mend c",
+  )
+  steps = script.split_text(", ").map(step => {
+    slot = Slot.from_name(step.cut(' ').1 else "") else return Shuffle.settle
+    match step.cut(' ').0 {
+      "rename" => :rename(slot)
+      "typo" => :add_typo(slot)
+      else => :mend(slot)
+    }
+  })
+
+  expect_no_reversal(is_alias: false, steps: steps)
+}
+
+fn expect_no_reversal(is_alias: Bool, steps: [Shuffle]) {
   folder: Folder = if is_alias { :aliases } else { :catalog }
   var intake = label_with_three_files(folder), unused = Slot.d
   typo = "R2,bad,x,y\n"
@@ -313,6 +335,29 @@ test "a good file's edit takes effect, whatever the refused files' last good ver
     expect intake.ledger.books.totals().matched
       == Set.of(last_good.values()).keys().sum(one => one.cents)
   }
+}
+
+test "a good file and a refused one may swap names, even if they've swapped inodes too" {
+  folder = each(Folder.catalog, Folder.aliases)
+  var intake = label_with_three_files(folder)
+  if each(true, false) {
+    io.save(Slot.a.path(folder), Rows.empty.file())
+    intake.run_until_settled()
+  }
+
+  matched = intake.ledger.books.totals().matched
+  for slot in [Slot.b, :a, :b][..each(0..=3)] {
+    io.save(slot.path(folder), io.read(slot.path(folder)))
+  }
+
+  save_in_place(Slot.b.path(folder), "broken")
+  if each(true, false) { intake.run_until_settled() }
+  for (from, to) in [(Slot.b, Slot.d), (:a, :b), (:d, :a)] {
+    io.rename(from.path(folder), to.path(folder))
+  }
+
+  intake.run_until_settled()
+  expect intake.ledger.books.totals().matched == matched
 }
 
 test "a refused file holds up the removals in its own folder, and no edit" {

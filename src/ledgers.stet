@@ -26,6 +26,7 @@ import ./piles { Move, Pile }
 import ./catalogs { Catalog }
 import ./layout { Folder }
 import ./sealed { Damaged }
+import ./settling { Sighting }
 import ./spellings { Spelling }
 import ./statements { Contents, Likeness, Statement }
 
@@ -33,10 +34,12 @@ import ./statements { Contents, Likeness, Statement }
 data Entry { statement: Contents?, outcomes: List<Outcome>, has_one_i: Bool = false }
 Entry is Bytes { is_saved = true }
 
-// The contents of each file, by its name.
+// The last good contents of each file, by its name, and how the last scan found the files.
 pub data CatalogFiles {
   recordings: Map<Text, List<u8>> = Map(),
   aliases: Map<Text, List<u8>> = Map(),
+  seen_recordings: Map<Text, Sighting> = Map(),
+  seen_aliases: Map<Text, Sighting> = Map(),
 }
 
 pub CatalogFiles is Bytes { is_saved = true }

@@ -5,6 +5,14 @@ import system { FileKind, FileTime }
 // as `cp -p` does the modification time.
 pub data Stamp { kind: FileKind, inode: Int, size: Int, changed: FileTime }
 
+// What the next scan needs to know of a file, to tell whether it has been renamed.
+pub data Sighting { inode: Int, changed: FileTime, is_accepted: Bool }
+
+// The inode alone won't do, since a file that's saved anew often gets one that was just freed.
+pub fn Sighting.is_same_file(self, other: Sighting) -> Bool {
+  (@inode, @changed) == (other.inode, other.changed)
+}
+
 // `due` is when to read the file. It's none once this version has been dealt with.
 data Tracked { stamp: Stamp, due: MonotonicTime?, problem: Text? = none }
 
@@ -53,6 +61,13 @@ pub fn Tracker.has_accepted(self, name: Str) -> Bool {
 
 pub fn Tracker.unread(self) -> List<Text> {
   @files.filter((_, file) => file.due is not none).keys()
+}
+
+pub fn Tracker.sightings(self) -> Map<Text, Sighting> {
+  Map.of_pairs(@files.map((name, file) => {
+    Stamp { inode, changed, .. } = file.stamp
+    (copy name, Sighting { inode, changed, is_accepted: @has_accepted(name) })
+  }))
 }
 
 pub fn Tracker.is_quiet(self) -> Bool { @quiet_at is none }
