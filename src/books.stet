@@ -441,10 +441,30 @@ fn Books.replace(edit self, statement: Statement, former_id: Id?) -> List<Remove
 
   position = @receipts.size
   earlier = @replaced_by(statement, former_id)
+  prove earlier.size > 0
+  prove earlier.has(earlier[0])
+  prove yields(@receipts[earlier[0]], statement, former_id)
   @versions.get_or_insert(statement.id(), []).push(position)
   @receipts.push(@receipts[earlier[0]].revised(statement, former_id))
   file_lines(edit @piles, statement.contents.lines, position)
   removed = retire(edit @piles, edit @receipts, earlier)
+
+  spec newest = @receipts[position]
+  prove (newest.heading.id, newest.revision, newest.former_id, newest.is_replaced)
+    == (statement.id(), statement.contents.revision, former_id, false)
+  prove every at, receipt in old @receipts {
+    @receipts[at] == Receipt {
+      ..receipt,
+      is_replaced: receipt.is_replaced or yields(receipt, statement, former_id),
+    }
+  }
+
+  prove every receipt in old @receipts {
+    is_outranked(@receipts, receipt.heading.id, receipt.former_id, receipt.revision)
+      == (receipt.is_replaced or yields(receipt, statement, former_id))
+  }
+
+  prove not is_outranked(@receipts, newest.heading.id, former_id, newest.revision)
 
   prove every spelling: Spelling {
     every line in (old @piles).lines_of(spelling) {

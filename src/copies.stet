@@ -21,8 +21,33 @@ fn rank(name: Str, arrival: Arrival, books: Books) -> (Bool, Bool, Int, Text) {
 
 // For each file that mustn't be counted since another is preferred, that one's number.
 pub fn originals(arrivals: Map<Text, Arrival>, books: Books) -> Map<Text, Text> {
+  // Of two alike files, one that depends on its name is let through only if the other isn't.
+  claim every name, arrival in arrivals {
+    every other_name, other in arrivals {
+      if name != other_name and arrival.likeness == other.likeness and arrival.depends_on_name {
+        result.has(name) or result.has(other_name)
+      }
+    }
+  }
+
+  // Only such a file is held back, and only if another is alike.
+  claim every name, _ in result {
+    arrivals.get(name) is some(arrival)
+      and arrival.depends_on_name
+      and any other_name, other in arrivals {
+        other_name != name and other.likeness == arrival.likeness
+      }
+  }
+
   var preferred = Map<Likeness, Text>()
   for name, arrival in arrivals {
+    invariant every likeness, chosen in preferred { arrivals.get(chosen)?.likeness == likeness }
+    invariant every other_name, other in arrivals {
+      _rest.has(other_name)
+        or (preferred.get(other.likeness) is some(chosen)
+          and (other.depends_on_name or arrivals.get(chosen)?.depends_on_name == false))
+    }
+
     edit best = preferred.get_or_insert(arrival.likeness, name)
     if best != name and rank(name, arrival, books) < rank(best, arrivals[best], books) {
       best = name
@@ -31,6 +56,18 @@ pub fn originals(arrivals: Map<Text, Arrival>, books: Books) -> Map<Text, Text> 
 
   var found = Map<Text, Text>()
   for name, arrival in arrivals {
+    invariant every other_name, other in arrivals {
+      found.has(other_name)
+        == (not _rest.has(other_name)
+          and other.depends_on_name
+          and preferred.get(other.likeness) != other_name)
+    }
+
+    invariant every held, _ in found { arrivals.has(held) }
+    invariant every other_name, other in arrivals {
+      _rest.has(other_name) or preferred.has(other.likeness)
+    }
+
     best = preferred[arrival.likeness]
     if name != best and arrival.depends_on_name { found[name] = arrivals[best].number }
   }
