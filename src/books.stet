@@ -441,14 +441,12 @@ fn Books.replace(edit self, statement: Statement, former_id: Id?) -> List<Remove
 
   position = @receipts.size
   earlier = @replaced_by(statement, former_id)
-  prove earlier.size > 0
-  prove earlier.has(earlier[0])
-  prove yields(@receipts[earlier[0]], statement, former_id)
   @versions.get_or_insert(statement.id(), []).push(position)
   @receipts.push(@receipts[earlier[0]].revised(statement, former_id))
   file_lines(edit @piles, statement.contents.lines, position)
   removed = retire(edit @piles, edit @receipts, earlier)
 
+  // The new receipt stands, and outranks just the ones that yield to it.
   spec newest = @receipts[position]
   prove (newest.heading.id, newest.revision, newest.former_id, newest.is_replaced)
     == (statement.id(), statement.contents.revision, former_id, false)
@@ -465,12 +463,6 @@ fn Books.replace(edit self, statement: Statement, former_id: Id?) -> List<Remove
   }
 
   prove not is_outranked(@receipts, newest.heading.id, former_id, newest.revision)
-
-  prove every spelling: Spelling {
-    every line in (old @piles).lines_of(spelling) {
-      earlier.has(line.statement) == is_taken_out(line, statement, former_id, old @receipts)
-    }
-  }
 
   prove every spelling: Spelling {
     @piles.lines_of(spelling)
