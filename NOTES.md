@@ -6,6 +6,10 @@ statement row, a higher revision, and lines that its own statement once had. The
 neither to count it nor to refuse it as renamed. But silence would leave the lower revision standing,
 against rule 9, so for now it's refused until it's given a statement row.
 
+**Should old books that counted Kasım and KASIM at different revisions keep both?** The ticket treats
+them as 0042 and 42, which are both kept, though rule 9 would keep only the higher. For now both stay,
+since the higher may be a withdrawal that undid a double payment. A revision above both replaces them.
+
 ## Rules that always hold
 1. Matched and parked amounts add up to the totals of the statements' current revisions, to the cent.
 2. A line that fits two recordings stays parked.
@@ -79,9 +83,8 @@ against rule 9, so for now it's refused until it's given a statement row.
 - Books that an earlier release wrote may have counted both 0042 and 42. They keep both, and a
   delivery of that number with the lines of either is a repeat. A higher revision replaces both, and
   leaves one statement, with the first one's spelling and place.
-- The same goes for books that have counted both Kasım and KASIM, in a number or a source. They keep
-  both even at different revisions, since one may have been withdrawn to undo the double payment. Only
-  a revision above both replaces them, and one that's below either is a lower revision.
+- The same goes for books that have counted both Kasım and KASIM, in a number or a source. If their
+  revisions differ, a delivery is compared with the higher.
 - Everything is taken to be in one currency. A statement with a fraction of a cent is refused, and
   never rounded.
 - Removing a statement from the inbox doesn't take it out of the books.

@@ -163,15 +163,16 @@ Nov-26 stays on the list, at 0.00, so that its old file can't bring it back. A y
 Stop the watcher. **First take the refused copies that problems.txt lists out of the inbox,** since
 an older ledger may not know them for copies, and would count them.
 
-Then restore the ledger folder alone. outbox/.last-batch holds the number of the
-last batch, and every command refuses a ledger that ends before it. **If the outbox is restored or
-lost along with the ledger, the program can't tell, and passes the later lines along again.**
+Then restore the ledger folder alone. outbox/.last-batch holds the number of the last batch, and
+every command refuses a ledger that ends before it. **If the outbox is restored or lost along with
+the ledger, the program can't tell, and passes the later lines along again.**
 
 If no backup is recent enough, the batches after the ledger's last entry have to be taken back:
 
 1. Have their reader undo them, and remove any that are still in the outbox. Their numbers will be
    used again, perhaps for other lines.
-2. Remove outbox/.last-batch, put the statements since the backup in the inbox again, and scan.
+2. Remove outbox/.last-batch, put the statements since the backup in the inbox again, but no refused
+   copies, and scan.
 
 ## How a line is matched
 
@@ -211,23 +212,29 @@ from the ledger when it starts, and that it gets back what was saved is only tes
   add up to the totals of the revisions that count.
 - Each line is filed once, with its own amount, spelling and statement. No catalog edit or other
   statement changes those.
-- Of a statement's counted revisions, only the highest stands. It takes out all the lines of the
-  earlier ones, and no others. That the statement keeps the spelling of its source and number is only
-  tested.
-- A new statement or a higher revision is always counted, unless it may be a renamed file. That's a
-  file with lines and no statement row, whose source, revision and lines are those of a revision that
-  was ever counted, or of a superseded file with no such row. Such a file is never counted.
-- Any other delivery changes no line or total. A lower revision is superseded. The counted revision
-  is a repeat if it has the same lines, and is refused if it doesn't.
+- Of a statement's counted revisions, only the highest stands, unless an earlier release counted them
+  as two statements, such as Kasım and KASIM. A new revision takes out all the lines of the earlier
+  ones, and no others. That the statement keeps the spelling of its source and number is only tested.
+- A new statement or a higher revision is always counted if it has a statement row. With none, it's
+  counted unless it's one of these, which never are:
+  - A file with lines that the intake has found to be a copy, or whose source, revision and lines are
+    those of a revision that was ever counted, or of a lower one with no row that came too late.
+  - A revision above 1 whose name isn't the number of a counted statement.
+- Any other delivery changes no line or total. The counted revision is a repeat if it has the same
+  lines, and is refused if it doesn't. A lower revision is superseded, or refused if it has no
+  statement row and lines that its statement was never counted with.
+- So a file with lines and no row is always refused unless its statement has been counted with them.
+  That the refusal reaches problems.txt is only tested.
+- Of the alike files with lines that the intake has read, one that has no row is let through only if
+  every other lacks a row too, and is held back. A file that's like no other isn't held back by that.
 - `statements` lists every revision that counts, and no other. Its matched and parked amounts add up
   to each row's total, and to those of `status`. How one row's total is split between the two, its
   count of lines and the order of the rows are only tested.
 
 **That a statement is never counted twice is only partly proved.** Telling whether two files have the
 same source, number or lines is only tested, and that includes making a number from a name and
-ignoring leading zeros. Nor does any proof say which of two copies with no statement row gives the
-statement its number. If it's the wrong one, a correction is counted beside the original, as
-REVIEWS.md shows.
+ignoring case and leading zeros. So is the rest of what's done about copies: which one is preferred,
+that every file has been read before one is counted, and that a refused copy is remembered.
 
 **Matching**
 - A line is matched if and only if the catalog and alias rows meet the rule above, so one that fits
@@ -274,15 +281,19 @@ and telling aliases from catalog rows.
   are killed, lose power and meet disk errors.
 - That the batches add up across restarts, in whatever order revisions come. They're compared with a
   slow model, on generated histories with power cuts.
+- That a file and its copy are paid once at most, on generated pairs, removals and restarts.
+- That earlier releases' ledgers open as they were, on ledgers that those wrote.
 - Settling, locking and watching, in simulation and against the real kernel.
-- That renaming catalog and alias files reverses nothing, on generated renames, typos and restarts.
+- That renaming catalog and alias files reverses nothing, on generated renames, typos and restarts,
+  and that an edit takes effect beside a refused file, within the limits in NOTES.md.
 - Size. Taking in a million lines for 100,000 recordings takes about 4 seconds. Each command reads
   the whole ledger when it starts, which at that size takes 2 to 3 seconds and about 220 MB.
   A file that's just within the limit takes 2 to 3 GB and 10 to 20 seconds to take in, and more if
-  its rows are much shorter than 50 bytes. With no statement row it takes about 3 seconds longer.
-  Replacing one such statement with another takes about 3.3 GB. Replaced revisions stay in the ledger
-  and are read at each start, so a large one goes on costing time, but 200 small ones make no
-  difference that can be measured.
+  its rows are much shorter than 50 bytes. When several new files come together and one has no
+  statement row, most are read twice, which takes up to half as long again. Replacing one of the
+  largest statements, or comparing it with its copy, takes about 3.5 GB. Replaced revisions stay
+  in the ledger and are read at each start, so a large one goes on costing time, but 200 small ones
+  make no difference that can be measured.
 
 The ledger's checksums and its statements' totals are checked at each start. That the ledger and
 its lock are still in place is checked at each scan and before each batch, but not in the middle of
