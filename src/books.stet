@@ -214,6 +214,10 @@ spec fn is_outranked(receipts: [Receipt], id: Id, former_id: Id?, revision: Int)
   }
 }
 
+spec fn Books.outranks(self, statement: Statement, former_id: Id?) -> Bool {
+  is_outranked(@receipts, statement.id(), former_id, statement.contents.revision)
+}
+
 pub spec fn Books.has_counted(self, id: Id) -> Bool {
   any receipt in @receipts { receipt.heading.id == id }
 }
@@ -339,11 +343,11 @@ pub fn Books.add(edit self, statement: Statement, original: Text? = none) -> Del
   }
 
   if @is_repeat(statement) { return :repeated }
-  is_foreign = statement.depends_on_name() and not @was_counted_with_lines(statement)
-  if is_foreign and original is some(number) { return :copied(number) }
+  has_strange_lines = statement.depends_on_name() and not @was_counted_with_lines(statement)
+  if has_strange_lines and original is some(number) { return :copied(number) }
   if revision == counted { return :changed }
   if statement.depends_on_name() { @remember_superseded(statement) }
-  if is_foreign { :too_low } else { :superseded }
+  if has_strange_lines { :too_low } else { :superseded }
 }
 
 fn Books.versions_of(self, id: Id) -> [Size] {
@@ -383,6 +387,15 @@ pub fn Books.number_of(self, likeness: Likeness) -> Text? {
 // Puts back a statement as an earlier release counted it, or returns false if none could have.
 // Those counted 0042 and 42, or Kasım and KASIM, as two statements, and their books keep both.
 pub fn Books.restore(edit self, statement: Statement) -> Bool {
+  claim identical(@superseded, old @superseded) and (result or identical(self, old self))
+
+  // It's added beside the others, unless it's a higher revision of one that was spelled like it.
+  spec is_revised = any receipt in old @receipts {
+    yields(receipt, statement, statement.former_id())
+  }
+
+  claim if result and not is_revised { is_added(statement, statement.former_id(), old self, self) }
+
   (heading, revision) = (statement.heading(), statement.contents.revision)
   former_id = statement.former_id()
   is_possible = @versions_of(heading.id).all(at => {
@@ -413,13 +426,8 @@ fn Books.replaced_by(self, statement: Statement, former_id: Id?) -> List<Size> {
 }
 
 fn Books.append(edit self, statement: Statement, former_id: Id?) {
-  proved require not is_outranked(
-    @receipts,
-    statement.id(),
-    former_id,
-    statement.contents.revision,
-  ),
-    every receipt in @receipts { not yields(receipt, statement, former_id) }
+  proved require not @outranks(statement, former_id)
+  proved require every receipt in @receipts { not yields(receipt, statement, former_id) }
   claim is_added(statement, former_id, old self, self) and identical(@superseded, old @superseded)
 
   position = @receipts.size
@@ -429,13 +437,8 @@ fn Books.append(edit self, statement: Statement, former_id: Id?) {
 }
 
 fn Books.replace(edit self, statement: Statement, former_id: Id?) -> List<Removed> {
-  proved require not is_outranked(
-    @receipts,
-    statement.id(),
-    former_id,
-    statement.contents.revision,
-  ),
-    any receipt in @receipts { yields(receipt, statement, former_id) }
+  proved require not @outranks(statement, former_id)
+  proved require any receipt in @receipts { yields(receipt, statement, former_id) }
   claim is_replacement(statement, former_id, result, old self, self)
   claim identical(@superseded, old @superseded)
 
