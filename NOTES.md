@@ -1,15 +1,5 @@
 # Notes
 
-## Open questions
-**Should a correction that's a copy of another statement's file be passed over quietly?** It has no
-statement row, a higher revision, and lines that its own statement once had. The ticket on copies says
-neither to count it nor to refuse it as renamed. But silence would leave the lower revision standing,
-against rule 9, so for now it's refused until it's given a statement row.
-
-**Should old books that counted Kasım and KASIM at different revisions keep both?** The ticket treats
-them as 0042 and 42, which are both kept, though rule 9 would keep only the higher. For now both stay,
-since the higher may be a withdrawal that undid a double payment. A revision above both replaces them.
-
 ## Rules that always hold
 1. Matched and parked amounts add up to the totals of the statements' current revisions, to the cent.
 2. A line that fits two recordings stays parked.
@@ -27,7 +17,9 @@ since the higher may be a withdrawal that undid a double payment. A revision abo
 9. Only the highest revision of each statement counts. In whatever order revisions arrive, and however
    often, the totals and each recording's sum over the batches are as if that one alone had come. But
    a correction that comes before its statement is refused until it has a statement row, or that
-   statement is counted.
+   statement is counted. One that's a copy of another statement's file is refused until it has a
+   statement row, even if its own statement once had those lines. And old books that counted Kasım and
+   KASIM at different revisions keep both, since the higher may be a withdrawal.
 10. A replacement happens whole or not at all, and is passed along exactly once, even across a kill or
     a power cut.
 11. A refused revision leaves the counted one standing.
