@@ -38,7 +38,7 @@ test "a scan passes along what matches, and ranks the rest" with scenarios {
     write_file("label/inbox/jan.csv", january())
     expect scan_label() == 0
     expect postings() == "matched R1 1.00"
-    expect read_file("label/reports/problems.txt") == ""
+    expect problems() == ""
     expect read_file("label/reports/missing.csv")?.lines()[1]
       == "1,2.00,1,a recording with the name Pines / Frost,,Pines,Frost"
   })
@@ -77,7 +77,7 @@ test "each file that can't be used is reported, and the others are taken in" wit
     write_file("label/aliases/e.csv", "recording\n")
     for name in [".f.csv", "~$f.csv", "f.csv~"] { write_file("label/inbox/{name}", "") }
     expect scan_label() == 3 and postings() == "matched R1 1.00"
-    expect read_file("label/reports/problems.txt") == """
+    expect problems() == """
       inbox/b.csv: its source and number have already been counted, with other lines. To make it a correction, give it the row revision,2 below its statement row
       inbox/c.csv: its lines add up to 3.00, but its total is 4.00
       inbox/d\u{fffd}.xlsx: it's skipped, since only plain .csv files are read
@@ -145,6 +145,11 @@ fn with_watcher(scene: fn()) {
 
 fn rename(from: Path, to: Path) {
   main_host().run_function(() => io.rename(from, to) catch e { panic("{e}") })
+}
+
+// What the test has written so far will survive a power cut.
+fn sync_label() {
+  main_host().run_function(() => io.sync_tree("label") catch e { panic("{e}") })
 }
 
 fn make_folder(path: Path) {
@@ -237,10 +242,10 @@ test "a catalog folder that's gone isn't taken for an empty catalog" with scenar
   with_watcher(() => {
     rename("label/catalog", "label/away")
     wait(5s)
-    expect read_file("label/reports/problems.txt") == "catalog: no such file or folder\n"
+    expect problems() == "catalog: no such file or folder\n"
     rename("label/away", "label/catalog")
     wait(5s)
-    expect read_file("label/reports/problems.txt") == "" and postings() == "matched R1 1.00"
+    expect problems() == "" and postings() == "matched R1 1.00"
   })
 }
 
@@ -290,7 +295,7 @@ test "a statement whose upload stalls is counted once it's whole" with scenarios
     write_file("label/inbox/feb.csv", february)
     wait(3s)
     expect postings() == "matched R1 1.00, matched R1 4.00, matched R1 8.00"
-    expect read_file("label/reports/problems.txt") == ""
+    expect problems() == ""
   })
 }
 
@@ -300,7 +305,7 @@ test "a report that can't be saved doesn't stop the intake" with scenarios {
     write_file("label/aliases/pines.csv", catalog_file(["R1,,Pines,Frost"]))
     wait(3s)
     expect postings() == "matched R1 1.00, matched R1 2.00"
-    expect read_file("label/reports/problems.txt")?.starts_with("reports/missing.csv: ") == true
+    expect problems().starts_with("reports/missing.csv: ")
 
     main_host().edit_disk(disk => disk.denied = [])
     wait(31s)
@@ -332,8 +337,7 @@ test "no batch comes twice if someone removes the lock to run a scan" with scena
 
 test "the reports can be printed beside a running watcher" with scenarios {
   with_watcher(() => {
-    expect run_command("status label").stdout.words().list().join(" ")
-      == "matched 1.00 parked 2.00 total of 1 statement 3.00"
+    expect status_words() == "matched 1.00 parked 2.00 total of 1 statement 3.00"
     expect run_command("missing label").stdout.contains("a recording with the name Pines / Frost")
     expect run_command("missing label -n 0").stdout.ends_with("and 1 more\n")
     expect run_command("parked label").stdout.lines()[1]
@@ -353,7 +357,7 @@ fn with_work_waiting(scene: fn()) {
       write_file("label/inbox/{name}", statement_file("feb", [",Ana Lux,Harbor,4"]))
     }
 
-    main_host().run_function(() => io.sync_tree("label") catch e { panic("{e}") })
+    sync_label()
     scene()
   })
 }
@@ -402,10 +406,8 @@ test "a command that runs in the middle of a scan sees whole books, and doubles 
 
     expect first == 0 and postings() == all_postings
     if command == "status label" and second is some(status) {
-      expect status.stdout.words()
-        .list()
-        .join(" ") is "matched 1.00 parked 2.00 total of 1 statement 3.00"
-          | "matched 5.00 parked 2.00 total of 2 statements 7.00"
+      expect single_spaced(status.stdout) is "matched 1.00 parked 2.00 total of 1 statement 3.00"
+        | "matched 5.00 parked 2.00 total of 2 statements 7.00"
     }
   })
 }
@@ -448,20 +450,16 @@ fn with_catalog(rows: [Str], scene: fn()) {
   })
 }
 
-// Returns the exit code of the scan that follows.
-fn deliver(number: Str, lines: [Str]) -> Int {
-  write_file("label/inbox/{number}.csv", statement_file(number, lines))
-  scan_label()
-}
+fn single_spaced(text: Str) -> Text { text.words().list().join(" ") }
 
-fn status_words() -> Text { run_command("status label").stdout.words().list().join(" ") }
+fn status_words() -> Text { single_spaced(run_command("status label").stdout) }
 
 test "a statement that has lost its number's leading zeros is the same statement" with scenarios {
   with_catalog([bus_row], () => {
-    expect deliver("0042", [bus_line]) == 0
-    expect deliver("42", [bus_line]) == 0
-    expect deliver("042", ["GBAAA2600001,Ana,Bus,13.00"]) == 3
-    expect read_file("label/reports/problems.txt")
+    expect deliver("0042", statement_file("0042", [bus_line])) == 0
+    expect deliver("42", statement_file("42", [bus_line])) == 0
+    expect deliver("042", statement_file("042", ["GBAAA2600001,Ana,Bus,13.00"])) == 3
+    expect problems()
       == "inbox/042.csv: its source and number have already been counted, with other lines. "
         + "To make it a correction, give it the row revision,2 below its statement row\n"
     expect status_words() == "matched 12.50 parked 0.00 total of 1 statement 12.50"
@@ -473,11 +471,15 @@ test "a statement that has lost its number's leading zeros is the same statement
 test "other zeros in a statement's number count" with scenarios {
   with_catalog([bus_row], () => {
     for number in ["42", "420", "2026-01", "2026-1", "0", "000"] {
-      expect deliver(number, [bus_line]) == 0
+      expect deliver(number, statement_file(number, [bus_line])) == 0
     }
 
     expect status_words() == "matched 62.50 parked 0.00 total of 5 statements 62.50"
   })
+}
+
+fn install_ledger(files: [(Str, [u8])]) {
+  for (name, contents) in files { write_file("label/ledger/{name}", contents) }
 }
 
 // The release that took 0042 and 42 for two statements wrote this ledger.
@@ -485,27 +487,28 @@ const ledger_with_both_spellings = embed "golden/both_spellings/"
 
 test "books that have counted both spellings of a number keep both" with scenarios {
   with_catalog([bus_row], () => {
-    for (name, contents) in ledger_with_both_spellings {
-      write_file("label/ledger/{name}", contents)
-    }
+    install_ledger(ledger_with_both_spellings)
 
     both = "matched 25.00 parked 0.00 total of 2 statements 25.00"
     expect status_words() == both
-    for number in ["0042", "42", "042"] { expect deliver(number, [bus_line]) == 0 }
+    for number in ["0042", "42", "042"] {
+      expect deliver(number, statement_file(number, [bus_line])) == 0
+    }
+
     expect status_words() == both and read_file("label/outbox/00000003.csv") is none
   })
 }
 
 test "renaming a refused catalog file keeps its last good rows" with scenarios {
   with_catalog([bus_row], () => {
-    expect deliver("1", [bus_line]) == 0
+    expect deliver("1", statement_file("1", [bus_line])) == 0
     write_file("label/catalog/songs.csv", catalog_file([bus_row, "R2,bad,x,y"]))
     expect scan_label() == 3
     rename("label/catalog/songs.csv", "label/catalog/2027.csv")
     for _ in 0..2 {
       expect scan_label() == 3 and postings() == "matched R1 12.50"
       expect status_words() == "matched 12.50 parked 0.00 total of 1 statement 12.50"
-      expect read_file("label/reports/problems.txt") == """
+      expect problems() == """
         catalog/2027.csv: line 3: "bad" isn't an ISRC
         catalog/songs.csv: it's gone, but its rows stay while another file in its folder is refused
 
@@ -526,12 +529,12 @@ fn duplicate_rows() -> List<Str> { [bus_row, "R2,GBAAA2600001,Ana,Bus"] }
 
 // The second line has only the ISRC, and the third only the name.
 fn deliver_with_name_at(amount: Str) -> Int {
-  deliver("1", [
+  deliver("1", statement_file("1", [
     ",,,500.00",
     "GBAAA2600001,,,30.00",
     ",Ana,Bus,{amount}",
     "GBAAA2600007,The Pines,Frost,40.00",
-  ])
+  ]))
 }
 
 test "a duplicate row is one entry, and lines that nothing can clear come last" with scenarios {
@@ -580,7 +583,7 @@ test "a name that fits other recordings than the ISRC does stays by itself" with
 
 test "a stray file in the outbox is named, and can be moved away" with scenarios {
   with_catalog([bus_row], () => {
-    expect deliver("1", [bus_line]) == 0
+    expect deliver("1", statement_file("1", [bus_line])) == 0
     write_file("label/outbox/20270108.csv", "someone's summary")
     command = each("scan", "watch", "status", "missing", "parked", "statements")
     expect run_command("{command} label") == CommandResult {
@@ -610,11 +613,11 @@ test "deleted reports are back by the next regular scan" with scenarios {
 const frost_line = "GBAAA2600007,The Pines,Frost,40.00"
 const corrected_lines: List<Str> = ["GBAAA2600001,Ana,Bus,13.00", ",Cy,Rain,5.00"]
 
-fn original() -> Text { statement_file("2026-11", [bus_line, frost_line]) }
-fn correction() -> Text { revision_file("2026-11", "2", corrected_lines) }
+fn november() -> Text { statement_file("2026-11", [bus_line, frost_line]) }
+fn november_revision_2() -> Text { revision_file("2026-11", "2", corrected_lines) }
 
-// Returns the exit code of the scan that follows.
-fn deliver_file(name: Str, file: Str) -> Int {
+// Saves the file as inbox/NAME.csv, and returns the exit code of the scan that follows.
+fn deliver(name: Str, file: Str) -> Int {
   write_file("label/inbox/{name}.csv", file)
   scan_label()
 }
@@ -639,7 +642,7 @@ fn listed() -> List<Text> {
   rows_below("source,statement,revision,lines,matched,parked,total", printed)
 }
 
-fn expect_original_is_corrected() {
+fn expect_november_is_at_revision_2() {
   expect batch(2) == [
     "reversed,R1,-12.50,Tunewave,2026-11,4,GBAAA2600001,Ana,Bus",
     "matched,R1,13.00,Tunewave,2026-11,5,GBAAA2600001,Ana,Bus",
@@ -652,8 +655,8 @@ fn expect_original_is_corrected() {
 
 test "a correction replaces the original, whose parked line no edit wakes" with scenarios {
   with_catalog([bus_row], () => {
-    expect deliver_file("a", original()) == 0 and deliver_file("b", correction()) == 0
-    expect_original_is_corrected()
+    expect deliver("a", november()) == 0 and deliver("b", november_revision_2()) == 0
+    expect_november_is_at_revision_2()
     set_catalog([bus_row, "R7,GBAAA2600007,The Pines,Frost"])
     expect scan_label() == 0 and batch(3) is none
   })
@@ -661,11 +664,11 @@ test "a correction replaces the original, whose parked line no edit wakes" with 
 
 test "a lower revision is superseded, and the same one is a repeat" with scenarios {
   with_catalog([bus_row], () => {
-    expect deliver_file("b", correction()) == 0
-    write_file("label/inbox/a.csv", original())
+    expect deliver("b", november_revision_2()) == 0
+    write_file("label/inbox/a.csv", november())
     scanned = run_command("scan label")
     expect scanned.exit_code == 0 and scanned.stderr.contains("inbox/a.csv: superseded")
-    expect deliver_file("c", revision_file("2026-11", "02", corrected_lines.reversed())) == 0
+    expect deliver("c", revision_file("2026-11", "02", corrected_lines.reversed())) == 0
     expect listed() == ["Tunewave,2026-11,2,2,13.00,5.00,18.00"]
     expect batch(1)?.size == 1 and batch(2) is none
   })
@@ -673,27 +676,27 @@ test "a lower revision is superseded, and the same one is a repeat" with scenari
 
 test "a withdrawal reverses each match from the recording that has it now" with scenarios {
   with_catalog([bus_row], () => {
-    expect deliver_file("a", original()) == 0
+    expect deliver("a", november()) == 0
     set_catalog(["R9,GBAAA2600001,Ana,Bus", "R7,GBAAA2600007,The Pines,Frost"])
-    expect deliver_file("b", revision_file("2026-11", "2", [])) == 0
+    expect deliver("b", revision_file("2026-11", "2", [])) == 0
     expect batch(3) == [
       "reversed,R9,-12.50,Tunewave,2026-11,4,GBAAA2600001,Ana,Bus",
       "reversed,R7,-40.00,Tunewave,2026-11,5,GBAAA2600007,The Pines,Frost",
     ]
 
-    expect deliver_file("c", original()) == 0 and batch(4) is none
+    expect deliver("c", november()) == 0 and batch(4) is none
     expect listed() == ["Tunewave,2026-11,2,0,0.00,0.00,0.00"]
-    expect deliver_file("d", revision_file("2026-11", "3", [bus_line, frost_line])) == 0
+    expect deliver("d", revision_file("2026-11", "3", [bus_line, frost_line])) == 0
     expect status_words() == "matched 52.50 parked 0.00 total of 1 statement 52.50"
   })
 }
 
 test "a withdrawal keeps its statement's spelling, and leaves the others alone" with scenarios {
   with_catalog([bus_row], () => {
-    expect deliver_file("a", original()) == 0
-    expect deliver_file("b", original().replace("2026-11", "Nov-26")) == 0
-    expect deliver_file("c", original().replace("Tunewave", "Beatbox")) == 0
-    expect deliver_file("d", revision_file("nov-26", "2", []).replace("Tunewave", "TUNEWAVE")) == 0
+    expect deliver("a", november()) == 0
+    expect deliver("b", november().replace("2026-11", "Nov-26")) == 0
+    expect deliver("c", november().replace("Tunewave", "Beatbox")) == 0
+    expect deliver("d", revision_file("nov-26", "2", []).replace("Tunewave", "TUNEWAVE")) == 0
     expect batch(4) == ["reversed,R1,-12.50,Tunewave,Nov-26,4,GBAAA2600001,Ana,Bus"]
     expect status_words() == "matched 25.00 parked 80.00 total of 3 statements 105.00"
     expect read_file("label/reports/missing.csv")?.lines()[1..]
@@ -704,18 +707,16 @@ test "a withdrawal keeps its statement's spelling, and leaves the others alone" 
 
 test "a revision replaces both spellings of a number that old books counted" with scenarios {
   with_catalog([bus_row], () => {
-    for (name, contents) in ledger_with_both_spellings {
-      write_file("label/ledger/{name}", contents)
-    }
+    install_ledger(ledger_with_both_spellings)
 
     expect listed() == ["Tunewave,0042,1,1,12.50,0.00,12.50", "Tunewave,42,1,1,12.50,0.00,12.50"]
-    expect deliver_file("a", revision_file("042", "2", [bus_line])) == 0
+    expect deliver("a", revision_file("042", "2", [bus_line])) == 0
     expect batch(3) == [
       "reversed,R1,-12.50,Tunewave,0042,4,GBAAA2600001,Ana,Bus",
       "reversed,R1,-12.50,Tunewave,42,4,GBAAA2600001,Ana,Bus",
       "matched,R1,12.50,Tunewave,0042,5,GBAAA2600001,Ana,Bus",
     ]
-    expect deliver("42", [bus_line]) == 0 and batch(4) is none
+    expect deliver("42", statement_file("42", [bus_line])) == 0 and batch(4) is none
     expect listed() == ["Tunewave,0042,2,1,12.50,0.00,12.50"]
     expect status_words() == "matched 12.50 parked 0.00 total of 1 statement 12.50"
   })
@@ -723,29 +724,30 @@ test "a revision replaces both spellings of a number that old books counted" wit
 
 test "a refused revision leaves the counted one standing" with scenarios {
   with_catalog([bus_row], () => {
-    expect deliver_file("a", original()) == 0
+    expect deliver("a", november()) == 0
     refused = ["0", "-1", "1.5", "two", "1000000000"].map(
       revision => revision_file("2026-11", revision, corrected_lines)
     )
-    for file in refused + [correction().replace("18.00", "18.01")] {
-      expect deliver_file("b", file) == 3 and batch(2) is none
+    for file in refused + [november_revision_2().replace("18.00", "18.01")] {
+      expect deliver("b", file) == 3 and batch(2) is none
       expect listed() == ["Tunewave,2026-11,1,2,12.50,40.00,52.50"]
     }
 
-    expect deliver_file("b", revision_file("2026-11", "2,,", corrected_lines)) == 0
-    expect_original_is_corrected()
+    expect deliver("b", revision_file("2026-11", "2,,", corrected_lines)) == 0
+    expect_november_is_at_revision_2()
 
     with_column = "revision,isrc,artist,title,amount\n2,{bus_line}\ntotal,12.50\n"
-    expect deliver_file("c", "source,Tunewave\nstatement,2026-12\n{with_column}") == 0
+    expect deliver("c", "source,Tunewave\nstatement,2026-12\n{with_column}") == 0
     expect listed()[1] == "Tunewave,2026-12,1,1,12.50,0.00,12.50"
   })
 }
 
 test "a revision's lines have only just arrived, but its statement keeps its place" with scenarios {
   with_catalog([bus_row], () => {
-    expect deliver("A", [frost_line]) == 0 and deliver("B", [",Cy,Rain,40.00"]) == 0
+    expect deliver("A", statement_file("A", [frost_line])) == 0
+      and deliver("B", statement_file("B", [",Cy,Rain,40.00"])) == 0
     expect ranked() == ["1|40.00|GBAAA2600007", "2|40.00|"]
-    expect deliver_file("A2", revision_file("A", "2", [frost_line])) == 0
+    expect deliver("A2", revision_file("A", "2", [frost_line])) == 0
     expect batch(3)?.size == 0
     expect ranked() == ["1|40.00|", "2|40.00|GBAAA2600007"]
     expect listed() == ["Tunewave,A,2,1,0.00,40.00,40.00", "Tunewave,B,1,1,0.00,40.00,40.00"]
@@ -756,26 +758,27 @@ test "a revision's lines have only just arrived, but its statement keeps its pla
 
 test "a line that's parked where a withdrawn match was isn't reversed at a start" with scenarios {
   with_catalog([bus_row], () => {
-    expect deliver("1", [bus_line]) == 0 and deliver_file("b", revision_file("1", "2", [])) == 0
+    expect deliver("1", statement_file("1", [bus_line])) == 0
+      and deliver("b", revision_file("1", "2", [])) == 0
     set_catalog([])
-    expect deliver("2", [bus_line]) == 0 and scan_label() == 0
+    expect deliver("2", statement_file("2", [bus_line])) == 0 and scan_label() == 0
     expect postings() == "matched R1 12.50, reversed R1 -12.50"
   })
 }
 
 test "a changed revision is a problem until a higher one is counted" with scenarios {
   with_catalog([bus_row], () => {
-    expect deliver_file("b", correction()) == 0 and deliver_file("a", original()) == 0
+    expect deliver("b", november_revision_2()) == 0 and deliver("a", november()) == 0
     watcher = start_command("watch label")
     write_file("label/inbox/c.csv", revision_file("2026-11", "2", ["GBAAA2600001,Ana,Bus,14.00"]))
     wait(3s)
-    expect read_file("label/reports/problems.txt")?.contains(" revision,3 ") == true
+    expect problems().contains(" revision,3 ")
     expect listed() == ["Tunewave,2026-11,2,2,13.00,5.00,18.00"]
 
     write_file("label/inbox/d.csv", revision_file("2026-11", "7", ["GBAAA2600001,Ana,Bus,14.00"]))
     wait(3s)
     expect status_words() == "matched 14.00 parked 0.00 total of 1 statement 14.00"
-    expect read_file("label/reports/problems.txt") == ""
+    expect problems() == ""
     expect read_file("label/reports/missing.csv")?.lines().size == 1
     watcher.signal(:term)
   })
@@ -783,19 +786,19 @@ test "a changed revision is a problem until a higher one is counted" with scenar
 
 test "one scan clears a changed file that it overtakes, whichever it reads first" with scenarios {
   with_catalog([bus_row], () => {
-    expect deliver_file("a", original()) == 0
+    expect deliver("a", november()) == 0
     write_file("label/inbox/c.csv", statement_file("2026-11", [bus_line]))
-    expect deliver_file(each("b", "d"), correction()) == 0
-    expect read_file("label/reports/problems.txt") == ""
-    expect_original_is_corrected()
+    expect deliver(each("b", "d"), november_revision_2()) == 0
+    expect problems() == ""
+    expect_november_is_at_revision_2()
   })
 }
 
 test "a change to the last possible revision isn't told to use a higher one" with scenarios {
   with_catalog([bus_row], () => {
-    expect deliver_file("a", revision_file("1", "999999999", [bus_line])) == 0
-    expect deliver_file("b", revision_file("1", "999999999", [])) == 3
-    expect read_file("label/reports/problems.txt")
+    expect deliver("a", revision_file("1", "999999999", [bus_line])) == 0
+    expect deliver("b", revision_file("1", "999999999", [])) == 3
+    expect problems()
       == "inbox/b.csv: its source and number have already been counted, with other lines. "
         + "It can't be corrected, since no revision is higher than 999999999\n"
   })
@@ -804,9 +807,9 @@ test "a change to the last possible revision isn't told to use a higher one" wit
 // Leaves two copies of the correction for the next scan.
 fn with_correction_waiting(scene: fn()) {
   with_catalog([bus_row], () => {
-    expect deliver_file("a", original()) == 0
-    for name in ["b.csv", "c.csv"] { write_file("label/inbox/{name}", correction()) }
-    main_host().run_function(() => io.sync_tree("label") catch e { panic("{e}") })
+    expect deliver("a", november()) == 0
+    for name in ["b.csv", "c.csv"] { write_file("label/inbox/{name}", november_revision_2()) }
+    sync_label()
     scene()
   })
 }
@@ -817,7 +820,7 @@ test "whatever fails during a replacement, it's passed along once" with scenario
     expect scan_label() == 0
     power_loss()
     expect scan_label() == 0 and batch(3) is none
-    expect_original_is_corrected()
+    expect_november_is_at_revision_2()
   })
 }
 
@@ -843,17 +846,22 @@ fn unnumbered_revision(revision: Str, lines: [Str]) -> Text {
 }
 
 fn bus_at(amount: Str) -> Text { "GBAAA2600001,Ana,Bus,{amount}" }
-fn november() -> Text { unnumbered([bus_line, frost_line]) }
+
+// A file with no statement row, whose only line is a sale of Bus.
+fn unnumbered_sale(amount: Str, revision: Int? = none) -> Text {
+  number = revision else return unnumbered([bus_at(amount)])
+  unnumbered_revision("{number}", [bus_at(amount)])
+}
 
 fn problems() -> Text {
   read_file("label/reports/problems.txt") else panic("there was a scan")
 }
 
-const november_row = "Tunewave,2026-11,1,2,12.50,40.00,52.50"
+const listed_november = "Tunewave,2026-11,1,2,12.50,40.00,52.50"
 
 fn with_november(scene: fn()) {
   with_catalog([bus_row], () => {
-    expect deliver_file("2026-11", november()) == 0
+    expect deliver("2026-11", without_statement_row(november())) == 0
     scene()
   })
 }
@@ -864,50 +872,53 @@ test "a statement with no statement row is numbered by its file's name" with sce
     expect run_command("parked label").stdout
       .lines()[1]
       .starts_with("Tunewave,2026-11,4,GBAAA2600007,")
-    expect listed() == [november_row]
+    expect listed() == [listed_november]
     expect scan_label() == 0 and batch(2) is none
   })
 }
 
 test "a name keeps its other dots, and two sources may use the same one" with scenarios {
   with_november(() => {
-    write_file("label/inbox/Q4 v1.2.CSV", unnumbered([bus_at("3.00")]))
+    write_file("label/inbox/Q4 v1.2.CSV", unnumbered_sale("3.00"))
     expect scan_label() == 0
-    expect deliver_file("2026-11", unnumbered([bus_at("7.00")]).replace("Tunewave", "Beatbox")) == 0
-    expect listed()
-      == [november_row, "Tunewave,Q4 v1.2,1,1,3.00,0.00,3.00", "Beatbox,2026-11,1,1,7.00,0.00,7.00"]
+    expect deliver("2026-11", unnumbered_sale("7.00").replace("Tunewave", "Beatbox")) == 0
+    expect listed() == [
+      listed_november,
+      "Tunewave,Q4 v1.2,1,1,3.00,0.00,3.00",
+      "Beatbox,2026-11,1,1,7.00,0.00,7.00",
+    ]
   })
 }
 
 test "a statement row outranks the file's name" with scenarios {
   with_catalog([bus_row], () => {
-    expect deliver_file("2026-11", statement_file("A7", [bus_line])) == 0
+    expect deliver("2026-11", statement_file("A7", [bus_line])) == 0
     expect listed() == ["Tunewave,A7,1,1,12.50,0.00,12.50"]
   })
 }
 
 test "a statement that's numbered by its name can be corrected and withdrawn" with scenarios {
   with_november(() => {
-    expect deliver_file("2026-11", unnumbered([bus_at("13.00")])) == 3
+    expect deliver("2026-11", unnumbered_sale("13.00")) == 3
     expect problems()
       == "inbox/2026-11.csv: its source and number have already been counted, with other lines. "
         + "To make it a correction, give it the row revision,2 below its source row. If it's "
         + "another statement, add a statement row below its source row\n"
-    expect deliver_file("2026-11", unnumbered_revision("2", [bus_at("13.00")])) == 0
+    expect deliver("2026-11", unnumbered_sale("13.00", revision: 2)) == 0
     expect batch(2) == [
       "reversed,R1,-12.50,Tunewave,2026-11,3,GBAAA2600001,Ana,Bus",
       "matched,R1,13.00,Tunewave,2026-11,4,GBAAA2600001,Ana,Bus",
     ]
 
-    expect deliver_file("fix", revision_file("2026-11", "3", [])) == 0
+    expect deliver("fix", revision_file("2026-11", "3", [])) == 0
     expect listed() == ["Tunewave,2026-11,3,0,0.00,0.00,0.00"]
   })
 }
 
 test "a number from a name is compared with those from statement rows" with scenarios {
   with_catalog([bus_row], () => {
-    expect deliver_file("a", statement_file("42", [bus_line])) == 0
-    expect deliver_file("0042", unnumbered([bus_at("9.00")])) == 3
+    expect deliver("a", statement_file("42", [bus_line])) == 0
+    expect deliver("0042", unnumbered_sale("9.00")) == 3
     expect problems().starts_with("inbox/0042.csv: its source and number have already been counted")
     expect status_words() == "matched 12.50 parked 0.00 total of 1 statement 12.50"
   })
@@ -915,14 +926,15 @@ test "a number from a name is compared with those from statement rows" with scen
 
 test "a file with no statement row has to be whole, and have a name" with scenarios {
   with_catalog([bus_row], () => {
+    whole = without_statement_row(november())
     (name, file) = each(
-      ("2026-11", november().replace("source,Tunewave\n", "")),
-      ("2026-11", november().replace("total,52.50\n", "")),
-      ("2026-11", november().replace("52.50", "52.51")),
-      ("2026-11", november().replace("isrc,", "statement,\nisrc,")),
-      (" ", unnumbered([bus_at("1.00")])),
+      ("2026-11", whole.replace("source,Tunewave\n", "")),
+      ("2026-11", whole.replace("total,52.50\n", "")),
+      ("2026-11", whole.replace("52.50", "52.51")),
+      ("2026-11", whole.replace("isrc,", "statement,\nisrc,")),
+      (" ", unnumbered_sale("1.00")),
     )
-    expect deliver_file(name, file) == 3 and listed() == [] and batch(1) is none
+    expect deliver(name, file) == 3 and listed() == [] and batch(1) is none
     expect problems().contains("add a statement row") == (name == " ")
   })
 }
@@ -930,8 +942,8 @@ test "a file with no statement row has to be whole, and have a name" with scenar
 test "a column named statement is ignored, and a file may have just three rows" with scenarios {
   with_catalog([bus_row], () => {
     with_column = "statement,isrc,artist,title,amount\n99,{bus_at("2.00")}\ntotal,2.00\n"
-    expect deliver_file("2026-12", "source,Tunewave\n{with_column}") == 0
-    expect deliver_file("2027-01", unnumbered([])) == 0
+    expect deliver("2026-12", "source,Tunewave\n{with_column}") == 0
+    expect deliver("2027-01", unnumbered([])) == 0
     expect listed()
       == ["Tunewave,2026-12,1,1,2.00,0.00,2.00", "Tunewave,2027-01,1,0,0.00,0.00,0.00"]
   })
@@ -941,12 +953,12 @@ test "a file that's numbered by its name isn't counted again under another" with
   with_november(() => {
     if each(true, false) { remove_file("label/inbox/2026-11.csv") }
     resaved = unnumbered([frost_line, bus_at("12.5")]).replace("Tunewave", "TUNEWAVE")
-    expect deliver_file("2026-11 (1)", each(november(), resaved)) == 3
+    expect deliver("2026-11 (1)", each(without_statement_row(november()), resaved)) == 3
     expect problems()
       == "inbox/2026-11 (1).csv: it has the same lines as statement 2026-11, and may be that file "
         + "renamed. If it is, remove it. If it's another statement, add a statement row below its "
         + "source row\n"
-    expect listed() == [november_row] and batch(2) is none
+    expect listed() == [listed_november] and batch(2) is none
 
     rename("label/inbox/2026-11 (1).csv", "label/inbox/2026-11 .CSV")
     expect scan_label() == 0 and batch(2) is none
@@ -955,15 +967,16 @@ test "a file that's numbered by its name isn't counted again under another" with
 
 test "a statement whose row was typed in isn't counted again without it" with scenarios {
   with_catalog([bus_row], () => {
-    expect deliver_file("2026-11", original()) == 0
-    expect deliver_file("2026-11", november()) == 0
-    expect deliver_file("2026-11 (1)", november()) == 3 and listed() == [november_row]
+    expect deliver("2026-11", november()) == 0
+    expect deliver("2026-11", without_statement_row(november())) == 0
+    expect deliver("2026-11 (1)", without_statement_row(november())) == 3
+      and listed() == [listed_november]
   })
 }
 
 test "a rename doesn't bring back a replaced revision" with scenarios {
   with_november(() => {
-    expect deliver_file("fix", revision_file("2026-11", "2", each(copy corrected_lines, []))) == 0
+    expect deliver("fix", revision_file("2026-11", "2", each(copy corrected_lines, []))) == 0
     rename("label/inbox/2026-11.csv", "label/inbox/old.csv")
     expect scan_label() == 3 and batch(3) is none and listed().size == 1
   })
@@ -971,10 +984,10 @@ test "a rename doesn't bring back a replaced revision" with scenarios {
 
 test "a correction that's given another statement's name doesn't replace it" with scenarios {
   with_november(() => {
-    expect deliver_file("2026-12", unnumbered([])) == 0
-    expect deliver_file("2026-12", unnumbered_revision("2", corrected_lines)) == 0
+    expect deliver("2026-12", unnumbered([])) == 0
+    expect deliver("2026-12", unnumbered_revision("2", corrected_lines)) == 0
     rename("label/inbox/2026-12.csv", "label/inbox/2026-11.csv")
-    expect scan_label() == 3 and batch(4) is none and listed()[0] == november_row
+    expect scan_label() == 3 and batch(4) is none and listed()[0] == listed_november
   })
 }
 
@@ -982,19 +995,17 @@ test "what can't be a renamed file is counted, though its lines are the same" wi
   with_november(() => {
     (name, file) = each(
       ("2026-12", statement_file("2026-12", [bus_line, frost_line])),
-      ("2026-12", november().replace("Tunewave", "Beatbox")),
+      ("2026-12", without_statement_row(november()).replace("Tunewave", "Beatbox")),
       ("2026-11", unnumbered_revision("2", [bus_line, frost_line])),
     )
-    expect deliver_file(name, file) == 0 and batch(2) is not none
+    expect deliver(name, file) == 0 and batch(2) is not none
   })
 }
 
 test "any number of months may be empty, or be withdrawn, with no statement row" with scenarios {
   with_november(() => {
-    for name in ["2026-12", "2027-01"] { expect deliver_file(name, unnumbered([])) == 0 }
-    for name in ["2026-11", "2026-12"] {
-      expect deliver_file(name, unnumbered_revision("2", [])) == 0
-    }
+    for name in ["2026-12", "2027-01"] { expect deliver(name, unnumbered([])) == 0 }
+    for name in ["2026-11", "2026-12"] { expect deliver(name, unnumbered_revision("2", [])) == 0 }
 
     expect listed() == [
       "Tunewave,2026-11,2,0,0.00,0.00,0.00",
@@ -1006,22 +1017,24 @@ test "any number of months may be empty, or be withdrawn, with no statement row"
 
 test "a file that was refused as changed is counted once it has its right name" with scenarios {
   with_november(() => {
-    expect deliver_file("2026-11", unnumbered([bus_at("13.00")])) == 3
+    expect deliver("2026-11", unnumbered_sale("13.00")) == 3
     rename("label/inbox/2026-11.csv", "label/inbox/2026-12.csv")
-    expect scan_label() == 0 and listed() == [november_row, "Tunewave,2026-12,1,1,13.00,0.00,13.00"]
+    expect scan_label() == 0
+      and listed() == [listed_november, "Tunewave,2026-12,1,1,13.00,0.00,13.00"]
   })
 }
 
 test "a month that's just like another is a problem until it comes with its row" with scenarios {
   with_november(() => {
     watcher = start_command("watch label")
-    write_file("label/inbox/2026-12.csv", november())
+    write_file("label/inbox/2026-12.csv", without_statement_row(november()))
     wait(3s)
     expect problems().contains("the same lines as statement 2026-11")
 
     write_file("label/inbox/typed.csv", statement_file("2026-12", [bus_line, frost_line]))
     wait(3s)
-    expect problems() == "" and listed() == [november_row, "Tunewave,2026-12,1,2,12.50,40.00,52.50"]
+    expect problems() == ""
+      and listed() == [listed_november, "Tunewave,2026-12,1,2,12.50,40.00,52.50"]
     watcher.signal(:term)
   })
 }
@@ -1029,9 +1042,9 @@ test "a month that's just like another is a problem until it comes with its row"
 // November comes after its correction, so the next scan refuses it, and remembers it.
 fn with_november_too_late(scene: fn()) {
   with_catalog([bus_row], () => {
-    expect deliver_file("fix", correction()) == 0
-    write_file("label/inbox/2026-11.csv", november())
-    main_host().run_function(() => io.sync_tree("label") catch e { panic("{e}") })
+    expect deliver("fix", november_revision_2()) == 0
+    write_file("label/inbox/2026-11.csv", without_statement_row(november()))
+    sync_label()
     scene()
   })
 }
@@ -1059,31 +1072,28 @@ test "a damaged record of superseded files isn't taken for an empty one" with sc
   })
 }
 
-fn bus_november() -> Text { unnumbered([bus_line]) }
-fn bus_correction() -> Text { unnumbered_revision("2", [bus_at("13.00")]) }
-
-const corrected_row = "Tunewave,2026-11,2,1,13.00,0.00,13.00"
+const listed_corrected_sale = "Tunewave,2026-11,2,1,13.00,0.00,13.00"
 
 test "a correction under another name is refused, until it has its statement's" with scenarios {
   with_catalog([bus_row], () => {
-    expect deliver_file("2026-11", bus_november()) == 0
-    expect deliver_file("2026-11 (1)", bus_correction()) == 3 and batch(2) is none
+    expect deliver("2026-11", unnumbered_sale("12.50")) == 0
+    expect deliver("2026-11 (1)", unnumbered_sale("13.00", revision: 2)) == 3 and batch(2) is none
     expect problems()
       == "inbox/2026-11 (1).csv: it's a revision above 1, but its name isn't the number of a "
         + "counted statement. Add a statement row below its source row, with the number of the "
         + "statement that it corrects, or its own if there's none\n"
 
     rename("label/inbox/2026-11 (1).csv", "label/inbox/2026-11.csv")
-    expect scan_label() == 0 and listed() == [corrected_row]
+    expect scan_label() == 0 and listed() == [listed_corrected_sale]
   })
 }
 
 test "a correction that comes first is counted by the scan that counts its statement"
     with scenarios {
   with_catalog([bus_row], () => {
-    expect deliver_file("2026-11", bus_correction()) == 3 and listed() == []
-    expect deliver_file(each("0", "z"), statement_file("2026-11", [bus_line])) == 0
-    expect listed() == [corrected_row]
+    expect deliver("2026-11", unnumbered_sale("13.00", revision: 2)) == 3 and listed() == []
+    expect deliver(each("0", "z"), statement_file("2026-11", [bus_line])) == 0
+    expect listed() == [listed_corrected_sale]
   })
 }
 
@@ -1091,21 +1101,25 @@ test "a withdrawal needs a counted statement of its own source too, or a stateme
     with scenarios {
   with_november(() => {
     (name, source) = each(("2026-12", "Tunewave"), ("2026-11", "Beatbox"))
-    expect deliver_file(name, unnumbered_revision("2", []).replace("Tunewave", source)) == 3
-    expect listed() == [november_row]
-    expect deliver_file(name, revision_file(name, "2", []).replace("Tunewave", source)) == 0
-    expect listed() == [november_row, "{source},{name},2,0,0.00,0.00,0.00"]
+    expect deliver(name, unnumbered_revision("2", []).replace("Tunewave", source)) == 3
+    expect listed() == [listed_november]
+    expect deliver(name, revision_file(name, "2", []).replace("Tunewave", source)) == 0
+    expect listed() == [listed_november, "{source},{name},2,0,0.00,0.00,0.00"]
   })
 }
 
 test "a new month with a corrected one's name is refused, until it has a statement row"
     with scenarios {
   with_catalog([bus_row], () => {
-    for file in [bus_november(), bus_correction(), bus_november()] {
-      expect deliver_file("November", file) == 0
+    for file in [
+      unnumbered_sale("12.50"),
+      unnumbered_sale("13.00", revision: 2),
+      unnumbered_sale("12.50"),
+    ] {
+      expect deliver("November", file) == 0
     }
 
-    expect deliver_file("November", unnumbered([bus_at("80.00")])) == 3
+    expect deliver("November", unnumbered_sale("80.00")) == 3
     expect problems()
       == "inbox/November.csv: its source and number have been counted at a higher revision, and "
         + "never with these lines. If it's an old version, remove it. If it's another statement, "
@@ -1113,15 +1127,15 @@ test "a new month with a corrected one's name is refused, until it has a stateme
 
     rename("label/inbox/November.csv", "label/inbox/November 2027.csv")
     expect scan_label() == 3 and batch(3) is none
-    expect deliver_file("November 2027", statement_file("2027-11", [bus_at("80.00")])) == 0
+    expect deliver("November 2027", statement_file("2027-11", [bus_at("80.00")])) == 0
     expect status_words() == "matched 93.00 parked 0.00 total of 2 statements 93.00"
   })
 }
 
 test "a changed file with no statement row is told that it may need one" with scenarios {
   with_catalog([bus_row], () => {
-    expect deliver_file("report", bus_november()) == 0
-    expect deliver_file("report", unnumbered([bus_at("80.00")])) == 3
+    expect deliver("report", unnumbered_sale("12.50")) == 0
+    expect deliver("report", unnumbered_sale("80.00")) == 3
     expect problems().contains("revision,2") and problems().contains("add a statement row")
   })
 }
@@ -1129,10 +1143,10 @@ test "a changed file with no statement row is told that it may need one" with sc
 test "a lower revision needs no attention if it has a row, no lines, or any revision's lines"
     with scenarios {
   with_november(() => {
-    expect deliver_file("2026-11", bus_correction()) == 0
+    expect deliver("2026-11", unnumbered_sale("13.00", revision: 2)) == 0
     lower =
       each(statement_file("2026-11", [bus_at("80.00")]), unnumbered(each([], [bus_at("13.00")])))
-    expect deliver_file("2026-11", lower) == 0 and listed() == [corrected_row]
+    expect deliver("2026-11", lower) == 0 and listed() == [listed_corrected_sale]
   })
 }
 
@@ -1140,18 +1154,18 @@ fn refused_names() -> List<Text> { problems().lines().map(problem => copy proble
 
 test "a file that comes with its copy keeps its number, and so can be corrected" with scenarios {
   with_catalog([bus_row], () => {
-    write_file("label/inbox/2026-11 (1).csv", bus_november())
-    expect deliver_file("2026-11", bus_november()) == 3
+    write_file("label/inbox/2026-11 (1).csv", unnumbered_sale("12.50"))
+    expect deliver("2026-11", unnumbered_sale("12.50")) == 3
     expect refused_names() == ["inbox/2026-11 (1).csv"]
     expect listed() == ["Tunewave,2026-11,1,1,12.50,0.00,12.50"]
 
-    write_file("label/inbox/2026-11 (1).csv", bus_correction())
-    expect deliver_file("2026-11", bus_correction()) == 3
-    expect_november_is_corrected()
+    write_file("label/inbox/2026-11 (1).csv", unnumbered_sale("13.00", revision: 2))
+    expect deliver("2026-11", unnumbered_sale("13.00", revision: 2)) == 3
+    expect_corrected_beside_copy()
   })
 }
 
-fn expect_november_is_corrected() {
+fn expect_corrected_beside_copy() {
   expect refused_names() == ["inbox/2026-11 (1).csv"] and batch(3) is none
   expect batch(2) == [
     "reversed,R1,-12.50,Tunewave,2026-11,3,GBAAA2600001,Ana,Bus",
@@ -1165,14 +1179,14 @@ test "a watcher that sees the copy a moment early still prefers the file" with s
     watcher = start_command("watch label")
     wait(3s)
     gap = each(0ms, 1ms, 500ms)
-    for file in [bus_november(), bus_correction()] {
+    for file in [unnumbered_sale("12.50"), unnumbered_sale("13.00", revision: 2)] {
       write_file("label/inbox/2026-11 (1).csv", file)
       wait(gap)
       write_file("label/inbox/2026-11.csv", file)
       wait(3s)
     }
 
-    expect_november_is_corrected()
+    expect_corrected_beside_copy()
     watcher.signal(:term)
   })
 }
@@ -1180,13 +1194,13 @@ test "a watcher that sees the copy a moment early still prefers the file" with s
 // Leaves A7.csv refused as changed, and b.csv as its copy.
 fn with_refused_pair(scene: fn()) {
   with_catalog([bus_row], () => {
-    write_file("label/inbox/a.csv", bus_november())
-    expect deliver_file("zz", statement_file("A7", [bus_line])) == 3
+    write_file("label/inbox/a.csv", unnumbered_sale("12.50"))
+    expect deliver("zz", statement_file("A7", [bus_line])) == 3
     expect refused_names() == ["inbox/a.csv"]
     expect listed() == ["Tunewave,A7,1,1,12.50,0.00,12.50"]
 
-    write_file("label/inbox/A7.csv", unnumbered([bus_at("9.00")]))
-    expect deliver_file("b", unnumbered([bus_at("9.00")])) == 3
+    write_file("label/inbox/A7.csv", unnumbered_sale("9.00"))
+    expect deliver("b", unnumbered_sale("9.00")) == 3
     scene()
   })
 }
@@ -1205,8 +1219,8 @@ test "a copy isn't counted once its original has been made a correction" with sc
   with_refused_pair(() => {
     rename("label/inbox/b.csv", "label/inbox/0 (1).csv")
     corrected =
-      each(unnumbered_revision("2", [bus_at("9.00")]), revision_file("Q", "2", [bus_at("9.00")]))
-    expect deliver_file("A7", corrected) == 3
+      each(unnumbered_sale("9.00", revision: 2), revision_file("Q", "2", [bus_at("9.00")]))
+    expect deliver("A7", corrected) == 3
     remove_file("label/inbox/A7.csv")
     expect scan_label() == 3 and refused_names() == ["inbox/0 (1).csv", "inbox/a.csv"]
     expect batch(2) is not none and batch(3) is none
@@ -1215,10 +1229,10 @@ test "a copy isn't counted once its original has been made a correction" with sc
 
 test "a copy of a superseded file isn't counted once that file has gone" with scenarios {
   with_catalog([bus_row], () => {
-    expect deliver_file("fix", correction()) == 0
-    write_file("label/inbox/a.csv", november())
-    write_file("label/inbox/old.csv", original())
-    main_host().run_function(() => io.sync_tree("label") catch e { panic("{e}") })
+    expect deliver("fix", november_revision_2()) == 0
+    write_file("label/inbox/a.csv", without_statement_row(november()))
+    write_file("label/inbox/old.csv", november())
+    sync_label()
     expect scan_label() == 3 and refused_names() == ["inbox/a.csv"]
     power_loss()
     remove_file("label/inbox/old.csv")
@@ -1253,16 +1267,16 @@ test "files that aren't copies are counted in the order of their names, beside a
     watcher = start_command("watch label")
     wait(3s)
     for name, file in Map.of_pairs([
-      ("a", unnumbered([bus_at("1")])),
+      ("a", unnumbered_sale("1")),
       ("b", statement_file("b", [bus_at("2")])),
-      ("cc", unnumbered([bus_at("3")])),
-      ("é", unnumbered([bus_at("3")])),
+      ("cc", unnumbered_sale("3")),
+      ("é", unnumbered_sale("3")),
     ]) {
       write_file("label/inbox/{name}.csv", file)
     }
 
     for second in 4..8 {
-      write_file("label/inbox/busy.csv", unnumbered([bus_at("{second}")]))
+      write_file("label/inbox/busy.csv", unnumbered_sale("{second}"))
       wait(1s)
     }
 
@@ -1276,8 +1290,8 @@ const yildiz_row = "R2,,Yıldız,Işık"
 test "Turkish in capitals is the same name, and the same number" with scenarios {
   with_catalog([bus_row, yildiz_row], () => {
     lines: List<Str> = [",YILDIZ,IŞIK,4.00", "GBAAA2600001,YILDIZ,IŞIK,2.00"]
-    expect deliver_file("a", statement_file("Ekim", lines)) == 0
-    expect deliver_file("b", statement_file("EKİM", lines)) == 0
+    expect deliver("a", statement_file("Ekim", lines)) == 0
+    expect deliver("b", statement_file("EKİM", lines)) == 0
     expect postings() == "matched R2 4.00" and listed() == ["Tunewave,Ekim,1,2,4.00,2.00,6.00"]
   })
 }
@@ -1290,10 +1304,10 @@ const ledger_with_yildiz = embed "golden/yildiz/"
 test "books that have counted Kasım and KASIM keep both, until a revision replaces both"
     with scenarios {
   with_catalog([bus_row], () => {
-    for (name, contents) in ledger_with_kasim_twice { write_file("label/ledger/{name}", contents) }
+    install_ledger(ledger_with_kasim_twice)
     expect status_words() == "matched 25.00 parked 0.00 total of 2 statements 25.00"
     expect scan_label() == 0 and batch(3) is none
-    expect deliver_file("a", revision_file("kasim 2026", "2", [bus_at("13.00")])) == 0
+    expect deliver("a", revision_file("kasim 2026", "2", [bus_at("13.00")])) == 0
     expect listed() == ["Tunewave,Kasım 2026,2,1,13.00,0.00,13.00"]
   })
 }
@@ -1301,12 +1315,10 @@ test "books that have counted Kasım and KASIM keep both, until a revision repla
 test "books that have counted such spellings at different revisions keep each as it was paid"
     with scenarios {
   with_catalog([bus_row], () => {
-    for (name, contents) in ledger_with_kasim_revised {
-      write_file("label/ledger/{name}", contents)
-    }
+    install_ledger(ledger_with_kasim_revised)
 
-    expect deliver_file("Kasım", unnumbered_revision("2", [bus_at("4")])) == 0
-    expect deliver_file("a", revision_file("Kasım", "3", [bus_at("16")])) == 3
+    expect deliver("Kasım", unnumbered_sale("4", revision: 2)) == 0
+    expect deliver("a", revision_file("Kasım", "3", [bus_at("16")])) == 3
     expect problems().contains("revision,4") and batch(5) is none
     expect listed() == [
       "Tunewave,Kasım,2,1,4.00,0.00,4.00",
@@ -1314,7 +1326,7 @@ test "books that have counted such spellings at different revisions keep each as
       "Tunewave,KASİM,1,1,8.00,0.00,8.00",
     ]
 
-    expect deliver_file("a", revision_file("KASIM", "4", [bus_at("16")])) == 0
+    expect deliver("a", revision_file("KASIM", "4", [bus_at("16")])) == 0
     expect batch(5)?.map(row => copy row.split(',').list()[2])
       == ["-2.00", "-4.00", "-8.00", "16.00"]
     expect scan_label() == 0 and batch(6) is none
@@ -1326,15 +1338,15 @@ test "books that have counted such spellings at different revisions keep each as
 test "the next scan puts old books' Turkish matches right, and they forget no superseded file"
     with scenarios {
   with_catalog([bus_row, yildiz_row], () => {
-    for (name, contents) in ledger_with_yildiz { write_file("label/ledger/{name}", contents) }
+    install_ledger(ledger_with_yildiz)
     expect scan_label() == 0
     expect batch(2) == [
       "matched,R2,4.00,Kıyı,1,5,,YILDIZ,IŞIK",
       "reversed,R1,-2.00,Kıyı,1,6,GBAAA2600001,YILDIZ,IŞIK",
     ]
 
-    renamed = unnumbered([bus_at("1")]).replace("Tunewave", each("Kıyı", "KIYI"))
-    expect deliver_file("renamed", renamed) == 3 and batch(3) is none
+    renamed = unnumbered_sale("1").replace("Tunewave", each("Kıyı", "KIYI"))
+    expect deliver("renamed", renamed) == 3 and batch(3) is none
   })
 }
 
@@ -1342,7 +1354,7 @@ test "a deleted alias is reversed, though its file is now what a refused one was
   with_catalog([bus_row], () => {
     write_file("label/aliases/a.csv", catalog_file([]))
     write_file("label/aliases/b.csv", catalog_file(["R1,,Cy,Rain"]))
-    expect deliver_file("1", unnumbered([",Cy,Rain,5.00"])) == 0
+    expect deliver("1", unnumbered([",Cy,Rain,5.00"])) == 0
     write_file("label/aliases/a.csv", catalog_file(["R1,x"]))
     expect scan_label() == 3
     write_file("label/aliases/b.csv", catalog_file([]))
