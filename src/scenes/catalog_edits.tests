@@ -93,3 +93,18 @@ test "a catalog folder that's gone isn't taken for an empty catalog" with scenar
     expect problems() == "" and postings() == "matched R1 1.00"
   })
 }
+
+test "a deleted alias stays while its file and a newly refused one may have swapped names"
+    with scenarios {
+  with_catalog([bus_row], () => {
+    write_file("label/aliases/a.csv", catalog_file([]))
+    write_file("label/aliases/b.csv", catalog_file(["R1,,Cy,Rain"]))
+    expect deliver("1", unnumbered([",Cy,Rain,5.00"])) == 0 and postings() == "matched R1 5.00"
+    write_file("label/aliases/a.csv", catalog_file(["R1,x"]))
+    write_file("label/aliases/b.csv", catalog_file([]))
+    expect scan_label() == 3 and batch(2) is none
+
+    write_file("label/aliases/a.csv", catalog_file([]))
+    expect scan_label() == 0 and batch(2) == ["reversed,R1,-5.00,Tunewave,1,3,,Cy,Rain"]
+  })
+}

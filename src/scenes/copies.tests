@@ -245,3 +245,40 @@ test "files that aren't copies are counted in the order of their names, beside a
     watcher.signal(:term)
   })
 }
+
+test "a copy that comes first and alone gives the number" with scenarios {
+  with_catalog([bus_row], () => {
+    expect deliver("2026-11 (1)", unnumbered_sale("12.50")) == 0
+    expect deliver("2026-11", unnumbered_sale("12.50")) == 3
+    expect problems()
+      .starts_with("inbox/2026-11.csv: it has the same lines as statement 2026-11 (1),")
+    expect deliver("2026-11", unnumbered_sale("13.00", revision: 2)) == 3
+    expect problems().contains("its name isn't the number of a counted statement")
+    expect listed() == ["Tunewave,2026-11 (1),1,1,12.50,0.00,12.50"]
+  })
+}
+
+test "of two names of one length, the first in byte order is preferred" with scenarios {
+  with_catalog([bus_row], () => {
+    write_file("label/inbox/a.csv", unnumbered_sale("12.50"))
+    expect deliver("B", unnumbered_sale("12.50")) == 3 and refused_names() == ["inbox/a.csv"]
+    expect listed() == ["Tunewave,B,1,1,12.50,0.00,12.50"]
+  })
+}
+
+test "a correction that's a copy of another statement's file is refused until it has its row"
+    with scenarios {
+  with_catalog([bus_row], () => {
+    expect deliver("2026-11", unnumbered_sale("12.50")) == 0
+    write_file("label/inbox/2026-11.csv", unnumbered_sale("12.50", revision: 2))
+    expect deliver("x", revision_file("A7", "2", [bus_line])) == 3
+    expect problems().starts_with("inbox/2026-11.csv: it has the same lines as statement A7,")
+    expect listed() == ["Tunewave,2026-11,1,1,12.50,0.00,12.50", "Tunewave,A7,2,1,12.50,0.00,12.50"]
+
+    expect deliver("2026-11", revision_file("2026-11", "2", [bus_line])) == 0
+    expect batch(3) == [
+      "reversed,R1,-12.50,Tunewave,2026-11,3,GBAAA2600001,Ana,Bus",
+      "matched,R1,12.50,Tunewave,2026-11,5,GBAAA2600001,Ana,Bus",
+    ]
+  })
+}
