@@ -1,4 +1,4 @@
-import ./catalogs { Catalog }
+import ./histories { take_step }
 import ./model { Model, Reader, Step }
 import ./samples { catalog, statement }
 
@@ -38,23 +38,14 @@ test "a reversal has its match's cells, and the opposite of even the largest ref
 test "whoever reads the batches has the model's matches after every step" (steps: List<Step>) {
   var books = Books.new(catalog([])), expected = Model {}, reader = Reader {}
   for step in steps {
-    expected.apply(step)
-    if step is :deliver(sheet) {
-      delivered = statements.parse(sheet.file(), sheet.file_name())
-      delivery = books.add(delivered)
-      if delivery is :replaced(removed) { reader.read(file(books, of_removed(books, removed))) }
-      if delivery is :counted | :replaced(_) {
-        reader.read(file(books, of_statement(books, delivered)))
-      }
-    } else {
-      entries = [false, true].flat_map(is_alias => {
-        catalogs.parse(expected.catalog_file(is_alias), is_alias)
-      })
-
-      review = books.set_catalog(Catalog.of(entries))
-      reader.read(file(books, of_moves(books, review.moves)))
+    batch = match take_step(step, edit books, edit expected) {
+      :delivered(sales, :counted) => of_statement(books, sales)
+      :delivered(sales, :replaced(gone)) => of_removed(books, gone) + of_statement(books, sales)
+      :delivered(_, _) => List<Posting>()
+      :reviewed(review) => of_moves(books, review.moves)
     }
 
+    reader.read(file(books, batch))
     expect reader.matches == expected.matches()
   }
 }

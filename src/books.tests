@@ -1,3 +1,4 @@
+import ./histories { take_step }
 import ./model { Model, Step }
 import ./piles { Move }
 import ./samples { catalog, revision_file, statement, statement_file }
@@ -109,17 +110,7 @@ fn Books.matches(self) -> Map<(Text, Int), (Text, Int)> {
 test "the books agree with the model after every step" (steps: List<Step>) {
   var books = Books.new(catalog([])), expected = Model {}
   for step in steps {
-    expected.apply(step)
-    if step is :deliver(sheet) {
-      _ = books.add(statements.parse(sheet.file(), sheet.file_name()))
-    } else {
-      entries = [false, true].flat_map(is_alias => {
-        catalogs.parse(expected.catalog_file(is_alias), is_alias)
-      })
-
-      _ = books.set_catalog(Catalog.of(entries))
-    }
-
+    _ = take_step(step, edit books, edit expected)
     totals = books.totals()
     expect books.matches() == expected.matches()
     expect totals.stated == expected.stated_cents()

@@ -1,5 +1,6 @@
 import system { FakeDisk, FakeLog }
 import ./books { Totals }
+import ./histories { statement_of }
 import ./model { Model, Number, Reader, Sale, Sheet, Step }
 import ./samples { catalog_file, revision_file, statement }
 
@@ -73,7 +74,7 @@ test "a line that was reversed and parked isn't reversed again at the next start
 
 fn Ledger.take_step(edit self, step: Step, expected: Model) {
   if step is :deliver(sheet) {
-    _ = @add(statements.parse(sheet.file(), sheet.file_name()))
+    _ = @add(statement_of(sheet))
   } else {
     var files = CatalogFiles {}
     files.recordings["songs.csv"] = expected.catalog_file(is_alias: false).into_bytes()

@@ -1,7 +1,6 @@
-import ./catalogs
+import ./histories { catalog_of, take_step }
 import ./model { Model, Row, Sale, Sheet, Step }
 import ./samples { catalog, statement }
-import ./statements
 
 fn sample() -> Books {
   var books = Books.new(
@@ -154,30 +153,14 @@ test "the ranked list is the model's" (rows: List<Row>, sales: List<Sale>) {
     for row in rows { expected.apply(:add_row(Row { ..row, recording: :r1 })) }
   }
 
-  expected.apply(:deliver(Sheet { number: :jan, sales }))
-  entries = [false, true].flat_map(is_alias => {
-    catalogs.parse(expected.catalog_file(is_alias), is_alias)
-  })
-
-  var books = Books.new(Catalog.of(entries))
-  _ = books.add(statements.parse(Sheet { number: :jan, sales }.file()))
+  var books = Books.new(catalog_of(expected))
+  _ = take_step(:deliver(Sheet { number: :jan, sales }), edit books, edit expected)
   expect csv.rows(missing_csv(books), ',')[1..].map(row => row[..3].join(" ")) == expected.ranked()
 }
 
 test "the statements and the ranked list are the model's after any history" (steps: List<Step>) {
   var books = Books.new(catalog([])), expected = Model {}
-  for step in steps {
-    expected.apply(step)
-    if step is :deliver(sheet) {
-      _ = books.add(statements.parse(sheet.file(), sheet.file_name()))
-    } else {
-      entries = [false, true].flat_map(is_alias => {
-        catalogs.parse(expected.catalog_file(is_alias), is_alias)
-      })
-
-      _ = books.set_catalog(Catalog.of(entries))
-    }
-  }
+  for step in steps { _ = take_step(step, edit books, edit expected) }
 
   expect csv.rows(statements_csv(books), ',')[1..].map(row => row.join(",")) == expected.listed()
   expect csv.rows(missing_csv(books), ',')[1..].map(row => row[..3].join(" ")) == expected.ranked()
