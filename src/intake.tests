@@ -11,6 +11,11 @@ const settle_ticks = 5
 
 fn start() -> Intake { Intake.open("label", tick * settle_ticks) }
 
+fn restarted(take intake: Intake) -> Intake {
+  _ = take intake  // This frees the ledger's lock.
+  start()
+}
+
 fn Intake.run(edit self, ticks: Int) {
   for _ in 0..ticks {
     @scan()
@@ -44,10 +49,7 @@ test "a file is withdrawn just when its folder has been seen without it for the 
   io.rename(folder.file("label", "rows.csv"), "away")
   match each(Absence.all) {
     :while_running => {}
-    :at_a_start => {
-      _ = take intake
-      intake = start()
-    }
+    :at_a_start => intake = restarted(intake)
     :from_a_new_folder => {
       io.remove(folder.path("label"))
       intake.run(each(1..=2 * settle_ticks))
@@ -104,10 +106,7 @@ test "a file's rows last through a rename, however long the new name can't be re
 
   renamed = folder.file("label", each("new.csv", "other.csv"))
   io.rename(folder.file("label", "rows.csv"), renamed)
-  if each(true, false) {
-    _ = take intake
-    intake = start()
-  }
+  if each(true, false) { intake = restarted(intake) }
 
   if each(true, false) {
     _writer = io.open_to_write(renamed)
@@ -154,12 +153,14 @@ test "an open file holds up a removal, which is reported, but not another file's
   expect intake.ledger.books.totals().matched == 0 and intake.problems.is_empty()
 }
 
-type FileName = a | b | c
+type FileName = a | b | c | d
+
+fn FileName.path(self, folder: Folder) -> Path { folder.file("label", "{@name}.csv") }
 
 // Saves a folder's one file under this name, and removes it from under any other.
 fn replace_file(folder: Folder, name: FileName, contents: Str) {
-  for other in FileName.all { io.remove(folder.file("label", "{other.name}.csv")) }
-  io.save(folder.file("label", "{name.name}.csv"), contents)
+  for other in FileName.all { io.remove(other.path(folder)) }
+  io.save(name.path(folder), contents)
 }
 
 test "a reader has the model's matches, whatever the files are called and however often it restarts" (
@@ -177,10 +178,7 @@ test "a reader has the model's matches, whatever the files are called and howeve
       replace_file(:aliases, name, expected.catalog_file(is_alias: true))
     }
 
-    if restarts {
-      _ = take intake
-      intake = start()
-    }
+    if restarts { intake = restarted(intake) }
 
     intake.run(settle_ticks + 1)
 
@@ -200,16 +198,12 @@ test "a reader has the model's matches, whatever the files are called and howeve
   }
 }
 
-type Slot = a | b | c | d
-
-fn Slot.path(self, folder: Folder) -> Path { folder.file("label", "{@name}.csv") }
-
 // Each file of the folder matches one line. Three of the four names are in use.
 fn label_with_three_files(folder: Folder) -> Intake {
   ledgers.create("label")
   io.save("label/catalog/listed.csv", catalog_file(["R1,,Ana Lux,Harbor"]))
-  for slot in Slot.all[..3] {
-    io.save(slot.path(folder), catalog_file(["R1,,Pines,{slot.name}"]))
+  for file in FileName.all[..3] {
+    io.save(file.path(folder), catalog_file(["R1,,Pines,{file.name}"]))
   }
 
   io.save("label/inbox/jan.csv", statement_file("jan", [",Pines,a,1", ",Pines,b,2", ",Pines,c,4"]))
@@ -219,7 +213,7 @@ fn label_with_three_files(folder: Folder) -> Intake {
   intake
 }
 
-type Shuffle = rename(Slot) | add_typo(Slot) | mend(Slot) | settle | restart
+type Shuffle = rename(FileName) | add_typo(FileName) | mend(FileName) | settle | restart
 
 test "no renames to unused names reverse a match, whichever files are refused" (
   is_alias: Bool,
@@ -229,42 +223,53 @@ test "no renames to unused names reverse a match, whichever files are refused" (
 }
 
 test "a refused file's rows last when one scan moves several versions along" {
-  script = each(
-    "rename c, rename a, typo c, settle, rename d, settle, rename b, typo d, rename a, mend c, "
-      + "settle, rename c, rename b",
-    "rename a, settle, typo d, typo b, rename d, settle, rename c, rename b, mend c",
-  )
-  steps = script.split_text(", ").map(step => {
-    slot = Slot.from_name(step.cut(' ').1 else "") else return Shuffle.settle
-    match step.cut(' ').0 {
-      "rename" => :rename(slot)
-      "typo" => :add_typo(slot)
-      else => :mend(slot)
-    }
-  })
-
-  expect_no_reversal(is_alias: false, steps: steps)
+  histories: List<List<Shuffle>> = [
+    [
+      :rename(:c),
+      :rename(:a),
+      :add_typo(:c),
+      :settle,
+      :rename(:d),
+      :settle,
+      :rename(:b),
+      :add_typo(:d),
+      :rename(:a),
+      :mend(:c),
+      :settle,
+      :rename(:c),
+      :rename(:b),
+    ],
+    [
+      :rename(:a),
+      :settle,
+      :add_typo(:d),
+      :add_typo(:b),
+      :rename(:d),
+      :settle,
+      :rename(:c),
+      :rename(:b),
+      :mend(:c),
+    ],
+  ]
+  expect_no_reversal(is_alias: false, steps: each(histories))
 }
 
 fn expect_no_reversal(is_alias: Bool, steps: [Shuffle]) {
   folder: Folder = if is_alias { :aliases } else { :catalog }
-  var intake = label_with_three_files(folder), unused = Slot.d
+  var intake = label_with_three_files(folder), unused = FileName.d
   typo = "R2,bad,x,y\n"
   for step in steps {
     match step {
-      :rename(slot) => if slot != unused {
-        io.rename(slot.path(folder), unused.path(folder))
-        unused = slot
+      :rename(file) => if file != unused {
+        io.rename(file.path(folder), unused.path(folder))
+        unused = file
       }
-      :add_typo(slot) => if slot != unused { io.append_lines(slot.path(folder), typo) }
-      :mend(slot) => if slot != unused {
-        io.save(slot.path(folder), io.read_text(slot.path(folder)).replace(typo, ""))
+      :add_typo(file) => if file != unused { io.append_lines(file.path(folder), typo) }
+      :mend(file) => if file != unused {
+        io.save(file.path(folder), io.read_text(file.path(folder)).replace(typo, ""))
       }
       :settle => intake.run(settle_ticks + 1)
-      :restart => {
-        _ = take intake
-        intake = start()
-      }
+      :restart => intake = restarted(intake)
     }
   }
 
@@ -272,7 +277,7 @@ fn expect_no_reversal(is_alias: Bool, steps: [Shuffle]) {
   expect batch_count() == 1
 
   // Once the files are mended, no rows are left but theirs.
-  paths = Slot.all.filter(slot => slot != unused).map(slot => slot.path(folder))
+  paths = FileName.all.filter(file => file != unused).map(file => file.path(folder))
   for path in paths { io.save(path, io.read_text(path).replace(typo, "")) }
   intake.run(settle_ticks + 1)
   expect batch_count() == 1 and intake.problems.is_empty()
@@ -301,35 +306,32 @@ fn save_in_place(path: Path, text: Str) {
 
 test "a good file's edit takes effect, whatever the refused files' last good versions are" (
   is_alias: Bool,
-  steps: List<(Slot, Rows?, Bool, Bool)>,
+  steps: List<(FileName, Rows?, Bool, Bool)>,
 ) {
   folder: Folder = if is_alias { :aliases } else { :catalog }
-  var intake = label_with_three_files(folder), refused = Set<Slot>()
-  var last_good = Map.of_pairs([(Slot.a, Rows.a), (Slot.b, Rows.b), (Slot.c, Rows.c)])
-  for (slot, rows, is_in_place, restarts) in steps {
+  var intake = label_with_three_files(folder), refused = Set<FileName>()
+  var last_good = Map.of_pairs([(FileName.a, Rows.a), (FileName.b, Rows.b), (FileName.c, Rows.c)])
+  for (file, rows, is_in_place, restarts) in steps {
     // One refused file that's mended to be just like another may be that one, renamed.
-    if refused.has(slot) and refused.any(other => other != slot and last_good.get(other) == rows) {
+    if refused.has(file) and refused.any(other => other != file and last_good.get(other) == rows) {
       continue
     }
 
     text = rows?.file() else "broken"
     if is_in_place {
-      save_in_place(slot.path(folder), text)
+      save_in_place(file.path(folder), text)
     } else {
-      io.save(slot.path(folder), text)
+      io.save(file.path(folder), text)
     }
 
     if rows is some(good) {
-      last_good[slot] = good
-      _ = refused.swap_remove(slot)
+      last_good[file] = good
+      _ = refused.swap_remove(file)
     } else {
-      refused.add(slot)
+      refused.add(file)
     }
 
-    if restarts {
-      _ = take intake
-      intake = start()
-    }
+    if restarts { intake = restarted(intake) }
 
     intake.run(settle_ticks + 1)
     expect intake.ledger.books.totals().matched
@@ -341,18 +343,18 @@ test "a good file and a refused one may swap names, even if they've swapped inod
   folder = each(Folder.catalog, Folder.aliases)
   var intake = label_with_three_files(folder)
   if each(true, false) {
-    io.save(Slot.a.path(folder), Rows.empty.file())
+    io.save(FileName.a.path(folder), Rows.empty.file())
     intake.run_until_settled()
   }
 
   matched = intake.ledger.books.totals().matched
-  for slot in [Slot.b, :a, :b][..each(0..=3)] {
-    io.save(slot.path(folder), io.read(slot.path(folder)))
+  for file in [FileName.b, :a, :b][..each(0..=3)] {
+    io.save(file.path(folder), io.read(file.path(folder)))
   }
 
-  save_in_place(Slot.b.path(folder), "broken")
+  save_in_place(FileName.b.path(folder), "broken")
   if each(true, false) { intake.run_until_settled() }
-  for (from, to) in [(Slot.b, Slot.d), (:a, :b), (:d, :a)] {
+  for (from, to) in [(FileName.b, FileName.d), (:a, :b), (:d, :a)] {
     io.rename(from.path(folder), to.path(folder))
   }
 
@@ -364,10 +366,10 @@ test "a refused file holds up the removals in its own folder, and no edit" {
   (folder, other) = each((Folder.catalog, Folder.aliases), (Folder.aliases, Folder.catalog))
   var intake = label_with_three_files(folder)
   is_beside = each(true, false)
-  refused = Slot.d.path(if is_beside { folder } else { other })
+  refused = FileName.d.path(if is_beside { folder } else { other })
   io.save(refused, "")
-  io.remove(Slot.a.path(folder))
-  io.save(Slot.b.path(folder), catalog_file([]))
+  io.remove(FileName.a.path(folder))
+  io.save(FileName.b.path(folder), catalog_file([]))
   intake.run_until_settled()
   expect intake.ledger.books.totals().matched == if is_beside { 500 } else { 400 }
 
@@ -379,8 +381,12 @@ test "a refused file holds up the removals in its own folder, and no edit" {
 test "a good file that takes a refused file's old name doesn't push out its rows" {
   folder = each(Folder.catalog, Folder.aliases)
   var intake = label_with_three_files(folder)
-  io.append_lines(Slot.a.path(folder), "R2,bad,x,y\n")
-  for (from, to) in [(Slot.a, Slot.d), (:b, :a), each((Slot.c, Slot.b), (Slot.d, Slot.b))] {
+  io.append_lines(FileName.a.path(folder), "R2,bad,x,y\n")
+  for (from, to) in [
+    (FileName.a, FileName.d),
+    (:b, :a),
+    each((FileName.c, FileName.b), (FileName.d, FileName.b)),
+  ] {
     io.rename(from.path(folder), to.path(folder))
     if each(true, false) { intake.run_until_settled() }
   }
@@ -392,10 +398,10 @@ test "a good file that takes a refused file's old name doesn't push out its rows
 test "a good file that's renamed beside a refused one can still be edited" {
   folder = each(Folder.catalog, Folder.aliases)
   var intake = label_with_three_files(folder)
-  io.append_lines(Slot.a.path(folder), "R2,bad,x,y\n")
-  io.rename(Slot.b.path(folder), Slot.d.path(folder))
+  io.append_lines(FileName.a.path(folder), "R2,bad,x,y\n")
+  io.rename(FileName.b.path(folder), FileName.d.path(folder))
   intake.run_until_settled()
-  io.save(Slot.d.path(folder), catalog_file([]))
+  io.save(FileName.d.path(folder), catalog_file([]))
   intake.run_until_settled()
   expect intake.ledger.books.totals().matched == 500
 }
@@ -456,7 +462,8 @@ test "a refused file that's being saved again isn't read early when a revision i
   expect batch_count() == 3
 }
 
-// In the order that the ticket prefers them, if none is a counted statement's number.
+// These go by length and then in byte order. Of alike files, an earlier one is preferred, unless a
+// statement row or a counted statement's number decides.
 table InboxName | number: Str {
   b             | "b"
   z             | "z"
@@ -512,8 +519,7 @@ test "a file and its copy that come together are paid once at most, whatever hap
     match sequel {
       :wait => intake.run(settle_ticks + 1)
       :restart => {
-        _ = take intake
-        intake = start()
+        intake = restarted(intake)
         intake.run(2)
       }
       :remove(is_first) => io.remove((if is_first { first } else { second }).name.path())
