@@ -1,22 +1,18 @@
 // One scan of the input folders: takes in what has settled, and brings the reports up to date.
-import io
-import printf
 import system
-import ./books { Delivery }
 import ./copies { Arrival }
 import ./inputs { InputFolder }
-import ./layout { Folder }
 import ./ledgers { Ledger }
-import ./reports
+import ./notices
+import ./report_folder { ReportFolder }
 import ./catalogs
 import ./settling { Sighting }
-import ./statements { Id, Revision, Statement }
+import ./statements { Id, Statement }
 
 // What a statement was refused under, so that it's looked at again if either changes.
 data Clash { id: Id, original: Text? }
 
 pub type Intake {
-  top: Path,
   ledger: Ledger,
   inbox: InputFolder,
   recordings: InputFolder,
@@ -25,19 +21,18 @@ pub type Intake {
   arrivals: Map<Text, Arrival> = Map(),
   // Those that have been refused for what the books or the other files hold.
   clashing_files: Map<Text, Clash> = Map(),
-  is_ranking_stale: Bool = true,
+  reports: ReportFolder,
   // What needs a person's attention, as of the last scan.
   pub readonly problems: List<Text> = [],
-  saved_problems: List<Text>? = none,
 }
 
 pub fn Intake.open(top: Path, settle_time: Duration) -> Intake {
   Intake {
-    top,
     ledger: Ledger.open(top),
     inbox: InputFolder.new(top, :inbox, settle_time),
     recordings: InputFolder.new(top, :catalog, settle_time),
     aliases: InputFolder.new(top, :aliases, settle_time),
+    reports: ReportFolder.new(top),
   }
 }
 
@@ -79,7 +74,7 @@ fn Intake.take_catalog(edit self) {
     or files.aliases != @ledger.catalog_files.aliases
   retried = @ledger.set_catalog(files)
   if is_edited {
-    @is_ranking_stale = true
+    @reports.mark_ranking_stale()
     Log.line("catalog changed: {retried} of the lines retried")
   }
 }
@@ -248,7 +243,7 @@ fn Intake.deliver(
   is_numbered_by_name = statement.is_numbered_by_name
   delivery = @ledger.add(statement, original)
   if delivery is :counted | :replaced(_) {
-    @is_ranking_stale = true
+    @reports.mark_ranking_stale()
     counted.add(id)
   }
 
@@ -256,7 +251,7 @@ fn Intake.deliver(
     @ledger.remember_copy(@arrivals[name].likeness, number)
   }
 
-  match outcome(delivery, revision, is_numbered_by_name) {
+  match notices.of_delivery(delivery, revision, is_numbered_by_name) {
     :taken(how) => Log.line("inbox/{name}: {how}")
     :refused(reason) => {
       @clashing_files[name] = Clash { id, original }
@@ -265,48 +260,6 @@ fn Intake.deliver(
   }
 }
 
-type Outcome = taken(how: LogLine) | refused(reason: Text)
-
-const row_advice = "If it's another statement, add a statement row below its source row"
-
-fn outcome(delivery: Delivery, revision: Revision, is_numbered_by_name: Bool) -> Outcome {
-  match delivery {
-    :counted => :taken("counted")
-    :replaced(_) => :taken("counted in place of an earlier revision")
-    :superseded => :taken("superseded by a higher revision")
-    :repeated => :taken("already counted")
-    :changed => :refused(
-      "its source and number have already been counted, with other lines. "
-        + advice_on_change(revision, is_numbered_by_name)
-    )
-    :too_low => :refused(
-      "its source and number have been counted at a higher revision, and never with these lines. "
-        + "If it's an old version, remove it. {row_advice}"
-    )
-    :copied(number) => :refused(
-      "it has the same lines as statement {number}, and may be that file renamed. If it is, "
-        + "remove it. {row_advice}"
-    )
-    :unplaced => :refused(
-      "it's a revision above 1, but its name isn't the number of a counted statement. Add a "
-        + "statement row below its source row, with the number of the statement that it corrects, "
-        + "or its own if there's none"
-    )
-  }
-}
-
-fn advice_on_change(counted: Revision, is_numbered_by_name: Bool) -> Text {
-  row_above = if is_numbered_by_name { "source" } else { "statement" }
-  remedy = if counted < statements.max_revision {
-    "To make it a correction, give it the row revision,{counted + 1} below its {row_above} row"
-  } else {
-    "It can't be corrected, since no revision is higher than {counted}"
-  }
-
-  if is_numbered_by_name { "{remedy}. {row_advice}" } else { remedy }
-}
-
-// A report that can't be saved doesn't stop the intake, and is tried again at the next scan.
 fn Intake.report(edit self) {
   var problems = @inbox.problems()
     + @recordings.problems(in_use: @ledger.catalog_files.recordings.keys())
@@ -315,16 +268,7 @@ fn Intake.report(edit self) {
     problems.push("inbox: it's waiting for the catalog and the aliases to stop changing")
   }
 
-  if @is_ranking_stale or not @has_report("missing.csv") {
-    failure = @save_report("missing.csv", reports.missing_csv(@ledger.books))
-    if failure is some(problem) { problems.push(problem) } else { @is_ranking_stale = false }
-  }
-
-  if problems != @saved_problems or not @has_report("problems.txt") {
-    text = problems.map(problem => printf.replace_control_chars(problem) + "\n").join("")
-    failure = @save_report("problems.txt", text)
-    if failure is some(problem) { problems.push(problem) } else { @saved_problems = problems }
-  }
+  @reports.update(@ledger.books, edit problems)
 
   known = Set.of(@problems)
   for problem in problems {
@@ -332,20 +276,4 @@ fn Intake.report(edit self) {
   }
 
   @problems = problems
-}
-
-// If it can't be told, saving the report again will say why.
-fn Intake.has_report(self, name: Str) -> Bool {
-  io.exists(Folder.reports.file(@top, name)) catch _ { false }
-}
-
-// Returns the problem, if there is one.
-fn Intake.save_report(self, name: Str, text: Str) -> Text? {
-  {
-    io.make_folders(Folder.reports.path(@top))
-    io.save(Folder.reports.file(@top, name), text)
-    none
-  } catch e {
-    "reports/{name}: it can't be saved: {e.reason}"
-  }
 }

@@ -1,7 +1,10 @@
 import file_details
+import io
 import system { FakeDisk, FakeLog }
 import tasks
+import ./layout { Folder }
 import ./model { Model, Reader, Step }
+import ./reports
 import ./samples { catalog_file, revision_file, statement_file, without_statement_row }
 
 with Fs, Disk, FileInfo, FileControl = FakeDisk.new(), Log = FakeLog.new()
