@@ -2,11 +2,10 @@
 import system
 import ./copies { Arrival }
 import ./inputs { InputFolder }
+import ./last_good { CatalogFiles }
 import ./ledgers { Ledger }
 import ./notices
 import ./report_folder { ReportFolder }
-import ./catalogs
-import ./settling { Sighting }
 import ./statements { Id, Statement }
 
 // What a statement was refused under, so that it's looked at again if either changes.
@@ -65,77 +64,21 @@ pub fn Intake.next_deadline(self) -> MonotonicTime? {
 }
 
 fn Intake.take_catalog(edit self) {
-  var files = copy @ledger.catalog_files
-  update_files(edit files.recordings, edit files.seen_recordings, edit @recordings, is_alias: false)
-  update_files(edit files.aliases, edit files.seen_aliases, edit @aliases, is_alias: true)
-  if files == @ledger.catalog_files { return }
+  before = @ledger.catalog_files
+  files = CatalogFiles {
+    recordings: last_good.rescan(before.recordings, edit @recordings, is_alias: false),
+    aliases: last_good.rescan(before.aliases, edit @aliases, is_alias: true),
+  }
 
-  is_edited = files.recordings != @ledger.catalog_files.recordings
-    or files.aliases != @ledger.catalog_files.aliases
+  if files == before { return }
+
+  is_edited = files.recordings.versions != before.recordings.versions
+    or files.aliases.versions != before.aliases.versions
   retried = @ledger.set_catalog(files)
   if is_edited {
     @reports.mark_ranking_stale()
     Log.line("catalog changed: {retried} of the lines retried")
   }
-}
-
-// A file that can't be used keeps its last good version.
-fn update_files(
-  edit files: Map<Text, List<u8>>,
-  edit seen: Map<Text, Sighting>,
-  edit folder: InputFolder,
-  is_alias: Bool,
-) {
-  gone = Set.of(files.keys().filter(name => folder.lacks(name)))
-  var maybe_renamed = Set.of(files.keys().filter(name => not folder.has_accepted(name)))
-
-  // The names whose version is that of a file which was good at the last scan.
-  var were_good = Set.of(seen.filter((_, file) => file.is_accepted).keys())
-
-  // For each name whose version another file seems to have taken with it, that file.
-  var takers = Map<Text, Text>()
-  for name in folder.settled() {
-    contents = folder.take_file(name) else continue
-    _ = catalogs.parse(contents, is_alias) catch e {
-      folder.refuse(name, e.reason)
-      continue
-    }
-
-    maybe_renamed.swap_remove(name)
-    _ = takers.swap_remove(name)
-    replaced = files.put(name, contents)
-    if replaced == contents { continue }
-
-    // A renamed file takes its version with it. The one that it replaces may be the last good
-    // version of a file that has left this name, so that's kept under the name that's now free.
-    old_names = maybe_renamed.filter(other => files.get(other) == contents).into_list()
-    old_name = old_names.first() else continue
-    if replaced is some(version) {
-      files[old_name] = version
-      _ = takers.get_or_insert(old_name, name)
-      _ = if were_good.has(name) {
-        were_good.add(old_name)
-      } else {
-        were_good.swap_remove(old_name)
-      }
-    } else if gone.has(old_name) {
-      _ = files.swap_remove(old_name)
-      _ = takers.swap_remove(old_name)
-    }
-  }
-
-  // But an edit can also make a file just what another last was. If no good file can have become
-  // unusable, none needs its version kept, and a name that didn't lose a good file gets its own
-  // back.
-  before = replace(edit seen, folder.sightings())
-  if seen.all((name, file) => file.is_accepted or before.get(name)?.is_same_file(file) == true) {
-    for old_name, taker in takers {
-      has_lost_good_file = gone.has(old_name) and before.get(old_name)?.is_accepted == true
-      if were_good.has(old_name) and not has_lost_good_file { files[old_name] = files[taker] }
-    }
-  }
-
-  if folder.hold_on_removals() is none { files.retain((name, _) => not gone.has(name)) }
 }
 
 fn Intake.take_statements(edit self) {
@@ -262,8 +205,8 @@ fn Intake.deliver(
 
 fn Intake.report(edit self) {
   var problems = @inbox.problems()
-    + @recordings.problems(in_use: @ledger.catalog_files.recordings.keys())
-    + @aliases.problems(in_use: @ledger.catalog_files.aliases.keys())
+    + @recordings.problems(in_use: @ledger.catalog_files.recordings.versions.keys())
+    + @aliases.problems(in_use: @ledger.catalog_files.aliases.versions.keys())
   if not @inbox.settled().is_empty() {
     problems.push("inbox: it's waiting for the catalog and the aliases to stop changing")
   }

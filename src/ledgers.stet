@@ -23,7 +23,7 @@ import ./accounts { Account }
 import ./batches { Outcome, Posting }
 import ./books { Books, Delivery }
 import ./piles { Move, Pile }
-import ./catalogs { Catalog }
+import ./last_good { CatalogFiles, KeptFolder }
 import ./layout { Folder }
 import ./sealed { Damaged }
 import ./settling { Sighting }
@@ -34,15 +34,34 @@ import ./statements { Contents, Likeness, Statement }
 data Entry { statement: Contents?, outcomes: List<Outcome>, has_one_i: Bool = false }
 Entry is Bytes { is_saved = true }
 
-// The last good contents of each file, by its name, and how the last scan found the files.
-pub data CatalogFiles {
+// How ledger/catalog lays out a CatalogFiles.
+data SavedCatalog {
   recordings: Map<Text, List<u8>> = Map(),
   aliases: Map<Text, List<u8>> = Map(),
   seen_recordings: Map<Text, Sighting> = Map(),
   seen_aliases: Map<Text, Sighting> = Map(),
 }
 
-pub CatalogFiles is Bytes { is_saved = true }
+SavedCatalog is Bytes { is_saved = true }
+
+fn SavedCatalog.of(files: CatalogFiles) -> SavedCatalog {
+  claim identical(result.into_files(), files)
+
+  SavedCatalog {
+    recordings: files.recordings.versions,
+    aliases: files.aliases.versions,
+    seen_recordings: files.recordings.sightings,
+    seen_aliases: files.aliases.sightings,
+  }
+}
+
+fn SavedCatalog.into_files(take self) -> CatalogFiles {
+  SavedCatalog { recordings, aliases, seen_recordings, seen_aliases } = take self
+  CatalogFiles {
+    recordings: KeptFolder { versions: recordings, sightings: seen_recordings },
+    aliases: KeptFolder { versions: aliases, sightings: seen_aliases },
+  }
+}
 
 data Superseded { numbers: Map<Likeness, Text> = Map() }
 Superseded is Bytes { is_saved = true }
@@ -114,7 +133,7 @@ fn mark_path(top: Path) -> Path { Folder.outbox.file(top, ".last-batch") }
 pub fn create(top: Path) {
   if is_set_up(top) { fail Refusal.already_set_up }
   for folder in Folder.all { io.make_folders(folder.path(top)) }
-  io.save_new(catalog_path(top), sealed.encode(CatalogFiles {}))
+  io.save_new(catalog_path(top), sealed.encode(SavedCatalog {}))
 }
 
 // After this batch, a reader whose balance was `had` agrees with the books.
@@ -250,7 +269,7 @@ fn load(top: Path) -> Saved {
   sent = numbered_files(top, :outbox, ".csv")
 
   batch_count = last_entry(top)
-  catalog_files = sealed.read<CatalogFiles>(catalog_path(top))
+  catalog_files = sealed.read<SavedCatalog>(catalog_path(top)).into_files()
   var books = Books.new(catalog_files.catalog(), read_superseded(top))
   var passed = Map<Spelling, Text?>()
   for number in 1..=batch_count {
@@ -275,13 +294,6 @@ fn load(top: Path) -> Saved {
   strays = sent.filter((_, number) => number > batch_count).keys()
   if not strays.is_empty() { fail Strays { names: strays } }
   Saved { batch_count, mark, books, catalog_files, passed }
-}
-
-fn CatalogFiles.catalog(self) -> Catalog {
-  var entries = List<catalogs.Entry>()
-  for _, file in @recordings { entries.append(catalogs.parse(file, is_alias: false)) }
-  for _, file in @aliases { entries.append(catalogs.parse(file, is_alias: true)) }
-  Catalog.of(entries)
 }
 
 spec fn passed_to(passed: Map<Spelling, Text?>, spelling: Spelling) -> Text? {
@@ -389,7 +401,7 @@ pub fn Ledger.set_catalog(edit self, take files: CatalogFiles) -> Int {
 
   claim if succeeds {
     any io.save(path, contents, _) returned _ {
-      path == catalog_path(old @top) and contents == sealed.encode(old files)
+      path == catalog_path(old @top) and contents == sealed.encode(SavedCatalog.of(old files))
     }
   }
 
@@ -411,7 +423,7 @@ pub fn Ledger.set_catalog(edit self, take files: CatalogFiles) -> Int {
 
   review = @books.set_catalog(files.catalog())
   @check_is_held()
-  io.save(catalog_path(@top), sealed.encode(files))
+  io.save(catalog_path(@top), sealed.encode(SavedCatalog.of(files)))
   @catalog_files = files
   @commit_moves(review.moves)
   review.retried_lines

@@ -8,7 +8,9 @@ with Fs, Disk, FileInfo, FileControl = FakeDisk.new(), Log = FakeLog.new()
 
 fn harbor_is(recording: Str) -> CatalogFiles {
   file = catalog_file(["{recording},,Ana Lux,Harbor"])
-  CatalogFiles { recordings: Map.of_pairs([("songs.csv", file.into_bytes())]) }
+  CatalogFiles {
+    recordings: KeptFolder { versions: Map.of_pairs([("songs.csv", file.into_bytes())]) },
+  }
 }
 
 // Makes three batches. It's safe to run again, as the watcher's work is.
@@ -77,8 +79,8 @@ fn Ledger.take_step(edit self, step: Step, expected: Model) {
     _ = @add(statement_of(sheet))
   } else {
     var files = CatalogFiles {}
-    files.recordings["songs.csv"] = expected.catalog_file(is_alias: false).into_bytes()
-    files.aliases["names.csv"] = expected.catalog_file(is_alias: true).into_bytes()
+    files.recordings.versions["songs.csv"] = expected.catalog_file(is_alias: false).into_bytes()
+    files.aliases.versions["names.csv"] = expected.catalog_file(is_alias: true).into_bytes()
     _ = @set_catalog(files)
   }
 }
