@@ -275,10 +275,11 @@ pub spec fn has_same_lines(was: Books, now: Books) -> Bool {
   identical(now, Books { ..was, superseded: now.superseded })
 }
 
-// `original` is the number of another file that this one is known to be a copy of.
-pub fn Books.add(edit self, statement: Statement, original: Text? = none) -> Delivery {
+// If the file is already known to be a copy of some statement's, `copied_number` is that one's
+// number.
+pub fn Books.add(edit self, statement: Statement, copied_number: Text? = none) -> Delivery {
   spec is_named = statement.is_numbered_by_name and statement.contents.lines.size > 0
-  spec is_copy = is_named and original is not none
+  spec is_copy = is_named and copied_number is not none
   spec is_known = is_copy or (old self).recognizes(statement)
   spec is_barred = is_known or (old self).cannot_place(statement)
   spec is_lower = has_higher(old @receipts, statement.id(), statement.contents.revision)
@@ -331,8 +332,8 @@ pub fn Books.add(edit self, statement: Statement, original: Text? = none) -> Del
   revision = statement.contents.revision
   counted = @revision_of(statement.id()) else 0
   if revision > counted {
-    if statement.depends_on_name()
-        and (@number_of(statement.likeness()) else original) is some(number) {
+    if statement.could_be_copy()
+        and (@number_of(statement.likeness()) else copied_number) is some(number) {
       return :copied(number)
     }
 
@@ -343,10 +344,10 @@ pub fn Books.add(edit self, statement: Statement, original: Text? = none) -> Del
   }
 
   if @is_repeat(statement) { return :repeated }
-  has_strange_lines = statement.depends_on_name() and not @was_counted_with_lines(statement)
-  if has_strange_lines and original is some(number) { return :copied(number) }
+  has_strange_lines = statement.could_be_copy() and not @was_counted_with_lines(statement)
+  if has_strange_lines and copied_number is some(number) { return :copied(number) }
   if revision == counted { return :changed }
-  if statement.depends_on_name() { @remember_superseded(statement) }
+  if statement.could_be_copy() { @remember_superseded(statement) }
   if has_strange_lines { :too_low } else { :superseded }
 }
 

@@ -1,30 +1,103 @@
-// Tells which of the inbox's files are copies of others. Nothing here touches a file.
+// Tells which of the inbox's files are copies. Nothing here touches a file.
+//
+// Files are alike if they have the same source, revision and lines. One that has lines and no
+// statement row is a copy for any of three reasons:
+//
+//   1. It was refused as a copy before, and that still holds     `standing_refusal`
+//   2. An alike file in the inbox is preferred to it             `find_passed_over`
+//   3. The books have counted an alike one, or seen it too late  `Books.number_of`
+//
+// `Comparison.copied_number` tries the first two. `Books.add` is given the answer, and tries the
+// third itself.
+import bytes { Bytes }
 import ./books { Books }
 import ./statements { Heading, Id, Likeness, Statement }
 
 // What's kept of a statement while its file is in the inbox.
-pub data Arrival { id: Id, number: Text, likeness: Likeness, depends_on_name: Bool }
+data Outline { id: Id, number: Text, likeness: Likeness, could_be_copy: Bool }
 
-pub fn Arrival.of(statement: Statement) -> Arrival {
-  Arrival {
+fn Outline.of(statement: Statement) -> Outline {
+  Outline {
     id: statement.id(),
     number: statement.contents.number,
     likeness: statement.likeness(),
-    depends_on_name: statement.depends_on_name(),
+    could_be_copy: statement.could_be_copy(),
   }
 }
 
+// The copies that were refused for a file which the books didn't know, with that file's statement
+// number. The ledger saves these, since the other file may change or go.
+pub data RefusedCopies { numbers: Map<Likeness, Text> = Map() }
+
+pub RefusedCopies is Bytes {
+  is_saved = true
+  numbers as "originals"
+}
+
+// The whole statements in the inbox, by their files' names.
+pub type Comparison {
+  files: Map<Text, Outline> = Map(),
+  // As of the last `choose_preferred`.
+  passed_over: Map<Text, Text> = Map(),
+}
+
+pub fn Comparison.new() -> Comparison { Comparison {} }
+
+pub fn Comparison.add(edit self, name: Str, statement: Statement) {
+  @files[name] = Outline.of(statement)
+}
+
+pub fn Comparison.retain(edit self, keeps: fn(Str) -> Bool) {
+  @files.retain((name, _) => keeps(name))
+}
+
+// Call this once every file has been added, and before asking about any.
+pub fn Comparison.choose_preferred(edit self, books: Books) {
+  @passed_over = find_passed_over(@files, books)
+}
+
+// The number of the statement whose file this one is a copy of.
+pub fn Comparison.copied_number(
+  self,
+  name: Str,
+  refused: RefusedCopies,
+  books: Books,
+  is_busy: Bool,
+) -> Text? {
+  standing_refusal(@files[name], refused, books, is_busy) else @passed_over.get(name)
+}
+
+// Whether `copied_number` may have an answer, depending on what's counted meanwhile.
+pub fn Comparison.is_suspect(self, name: Str, refused: RefusedCopies) -> Bool {
+  refused.numbers.has(@files[name].likeness) or @passed_over.has(name)
+}
+
+// A refused copy stays one if the statement that it copied has reached a higher revision, or its
+// lines have been counted at any revision. It also does while the inbox is busy, since such a
+// revision may be on its way.
+fn standing_refusal(file: Outline, refused: RefusedCopies, books: Books, is_busy: Bool) -> Text? {
+  number = try refused.numbers.get(file.likeness)
+  Likeness { source, revision, fingerprint } = file.likeness
+  id = Heading.of(source, number).id
+  if id == file.id or not file.could_be_copy { return none }
+
+  stands = is_busy
+    or (books.revision_of(id) is some(counted) and counted > revision)
+    or books.receipts.any(one => one.fingerprint == fingerprint and one.heading.id.source == source)
+  if stands { number } else { none }
+}
+
 // Of files with the same lines, the lowest is preferred.
-fn rank(name: Str, arrival: Arrival, books: Books) -> (Bool, Bool, Int, Text) {
-  (arrival.depends_on_name, books.revision_of(arrival.id) is none, name.char_count(), name)
+fn rank(name: Str, file: Outline, books: Books) -> (Bool, Bool, Int, Text) {
+  (file.could_be_copy, books.revision_of(file.id) is none, name.char_count(), name)
 }
 
 // For each file that mustn't be counted since another is preferred, that one's number.
-pub fn originals(arrivals: Map<Text, Arrival>, books: Books) -> Map<Text, Text> {
+fn find_passed_over(files: Map<Text, Outline>, books: Books) -> Map<Text, Text> {
   // Of two alike files, one that depends on its name is let through only if the other isn't.
-  claim every name, arrival in arrivals {
-    every other_name, other in arrivals {
-      if name != other_name and arrival.likeness == other.likeness and arrival.depends_on_name {
+  claim every name, file in files {
+    every other_name, other in files {
+      if name != other_name and file.likeness == other.likeness and file.could_be_copy {
         result.has(name) or result.has(other_name)
       }
     }
@@ -32,58 +105,41 @@ pub fn originals(arrivals: Map<Text, Arrival>, books: Books) -> Map<Text, Text> 
 
   // Only such a file is held back, and only if another is alike.
   claim every name, _ in result {
-    arrivals.get(name) is some(arrival)
-      and arrival.depends_on_name
-      and any other_name, other in arrivals {
-        other_name != name and other.likeness == arrival.likeness
-      }
+    files.get(name) is some(file)
+      and file.could_be_copy
+      and any other_name, other in files { other_name != name and other.likeness == file.likeness }
   }
 
   var preferred = Map<Likeness, Text>()
-  for name, arrival in arrivals {
-    invariant every likeness, chosen in preferred { arrivals.get(chosen)?.likeness == likeness }
-    invariant every other_name, other in arrivals {
+  for name, file in files {
+    invariant every likeness, chosen in preferred { files.get(chosen)?.likeness == likeness }
+    invariant every other_name, other in files {
       _rest.has(other_name)
         or (preferred.get(other.likeness) is some(chosen)
-          and (other.depends_on_name or arrivals.get(chosen)?.depends_on_name == false))
+          and (other.could_be_copy or files.get(chosen)?.could_be_copy == false))
     }
 
-    edit best = preferred.get_or_insert(arrival.likeness, name)
-    if best != name and rank(name, arrival, books) < rank(best, arrivals[best], books) {
-      best = name
-    }
+    edit best = preferred.get_or_insert(file.likeness, name)
+    if best != name and rank(name, file, books) < rank(best, files[best], books) { best = name }
   }
 
   var found = Map<Text, Text>()
-  for name, arrival in arrivals {
-    invariant every other_name, other in arrivals {
+  for name, file in files {
+    invariant every other_name, other in files {
       found.has(other_name)
         == (not _rest.has(other_name)
-          and other.depends_on_name
+          and other.could_be_copy
           and preferred.get(other.likeness) != other_name)
     }
 
-    invariant every held, _ in found { arrivals.has(held) }
-    invariant every other_name, other in arrivals {
+    invariant every held, _ in found { files.has(held) }
+    invariant every other_name, other in files {
       _rest.has(other_name) or preferred.has(other.likeness)
     }
 
-    best = preferred[arrival.likeness]
-    if name != best and arrival.depends_on_name { found[name] = arrivals[best].number }
+    best = preferred[file.likeness]
+    if name != best and file.could_be_copy { found[name] = files[best].number }
   }
 
   found
-}
-
-// Whether a file that was once refused as a copy of `original` is still one, though that file has
-// changed or gone. It is if the original has been superseded, or counted under another revision,
-// and while the inbox is busy, since such a revision may be on its way.
-pub fn Arrival.is_still_copy(self, original: Str, books: Books, is_busy: Bool) -> Bool {
-  Likeness { source, revision, fingerprint } = @likeness
-  id = Heading.of(source, original).id
-  if id == @id or not @depends_on_name { return false }
-
-  is_busy
-    or (books.revision_of(id) is some(counted) and counted > revision)
-    or books.receipts.any(one => one.fingerprint == fingerprint and one.heading.id.source == source)
 }

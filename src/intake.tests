@@ -6,6 +6,7 @@ import ./layout { Folder }
 import ./model { Model, Reader, Step }
 import ./reports
 import ./samples { catalog_file, revision_file, statement_file, without_statement_row }
+import ./statements
 
 with Fs, Disk, FileInfo, FileControl = FakeDisk.new(), Log = FakeLog.new()
 

@@ -23,6 +23,7 @@ import ./accounts { Account }
 import ./batches { Outcome, Posting }
 import ./books { Books, Delivery }
 import ./piles { Move, Pile }
+import ./copies { RefusedCopies }
 import ./last_good { CatalogFiles, KeptFolder }
 import ./layout { Folder }
 import ./sealed { Damaged }
@@ -66,9 +67,6 @@ fn SavedCatalog.into_files(take self) -> CatalogFiles {
 data Superseded { numbers: Map<Likeness, Text> = Map() }
 Superseded is Bytes { is_saved = true }
 
-data Copies { originals: Map<Likeness, Text> = Map() }
-Copies is Bytes { is_saved = true }
-
 pub table Refusal | message: LogLine {
   not_set_up      | "the folder has no ledger, so run init first"
   already_set_up  | "the folder already has a ledger"
@@ -102,8 +100,7 @@ pub type Ledger {
   batch_count: Int,
   pub readonly books: Books,
   pub readonly catalog_files: CatalogFiles,
-  // The number of the file that was preferred to each refused copy that the books don't know.
-  pub readonly copies: Map<Likeness, Text>,
+  pub readonly refused_copies: RefusedCopies,
 }
 
 const number_width = 8
@@ -186,7 +183,15 @@ pub fn Ledger.open(top: Path) -> Ledger {
   if mark < batch_count { save_mark(top, batch_count) }
   if io.exists(staged_path(top, batch_count)) { publish(top, batch_count) }
 
-  var ledger = Ledger { top, lock, batch_count, books, catalog_files, copies: read_copies(top) }
+  var ledger = Ledger {
+    top,
+    lock,
+    batch_count,
+    books,
+    catalog_files,
+    refused_copies: read_copies(top),
+  }
+
   ledger.commit_moves(moves_owed(ledger.books, passed))
   ledger
 }
@@ -244,9 +249,9 @@ fn read_superseded(top: Path) -> Map<Likeness, Text> {
   }))
 }
 
-fn read_copies(top: Path) -> Map<Likeness, Text> {
-  if not io.exists(copies_path(top)) { return Map() }
-  sealed.read<Copies>(copies_path(top)).originals
+fn read_copies(top: Path) -> RefusedCopies {
+  if not io.exists(copies_path(top)) { return RefusedCopies {} }
+  sealed.read<RefusedCopies>(copies_path(top))
 }
 
 // `passed` is where the committed batches have left the lines of each spelling.
@@ -338,9 +343,10 @@ fn moves_owed(books: Books, passed: Map<Spelling, Text?>) -> List<Move> {
   moves
 }
 
-// `original` is the number of another file that this one is known to be a copy of.
-pub fn Ledger.add(edit self, take statement: Statement, original: Text? = none) -> Delivery {
-  spec is_barred = (original is not none and (old statement).depends_on_name())
+// If the file is already known to be a copy of some statement's, `copied_number` is that one's
+// number.
+pub fn Ledger.add(edit self, take statement: Statement, copied_number: Text? = none) -> Delivery {
+  spec is_barred = (copied_number is not none and (old statement).could_be_copy())
     or (old @books).recognizes(old statement)
     or (old @books).cannot_place(old statement)
   spec is_news = (old @books).is_behind(old statement) and not is_barred
@@ -368,10 +374,14 @@ pub fn Ledger.add(edit self, take statement: Statement, original: Text? = none) 
   claim every Ledger.commit(ledger, _, _) returned _ { identical(@books, ledger.books) }
 
   known = @books.superseded.size
-  delivery = @books.add(statement, original)
+  delivery = @books.add(statement, copied_number)
   if @books.superseded.size > known {
     @check_is_held()
     io.save(superseded_path(@top), sealed.encode(Superseded { numbers: @books.superseded }))
+  }
+
+  if delivery is :copied(_) and copied_number is some(number) {
+    @remember_copy(statement.likeness(), number)
   }
 
   var batch = match delivery {
@@ -385,11 +395,13 @@ pub fn Ledger.add(edit self, take statement: Statement, original: Text? = none) 
   delivery
 }
 
-pub fn Ledger.remember_copy(edit self, likeness: Likeness, original: Str) {
-  if @copies.get(likeness) == original or @books.number_of(likeness) is not none { return }
-  @copies[likeness] = original
+// One that the books know needs no other record.
+fn Ledger.remember_copy(edit self, likeness: Likeness, number: Str) {
+  if @refused_copies.numbers.get(likeness) == number { return }
+  if @books.number_of(likeness) is not none { return }
+  @refused_copies.numbers[likeness] = number
   @check_is_held()
-  io.save(copies_path(@top), sealed.encode(Copies { originals: @copies }))
+  io.save(copies_path(@top), sealed.encode(@refused_copies))
 }
 
 // Returns how many lines were retried.

@@ -95,8 +95,9 @@ pub fn Statement.likeness(self) -> Likeness {
   Likeness { source: @id().source, revision: @contents.revision, fingerprint: @fingerprint }
 }
 
-// Under another name, this file's lines would be another statement's.
-pub fn Statement.depends_on_name(self) -> Bool {
+// Only such a file is ever refused as a copy. A statement row says which statement a file is, and a
+// file with no lines has nothing to count twice.
+pub fn Statement.could_be_copy(self) -> Bool {
   @is_numbered_by_name and not @contents.lines.is_empty()
 }
 
