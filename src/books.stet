@@ -68,15 +68,26 @@ pub fn Books.new(take catalog: Catalog, take superseded: Map<Likeness, Text> = M
   Books { piles: Piles.new(catalog), superseded }
 }
 
+// What the books made of a statement. `is_noted` says that it has just been added to
+// `Books.superseded`, which then has to be saved.
 pub type Delivery =
-  | counted                  // the statement is new
-  | replaced(List<Removed>)  // it's a higher revision, and these lines have left the books
-  | repeated                 // this revision has been counted, with the same lines
-  | changed                  // this revision has been counted, with other lines
-  | superseded               // a higher revision has been counted
-  | too_low                  // so has one here, but this may be another statement with its name
-  | copied(number: Text)     // it may be the file of this other statement, renamed
-  | unplaced                 // it's a correction, and nothing says of which statement
+  // The statement is new.
+  | counted
+  // It's a higher revision, and these lines have left the books.
+  | replaced(List<Removed>)
+  // This revision has been counted, with the same lines.
+  | repeated
+  // This revision has been counted, with other lines.
+  | changed
+  // A higher revision has been counted, so the file needs no attention.
+  | superseded(is_noted: Bool)
+  // A higher revision has been counted, but the file has no statement row, and lines that the
+  // statement never had. So it may be another statement with the same name.
+  | too_low(is_noted: Bool)
+  // It may be a copy of this other statement's file, or that file renamed.
+  | copied(number: Text)
+  // It's a correction, and nothing says of which statement.
+  | unplaced
 
 fn first_receipt(statement: Statement, former_id: Id?, place: Size) -> Receipt {
   statements.Contents { source, number, revision, total, .. } = statement.contents
@@ -297,7 +308,8 @@ pub fn Books.add(edit self, statement: Statement, copied_number: Text? = none) -
     :counted => is_added(statement, none, old self, self)
     :replaced(removed) => is_replacement(statement, none, removed, old self, self)
     :repeated | :changed | :copied(_) | :unplaced => identical(self, old self)
-    :superseded | :too_low => has_same_lines(old self, self)
+    :superseded(false) | :too_low(false) => identical(self, old self)
+    :superseded(true) | :too_low(true) => has_same_lines(old self, self)
   }
 
   // A name alone never puts a correction beside the statement that it may correct.
@@ -308,7 +320,7 @@ pub fn Books.add(edit self, statement: Statement, copied_number: Text? = none) -
   // With no statement row, lines that the statement has never been counted with are never let go
   // without a refusal.
   claim if is_named {
-    result is :changed | :too_low | :copied(_) | :unplaced or had_lines(@receipts, statement)
+    result is :changed | :too_low(_) | :copied(_) | :unplaced or had_lines(@receipts, statement)
   }
 
   // A file that has once been accepted, or has come too late, can't be counted under another name,
@@ -323,8 +335,8 @@ pub fn Books.add(edit self, statement: Statement, copied_number: Text? = none) -
 
   // A lower revision is superseded, unless only a name ties its lines to the statement. The counted
   // one is a repeat of any version that was counted under its id.
-  claim (result == :superseded) == (is_lower and not is_stranger)
-  claim (result == :too_low) == (is_lower and is_stranger and not is_copy)
+  claim (result is :superseded(_)) == (is_lower and not is_stranger)
+  claim (result is :too_low(_)) == (is_lower and is_stranger and not is_copy)
   claim if not is_lower {
     (result == :repeated) == has_version(old @receipts, statement)
   }
@@ -347,8 +359,8 @@ pub fn Books.add(edit self, statement: Statement, copied_number: Text? = none) -
   has_strange_lines = statement.could_be_copy() and not @was_counted_with_lines(statement)
   if has_strange_lines and copied_number is some(number) { return :copied(number) }
   if revision == counted { return :changed }
-  if statement.could_be_copy() { @remember_superseded(statement) }
-  if has_strange_lines { :too_low } else { :superseded }
+  is_noted = statement.could_be_copy() and @note_superseded(statement)
+  if has_strange_lines { :too_low(is_noted) } else { :superseded(is_noted) }
 }
 
 fn Books.versions_of(self, id: Id) -> [Size] {
@@ -371,11 +383,12 @@ fn Books.was_counted_with_lines(self, statement: Statement) -> Bool {
   @versions_of(statement.id()).any(at => @receipts[at].fingerprint == statement.fingerprint)
 }
 
-fn Books.remember_superseded(edit self, statement: Statement) {
+// Returns false if the books already know the file.
+fn Books.note_superseded(edit self, statement: Statement) -> Bool {
   likeness = statement.likeness()
-  if @number_of(likeness) is none {
-    @superseded[likeness] = @receipts[@versions_of(statement.id())[0]].number
-  }
+  if @number_of(likeness) is not none { return false }
+  @superseded[likeness] = @receipts[@versions_of(statement.id())[0]].number
+  true
 }
 
 // The number that a file may have had before a rename. The file of a replaced or superseded

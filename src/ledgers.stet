@@ -183,14 +183,8 @@ pub fn Ledger.open(top: Path) -> Ledger {
   if mark < batch_count { save_mark(top, batch_count) }
   if io.exists(staged_path(top, batch_count)) { publish(top, batch_count) }
 
-  var ledger = Ledger {
-    top,
-    lock,
-    batch_count,
-    books,
-    catalog_files,
-    refused_copies: read_copies(top),
-  }
+  refused_copies = sealed.read_if_saved<RefusedCopies>(copies_path(top)) else RefusedCopies {}
+  var ledger = Ledger { top, lock, batch_count, books, catalog_files, refused_copies }
 
   ledger.commit_moves(moves_owed(ledger.books, passed))
   ledger
@@ -241,17 +235,12 @@ fn read_mark(top: Path) -> Int {
 fn save_mark(top: Path, number: Int) { io.save(mark_path(top), "{number}\n") }
 
 fn read_superseded(top: Path) -> Map<Likeness, Text> {
-  if not io.exists(superseded_path(top)) { return Map() }
+  saved = sealed.read_if_saved<Superseded>(superseded_path(top)) else Superseded {}
 
   // Earlier releases saved each source's former key.
-  Map.of_pairs(sealed.read<Superseded>(superseded_path(top)).numbers.map((likeness, number) => {
+  Map.of_pairs(saved.numbers.map((likeness, number) => {
     (Likeness { ..likeness, source: spellings.name_key(likeness.source) }, copy number)
   }))
-}
-
-fn read_copies(top: Path) -> RefusedCopies {
-  if not io.exists(copies_path(top)) { return RefusedCopies {} }
-  sealed.read<RefusedCopies>(copies_path(top))
 }
 
 // `passed` is where the committed batches have left the lines of each spelling.
@@ -373,11 +362,9 @@ pub fn Ledger.add(edit self, take statement: Statement, copied_number: Text? = n
 
   claim every Ledger.commit(ledger, _, _) returned _ { identical(@books, ledger.books) }
 
-  known = @books.superseded.size
   delivery = @books.add(statement, copied_number)
-  if @books.superseded.size > known {
-    @check_is_held()
-    io.save(superseded_path(@top), sealed.encode(Superseded { numbers: @books.superseded }))
+  if delivery is :superseded(true) | :too_low(true) {
+    @save(superseded_path(@top), Superseded { numbers: @books.superseded })
   }
 
   if delivery is :copied(_) and copied_number is some(number) {
@@ -387,7 +374,7 @@ pub fn Ledger.add(edit self, take statement: Statement, copied_number: Text? = n
   var batch = match delivery {
     :counted => List<Posting>()
     :replaced(removed) => batches.of_removed(@books, removed)
-    :repeated | :changed | :superseded | :too_low | :copied(_) | :unplaced => return delivery
+    :repeated | :changed | :superseded(_) | :too_low(_) | :copied(_) | :unplaced => return delivery
   }
 
   batch.append(batches.of_statement(@books, statement))
@@ -400,8 +387,12 @@ fn Ledger.remember_copy(edit self, likeness: Likeness, number: Str) {
   if @refused_copies.numbers.get(likeness) == number { return }
   if @books.number_of(likeness) is not none { return }
   @refused_copies.numbers[likeness] = number
+  @save(copies_path(@top), @refused_copies)
+}
+
+fn Ledger.save<T: Bytes<bytes.Anywhere>>(self, path: Path, value: T) {
   @check_is_held()
-  io.save(copies_path(@top), sealed.encode(@refused_copies))
+  io.save(path, sealed.encode(value))
 }
 
 // Returns how many lines were retried.
@@ -434,8 +425,7 @@ pub fn Ledger.set_catalog(edit self, take files: CatalogFiles) -> Int {
   claim every Ledger.commit(ledger, _, _) returned _ { identical(@books, ledger.books) }
 
   review = @books.set_catalog(files.catalog())
-  @check_is_held()
-  io.save(catalog_path(@top), sealed.encode(SavedCatalog.of(files)))
+  @save(catalog_path(@top), SavedCatalog.of(files))
   @catalog_files = files
   @commit_moves(review.moves)
   review.retried_lines

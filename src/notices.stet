@@ -10,13 +10,13 @@ pub fn of_delivery(delivery: Delivery, revision: Revision, is_numbered_by_name: 
   match delivery {
     :counted => :taken("counted")
     :replaced(_) => :taken("counted in place of an earlier revision")
-    :superseded => :taken("superseded by a higher revision")
+    :superseded(_) => :taken("superseded by a higher revision")
     :repeated => :taken("already counted")
     :changed => :refused(
       "its source and number have already been counted, with other lines. "
         + advice_on_change(revision, is_numbered_by_name)
     )
-    :too_low => :refused(
+    :too_low(_) => :refused(
       "its source and number have been counted at a higher revision, and never with these lines. "
         + "If it's an old version, remove it. {row_advice}"
     )

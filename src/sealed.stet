@@ -25,3 +25,8 @@ pub fn read<T: Bytes<bytes.Anywhere> + Owned>(path: Path) -> T {
   if file[..checksum_size] != sha256.sha256(body) { fail damaged }
   bytes.try_decode<T>(body) else fail damaged
 }
+
+// For a file that isn't saved until there's something to put in it.
+pub fn read_if_saved<T: Bytes<bytes.Anywhere> + Owned>(path: Path) -> T? {
+  if io.exists(path) { read<T>(path) } else { none }
+}
