@@ -35,7 +35,7 @@ pub spec fn Account.balance(self, list: [Pile]) -> Int {
   list.sum(pile => @of_lines(pile.verdict.recording(), pile.spelling, pile.lines))
 }
 
-// What the lines of the statement at `position` are worth, each judged by its own spelling.
+// What the lines of the receipt at `position` are worth, each judged by its own spelling.
 pub spec fn Account.of_sales(
   self,
   sales: [statements.Line],
@@ -44,7 +44,7 @@ pub spec fn Account.of_sales(
 ) -> Int {
   sales.sum(
     sale => @worth(matching.judge(catalog, sale.spelling.clues()).recording(), sale.spelling, Line {
-      statement: position,
+      receipt: position,
       number: sale.number,
       amount: sale.amount,
     })

@@ -55,7 +55,7 @@ pub fn of_statement(books: Books, statement: Statement) -> List<Posting> {
 
     pile = books.piles.position(sale.spelling) else panic("the statement hasn't been counted")
     :matched(recording) = books.piles.list[pile].verdict else continue
-    line = Line { statement: books.receipts.size - 1, number: sale.number, amount: sale.amount }
+    line = Line { receipt: books.receipts.size - 1, number: sale.number, amount: sale.amount }
     batch.push(Posting { kind: :matched, recording, pile, line })
   }
 
@@ -189,7 +189,7 @@ pub fn file(books: Books, batch: [Posting]) -> Text {
 }
 
 fn row(books: Books, posting: Posting) -> [Text; 9] {
-  Receipt { source, number, .. } = books.receipts[posting.line.statement]
+  Receipt { source, number, .. } = books.receipts[posting.line.receipt]
   Spelling { isrc, artist, title } = books.piles.list[posting.pile].spelling
   [
     posting.kind.name,

@@ -45,7 +45,7 @@ pub type Books {
   claim piles.all_cents(@piles.list) == @receipts.sum(receipt => receipt.standing_total())
   // Nor does one go from one statement to another.
   claim every at: Size {
-    piles.statement_cents(@piles.list, at) == (@receipts.get(at)?.standing_total() else 0)
+    piles.receipt_cents(@piles.list, at) == (@receipts.get(at)?.standing_total() else 0)
   }
   // A revision counts if and only if no higher one of its statement has been counted, other than by
   // an earlier release that took it for another statement.
@@ -116,11 +116,11 @@ fn Receipt.revised(self, statement: Statement, former_id: Id?) -> Receipt {
   }
 }
 
-// The lines of one spelling, as the books hold them for the statement at `position`.
+// The lines of one spelling, as the books hold them for the receipt at `position`.
 spec fn filed(lines: [statements.Line], spelling: Spelling, position: Size) -> [Line] {
   lines
     .filter(line => line.spelling == spelling)
-    .map(line => Line { statement: position, number: line.number, amount: line.amount })
+    .map(line => Line { receipt: position, number: line.number, amount: line.amount })
 }
 
 // `now` is `was` with this statement counted.
@@ -214,7 +214,7 @@ spec fn is_taken_out(
   former_id: Id?,
   receipts: [Receipt],
 ) -> Bool {
-  receipts.get(line.statement) is some(receipt) and yields(receipt, statement, former_id)
+  receipts.get(line.receipt) is some(receipt) and yields(receipt, statement, former_id)
 }
 
 spec fn is_outranked(receipts: [Receipt], id: Id, former_id: Id?, revision: Int) -> Bool {
@@ -490,15 +490,15 @@ fn Books.replace(edit self, statement: Statement, former_id: Id?) -> List<Remove
     filter_join(
       (old @piles).lines_of(spelling),
       filed(statement.contents.lines, spelling, position),
-      line => not earlier.has(line.statement),
+      line => not earlier.has(line.receipt),
     )
     filter_all(
       filed(statement.contents.lines, spelling, position),
-      line => not earlier.has(line.statement),
+      line => not earlier.has(line.receipt),
     )
     filter_same(
       (old @piles).lines_of(spelling),
-      line => not earlier.has(line.statement),
+      line => not earlier.has(line.receipt),
       line => not is_taken_out(line, statement, former_id, old @receipts),
     )
   }
@@ -520,8 +520,8 @@ fn retire(edit all: Piles, edit receipts: List<Receipt>, positions: [Size]) -> L
     invariant are_removed(positions[..done], removed, old all, all)
 
     prove every spelling: Spelling {
-      piles.without(all.lines_of(spelling), at) == (old all).lines_of(spelling)
-        .filter(line => not positions[..done + 1].has(line.statement))
+      piles.without(all.lines_of(spelling), at)
+        == (old all).lines_of(spelling).filter(line => not positions[..done + 1].has(line.receipt))
     } by {
       one_more_removed((old all).lines_of(spelling), positions, done)
     }
@@ -545,8 +545,8 @@ fn file_lines(edit all: Piles, lines: [statements.Line], position: Size) {
 
   claim piles.all_cents(all.list) == piles.all_cents(old all.list) + lines.sum(each => each.amount)
   claim every other: Size {
-    piles.statement_cents(all.list, other)
-      == piles.statement_cents(old all.list, other)
+    piles.receipt_cents(all.list, other)
+      == piles.receipt_cents(old all.list, other)
         + (if other == position { lines.sum(each => each.amount) } else { 0 })
   }
 
@@ -568,8 +568,8 @@ fn file_lines(edit all: Piles, lines: [statements.Line], position: Size) {
     invariant piles.all_cents(all.list)
       == piles.all_cents(old all.list) + lines[..at].sum(each => each.amount)
     invariant every other: Size {
-      piles.statement_cents(all.list, other)
-        == piles.statement_cents(old all.list, other)
+      piles.receipt_cents(all.list, other)
+        == piles.receipt_cents(old all.list, other)
           + (if other == position { lines[..at].sum(each => each.amount) } else { 0 })
     }
 
@@ -583,7 +583,7 @@ fn file_lines(edit all: Piles, lines: [statements.Line], position: Size) {
         == (old all).lines_of(spelling) + filed(lines[..at], spelling, position)
     }
 
-    all.add(line.spelling, Line { statement: position, number: line.number, amount: line.amount })
+    all.add(line.spelling, Line { receipt: position, number: line.number, amount: line.amount })
   }
 }
 
@@ -631,8 +631,8 @@ pub fn Books.totals(self) -> Totals {
   Totals { stated, matched, parked }
 }
 
-// Where the lines of one statement stand. `statement` is the position of its receipt.
-pub data Summary { statement: Size, lines: Size = 0, matched: Total = 0, parked: Total = 0 }
+// Where the lines of one statement stand. `receipt` is the position of its current revision's.
+pub data Summary { receipt: Size, lines: Size = 0, matched: Total = 0, parked: Total = 0 }
 
 // One for each statement's current revision, in the order that the statements were first counted.
 pub fn Books.summaries(self) -> List<Summary> {
@@ -640,16 +640,16 @@ pub fn Books.summaries(self) -> List<Summary> {
   claim result.sum(summary => summary.matched) == piles.matched_cents(@piles.list)
   claim result.sum(summary => summary.parked) == piles.parked_cents(@piles.list)
   claim every summary in result {
-    @receipts.get(summary.statement) is some(receipt)
+    @receipts.get(summary.receipt) is some(receipt)
       and not receipt.is_replaced
       and summary.matched + summary.parked == receipt.total
   }
 
   claim every at, receipt in @receipts {
-    receipt.is_replaced or any summary in result { summary.statement == at }
+    receipt.is_replaced or any summary in result { summary.receipt == at }
   }
 
-  var summaries = List.filled_by(@receipts.size, at => Summary { statement: at })
+  var summaries = List.filled_by(@receipts.size, at => Summary { receipt: at })
   for at, pile in @piles.list {
     spec done = @piles.list[..at]
 
@@ -657,8 +657,8 @@ pub fn Books.summaries(self) -> List<Summary> {
     invariant summaries.sum(summary => summary.matched) == piles.matched_cents(done)
     invariant summaries.sum(summary => summary.parked) == piles.parked_cents(done)
     invariant every position, summary in summaries {
-      summary.statement == position
-        and summary.matched + summary.parked == piles.statement_cents(done, position)
+      summary.receipt == position
+        and summary.matched + summary.parked == piles.receipt_cents(done, position)
         and (@piles.may_hold(position) or (summary.matched, summary.parked) == (0, 0))
     }
 
@@ -666,8 +666,8 @@ pub fn Books.summaries(self) -> List<Summary> {
   }
 
   summaries
-    .filter(summary => not @receipts[summary.statement].is_replaced)
-    .sorted_by(summary => @receipts[summary.statement].place)
+    .filter(summary => not @receipts[summary.receipt].is_replaced)
+    .sorted_by(summary => @receipts[summary.receipt].place)
 }
 
 fn add_to_summaries(edit summaries: List<Summary>, pile: Pile) {
@@ -684,15 +684,15 @@ fn add_to_summaries(edit summaries: List<Summary>, pile: Pile) {
         + (if pile.verdict is :parked(_) { cents } else { 0 })
     invariant every position, now in summaries {
       was = (old summaries)[position]
-      now.statement == was.statement
-        and (now == was or any each in pile.lines { each.statement == position })
+      now.receipt == was.receipt
+        and (now == was or any each in pile.lines { each.receipt == position })
         and now.matched + now.parked
           == was.matched
             + was.parked
-            + done.sum(each => if each.statement == position { each.amount } else { 0 })
+            + done.sum(each => if each.receipt == position { each.amount } else { 0 })
     }
 
-    edit summary = summaries[line.statement]
+    edit summary = summaries[line.receipt]
     summary.lines += 1
     match pile.verdict {
       :matched(_) => summary.matched += line.amount

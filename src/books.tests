@@ -100,7 +100,7 @@ fn Books.matches(self) -> Map<(Text, Int), (Text, Int)> {
   for pile in @piles.list {
     :matched(recording) = pile.verdict else continue
     for line in pile.lines {
-      matches[(@receipts[line.statement].number, line.number)] = (recording, line.amount)
+      matches[(@receipts[line.receipt].number, line.number)] = (recording, line.amount)
     }
   }
 
@@ -137,6 +137,6 @@ test "old books come back as their release had them, and a higher revision repla
   first = entries.first() else return
   _ = books.add(statements.parse(revision_file("kasim", "5", [",a,b,9"])))
   expect books.totals().stated == 900
-  expect books.summaries().map(row => books.receipts[row.statement].number) == [spellings[first.0]]
+  expect books.summaries().map(row => books.receipts[row.receipt].number) == [spellings[first.0]]
   expect not books.restore(statements.parse(revision_file(each(spellings), "6", [])))
 }

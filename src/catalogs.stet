@@ -3,7 +3,7 @@ import ./sheets
 import ./spellings { Clue, Clues, Columns }
 
 // A row of a catalog file or an alias file. `recording` is the label's own id.
-pub data Entry { recording: Text, clues: Clues, is_alias: Bool }
+pub data CatalogRow { recording: Text, clues: Clues, is_alias: Bool }
 
 // A recording that a clue points to. It isn't listed if only aliases mention it.
 pub data Fit { recording: Text, is_listed: Bool }
@@ -12,7 +12,7 @@ pub type Catalog { index: Map<Clue, List<Fit>> }
   // No clue has a recording twice, which would park its lines as ambiguous.
   claim every _, fits in @index { is_ascending(fits) }
 
-pub fn parse(file: [u8], is_alias: Bool) -> List<Entry> {
+pub fn parse(file: [u8], is_alias: Bool) -> List<CatalogRow> {
   rows = sheets.rows(file)
   header = rows.first() else fail sheets.Invalid { reason: "it has no header" }
   recording_column = header.column("recording")
@@ -30,7 +30,7 @@ pub fn parse(file: [u8], is_alias: Bool) -> List<Entry> {
     }
 
     if clues.isrc is none and clues.name is none { fail row.invalid("it has no ISRC and no name") }
-    Entry { recording, clues, is_alias }
+    CatalogRow { recording, clues, is_alias }
   })
 }
 
@@ -38,20 +38,20 @@ spec fn Catalog.points_to(self, clue: Clue?, recording: Text) -> Bool {
   clue is none or @fits(clue).any(fit => fit.recording == recording)
 }
 
-spec fn Catalog.covers(self, entry: Entry) -> Bool {
-  @points_to(entry.clues.isrc, entry.recording) and @points_to(entry.clues.name, entry.recording)
+spec fn Catalog.covers(self, row: CatalogRow) -> Bool {
+  @points_to(row.clues.isrc, row.recording) and @points_to(row.clues.name, row.recording)
 }
 
 // Some row gives this ISRC or name to the recording.
-pub spec fn gives(entries: [Entry], clue: Clue, recording: Text) -> Bool {
-  any entry in entries {
-    entry.recording == recording and (entry.clues.isrc == clue or entry.clues.name == clue)
+pub spec fn gives(rows: [CatalogRow], clue: Clue, recording: Text) -> Bool {
+  any row in rows {
+    row.recording == recording and (row.clues.isrc == clue or row.clues.name == clue)
   }
 }
 
 // The recording has a row that isn't an alias.
-pub spec fn lists(entries: [Entry], recording: Text) -> Bool {
-  any entry in entries { entry.recording == recording and not entry.is_alias }
+pub spec fn lists(rows: [CatalogRow], recording: Text) -> Bool {
+  any row in rows { row.recording == recording and not row.is_alias }
 }
 
 spec fn is_ascending(fits: [Fit]) -> Bool {
@@ -60,44 +60,44 @@ spec fn is_ascending(fits: [Fit]) -> Bool {
   }
 }
 
-pub fn Catalog.of(take entries: List<Entry>) -> Catalog {
-  // No entry is left out, so a second recording for a clue can't go unseen.
-  claim every entry in old entries { result.covers(entry) }
+pub fn Catalog.of(take rows: List<CatalogRow>) -> Catalog {
+  // No row is left out, so a second recording for a clue can't go unseen.
+  claim every row in old rows { result.covers(row) }
 
   // No fit is made up, and an alias alone doesn't make a recording listed.
   claim every clue: Clue {
     every fit in result.fits(clue) {
-      gives(old entries, clue, fit.recording) and fit.is_listed == lists(old entries, fit.recording)
+      gives(old rows, clue, fit.recording) and fit.is_listed == lists(old rows, fit.recording)
     }
   }
 
   // This puts each clue's fits in one order, so that moving a row changes nothing.
-  entries.sort_by(entry => entry.recording[..])
+  rows.sort_by(row => row.recording[..])
 
-  listed = listed_recordings(entries)
+  listed = listed_recordings(rows)
   var catalog = Catalog { index: Map() }
-  for at, entry in entries {
-    invariant every done in entries[..at] { catalog.covers(done) }
+  for at, row in rows {
+    invariant every done in rows[..at] { catalog.covers(done) }
     invariant every clue: Clue {
       every fit in catalog.fits(clue) {
-        gives(entries[..at], clue, fit.recording) and fit.is_listed == listed.has(fit.recording)
+        gives(rows[..at], clue, fit.recording) and fit.is_listed == listed.has(fit.recording)
       }
     }
 
-    fit = Fit { recording: entry.recording, is_listed: listed.has(entry.recording) }
-    catalog.add(entry.clues.isrc, fit)
-    catalog.add(entry.clues.name, fit)
+    fit = Fit { recording: row.recording, is_listed: listed.has(row.recording) }
+    catalog.add(row.clues.isrc, fit)
+    catalog.add(row.clues.name, fit)
   }
 
   catalog
 }
 
-fn listed_recordings(entries: [Entry]) -> Set<Text> {
-  claim every recording: Text { result.has(recording) == lists(entries, recording) }
+fn listed_recordings(rows: [CatalogRow]) -> Set<Text> {
+  claim every recording: Text { result.has(recording) == lists(rows, recording) }
 
   var listed = Set<Text>()
-  for entry in entries {
-    if not entry.is_alias { listed.add(entry.recording) }
+  for row in rows {
+    if not row.is_alias { listed.add(row.recording) }
   }
 
   listed

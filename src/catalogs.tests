@@ -6,7 +6,7 @@ fn refusal(file: Str) -> Text {
 test "columns are found by name, and others are ignored" {
   expect parse("Title,Year,Artist,ISRC,Recording\nNight Bus,2026,Ana Lux,,R1\n", is_alias: true)
     == [
-      Entry {
+      CatalogRow {
         recording: "R1",
         clues: Clues { isrc: none, name: :name("ana lux", "night bus") },
         is_alias: true,

@@ -20,10 +20,10 @@ pub data KeptFolder {
 }
 
 pub fn CatalogFiles.catalog(self) -> Catalog {
-  var entries = List<catalogs.Entry>()
-  for _, file in @recordings.versions { entries.append(catalogs.parse(file, is_alias: false)) }
-  for _, file in @aliases.versions { entries.append(catalogs.parse(file, is_alias: true)) }
-  Catalog.of(entries)
+  var rows = List<catalogs.CatalogRow>()
+  for _, file in @recordings.versions { rows.append(catalogs.parse(file, is_alias: false)) }
+  for _, file in @aliases.versions { rows.append(catalogs.parse(file, is_alias: true)) }
+  Catalog.of(rows)
 }
 
 // Reads the folder's settled files, and returns what to keep in place of `before`.

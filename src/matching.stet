@@ -1,5 +1,5 @@
 // Decides whether a line is matched or parked.
-import ./catalogs { Catalog, Entry, Fit, gives, lists }
+import ./catalogs { Catalog, CatalogRow, Fit, gives, lists }
 import ./spellings { Clue, Clues }
 
 pub type Verdict = matched(recording: Text) | parked(Lack)
@@ -78,7 +78,7 @@ pub fn judge(catalog: Catalog, clues: Clues) -> Verdict {
 }
 
 // README.md's rule for a match, in terms of the rows and not of their index.
-spec fn is_owner(recording: Text, rows: [Entry], clues: Clues) -> Bool {
+spec fn is_owner(recording: Text, rows: [CatalogRow], clues: Clues) -> Bool {
   deciding = (clues.isrc else clues.name) else return false
   gives(rows, deciding, recording)
     and lists(rows, recording)
@@ -90,7 +90,7 @@ spec fn is_owner(recording: Text, rows: [Entry], clues: Clues) -> Bool {
     })
 }
 
-pub proof fn matches_by_the_rows(rows: List<Entry>, clues: Clues, recording: Text) {
+pub proof fn matches_by_the_rows(rows: List<CatalogRow>, clues: Clues, recording: Text) {
   claim if Catalog.of(rows) returns catalog {
     (judge(catalog, clues) == :matched(recording)) == is_owner(recording, rows, clues)
   }

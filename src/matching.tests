@@ -19,8 +19,8 @@ const aliases = """
   """
 
 fn verdict(isrc: Str, artist: Str, title: Str) -> Verdict {
-  entries = catalogs.parse(recordings, is_alias: false) + catalogs.parse(aliases, is_alias: true)
-  judge(Catalog.of(entries), Spelling { isrc, artist, title }.clues())
+  rows = catalogs.parse(recordings, is_alias: false) + catalogs.parse(aliases, is_alias: true)
+  judge(Catalog.of(rows), Spelling { isrc, artist, title }.clues())
 }
 
 test "a line is matched by its ISRC, its name or an alias" {

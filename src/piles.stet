@@ -5,13 +5,13 @@ import ./matching { Verdict }
 import ./money { Cents, Total }
 import ./spellings { Clue, Clues, Spelling }
 
-// `statement` is the position of the line's statement in the books.
-pub data Line { statement: Size, number: Size, amount: Cents }
+// `receipt` is a position in `Books.receipts`, where each revision of a statement has its own.
+pub data Line { receipt: Size, number: Size, amount: Cents }
 
 // A line that came earlier has a lower one.
 pub type Arrival = (Size, Size)
 
-pub fn Line.arrival(self) -> Arrival { (@statement, @number) }
+pub fn Line.arrival(self) -> Arrival { (@receipt, @number) }
 
 // The lines that are spelled alike. They always share a verdict, so they're judged together. A pile
 // keeps its position when its lines are removed, so it may be empty.
@@ -31,12 +31,8 @@ pub spec fn parked_cents(piles: [Pile]) -> Int {
   piles.sum(pile => if pile.verdict is :parked(_) { cents_in(pile) } else { 0 })
 }
 
-pub spec fn statement_cents(piles: [Pile], statement: Int) -> Int {
-  piles.sum(pile => pile.lines.sum(line => if line.statement == statement {
-    line.amount
-  } else {
-    0
-  }))
+pub spec fn receipt_cents(piles: [Pile], receipt: Int) -> Int {
+  piles.sum(pile => pile.lines.sum(line => if line.receipt == receipt { line.amount } else { 0 }))
 }
 
 pub fn Pile.amount(self) -> Total {
@@ -53,7 +49,7 @@ pub type Piles {
   positions: Map<Spelling, Size> = Map(),
   // The piles that have each clue. Matched ones are here too, since a match can stop holding.
   dependents: Map<Clue, List<Size>> = Map(),
-  // The piles that have each statement's lines, so that removing one doesn't search all the books.
+  // The piles that have each receipt's lines, so that removing one doesn't search all the books.
   holders: Map<Size, List<Size>> = Map(),
 }
   // No verdict is ever out of date, though an edit only retries some of them.
@@ -64,16 +60,14 @@ pub type Piles {
   claim every at, pile in @list {
     is_indexed(@dependents, pile.clues.isrc, at) and is_indexed(@dependents, pile.clues.name, at)
   }
-  claim every pile in @list { is_by_statement(pile.lines) }
+  claim every pile in @list { is_by_receipt(pile.lines) }
   claim every at, pile in @list {
-    every line in pile.lines {
-      @holders.get(line.statement) is some(found) and found.has(at)
-    }
+    every line in pile.lines { @holders.get(line.receipt) is some(found) and found.has(at) }
   }
 
-spec fn is_by_statement(lines: [Line]) -> Bool {
+spec fn is_by_receipt(lines: [Line]) -> Bool {
   every later in 0..lines.size {
-    every at in 0..later { lines[at].statement <= lines[later].statement }
+    every at in 0..later { lines[at].receipt <= lines[later].receipt }
   }
 }
 
@@ -99,24 +93,23 @@ pub spec fn Piles.lines_of(self, spelling: Spelling) -> [Line] {
   if @position(spelling) is some(at) { @list[at].lines } else { [] }
 }
 
-// If this is false, the statement at that position has no line here.
-pub spec fn Piles.may_hold(self, statement: Size) -> Bool { @holders.has(statement) }
+// If this is false, the receipt at that position has no line here.
+pub spec fn Piles.may_hold(self, receipt: Size) -> Bool { @holders.has(receipt) }
 
 pub fn Piles.add(edit self, spelling: Spelling, line: Line) {
   proved require every other: Size {
-    if @may_hold(other) { other <= line.statement }
+    if @may_hold(other) { other <= line.receipt }
   }
 
   claim every other: Size {
-    @may_hold(other) == ((old self).may_hold(other) or other == line.statement)
+    @may_hold(other) == ((old self).may_hold(other) or other == line.receipt)
   }
 
   claim all_cents(@list) == all_cents(old @list) + line.amount
   claim identical(@catalog, old @catalog)
-  claim every statement: Size {
-    statement_cents(@list, statement)
-      == statement_cents(old @list, statement)
-        + (if line.statement == statement { line.amount } else { 0 })
+  claim every receipt: Size {
+    receipt_cents(@list, receipt)
+      == receipt_cents(old @list, receipt) + (if line.receipt == receipt { line.amount } else { 0 })
   }
 
   // The line is filed under its own spelling, and no other line is touched.
@@ -132,8 +125,8 @@ pub fn Piles.add(edit self, spelling: Spelling, line: Line) {
   }
 
   at = @position_for(spelling)
-  if @list[at].lines.last()?.statement != line.statement {
-    @holders.get_or_insert(line.statement, []).push(at)
+  if @list[at].lines.last()?.receipt != line.receipt {
+    @holders.get_or_insert(line.receipt, []).push(at)
   }
 
   @list[at].lines.push(line)
@@ -161,53 +154,53 @@ pub spec fn keeps_verdicts(was: [Pile], now: [Pile]) -> Bool {
   }
 }
 
-pub spec fn without(lines: [Line], statement: Size) -> [Line] {
-  lines.filter(line => line.statement != statement)
+pub spec fn without(lines: [Line], receipt: Size) -> [Line] {
+  lines.filter(line => line.receipt != receipt)
 }
 
-// Takes out all the lines of the statement at this position.
-pub fn Piles.remove(edit self, statement: Size) -> List<Removed> {
+// Takes out all the lines of the receipt at this position.
+pub fn Piles.remove(edit self, receipt: Size) -> List<Removed> {
   claim identical(@catalog, old @catalog) and keeps_verdicts(old @list, @list)
   claim every other: Size {
-    @may_hold(other) == ((old self).may_hold(other) and other != statement)
+    @may_hold(other) == ((old self).may_hold(other) and other != receipt)
   }
 
   // No other line is touched, even if it's spelled the same.
   claim every spelling: Spelling {
-    @lines_of(spelling) == without((old self).lines_of(spelling), statement)
+    @lines_of(spelling) == without((old self).lines_of(spelling), receipt)
   }
 
-  claim all_cents(@list) == all_cents(old @list) - statement_cents(old @list, statement)
+  claim all_cents(@list) == all_cents(old @list) - receipt_cents(old @list, receipt)
   claim every other: Size {
-    statement_cents(@list, other)
-      == if other == statement { 0 } else { statement_cents(old @list, other) }
+    receipt_cents(@list, other)
+      == if other == receipt { 0 } else { receipt_cents(old @list, other) }
   }
 
-  claim every gone in result { gone.pile < @list.size and gone.line.statement == statement }
+  claim every gone in result { gone.pile < @list.size and gone.line.receipt == receipt }
   claim every account: Account {
     account.balance(@list) == account.balance(old @list) - account.of_removed(result, @list)
   }
 
   var removed = List<Removed>()
-  holders = @holders.swap_remove(statement) else return removed
+  holders = @holders.swap_remove(receipt) else return removed
   for at, pile in holders {
     invariant keeps_verdicts(old @list, @list)
     invariant every other, now in @list {
-      now.clues == (old @list)[other].clues and is_by_statement(now.lines)
+      now.clues == (old @list)[other].clues and is_by_receipt(now.lines)
     }
 
     invariant every other, now in @list {
       had = (old @list)[other].lines
-      now.lines == if holders[..at].has(other) { without(had, statement) } else { had }
+      now.lines == if holders[..at].has(other) { without(had, receipt) } else { had }
     }
 
-    invariant every gone in removed { gone.pile < @list.size and gone.line.statement == statement }
+    invariant every gone in removed { gone.pile < @list.size and gone.line.receipt == receipt }
     invariant every account: Account {
       account.balance(@list) == account.balance(old @list) - account.of_removed(removed, old @list)
     }
 
     spec before = @list
-    taken = take_out(edit @list[pile].lines, statement)
+    taken = take_out(edit @list[pile].lines, receipt)
     spec was = before[pile]
     gone = taken.map(line => Removed { pile, line })
     prove every account: Account {
@@ -224,35 +217,35 @@ pub fn Piles.remove(edit self, statement: Size) -> List<Removed> {
     removed.append(gone)
   }
 
-  prove every at, now in @list { now.lines == without((old @list)[at].lines, statement) }
-  proof cents_without(old @list, @list, statement)
+  prove every at, now in @list { now.lines == without((old @list)[at].lines, receipt) }
+  proof cents_without(old @list, @list, receipt)
   removed
 }
 
-proof fn cents_without(was: [Pile], now: [Pile], statement: Size) {
+proof fn cents_without(was: [Pile], now: [Pile], receipt: Size) {
   require now.size == was.size,
-    every at, pile in now { pile.lines == without(was[at].lines, statement) }
-  claim all_cents(now) == all_cents(was) - statement_cents(was, statement)
+    every at, pile in now { pile.lines == without(was[at].lines, receipt) }
+  claim all_cents(now) == all_cents(was) - receipt_cents(was, receipt)
   claim every other: Size {
-    statement_cents(now, other) == if other == statement { 0 } else { statement_cents(was, other) }
+    receipt_cents(now, other) == if other == receipt { 0 } else { receipt_cents(was, other) }
   }
 
   decreases now.size
 
   if now.size > 0 {
-    cents_without(was[..now.size - 1], now[..now.size - 1], statement)
+    cents_without(was[..now.size - 1], now[..now.size - 1], receipt)
   }
 }
 
 // A hit song's pile may have a million lines, so this doesn't look at each.
-fn take_out(edit lines: List<Line>, statement: Size) -> List<Line> {
-  proved require is_by_statement(lines)
-  claim is_by_statement(lines)
-  claim lines == without(old lines, statement)
-  claim result == (old lines).filter(line => line.statement == statement)
+fn take_out(edit lines: List<Line>, receipt: Size) -> List<Line> {
+  proved require is_by_receipt(lines)
+  claim is_by_receipt(lines)
+  claim lines == without(old lines, receipt)
+  claim result == (old lines).filter(line => line.receipt == receipt)
 
-  start = lines.partition_point(line => line.statement < statement)
-  end = lines.partition_point(line => line.statement <= statement)
+  start = lines.partition_point(line => line.receipt < receipt)
+  end = lines.partition_point(line => line.receipt <= receipt)
   taken = copy lines[start..end]
   lines.remove_range(start, end)
   taken

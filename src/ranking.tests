@@ -34,9 +34,9 @@ test "adding an entry clears what the list says, and no line's own row beats the
   }
 }
 
-fn Piles.add_sales(edit self, statement: Size, sales: [Sale]) {
+fn Piles.add_sales(edit self, receipt: Size, sales: [Sale]) {
   for sale in statements.parse(Sheet { number: :jan, sales }.file()).contents.lines {
-    @add(sale.spelling, Line { statement, number: sale.number, amount: sale.amount })
+    @add(sale.spelling, Line { receipt, number: sale.number, amount: sale.amount })
   }
 }
 

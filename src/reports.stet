@@ -130,7 +130,7 @@ pub fn parked_csv(books: Books) -> Text {
     Spelling { isrc, artist, title } = pile.spelling
     lacks = describe(lack, pile.spelling, books.piles.catalog)
     for line in pile.lines {
-      Receipt { source, number, .. } = books.receipts[line.statement]
+      Receipt { source, number, .. } = books.receipts[line.receipt]
       amount = money.format(line.amount)
       cells: [Text; 8] = [source, number, "{line.number}", isrc, artist, title, amount, lacks]
       out.write_row(cells.map(cell => printf.replace_control_chars(cell)))
@@ -144,7 +144,7 @@ pub fn statements_csv(books: Books) -> Text {
   var out = csv.Writer.for_people(',', line_ending: :lf)
   out.write_row(["source", "statement", "revision", "lines", "matched", "parked", "total"])
   for summary in books.summaries() {
-    Receipt { source, number, revision, total, .. } = books.receipts[summary.statement]
+    Receipt { source, number, revision, total, .. } = books.receipts[summary.receipt]
     cells: [Text; 7] = [
       source,
       number,
