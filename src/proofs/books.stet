@@ -1,6 +1,177 @@
-// The terms and lemmas that lead from the claims of `Piles.remove` to those of `Books.replace`.
+// The terms and lemmas that the books' claims use. Nothing here is built.
 part of books
 
+// The lines of one spelling, as the books hold them for the receipt at `position`.
+spec fn filed(lines: [statements.Line], spelling: Spelling, position: Size) -> [Line] {
+  lines
+    .filter(line => line.spelling == spelling)
+    .map(line => Line { receipt: position, number: line.number, amount: line.amount })
+}
+
+// `now` is `was` with this statement counted.
+spec fn is_added(statement: Statement, former_id: Id?, was: Books, now: Books) -> Bool {
+  statements.Contents { source, number, lines, total, revision } = statement.contents
+  receipt = Receipt {
+    heading: statement.heading(),
+    source,
+    number,
+    place: was.receipts.size,
+    revision,
+    total,
+    fingerprint: statement.fingerprint,
+    former_id,
+  }
+
+  // Its receipt goes last, so the earlier lines still point to theirs.
+  has_receipt = now.receipts == was.receipts + [receipt]
+
+  // Each line is filed once, under its own spelling and that receipt.
+  has_lines = every spelling: Spelling {
+    now.piles.lines_of(spelling)
+      == was.piles.lines_of(spelling) + filed(lines, spelling, was.receipts.size)
+  }
+
+  has_balances = every account: Account {
+    account.balance(now.piles.list)
+      == account.balance(was.piles.list)
+        + account.of_sales(lines, was.receipts.size, now.piles.catalog)
+  }
+
+  has_receipt and has_lines and has_balances and identical(now.piles.catalog, was.piles.catalog)
+}
+
+// `now` is `was` with this statement in place of its earlier revisions, whose lines are `removed`.
+spec fn is_replacement(
+  statement: Statement,
+  former_id: Id?,
+  removed: [Removed],
+  was: Books,
+  now: Books,
+) -> Bool {
+  statements.Contents { lines, revision, total, .. } = statement.contents
+  id = statement.id()
+  position = was.receipts.size
+  if now.receipts.size != position + 1 { return false }
+
+  newest = now.receipts[position]
+  has_receipts = newest.heading.id == id
+    and (newest.revision, newest.total, newest.is_replaced) == (revision, total, false)
+    and (newest.fingerprint, newest.former_id) == (statement.fingerprint, former_id)
+    and every at, receipt in was.receipts {
+      now.receipts[at] == Receipt {
+        ..receipt,
+        is_replaced: receipt.is_replaced or yields(receipt, statement, former_id),
+      }
+    }
+
+  // The other statements' lines stay as they were, and each new line is filed once.
+  has_lines = every spelling: Spelling {
+    now.piles.lines_of(spelling)
+      == was.piles.lines_of(spelling)
+          .filter(line => not is_taken_out(line, statement, former_id, was.receipts))
+        + filed(lines, spelling, position)
+  }
+
+  has_balances = every account: Account {
+    account.balance(now.piles.list)
+      == account.balance(was.piles.list)
+        - account.of_removed(removed, now.piles.list)
+        + account.of_sales(lines, position, now.piles.catalog)
+  }
+
+  has_receipts
+    and has_lines
+    and has_balances
+    and identical(now.piles.catalog, was.piles.catalog)
+    and every gone in removed { is_taken_out(gone.line, statement, former_id, was.receipts) }
+}
+
+// The receipt is one that this statement replaces.
+spec fn yields(receipt: Receipt, statement: Statement, former_id: Id?) -> Bool {
+  receipt.heading.id == statement.id()
+    and receipt.revision < statement.contents.revision
+    and (former_id is none or former_id == receipt.former_id)
+}
+
+spec fn is_taken_out(
+  line: Line,
+  statement: Statement,
+  former_id: Id?,
+  receipts: [Receipt],
+) -> Bool {
+  receipts.get(line.receipt) is some(receipt) and yields(receipt, statement, former_id)
+}
+
+spec fn is_outranked(receipts: [Receipt], id: Id, former_id: Id?, revision: Int) -> Bool {
+  any other in receipts {
+    other.heading.id == id
+      and other.revision > revision
+      and (other.former_id is none or other.former_id == former_id)
+  }
+}
+
+spec fn Books.outranks(self, statement: Statement, former_id: Id?) -> Bool {
+  is_outranked(@receipts, statement.id(), former_id, statement.contents.revision)
+}
+
+pub spec fn Books.has_counted(self, id: Id) -> Bool {
+  any receipt in @receipts { receipt.heading.id == id }
+}
+
+// The statement is new, or its revision is higher than any that has been counted.
+pub spec fn Books.is_behind(self, statement: Statement) -> Bool {
+  every receipt in @receipts {
+    if receipt.heading.id == statement.id() { receipt.revision < statement.contents.revision }
+  }
+}
+
+spec fn has_higher(receipts: [Receipt], id: Id, revision: Int) -> Bool {
+  any receipt in receipts { receipt.heading.id == id and receipt.revision > revision }
+}
+
+spec fn has_version(receipts: [Receipt], statement: Statement) -> Bool {
+  any receipt in receipts {
+    receipt.heading.id == statement.id()
+      and receipt.revision == statement.contents.revision
+      and receipt.fingerprint == statement.fingerprint
+  }
+}
+
+// Some revision of this statement was counted with these lines.
+spec fn had_lines(receipts: [Receipt], statement: Statement) -> Bool {
+  any receipt in receipts {
+    receipt.heading.id == statement.id() and receipt.fingerprint == statement.fingerprint
+  }
+}
+
+// It has lines and no statement row, and its source, revision and lines have been seen before.
+pub spec fn Books.recognizes(self, statement: Statement) -> Bool {
+  source = statement.id().source
+  revision = statement.contents.revision
+  fingerprint = statement.fingerprint
+  was_counted = any receipt in @receipts {
+    (receipt.heading.id.source, receipt.revision, receipt.fingerprint)
+      == (source, revision, fingerprint)
+  }
+
+  statement.is_numbered_by_name
+    and statement.contents.lines.size > 0
+    and (was_counted or @superseded.has(Likeness { source, revision, fingerprint }))
+}
+
+// It's a correction with no statement row, and its name isn't the number of a counted statement.
+pub spec fn Books.cannot_place(self, statement: Statement) -> Bool {
+  statement.is_numbered_by_name
+    and statement.contents.revision > 1
+    and not @has_counted(statement.id())
+}
+
+// `now` is `was`, but for the superseded files that it knows.
+pub spec fn has_same_lines(was: Books, now: Books) -> Bool {
+  identical(now, Books { ..was, superseded: now.superseded })
+}
+
+// The rest lead from the claims of `Piles.remove` to those of `Books.replace`.
 spec fn is_balanced(all: Piles, receipts: [Receipt]) -> Bool {
   piles.all_cents(all.list) == receipts.sum(receipt => receipt.standing_total())
     and every at: Size {
