@@ -4,13 +4,14 @@ import ./catalogs { Catalog }
 import ./money { Cents, Total }
 import ./piles { Line, Pile, Piles, Removed, Review }
 import ./spellings { Spelling }
-import ./statements { Heading, Id, Likeness, Revision, Statement }
+import ./statements { Id, Likeness, Revision, Statement }
 
-part books/deliveries, books/filing, books/summaries, books/old_ledgers, proofs/books
+part books/deliveries, books/filing, books/summaries, books/old_ledgers
+part proofs/books, proofs/old_ledgers
 
 // What's remembered of one revision of a statement, apart from its lines.
 pub data Receipt {
-  heading: Heading,
+  id: Id,
   source: Text,
   number: Text,
   // The position of the statement's first receipt.
@@ -19,17 +20,20 @@ pub data Receipt {
   total: Cents,
   fingerprint: [u8; 32],
   is_replaced: Bool = false,
-  // The id that it had, if it was counted by a release that took Kasım and KASIM for two numbers.
-  // It then replaced only the revisions that had the same.
-  former_id: Id?,
+  reach: Reach,
 }
+
+// Which of its statement's lower revisions a revision replaces.
+pub type Reach =
+  | all_spellings
+  | one_spelling(Id)  // just those with this same reach. Only books/old_ledgers gives it
 
 fn Receipt.standing_total(self) -> Cents {
   if @is_replaced { 0 } else { @total }
 }
 
 fn Receipt.likeness(self) -> Likeness {
-  Likeness { source: @heading.id.source, revision: @revision, fingerprint: @fingerprint }
+  Likeness { source: @id.source, revision: @revision, fingerprint: @fingerprint }
 }
 
 pub type Books {
@@ -47,21 +51,17 @@ pub type Books {
   claim every at: Size {
     piles.receipt_cents(@piles.list, at) == (@receipts.get(at)?.standing_total() else 0)
   }
-  // A revision counts if and only if no higher one of its statement has been counted, other than by
-  // an earlier release that took it for another statement.
-  claim every receipt in @receipts {
-    receipt.is_replaced
-      == is_outranked(@receipts, receipt.heading.id, receipt.former_id, receipt.revision)
-  }
+  // A revision counts if and only if no higher one that reaches it has been counted.
+  claim every receipt in @receipts { receipt.is_replaced == is_outranked(receipt, @receipts) }
   // A replaced revision has no lines left, not even ones that add up to nothing.
   claim every at: Size {
     if @piles.may_hold(at) { @receipts.get(at)?.is_replaced == false }
   }
   claim every at, receipt in @receipts {
-    @versions.get(receipt.heading.id) is some(found) and found.has(at)
+    @versions.get(receipt.id) is some(found) and found.has(at)
   }
   claim every id, found in @versions {
-    found.size > 0 and every at in found { @receipts.get(at)?.heading.id == id }
+    found.size > 0 and every at in found { @receipts.get(at)?.id == id }
   }
 
 pub fn Books.new(take catalog: Catalog, take superseded: Map<Likeness, Text> = Map()) -> Books {

@@ -22,7 +22,8 @@ test "a statement's number is counted once" {
 
 test "either of two statements that were once counted under one number is a repeat" {
   var books = Books.new(catalog([]))
-  expect books.restore(statement("0042", [",a,b,1"])) and books.restore(statement("42", [",a,b,2"]))
+  expect books.restore(statement("0042", [",a,b,1"])) == :counted
+  expect books.restore(statement("42", [",a,b,2"])) == :counted
   number = each("0042", "042", "42")
   expect books.add(statement(number, [each(",a,b,1", ",a,b,2")])) == :repeated
   expect books.add(statement(number, [",a,b,4"])) == :changed
@@ -129,7 +130,7 @@ test "old books come back as their release had them, and a higher revision repla
   for (at, revision) in entries {
     file = revision_file(spellings[at], "{revision}", [",a,b,{revision}"])
     is_higher = revision > (highest.get(at) else 0)
-    expect books.restore(statements.parse(file)) == is_higher
+    expect (books.restore(statements.parse(file)) is not none) == is_higher
     if is_higher { highest[at] = revision }
     expect books.totals().stated == 100 * highest.values().sum()
   }
@@ -138,5 +139,18 @@ test "old books come back as their release had them, and a higher revision repla
   _ = books.add(statements.parse(revision_file("kasim", "5", [",a,b,9"])))
   expect books.totals().stated == 900
   expect books.summaries().map(row => books.receipts[row.receipt].number) == [spellings[first.0]]
-  expect not books.restore(statements.parse(revision_file(each(spellings), "6", [])))
+  expect books.restore(statements.parse(revision_file(each(spellings), "6", []))) is none
+}
+
+test "an old entry replaces both 0042 and 42, and can't repeat a number or go back a revision" {
+  var books = Books.new(catalog([]))
+  for number in ["0042", "42"] {
+    expect books.restore(statement(number, [",a,b,1"])) == :counted
+    expect books.restore(statement(number, [",a,b,2"])) is none
+  }
+
+  revised = statements.parse(revision_file("0042", "2", [",a,b,4"]))
+  expect books.restore(revised) is some(:replaced(removed)) and removed.size == 2
+  expect books.restore(revised) is none and books.restore(statement("042", [",a,b,8"])) is none
+  expect books.totals().stated == 400
 }

@@ -11,7 +11,7 @@
 // third itself.
 import bytes { Bytes }
 import ./books { Books }
-import ./statements { Heading, Id, Likeness, Statement }
+import ./statements { Id, Likeness, Statement }
 
 // What's kept of a statement while its file is in the inbox.
 data Outline { id: Id, number: Text, likeness: Likeness, could_be_copy: Bool }
@@ -78,12 +78,12 @@ pub fn Comparison.is_suspect(self, name: Str, refused: RefusedCopies) -> Bool {
 fn standing_refusal(file: Outline, refused: RefusedCopies, books: Books, is_busy: Bool) -> Text? {
   number = try refused.numbers.get(file.likeness)
   Likeness { source, revision, fingerprint } = file.likeness
-  id = Heading.of(source, number).id
+  id = Id.of(source, number)
   if id == file.id or not file.could_be_copy { return none }
 
   stands = is_busy
     or (books.revision_of(id) is some(counted) and counted > revision)
-    or books.receipts.any(one => one.fingerprint == fingerprint and one.heading.id.source == source)
+    or books.receipts.any(one => one.fingerprint == fingerprint and one.id.source == source)
   if stands { number } else { none }
 }
 

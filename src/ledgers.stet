@@ -31,9 +31,13 @@ import ./settling { Sighting }
 import ./spellings { Spelling }
 import ./statements { Contents, Likeness, Statement }
 
-// `has_one_i` is false if the release that wrote it took Kasım and KASIM for two numbers.
-data Entry { statement: Contents?, outcomes: List<Outcome>, has_one_i: Bool = false }
-Entry is Bytes { is_saved = true }
+// `uses_current_ids` is false if an earlier release wrote it. See books/old_ledgers.stet.
+data Entry { statement: Contents?, outcomes: List<Outcome>, uses_current_ids: Bool = false }
+
+Entry is Bytes {
+  is_saved = true
+  uses_current_ids as "has_one_i"
+}
 
 // How ledger/catalog lays out a CatalogFiles.
 data SavedCatalog {
@@ -237,7 +241,7 @@ fn save_mark(top: Path, number: Int) { io.save(mark_path(top), "{number}\n") }
 fn read_superseded(top: Path) -> Map<Likeness, Text> {
   saved = sealed.read_if_saved<Superseded>(superseded_path(top)) else Superseded {}
 
-  // Earlier releases saved each source's former key.
+  // Earlier releases saved a key for each source that kept İ and ı apart from i.
   Map.of_pairs(saved.numbers.map((likeness, number) => {
     (Likeness { ..likeness, source: spellings.name_key(likeness.source) }, copy number)
   }))
@@ -268,13 +272,13 @@ fn load(top: Path) -> Saved {
   var passed = Map<Spelling, Text?>()
   for number in 1..=batch_count {
     path = entry_path(top, number)
-    Entry { statement, outcomes, has_one_i } = sealed.read<Entry>(path)
+    Entry { statement, outcomes, uses_current_ids } = sealed.read<Entry>(path)
     if take statement is some(contents) {
       counted = Statement.new(contents)
-      is_in_order = if has_one_i {
+      is_in_order = if uses_current_ids {
         books.add(counted) is :counted | :replaced(_)
       } else {
-        books.restore(counted)
+        books.restore(counted) is not none
       }
 
       if not is_in_order { fail Damaged { path: path.display() } }
@@ -455,7 +459,7 @@ fn Ledger.commit(edit self, take statement: Contents?, batch: [Posting]) {
         and contents == sealed.encode(Entry {
           statement: old statement,
           outcomes: batches.outcomes(old @books, batch),
-          has_one_i: true,
+          uses_current_ids: true,
         })
     }
   }
@@ -472,7 +476,11 @@ fn Ledger.commit(edit self, take statement: Contents?, batch: [Posting]) {
   io.save(staged_path(@top, number), file)
   io.save_new(
     entry_path(@top, number),
-    sealed.encode(Entry { statement, outcomes: batches.outcomes(@books, batch), has_one_i: true }),
+    sealed.encode(Entry {
+      statement,
+      outcomes: batches.outcomes(@books, batch),
+      uses_current_ids: true,
+    }),
   )
   @batch_count = number
   save_mark(@top, number)

@@ -60,12 +60,13 @@ expect standard_isrc(each("", "N/A", "000000000000", "GBAAA260001", "GBAAA26000�
 
 // Two names have the same key if they differ only in case, spacing or how accents are encoded.
 pub fn name_key(name: Str) -> Text {
-  key = former_name_key(name)
+  key = folded(name)
   if key.is_ascii() { key } else { unicode.nfc(sheets.with_plain_i(key)) }
 }
 
-// The key that earlier releases used, in which İ and ı weren't i. Their ledgers are read by it.
-pub fn former_name_key(name: Str) -> Text {
+// Evens out the spacing, and folds case as Unicode does, which keeps İ and ı apart from i. Old
+// ledgers are read by this, so it mustn't change.
+pub fn folded(name: Str) -> Text {
   var spaced = ""
   for c in name.chars {
     spaced.push_char(if c.is_space() { ' ' } else { c })

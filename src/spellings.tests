@@ -34,7 +34,7 @@ test "no change of case, in Turkish or any other language, changes any letter's 
 
 test "a key that an earlier release saved leads to the name's key" (name: Text) {
   whole = each("", "İ", "ı", "I\u{307}", "\u{fb01}") + name
-  expect name_key(former_name_key(whole)) == name_key(whole)
+  expect name_key(folded(whole)) == name_key(whole)
 }
 
 test "no change of case changes an ISRC" {

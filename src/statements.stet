@@ -33,9 +33,6 @@ pub type Statement {
 // What makes two deliveries the same statement.
 pub data Id { source: Text, number: Text }
 
-// An id, and how many leading zeros its number was written with.
-pub data Heading { id: Id, zeros: Size }
-
 // All that's left to know a file by if its name was its number, and it has been renamed.
 pub data Likeness { source: Text, revision: Revision, fingerprint: [u8; 32] }
 
@@ -56,25 +53,17 @@ pub fn Statement.new(take contents: Contents, is_numbered_by_name: Bool = false)
   Statement { contents, is_numbered_by_name, fingerprint }
 }
 
+pub fn Id.of(source: Str, number: Str) -> Id {
+  Id.of_keys(spellings.name_key(source), spellings.name_key(number))
+}
+
 // A spreadsheet saves 0042 as 42, so the id of a number that's all digits has no leading zeros.
-fn heading_by(key_of: fn(Str) -> Text, source: Str, number: Str) -> Heading {
-  key = key_of(number)
-  zeros = if key.bytes.all(byte => byte.is_digit()) { key.bytes.skip(0, "0") } else { 0 }
-  Heading { id: Id { source: key_of(source), number: key[zeros..] }, zeros }
+pub fn Id.of_keys(take source: Text, number: Str) -> Id {
+  zeros = if number.bytes.all(byte => byte.is_digit()) { number.bytes.skip(0, "0") } else { 0 }
+  Id { source, number: number[zeros..] }
 }
 
-pub fn Heading.of(source: Str, number: Str) -> Heading {
-  heading_by(spellings.name_key, source, number)
-}
-
-pub fn Statement.heading(self) -> Heading { Heading.of(@contents.source, @contents.number) }
-
-pub fn Statement.id(self) -> Id { @heading().id }
-
-// Its id under the releases that took Kasım and KASIM for two numbers.
-pub fn Statement.former_id(self) -> Id {
-  heading_by(spellings.former_name_key, @contents.source, @contents.number).id
-}
+pub fn Statement.id(self) -> Id { Id.of(@contents.source, @contents.number) }
 
 // Tells a second delivery from a changed statement. The order of the lines doesn't affect it.
 // The ledger saves some, so it has to stay the same from one release to the next.

@@ -25,6 +25,7 @@ pub type Delivery =
 // If the file is already known to be a copy of some statement's, `copied_number` is that one's
 // number.
 pub fn Books.add(edit self, statement: Statement, copied_number: Text? = none) -> Delivery {
+  spec receipt = receipt_for(statement, old self)
   spec is_named = statement.is_numbered_by_name and statement.contents.lines.size > 0
   spec is_copy = is_named and copied_number is not none
   spec is_known = is_copy or (old self).recognizes(statement)
@@ -41,8 +42,8 @@ pub fn Books.add(edit self, statement: Statement, copied_number: Text? = none) -
   claim (result is :copied(_))
     == if (old self).is_behind(statement) { is_known } else { is_copy and is_stranger }
   claim match result {
-    :counted => is_added(statement, none, old self, self)
-    :replaced(removed) => is_replacement(statement, none, removed, old self, self)
+    :counted => is_added(receipt, statement.contents.lines, old self, self)
+    :replaced(removed) => is_replacement(receipt, statement.contents.lines, removed, old self, self)
     :repeated | :changed | :copied(_) | :unplaced => identical(self, old self)
     :superseded(false) | :too_low(false) => identical(self, old self)
     :superseded(true) | :too_low(true) => has_same_lines(old self, self)
@@ -85,9 +86,14 @@ pub fn Books.add(edit self, statement: Statement, copied_number: Text? = none) -
       return :copied(number)
     }
 
-    if counted > 0 { return :replaced(@replace(statement, none)) }
+    newest = @next_receipt(statement)
+    if counted > 0 {
+      earlier = copy @versions_of(newest.id)
+      return :replaced(@replace(earlier, newest, statement.contents.lines))
+    }
+
     if statement.is_numbered_by_name and revision > 1 { return :unplaced }
-    @append(statement, none)
+    @append(newest, statement.contents.lines)
     return :counted
   }
 

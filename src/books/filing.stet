@@ -1,105 +1,85 @@
 // Puts a revision's receipt and lines into the books, and takes out those that it replaces.
 part of books
 
-fn first_receipt(statement: Statement, former_id: Id?, place: Size) -> Receipt {
+fn Books.next_receipt(self, statement: Statement) -> Receipt {
+  claim result == receipt_for(statement, self)
+
   statements.Contents { source, number, revision, total, .. } = statement.contents
   Receipt {
-    heading: statement.heading(),
+    id: statement.id(),
     source,
     number,
-    place,
+    place: @receipts.size,
     revision,
     total,
     fingerprint: statement.fingerprint,
-    former_id,
+    reach: :all_spellings,
   }
 }
 
-// The statement keeps the spelling and the place that it had.
-fn Receipt.revised(self, statement: Statement, former_id: Id?) -> Receipt {
-  statements.Contents { revision, total, .. } = statement.contents
-  Receipt {
-    ..self,
-    revision,
-    total,
-    fingerprint: statement.fingerprint,
-    is_replaced: false,
-    former_id,
-  }
-}
-
-// The positions of the receipts that this statement would replace.
-fn Books.replaced_by(self, statement: Statement, former_id: Id?) -> List<Size> {
-  claim every at in result { at < @receipts.size }
-  claim every at, receipt in @receipts { result.has(at) == yields(receipt, statement, former_id) }
-
-  @versions_of(statement.id()).filter(at => {
-    @receipts[at].revision < statement.contents.revision
-      and (former_id is none or former_id == @receipts[at].former_id)
-  })
-}
-
-fn Books.append(edit self, statement: Statement, former_id: Id?) {
-  proved require not @outranks(statement, former_id)
-  proved require every receipt in @receipts { not yields(receipt, statement, former_id) }
-  claim is_added(statement, former_id, old self, self) and identical(@superseded, old @superseded)
+fn Books.append(edit self, receipt: Receipt, lines: [statements.Line]) {
+  proved require @can_file(receipt, lines)
+  proved require every other in @receipts { not yields(other, receipt) }
+  claim is_added(receipt, lines, old self, self) and identical(@superseded, old @superseded)
 
   position = @receipts.size
-  @receipts.push(first_receipt(statement, former_id, position))
-  file_lines(edit @piles, statement.contents.lines, position)
-  @versions.get_or_insert(statement.id(), []).push(position)
+  @receipts.push(receipt)
+  file_lines(edit @piles, lines, position)
+  @versions.get_or_insert(receipt.id, []).push(position)
 }
 
-fn Books.replace(edit self, statement: Statement, former_id: Id?) -> List<Removed> {
-  proved require not @outranks(statement, former_id)
-  proved require any receipt in @receipts { yields(receipt, statement, former_id) }
-  claim is_replacement(statement, former_id, result, old self, self)
+// `earlier` has the positions of the receipts to replace. The statement keeps the spelling and the
+// place of the first of them.
+fn Books.replace(
+  edit self,
+  earlier: [Size],
+  newer: Receipt,
+  lines: [statements.Line],
+) -> List<Removed> {
+  proved require @can_file(newer, lines)
+  proved require earlier.size > 0 and every at in earlier { at < @receipts.size }
+  proved require every at, receipt in @receipts { earlier.has(at) == yields(receipt, newer) }
+  claim is_replacement(newer, lines, result, old self, self)
   claim identical(@superseded, old @superseded)
 
   position = @receipts.size
-  earlier = @replaced_by(statement, former_id)
-  @versions.get_or_insert(statement.id(), []).push(position)
-  @receipts.push(@receipts[earlier[0]].revised(statement, former_id))
-  file_lines(edit @piles, statement.contents.lines, position)
+  Receipt { source, number, place, .. } = @receipts[earlier[0]]
+  @versions.get_or_insert(newer.id, []).push(position)
+  @receipts.push(Receipt { ..newer, source, number, place })
+  file_lines(edit @piles, lines, position)
   removed = retire(edit @piles, edit @receipts, earlier)
 
   // The new receipt stands, and outranks just the ones that yield to it.
   spec newest = @receipts[position]
-  prove (newest.heading.id, newest.revision, newest.former_id, newest.is_replaced)
-    == (statement.id(), statement.contents.revision, former_id, false)
+  prove (newest.id, newest.revision, newest.reach, newest.is_replaced)
+    == (newer.id, newer.revision, newer.reach, false)
   prove every at, receipt in old @receipts {
-    @receipts[at] == Receipt {
-      ..receipt,
-      is_replaced: receipt.is_replaced or yields(receipt, statement, former_id),
-    }
+    @receipts[at]
+      == Receipt { ..receipt, is_replaced: receipt.is_replaced or yields(receipt, newer) }
   }
 
   prove every receipt in old @receipts {
-    is_outranked(@receipts, receipt.heading.id, receipt.former_id, receipt.revision)
-      == (receipt.is_replaced or yields(receipt, statement, former_id))
+    is_outranked(receipt, @receipts) == (receipt.is_replaced or yields(receipt, newer))
   }
 
-  prove not is_outranked(@receipts, newest.heading.id, former_id, newest.revision)
+  prove not is_outranked(newest, @receipts)
 
   prove every spelling: Spelling {
     @piles.lines_of(spelling)
       == (old @piles).lines_of(spelling)
-          .filter(line => not is_taken_out(line, statement, former_id, old @receipts))
-        + filed(statement.contents.lines, spelling, position)
+          .filter(line => not is_taken_out(line, newer, old @receipts))
+        + filed(lines, spelling, position)
   } by {
     filter_join(
       (old @piles).lines_of(spelling),
-      filed(statement.contents.lines, spelling, position),
+      filed(lines, spelling, position),
       line => not earlier.has(line.receipt),
     )
-    filter_all(
-      filed(statement.contents.lines, spelling, position),
-      line => not earlier.has(line.receipt),
-    )
+    filter_all(filed(lines, spelling, position), line => not earlier.has(line.receipt))
     filter_same(
       (old @piles).lines_of(spelling),
       line => not earlier.has(line.receipt),
-      line => not is_taken_out(line, statement, former_id, old @receipts),
+      line => not is_taken_out(line, newer, old @receipts),
     )
   }
 

@@ -8,20 +8,23 @@ spec fn filed(lines: [statements.Line], spelling: Spelling, position: Size) -> [
     .map(line => Line { receipt: position, number: line.number, amount: line.amount })
 }
 
-// `now` is `was` with this statement counted.
-spec fn is_added(statement: Statement, former_id: Id?, was: Books, now: Books) -> Bool {
-  statements.Contents { source, number, lines, total, revision } = statement.contents
-  receipt = Receipt {
-    heading: statement.heading(),
+// The receipt that the statement would get if it were new to these books.
+spec fn receipt_for(statement: Statement, books: Books) -> Receipt {
+  statements.Contents { source, number, total, revision, .. } = statement.contents
+  Receipt {
+    id: statement.id(),
     source,
     number,
-    place: was.receipts.size,
+    place: books.receipts.size,
     revision,
     total,
     fingerprint: statement.fingerprint,
-    former_id,
+    reach: :all_spellings,
   }
+}
 
+// `now` is `was` with this receipt and its lines.
+spec fn is_added(receipt: Receipt, lines: [statements.Line], was: Books, now: Books) -> Bool {
   // Its receipt goes last, so the earlier lines still point to theirs.
   has_receipt = now.receipts == was.receipts + [receipt]
 
@@ -40,35 +43,29 @@ spec fn is_added(statement: Statement, former_id: Id?, was: Books, now: Books) -
   has_receipt and has_lines and has_balances and identical(now.piles.catalog, was.piles.catalog)
 }
 
-// `now` is `was` with this statement in place of its earlier revisions, whose lines are `removed`.
+// `now` is `was` with this revision in place of the earlier ones, whose lines are `removed`.
 spec fn is_replacement(
-  statement: Statement,
-  former_id: Id?,
+  newer: Receipt,
+  lines: [statements.Line],
   removed: [Removed],
   was: Books,
   now: Books,
 ) -> Bool {
-  statements.Contents { lines, revision, total, .. } = statement.contents
-  id = statement.id()
   position = was.receipts.size
   if now.receipts.size != position + 1 { return false }
 
   newest = now.receipts[position]
-  has_receipts = newest.heading.id == id
-    and (newest.revision, newest.total, newest.is_replaced) == (revision, total, false)
-    and (newest.fingerprint, newest.former_id) == (statement.fingerprint, former_id)
+  has_receipts = newest
+      == Receipt { ..newer, source: newest.source, number: newest.number, place: newest.place }
     and every at, receipt in was.receipts {
-      now.receipts[at] == Receipt {
-        ..receipt,
-        is_replaced: receipt.is_replaced or yields(receipt, statement, former_id),
-      }
+      now.receipts[at]
+        == Receipt { ..receipt, is_replaced: receipt.is_replaced or yields(receipt, newer) }
     }
 
   // The other statements' lines stay as they were, and each new line is filed once.
   has_lines = every spelling: Spelling {
     now.piles.lines_of(spelling)
-      == was.piles.lines_of(spelling)
-          .filter(line => not is_taken_out(line, statement, former_id, was.receipts))
+      == was.piles.lines_of(spelling).filter(line => not is_taken_out(line, newer, was.receipts))
         + filed(lines, spelling, position)
   }
 
@@ -83,55 +80,49 @@ spec fn is_replacement(
     and has_lines
     and has_balances
     and identical(now.piles.catalog, was.piles.catalog)
-    and every gone in removed { is_taken_out(gone.line, statement, former_id, was.receipts) }
+    and every gone in removed { is_taken_out(gone.line, newer, was.receipts) }
 }
 
-// The receipt is one that this statement replaces.
-spec fn yields(receipt: Receipt, statement: Statement, former_id: Id?) -> Bool {
-  receipt.heading.id == statement.id()
-    and receipt.revision < statement.contents.revision
-    and (former_id is none or former_id == receipt.former_id)
+// The receipt is one that `newer` replaces.
+spec fn yields(receipt: Receipt, newer: Receipt) -> Bool {
+  receipt.id == newer.id
+    and receipt.revision < newer.revision
+    and (newer.reach == :all_spellings or newer.reach == receipt.reach)
 }
 
-spec fn is_taken_out(
-  line: Line,
-  statement: Statement,
-  former_id: Id?,
-  receipts: [Receipt],
-) -> Bool {
-  receipts.get(line.receipt) is some(receipt) and yields(receipt, statement, former_id)
+spec fn is_taken_out(line: Line, newer: Receipt, receipts: [Receipt]) -> Bool {
+  receipts.get(line.receipt) is some(receipt) and yields(receipt, newer)
 }
 
-spec fn is_outranked(receipts: [Receipt], id: Id, former_id: Id?, revision: Int) -> Bool {
-  any other in receipts {
-    other.heading.id == id
-      and other.revision > revision
-      and (other.former_id is none or other.former_id == former_id)
-  }
+spec fn is_outranked(receipt: Receipt, receipts: [Receipt]) -> Bool {
+  any other in receipts { yields(receipt, other) }
 }
 
-spec fn Books.outranks(self, statement: Statement, former_id: Id?) -> Bool {
-  is_outranked(@receipts, statement.id(), former_id, statement.contents.revision)
+// The receipt is true to these lines, and no revision in the books is ahead of it.
+spec fn Books.can_file(self, receipt: Receipt, lines: [statements.Line]) -> Bool {
+  receipt.total == lines.sum(line => line.amount)
+    and not receipt.is_replaced
+    and not is_outranked(receipt, @receipts)
 }
 
 pub spec fn Books.has_counted(self, id: Id) -> Bool {
-  any receipt in @receipts { receipt.heading.id == id }
+  any receipt in @receipts { receipt.id == id }
 }
 
 // The statement is new, or its revision is higher than any that has been counted.
 pub spec fn Books.is_behind(self, statement: Statement) -> Bool {
   every receipt in @receipts {
-    if receipt.heading.id == statement.id() { receipt.revision < statement.contents.revision }
+    if receipt.id == statement.id() { receipt.revision < statement.contents.revision }
   }
 }
 
 spec fn has_higher(receipts: [Receipt], id: Id, revision: Int) -> Bool {
-  any receipt in receipts { receipt.heading.id == id and receipt.revision > revision }
+  any receipt in receipts { receipt.id == id and receipt.revision > revision }
 }
 
 spec fn has_version(receipts: [Receipt], statement: Statement) -> Bool {
   any receipt in receipts {
-    receipt.heading.id == statement.id()
+    receipt.id == statement.id()
       and receipt.revision == statement.contents.revision
       and receipt.fingerprint == statement.fingerprint
   }
@@ -140,7 +131,7 @@ spec fn has_version(receipts: [Receipt], statement: Statement) -> Bool {
 // Some revision of this statement was counted with these lines.
 spec fn had_lines(receipts: [Receipt], statement: Statement) -> Bool {
   any receipt in receipts {
-    receipt.heading.id == statement.id() and receipt.fingerprint == statement.fingerprint
+    receipt.id == statement.id() and receipt.fingerprint == statement.fingerprint
   }
 }
 
@@ -150,8 +141,7 @@ pub spec fn Books.recognizes(self, statement: Statement) -> Bool {
   revision = statement.contents.revision
   fingerprint = statement.fingerprint
   was_counted = any receipt in @receipts {
-    (receipt.heading.id.source, receipt.revision, receipt.fingerprint)
-      == (source, revision, fingerprint)
+    (receipt.id.source, receipt.revision, receipt.fingerprint) == (source, revision, fingerprint)
   }
 
   statement.is_numbered_by_name
