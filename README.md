@@ -1,13 +1,20 @@
 # Parked Royalty Lines
 
-`royalties` watches a record label's inbox of sales statements, on Linux. It passes along the lines
-that match the catalog, and parks the others with the fact that they lack. When someone saves a
-catalog or alias file, it retries the lines that the edit concerns, and reverses the matches that no
-longer hold. A ranked list shows which missing entry would clear the most money.
+A record label's sales statements often name recordings that its catalog doesn't know yet.
+`royalties` is a Linux program that watches the label's inbox of statements. It passes along the lines
+that match the catalog, as numbered CSV files called batches. It parks the other lines, which means
+that it holds each one back with a note of the fact that it lacks. When someone saves a catalog or
+alias file, it retries the lines that the edit concerns, and reverses the matches that no longer hold.
+A ranked list shows which missing entry would clear the most money.
+
+Before you pay anyone by it, read the [limits](#limits), [what's proved](#whats-proved) and
+[what's only tested](#whats-only-tested). NOTES.md has the finer rules, and AGENTS.md has a map of the
+code.
 
 ## Try it
 
-Build it with `stet build`, and put tmp/main on your PATH as `royalties`.
+Build the program with `stet build`, and copy tmp/main to a folder on your PATH as `royalties`. Then
+run this in an empty folder. The later examples carry on from it.
 
 ```sh
 royalties init label
@@ -42,6 +49,18 @@ royalties status label    # 15.75 matched, and 40.00 parked
 kill $!
 ```
 
+The two batches are printed like this. The second line of the statement was parked until the alias
+was saved.
+
+```text
+kind,recording,amount,source,statement,line,isrc,artist,title
+matched,R1,12.50,Tunewave,2026-11,4,GBAAA2600001,Ana Lux,Night Bus
+kind,recording,amount,source,statement,line,isrc,artist,title
+matched,R1,3.25,Tunewave,2026-11,5,,A. Lux,Nightbus
+```
+
+## The commands
+
 | Command | What it does |
 |-|-|
 | `init FOLDER` | Makes the folders below, and an empty ledger |
@@ -68,23 +87,37 @@ file that needs attention.
 | ledger | The program's own record. Back it up, and don't edit it |
 
 Input files are UTF-8 CSV, named *.csv. Columns may come in any order, and extra ones are ignored.
-A file of more than 256 MiB (268,435,456 bytes) is refused without being read.
+A file with any mistake is refused whole, and problems.txt says what to mend.
 
 A statement is known by its source and its number. If it has a statement row, that alone gives the
 number, whatever the file is called. A number that's made only of the digits 0 to 9 is compared
 without its leading zeros, so 0042 and 42 are one statement, which keeps the number that it was
-counted under. **Any other rewriting of that row, such as 2026-11 to Nov-26, makes another statement,
-and its lines are counted again** until it's withdrawn.
+counted under.
 
-A batch appears whole, and its reader may remove it. It appears only once, provided that the
-outbox's hidden files are never removed or put back to an earlier state. A reversal has the opposite
-amount, so summing by `recording` gives what each has earned. Batches are for programs: unlike the
-reports, they don't guard a spreadsheet against a title that looks like a formula.
+A batch appears whole and only once, and its reader may remove it. A reversal has the opposite amount
+to its match, so summing by `recording` gives what each has earned.
+
+## How a line is matched
+
+A line is looked up by its ISRC, which is a recording's standard code, or by its artist and title if
+it has no ISRC. It's matched if that finds exactly one recording, the recording is in the catalog and
+not just in an alias, and the line's name doesn't belong only to other recordings.
+
+Wherever case is ignored, as in names, sources and statement numbers, I, i, İ and ı are taken as one
+letter, so that `IŞIK` is `Işık`.
+
+## The ranked list
+
+The list goes by the net amount that's parked on each missing fact. ISRCs and names that each fit the
+very same two or more recordings, as a duplicate row's do, share one entry, unless their own net
+amount is zero or less. Such an entry names five at most of its ISRCs, of its names and of its
+recordings, and says how many more there are. Lines with neither an ISRC nor a name come last, with
+an empty rank, since no entry can clear them. They count as a row for `-n`.
 
 ## A statement with no statement row
 
-Its number is its file's name, without the last `.csv` and any spaces at either end. It still needs
-its source row and its total row.
+Such a statement's number is its file's name, without the last `.csv` and any spaces at either end.
+It still needs its source row and its total row.
 
 ```sh
 cat > label/inbox/2026-12.csv <<END
@@ -106,13 +139,10 @@ with no lines don't need one.
 If files in the inbox have the same source, revision and lines, one is preferred: one with a statement
 row, then one that's named for a counted statement, then the shortest name, then the first in byte
 order. No other is counted unless it has a row, even if the preferred one is refused or superseded.
-**A copy that comes first and alone still gives the number,** so if `2026-12 (1).csv` was counted
-before 2026-12.csv came, that's the statement to correct. A copy is also alone if the other file is
-still open for writing, or can't be read.
 
-**A file with a new name and other lines is another statement.** So a correction has to keep the
-name, or have a statement row. A revision above 1 with no row is refused if its name isn't the number
-of a counted statement, so one that comes before its original needs the row, or waits for it.
+A correction has to keep the file's name, or have a statement row. A revision above 1 with no row is
+refused if its name isn't the number of a counted statement, so one that comes before its statement
+needs the row, or waits for it.
 
 ## Correcting or withdrawing a statement
 
@@ -163,9 +193,9 @@ Nov-26 stays on the list, at 0.00, so that its old file can't bring it back. A y
 Stop the watcher. **First take the refused copies that problems.txt lists out of the inbox,** since
 an older ledger may not know them for copies, and would count them.
 
-Then restore the ledger folder alone. outbox/.last-batch holds the number of the last batch, and
-every command refuses a ledger that ends before it. **If the outbox is restored or lost along with
-the ledger, the program can't tell, and passes the later lines along again.**
+Then remove the ledger folder, and put the backup of that folder alone in its place.
+outbox/.last-batch holds the number of the last batch, and every command refuses a ledger that ends
+before it.
 
 If no backup is recent enough, the batches after the ledger's last entry have to be taken back:
 
@@ -174,89 +204,136 @@ If no backup is recent enough, the batches after the ledger's last entry have to
 2. Remove outbox/.last-batch, put the statements since the backup in the inbox again, but no refused
    copies, and scan.
 
-## How a line is matched
+## Limits
 
-A line is looked up by its ISRC, or by its artist and title if it has no ISRC. It's matched if that
-finds exactly one recording, the recording is in the catalog and not just in an alias, and the
-line's name doesn't belong only to other recordings. NOTES.md has the finer rules.
+**A statement can be counted a second time** in these ways, with no warning. `statements` then lists
+both, and you can withdraw the second.
+- Its statement row is rewritten, such as from 2026-11 to Nov-26.
+- Its source or number gains a mark that can't be seen, such as U+200B. That makes another source or
+  number, though the two look the same.
+- It has no statement row, and comes with both a new name and other lines. One rewritten cell is
+  enough.
+- It has no statement row, was refused as changed, and is then renamed.
+- It has no statement row and was refused as changed, and that file is removed while its copy stays.
+- It was counted by its file's name, and is then given a statement row with another number.
 
-Wherever case is ignored, as in names, sources and statement numbers, I, i, İ and ı are taken as one
-letter, so that `IŞIK` is `Işık`. **That also joins a few different words,** such as `kır` and `kir`.
-Books that have already counted two such spellings of a statement keep both, until a revision above
-both replaces them.
+**A file's name can mislead,** if the file has no statement row.
+- A withdrawal that's renamed to another counted month withdraws that month too.
+- A copy that comes first and alone gives the number. If `2026-12 (1).csv` was counted before
+  2026-12.csv came, that's the statement to correct. A copy is also alone if the other file is still
+  open for writing, or can't be read.
 
-## The ranked list
+**Beside a refused catalog or alias file, old rows can go on matching,** even for new statements. That
+lasts until the file is mended or removed, so do that soon.
+- The refused file keeps its last good version.
+- A file that's removed from the same folder, or overwritten by a rename, keeps its rows, since the
+  refused file may be that one under a new name.
+- A file that's edited to be just what the refused one last was keeps its old rows if the two may have
+  swapped names. NOTES.md says when that is.
+- If a refused file takes a renamed file's old name before the next scan, rows that are then deleted
+  from the renamed file stay in use.
 
-It goes by the net amount that's parked on each fact. ISRCs and names that each fit the very same
-two or more recordings, as a duplicate row's do, are one entry, but one whose net amount is zero or
-less stays by itself. That entry names five at most of its ISRCs, of its names and of its recordings,
-and says how many more there are. Lines with neither an ISRC nor a name come last, with an empty
-rank, since no entry can clear them. They count as a row for `-n`.
+**Some mistakes in a file can't be seen.**
+- Everything is taken to be in one currency, and a `currency` column is ignored.
+- A statement that's cut short just after a subtotal row labeled `total` looks whole.
+- A catalog or alias file has no closing row, so one that's cut short, closed and still valid CSV is
+  an edit. Matches are then reversed. A line that fits two recordings is matched while the second
+  one's row is cut off, or is only in a new file that's refused.
+- A line whose ISRC has lost a digit goes by its name, though an unknown ISRC would park it.
+- Taking I, i, İ and ı as one letter joins a few different words, such as `kır` and `kir`.
 
-**One edit can still clear more or less than an entry shows.** A new ISRC clears less if some of its
-lines bear another recording's name, and removing a row may clear several entries at once.
+**The folders need some care.**
+- The label's subfolders can't be links to elsewhere, such as a shared drive. The program says that
+  access is denied. If the catalog is such a link, statements are still counted, but it isn't read.
+- A file that's a link is skipped, so a catalog file that's replaced by one counts as removed.
+- A backup has to replace the ledger, and not be copied over it. Otherwise the later entries stay
+  beside the older catalog, and a batch goes back to that catalog's matches until the next undoes it.
+- If the outbox or its hidden files are restored or lost along with the ledger, the program can't
+  tell, and passes the later lines along again. Only a reader that refuses a batch number which it has
+  seen is safe from that.
+- Never remove ledger/lock. The ledger and its lock are checked at each scan and before each batch,
+  but not in the middle of one. The lock is free as soon as its watcher has ended.
+- Linux only tells a file's owner, or root, whether it's open for writing. For other files, and on a
+  network disk, the settle time alone decides.
+
+**The batches and the ranked list have a limit each.**
+- Batches are for programs. Unlike the reports, they don't guard a spreadsheet against a title that
+  looks like a formula.
+- One edit can clear more or less than an entry shows. A new ISRC clears less if some of its lines
+  bear another recording's name, and removing a row may clear several entries at once.
+
+**Old ledgers keep what they paid.** One that counted both 0042 and 42, or both Kasım and KASIM, keeps
+both until a revision above both replaces them. Once this release has added to an old ledger, the
+release that wrote it calls it damaged.
+
+**Size costs time and memory.**
+- A file of more than 256 MiB (268,435,456 bytes) is refused without being read.
+- A file that's just within that limit takes 2 to 3 GB and 10 to 20 seconds to take in, and more if
+  its rows are much shorter than 50 bytes. Replacing it, or comparing it with its copy, takes about
+  3.5 GB. On a small machine, it can stop each start until it's removed.
+- Taking in a million lines for 100,000 recordings takes about 4 seconds. Each command reads the whole
+  ledger when it starts, which at that size takes 2 to 3 seconds and about 220 MB.
+- When several new files come together and one has no statement row, most are read twice, which takes
+  up to half as long again.
+- Replaced revisions stay in the ledger and are read at each start, so a large one goes on costing
+  time. Two hundred small ones make no difference that can be measured.
 
 ## What's proved
 
-The proofs begin with statements and catalog rows that have been read, and end before anything is
-turned into text. They say nothing of a run that's killed or panics. Each command rebuilds the books
-from the ledger when it starts, and that it gets back what was saved is only tested.
+`stet prove` shows that these rules hold for every input. Apart from the first two, the proofs begin
+with statements and catalog rows that have been read, and end before anything is turned into text.
+They say nothing of a run that's killed or panics, and they rely on the jobs in the next section.
 
-**Input files** have just two proofs.
+**Input files**
 - No more than 256 MiB of a file is taken in, even if it grows while it's read.
-- A file that's found to have a statement row is read the same under any name. Finding that row is
-  only tested.
+- A file that's found to have a statement row is read the same under any name.
 
-**The books**
+**Totals**
 - A statement is accepted only if its lines add up to its total, and the matched and parked amounts
   add up to the totals of the revisions that count.
 - Each line is filed once, with its own amount, spelling and statement. No catalog edit or other
   statement changes those.
-- Of a statement's counted revisions, only the highest stands, unless an earlier release counted them
-  as two statements, such as Kasım and KASIM. A new revision takes out all the lines of the earlier
-  ones, and no others. That the statement keeps the spelling of its source and number is only tested.
+- `statements` lists every revision that counts, and no other. Its matched and parked amounts add up
+  to each row's total, and to those of `status`.
+
+**Revisions and copies**
+- Of a statement's counted revisions, only the highest stands, unless an old ledger counted them as
+  two statements. A new revision takes out all the lines of the earlier ones, and no others.
 - A new statement or a higher revision is always counted if it has a statement row. With none, it's
   counted unless it's one of these, which never are:
-  - A file with lines that the intake has found to be a copy, or whose source, revision and lines are
-    those of a revision that was ever counted, or of a lower one with no row that came too late.
-  - A revision above 1 whose name isn't the number of a counted statement.
+  - It has lines, and has been found to be a copy of another file in the inbox.
+  - It has lines, and its source, revision and lines are those of a revision that was ever counted, or
+    of a lower one with no row that came too late.
+  - It's a revision above 1, and its name isn't the number of a counted statement.
 - Any other delivery changes no line or total. The counted revision is a repeat if it has the same
   lines, and is refused if it doesn't. A lower revision is superseded, or refused if it has no
   statement row and lines that its statement was never counted with.
 - So a file with lines and no row is always refused unless its statement has been counted with them.
-  That the refusal reaches problems.txt is only tested.
-- Of the alike files with lines that the intake has read, one that has no row is let through only if
-  every other lacks a row too, and is held back. A file that's like no other isn't held back by that.
-- `statements` lists every revision that counts, and no other. Its matched and parked amounts add up
-  to each row's total, and to those of `status`. How one row's total is split between the two, its
-  count of lines and the order of the rows are only tested.
+- Of the alike files with lines that have been read, one that has no row is let through only if every
+  other lacks a row too, and is held back. A file that's like no other isn't held back by that.
 
-**That a statement is never counted twice is only partly proved.** Telling whether two files have the
-same source, number or lines is only tested, and that includes making a number from a name and
-ignoring case and leading zeros. So is the rest of what's done about copies: which one is preferred,
-that every file has been read before one is counted, and that a refused copy is remembered.
+**Old ledgers**
+- A statement that an earlier release counted is put back whole, beside the others or in place of just
+  the lower revisions that it replaced then.
+- It's turned away if and only if its statement already has a higher revision with the same spelling,
+  the same revision under the very same number, or any revision that this release counted.
 
 **Matching**
-- A line is matched if and only if the catalog and alias rows meet the rule above, so one that fits
-  two recordings stays parked. What a parked line is said to lack is true of the catalog. Putting
-  ISRCs and names in a standard form is only tested.
+- A line is matched if and only if the catalog and alias rows meet the rule under "How a line is
+  matched", so one that fits two recordings stays parked. What a parked line is said to lack is true
+  of the catalog.
 - Once a catalog edit has been taken in, it's saved, and every line is matched or parked just as a new
   line would be.
 - A scan checks for catalog edits before it counts any statement.
 
-**That those rows are the ones in your files is only tested.** That covers noticing an edit or a
-removal, choosing the version of a file that's open, refused or renamed, gathering every file's rows,
-and telling aliases from catalog rows.
-
 **Batches**
 - Unless it fails, counting a statement or a higher revision commits one batch, and so does a
   catalog edit that makes or undoes any match. That batch changes each recording's earnings, and the
-  matched total, by just as much as the books changed. So a reader who agreed with the books before
-  still does.
+  matched total, by just as much as the program's own books changed. So a reader who agreed with the
+  books before still does.
 - The same goes for each single match, so a reversal has the recording, statement, line and spelling
-  of the match that it undoes, and the opposite amount. The order of a batch's rows is only tested.
-- A ledger is refused if its last batch is older than the one that outbox/.last-batch names. Reading
-  those two numbers is only tested.
+  of the match that it undoes, and the opposite amount.
+- A ledger is refused if its last batch is older than the one that outbox/.last-batch names.
 - When `watch` or `scan` starts, one batch makes up any difference between the books and what the
   ledger says was passed along.
 - A new batch appears only after it has been written in full, and recorded in the ledger and in
@@ -266,35 +343,37 @@ and telling aliases from catalog rows.
 - It adds up to the parked total. Each parked line is under just one entry, and each entry has the
   amount and the count of the lines that lack it.
 - Lines with neither an ISRC nor a name come last. The rest is in order of amount, and no other fact
-  has more money parked on it than the first entry has. The order of ties is only tested.
+  has more money parked on it than the first entry has.
 - ISRCs and names that fit several recordings share an entry if and only if they fit the same ones,
   and money is owed on each.
-- An unknown ISRC and an unknown name are one entry only if some line has both. Which pairs are
-  chosen is only tested, and so is that adding an entry to an empty catalog clears its amount.
-- That reports/missing.csv is kept up to date is only tested.
+- An unknown ISRC and an unknown name are one entry only if some line has both.
 
 ## What's only tested
 
-- Reading CSV, writing the text of batches and reports, that a broken file changes nothing, and that
-  an edit retries no more lines than it concerns.
-- That each batch arrives exactly once, within the limits under "Restoring a backup". Simulated runs
-  are killed, lose power and meet disk errors.
-- That the batches add up across restarts, in whatever order revisions come. They're compared with a
-  slow model, on generated histories with power cuts.
-- That a file and its copy are paid once at most, on generated pairs, removals and restarts.
-- That earlier releases' ledgers open as they were, on ledgers that those wrote.
-- Settling, locking and watching, in simulation and against the real kernel.
-- That renaming catalog and alias files reverses nothing, on generated renames, typos and restarts,
-  and that an edit takes effect beside a refused file, within the limits in NOTES.md.
-- Size. Taking in a million lines for 100,000 recordings takes about 4 seconds. Each command reads
-  the whole ledger when it starts, which at that size takes 2 to 3 seconds and about 220 MB.
-  A file that's just within the limit takes 2 to 3 GB and 10 to 20 seconds to take in, and more if
-  its rows are much shorter than 50 bytes. When several new files come together and one has no
-  statement row, most are read twice, which takes up to half as long again. Replacing one of the
-  largest statements, or comparing it with its copy, takes about 3.5 GB. Replaced revisions stay
-  in the ledger and are read at each start, so a large one goes on costing time, but 200 small ones
-  make no difference that can be measured.
+`stet test --scripts` tries these jobs on chosen and generated cases, which can miss a mistake.
 
-The ledger's checksums and its statements' totals are checked at each start. That the ledger and
-its lock are still in place is checked at each scan and before each batch, but not in the middle of
-one, so never remove ledger/lock. It's free as soon as its watcher has ended.
+- **Knowing a statement again.** That none is counted twice depends on telling whether two files have
+  the same source, number or lines. That includes finding the statement row, making a number from a
+  name, and ignoring case and leading zeros.
+- **Copies.** Tests cover which file is preferred, that every file has been read before one is
+  counted, and that a refused copy is remembered. A file and its copy are paid once at most on
+  generated pairs, removals and restarts.
+- **Reading files.** Tests cover reading CSV, putting ISRCs and names in a standard form, that a broken
+  file changes nothing, and that a refusal reaches problems.txt.
+- **Following the catalog.** Tests show that the rows in use are the ones in your files. That covers
+  noticing an edit or a removal, choosing the version of a file that's open, refused or renamed,
+  gathering every file's rows, and telling aliases from catalog rows. They also show that a rename
+  reverses nothing, and that an edit retries no more lines than it concerns.
+- **Starting again.** Each command rebuilds the books from the ledger, and checks its checksums and
+  its statements' totals. Tests show that it gets back what was saved, even from ledgers that earlier
+  releases wrote, and that it spells their numbers as they did. They also cover reading the last
+  batch's number from the ledger and from outbox/.last-batch.
+- **Crashes.** Each batch arrives exactly once in simulated runs that are killed, lose power and meet
+  disk errors. The batches agree with a slow model on generated histories with power cuts, in whatever
+  order revisions come.
+- **Writing batches and reports.** Tests cover their text, the order of their rows, and that
+  missing.csv is kept up to date. In the ranked list, they cover ties, which ISRC is paired with which
+  name, and that adding an entry to an empty catalog clears its amount. In `statements`, they cover
+  the count of lines, how a total is split between matched and parked, and that a corrected statement
+  keeps the spelling of its source and number.
+- **Settling, locking and watching** are tried in simulation and against the real kernel.
