@@ -41,7 +41,8 @@ pub fn Intake.scan(edit self) {
   // The catalog settles as a whole, so that moving rows between files doesn't reverse anything.
   if @recordings.is_quiet() and @aliases.is_quiet() {
     @take_catalog()
-    if @inbox.take_statements(edit @ledger) { @reports.mark_ranking_stale() }
+    has_counted = @inbox.take_statements(edit @ledger)
+    if has_counted { @reports.mark_ranking_stale() }
   }
 
   @report()
